@@ -1,0 +1,43 @@
+// One letter put to a reader, and how likely they are to name it.
+import json { Json }
+import ./carbons { InkedSheet }
+import ./letters { Letter }
+import ./sizes { TypeSize }
+
+// A size and a sheet to ask about.
+pub data Probe { size: TypeSize, sheet: InkedSheet }
+
+pub data Answer { probe: Probe, shown: Letter, named: Letter }
+
+// Only an Answer is ever scored, so no score can rest on a letter that isn't there.
+claim every answer: Answer { carbons.ink(answer.probe.sheet) != carbons.paper }
+
+pub Probe is Json
+pub Answer is Json
+
+pub fn Answer.is_right(self) -> Bool { @named == @shown }
+
+// Even a bold letter is sometimes lost to a blink or a slip of the finger.
+const lapse_rate = 0.04
+
+// How gradually letters go from plain to invisible, in units of faintness.
+const softness = 0.07
+
+// Faintness is 0 for black, and goes up by 1 each time that the contrast falls to a tenth.
+pub fn faintness(sheet: InkedSheet) -> F64 { -carbons.contrast(sheet).log10() }
+
+// The chance of really reading a letter whose faintness is `margin` short of the reader's limit.
+// Right at the limit, it's about a half.
+pub fn chance_read(margin: F64) -> F64 { (1.0 - lapse_rate) / (1.0 + (-margin / softness).exp()) }
+
+// The chance of a right answer. A letter that isn't read is guessed, from all the letters there
+// are.
+pub fn chance_right(read_chance: F64) -> F64 {
+  // Someone who sees nothing is right exactly one time in ten.
+  claim if read_chance == 0.0 { result == 0.1 }
+
+  // At every other chance too, nine in ten of the letters that aren't read are named wrongly.
+  claim if 0.0 <= read_chance <= 1.0 { ((1.0 - result) - 0.9 * (1.0 - read_chance)).abs() <= 1e-12 }
+
+  read_chance + (1.0 - read_chance) / F64(Letter.all.size)
+}
