@@ -1,0 +1,96 @@
+// What the answers so far say about a reader's curve.
+//
+// The curve is a limit for each size: the faintness at which half the letters are really read. No
+// formula is assumed for it. Neighboring sizes are only expected to differ by about what they do
+// for most people, so an answer at one size also says a little about the others.
+import ./carbons { InkedSheet }
+import ./chain
+import ./reading { Answer, Probe }
+import ./sizes { TypeSize }
+
+// The limits that are considered run from far worse than the top sheet to better than the palest.
+const limits: List<F64> = List.filled_by(85, i => -1.0 + 0.05 * F64(i))
+
+// The starting guess at each size's limit, and at how far a reader may stray from the usual step
+// between that size and the next smaller one. Eyes and screens differ most in the small sizes.
+table usual(size: TypeSize) -> (F64, F64) {
+  :billboard => (1.85, 0.10)
+  :placard   => (1.88, 0.10)
+  :headline  => (1.86, 0.10)
+  :canon     => (1.78, 0.12)
+  :paragon   => (1.62, 0.15)
+  :primer    => (1.36, 0.20)
+  :pica      => (1.00, 0.25)
+  :agate     => (0.50, 0.25)
+}
+
+// How far a reader's whole curve may be from the usual one.
+const overall_leeway = 0.5
+
+// For each size, the chance of each of the limits.
+pub type Estimate { chances: List<List<F64>> }
+
+pub fn Estimate.new(answers: [Answer]) -> Estimate {
+  var evidence = TypeSize.all.map(_ => List.filled(limits.size, 1.0))
+  evidence[0] = limits.map(limit => bell(limit - usual(:billboard).0, overall_leeway))
+  for answer in answers {
+    for i, right in chances_right(answer.probe.sheet) {
+      evidence[Int(answer.probe.size)][i] *= if answer.is_right() { right } else { 1.0 - right }
+    }
+  }
+
+  Estimate { chances: chain.chances(evidence, step_weight) }
+}
+
+// The chance of naming a letter from this sheet, for a reader with each of the limits.
+pub fn chances_right(sheet: InkedSheet) -> List<F64> {
+  faintness = reading.faintness(sheet)
+  limits.map(limit => reading.chance_right(reading.chance_read(limit - faintness)))
+}
+
+fn step_weight(size_index: Int, limit_index: Int, next_limit_index: Int) -> F64 {
+  (limit, leeway) = usual(TypeSize.all[size_index])
+  usual_step = usual(TypeSize.all[size_index + 1]).0 - limit
+  bell(limits[next_limit_index] - limits[limit_index] - usual_step, leeway)
+}
+
+// Its tails are longer than a normal curve's, so that answers can overrule the starting guess.
+fn bell(distance: F64, width: F64) -> F64 { 1.0 / (1.6 * distance / width).cosh() }
+
+// The average of something that depends on the reader's limit at one size.
+pub fn Estimate.average(self, size: TypeSize, at_each_limit: [F64]) -> F64 {
+  chain.weighted_sum(@chances[Int(size)], i => at_each_limit[i])
+}
+
+// The number of the faintest sheet that can be read, or 0 if none can.
+pub type LastLegible = Int where 0 <= it <= carbons.last_inked_sheet
+
+// The best guess at a size's last legible sheet, and a range that has it eight times in ten.
+pub data Edge { sheet: LastLegible, at_least: LastLegible, at_most: LastLegible }
+
+pub fn Estimate.edge(self, size: TypeSize) -> Edge {
+  Edge {
+    sheet: last_legible(@limit_at(size, 0.5)),
+    at_least: last_legible(@limit_at(size, 0.1)),
+    at_most: last_legible(@limit_at(size, 0.9)),
+  }
+}
+
+// The limit that the reader's own is no higher than, with this chance.
+fn Estimate.limit_at(self, size: TypeSize, chance: F64) -> F64 {
+  var so_far = 0.0
+  for i, share in @chances[Int(size)] {
+    so_far += share
+    if so_far >= chance { return limits[i] }
+  }
+
+  panic("the chances add up to 1")
+}
+
+fn last_legible(limit: F64) -> LastLegible {
+  for sheet in reverse 1..=carbons.last_inked_sheet {
+    if reading.faintness(sheet) <= limit { return sheet }
+  }
+
+  0
+}

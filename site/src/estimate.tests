@@ -1,0 +1,46 @@
+import ./helpers { right, wrong }
+
+fn last_sheets(answers: [Answer]) -> List<Int> {
+  estimate = Estimate(answers)
+  TypeSize.all.map(size => estimate.edge(size).sheet)
+}
+
+test "with no answers, the curve is the usual one and is very unsure" {
+  expect last_sheets([]) == [14, 14, 14, 14, 13, 11, 9, 5]
+  edge = Estimate([]).edge(:canon)
+  expect edge.at_most - edge.at_least >= 6
+}
+
+test "the edge settles between the sheets that are read and those that aren't" {
+  size = each(TypeSize.all)
+  answers = List.filled(8, right(size, 9)) + List.filled(8, wrong(size, 10))
+  expect Estimate(answers).edge(size).sheet == 9
+}
+
+test "one right answer in ten is put down to luck" {
+  lucky = List.filled(3, right(:canon, 8)) + List.filled(27, wrong(:canon, 8))
+  expect Estimate(lucky).edge(:canon).at_most < 8
+}
+
+test "one slip on a bold sheet doesn't undo what was read" {
+  answers = List.filled(4, right(:canon, 14)) + [wrong(:canon, 2)]
+  expect Estimate(answers).edge(:canon).sheet >= 14
+}
+
+test "an answer at one size moves its neighbors" {
+  expect Estimate(List.filled(5, wrong(:canon, 8))).edge(:headline).sheet < 10
+}
+
+test "any answers give every size a range that holds its best guess" (answers: List<Answer>) {
+  estimate = Estimate(answers)
+  for size in TypeSize.all {
+    edge = estimate.edge(size)
+    expect edge.at_least <= edge.sheet <= edge.at_most
+  }
+}
+
+test "answers that flatly contradict each other still give an estimate" {
+  answers = List.filled(40, right(:agate, 18)) + List.filled(40, wrong(:pica, 1))
+  found = last_sheets(answers)
+  expect found[7] == 18 and found[6] == 0
+}
