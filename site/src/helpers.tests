@@ -1,4 +1,6 @@
+import random { Rng }
 import ./carbons { InkedSheet }
+import ./letters
 import ./reading { Answer, Probe }
 import ./sizes { TypeSize }
 
@@ -8,4 +10,19 @@ pub fn right(size: TypeSize, sheet: InkedSheet) -> Answer {
 
 pub fn wrong(size: TypeSize, sheet: InkedSheet) -> Answer {
   Answer { probe: Probe { size, sheet }, shown: :k, named: :r }
+}
+
+// The limits of some imaginary readers, from the largest size to the smallest.
+pub const keen: List<F64> = [2.1, 2.15, 2.15, 2.1, 1.95, 1.7, 1.4, 0.95]
+pub const ordinary: List<F64> = [1.7, 1.8, 1.8, 1.7, 1.5, 1.3, 0.9, 0.4]
+pub const without_glasses: List<F64> = [1.8, 1.75, 1.6, 1.3, 0.9, 0.4, -0.2, -0.9]
+pub const in_sunlight: List<F64> = [1.0, 1.05, 1.0, 0.95, 0.8, 0.6, 0.35, 0.1]
+
+// This reader's sight fades differently from the page's model of it: in a straight line, over a
+// factor of two in contrast. They guess what they can't read.
+pub fn imagine_answer(limits: [F64], probe: Probe, edit rng: Rng) -> Answer {
+  margin = limits[Int(probe.size)] - reading.faintness(probe.sheet)
+  shown = letters.draw(edit rng)
+  is_read = rng.chance((0.5 + margin / 0.3).clamp(0.0, 0.98))
+  Answer { probe, shown, named: if is_read { shown } else { letters.draw(edit rng) } }
 }

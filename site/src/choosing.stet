@@ -1,0 +1,51 @@
+// Which letter to ask for next.
+import ./carbons { InkedSheet }
+import ./estimate { Estimate }
+import ./reading { Probe }
+import ./sizes { TypeSize }
+
+// The size and sheet where an answer would tell the most about the curve.
+pub fn next_probe(known: Estimate) -> Probe {
+  claim every size in TypeSize.all {
+    every sheet in 1..=carbons.last_inked_sheet {
+      information(known, Probe { size, sheet }) <= information(known, result)
+    }
+  }
+
+  var best = best_at_size(known, TypeSize.all[0])
+  for size in TypeSize.all {
+    probe = best_at_size(known, size)
+    if information(known, probe) > information(known, best) { best = probe }
+  }
+
+  best
+}
+
+fn best_at_size(known: Estimate, size: TypeSize) -> Probe {
+  claim every sheet in 1..=carbons.last_inked_sheet {
+    information(known, Probe { size, sheet }) <= information(known, result)
+  }
+
+  var best = Probe { size, sheet: 1 }
+  for sheet in 1..=carbons.last_inked_sheet {
+    probe = Probe { size, sheet }
+    if information(known, probe) > information(known, best) { best = probe }
+  }
+
+  best
+}
+
+// How much an answer is expected to tell about the curve, in millionths of a bit. It's the doubt
+// about the answer, less the doubt that would remain even if the curve were known. An answer
+// depends only on the limit at its own size, so that's the only part of the curve that's needed.
+pub fn information(known: Estimate, probe: Probe) -> Int {
+  chances = estimate.chances_right(probe.sheet)
+  doubt_now = entropy(known.average(probe.size, chances))
+  doubt_left = known.average(probe.size, chances.map(entropy))
+  ((doubt_now - doubt_left) * 1e6).round().to_int_clamped()
+}
+
+// Luck and lapses keep every chance strictly between 0 and 1, so both logarithms exist.
+fn entropy(chance: F64) -> F64 {
+  -chance * chance.log2() - (1.0 - chance) * (1.0 - chance).log2()
+}
