@@ -7,6 +7,8 @@ import ./sizes { TypeSize }
 // A size and a sheet to ask about.
 pub data Probe { size: TypeSize, sheet: InkedSheet }
 
+pub data Question { probe: Probe, letter: Letter }
+
 pub data Answer { probe: Probe, shown: Letter, named: Letter }
 
 // Only an Answer is ever scored, so no score can rest on a letter that isn't there.
@@ -14,6 +16,10 @@ claim every answer: Answer { carbons.ink(answer.probe.sheet) != carbons.paper }
 
 pub Probe is Json
 pub Answer is Json
+
+pub fn Question.answer(self, named: Letter) -> Answer {
+  Answer { probe: @probe, shown: @letter, named }
+}
 
 pub fn Answer.is_right(self) -> Bool { @named == @shown }
 

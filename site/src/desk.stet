@@ -1,0 +1,20 @@
+// The screen on which the player names letters.
+import ./keys { Keys }
+import ./player
+import ./sheet { CarbonSheet }
+import ./sitting
+
+pub view Desk() {
+  live answered = player.progress.answers.size
+
+  <div class="desk">
+    <section class="typewriter" aria-label="Name the letter">
+      <div class="progress">
+        <span id="count">"Letter {@answered + 1} of {sitting.usual_length}"</span>
+        <progress aria-label="Progress" value={@answered} max={sitting.usual_length}></progress>
+      </div>
+      <CarbonSheet question={player.question}/>
+      <Keys last_answer={player.last_answer} on.name={player.name_letter(value)}/>
+    </section>
+  </div>
+}

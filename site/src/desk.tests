@@ -1,0 +1,84 @@
+import test_tabs { BrowserTab, css, open_tab, wait }
+import ./carbons
+import ./choosing
+import ./estimate { Estimate }
+import ./looking { answer, color_at, letter_on_sheet, other_than, probe_on_sheet }
+import ./reading { Answer }
+
+with test_tabs
+
+fn sit_down() -> BrowserTab { open_tab("/") }
+
+fn count(tab: BrowserTab) -> Text { tab.texts(css("#count"))[0] }
+
+test "the letter that's drawn is the one that's scored, by key or by click" {
+  tab = sit_down()
+  first = letter_on_sheet(tab)
+  answer(tab, first.name)
+  expect tab.texts(css(".verdict")) == ["Yes, that was {first.capital}."]
+  second = letter_on_sheet(tab)
+  tab.click(other_than(second).capital)
+  expect tab.texts(css(".verdict"))
+    == ["That was {second.capital}, not {other_than(second).capital}."]
+  expect count(tab) == "Letter 3 of 40"
+}
+
+test "each sheet is the most telling one, given the answers before it" {
+  tab = sit_down()
+  var answers = List<Answer>()
+  for turn in 0..8 {
+    (probe, shown) = (probe_on_sheet(tab), letter_on_sheet(tab))
+    expect probe == choosing.next_probe(Estimate(answers))
+    named = if turn % 3 == 0 { other_than(shown) } else { shown }
+    answers.push(Answer { probe, shown, named })
+    answer(tab, named.name)
+  }
+}
+
+test "a key isn't scored while the paper is empty" {
+  tab = sit_down()
+  tab.press("k")
+  for x in 316..324 { expect color_at(tab, "#sheet", x, 170) == carbons.paper }
+  tab.press("k")
+  tab.click("R")
+  wait(1s)
+  expect count(tab) == "Letter 2 of 40"
+}
+
+test "a key that's held down answers once" {
+  tab = sit_down()
+  key = each("k", "enter")
+  tab.key_down(key)
+  wait(1s)
+  tab.key_repeat(key)
+  tab.key_up(key)
+  expect count(tab) == "Letter 2 of 40"
+}
+
+test "other letters and the browser's shortcuts aren't answers" {
+  tab = sit_down()
+  for key in ["b", "5", "ctrl+c", "alt+d"] { answer(tab, key) }
+  expect count(tab) == "Letter 1 of 40"
+}
+
+test "Space guesses once, even after a click on a key or on the desk" {
+  tab = sit_down()
+  answer(tab, "space")
+  tab.click("K")
+  wait(1s)
+  expect tab.is_focused("Can’t see it? Guess for me")
+  tab.click(css("#count"))
+  answer(tab, "space")
+  expect count(tab) == "Letter 4 of 40"
+}
+
+test "two tabs add to the same sitting, and a reload keeps it" {
+  (first, second) = (sit_down(), sit_down())
+  first.press("k")
+  second.press("r")
+  wait(1s)
+  expect count(first) == "Letter 3 of 40" and count(second) == "Letter 3 of 40"
+  expect probe_on_sheet(first) == probe_on_sheet(second)
+  first.reload()
+  expect count(first) == "Letter 3 of 40"
+}

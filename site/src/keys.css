@@ -1,0 +1,43 @@
+.keys { display: grid; justify-items: center; gap: 14px; padding-top: 24px; }
+
+.verdict { margin: 0; font: 1rem var(--typed); }
+.verdict.missed { color: #ffc2ae; }
+
+.letter-keys { display: grid; grid-template-columns: repeat(10, 54px); gap: 10px; }
+
+.key, .space-bar {
+  background: radial-gradient(circle at 50% 30%, #3a3a38, #141413 75%);
+  color: var(--chalk);
+  box-shadow: 0 4px 0 #0b1210, 0 6px 10px rgb(0 0 0 / 0.4);
+  touch-action: manipulation;
+  transition: translate 60ms, box-shadow 60ms;
+}
+
+.key {
+  display: grid;
+  place-items: center;
+  width: 100%;
+  aspect-ratio: 1;
+  padding: 0;
+  border: 3px solid #c9c5b8;
+  border-radius: 50%;
+}
+
+.key :global(svg) { width: 21px; height: 21px; }
+
+.space-bar {
+  width: min(100%, 340px);
+  min-height: 44px;
+  border-radius: 10px;
+  font: 0.9375rem var(--typed);
+  text-align: center;
+  justify-content: center;
+}
+
+.key:hover, .space-bar:hover { color: var(--brass); }
+.key:active, .space-bar:active { translate: 0 3px; box-shadow: 0 1px 0 #0b1210; }
+
+@media (max-width: 680px) {
+  .keys { gap: 12px; padding-top: 18px; }
+  .letter-keys { grid-template-columns: repeat(5, 50px); }
+}

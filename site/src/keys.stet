@@ -1,0 +1,49 @@
+// The typewriter's keys, on the screen and on a real keyboard.
+import ./dice
+import ./glyph { Glyph }
+import ./letters { Letter }
+import ./reading { Answer }
+
+// There's no way to pass. Giving up presses a key at random, so that it's right one time in ten,
+// like any other guess.
+pub view Keys(last_answer: Answer?, on.name: Letter) {
+  <div class="keys">
+    <p class="verdict" role="status" class.missed={last_answer?.is_right() == false}>
+      {verdict(last_answer)}
+    </p>
+    // A click leaves the focus where it is, so that Space doesn't press the last key again.
+    <div class="letter-keys" role="group" aria-label="Letters" on.mousedown.prevent={}>
+      for letter in Letter.all {
+        <button class="plain key" aria-label={letter.capital} on.click={on.name(letter)}>
+          <Glyph letter={letter}/>
+        </button>
+      }
+    </div>
+    <button class="plain space-bar" autofocus on.click={on.name(dice.letter())}>
+      "Can’t see it? Guess for me"
+    </button>
+  </div>
+}
+
+fn verdict(last_answer: Answer?) -> Text {
+  answer = last_answer else return "Which letter is between the red marks?"
+  if answer.is_right() { return "Yes, that was {answer.shown.capital}." }
+  "That was {answer.shown.capital}, not {answer.named.capital}."
+}
+
+// The letter that a key press names, if any. A key that's held down answers only once.
+pub fn letter_for(event: KeyEvent) -> Letter? {
+  if event.in_text_field or event.ctrl or event.meta or event.alt { return none }
+  if event.repeat {
+    if event.key is "Enter" | " " { event.prevent_default() }
+    return none
+  }
+
+  // Space presses whichever button has the focus, and stands for the space bar if none has.
+  if event.key == " " and event.target_is_self {
+    event.prevent_default()
+    return dice.letter()
+  }
+
+  letters.from_key(event.key)
+}

@@ -1,0 +1,44 @@
+// Puts paper and letters on a canvas, with one of its pixels to each of the screen's.
+import browser
+import ./carbons { Color }
+import ./reading { Question }
+import ./stencil { Side, Stencil }
+
+pub const red_pencil = "#c23b2a"
+
+// The pen's coordinates are CSS pixels.
+pub type Press { pub readonly pen: CanvasRenderingContext2D, pixel_ratio: F64 }
+
+// Sizes the canvas, and covers it with clean paper.
+pub fn load(canvas: HTMLCanvasElement, width: Int, height: Int, pixel_ratio: F64) -> Press? {
+  canvas.width = (F64(width) * pixel_ratio).round()
+  canvas.height = (F64(height) * pixel_ratio).round()
+  pen = try canvas.get_context("2d", alpha: false)
+  pen.fill_style = carbons.paper.css()
+  pen.fill_rect(0, 0, canvas.width, canvas.height)
+  pen.scale(pixel_ratio, pixel_ratio)
+  Press { pen, pixel_ratio }
+}
+
+// Types a letter with its top left corner at (x, y). Its pixels are copied as they are, so the
+// browser has no say in their colors.
+pub fn Press.strike(self, question: Question, x: Int, y: Int) {
+  side = Side(max(@in_screen_pixels(question.probe.size.height), stencil.smallest_side))
+  image = @pen.create_image_data(side, side)
+  colors = Stencil(question.letter, side).print(question.probe.sheet)
+  image.data.update((edit bytes) => fill_rgba(edit bytes, colors))
+  @pen.put_image_data(image, @in_screen_pixels(x), @in_screen_pixels(y))
+}
+
+fn Press.in_screen_pixels(self, length: Int) -> Int {
+  (F64(length) * @pixel_ratio).round().to_int_clamped()
+}
+
+fn fill_rgba(edit bytes: [u8], colors: [Color]) {
+  for i, color in colors {
+    bytes[4 * i] = color.red
+    bytes[4 * i + 1] = color.green
+    bytes[4 * i + 2] = color.blue
+    bytes[4 * i + 3] = 255
+  }
+}
