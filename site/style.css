@@ -13,7 +13,6 @@
   --brass: #e6c47a;
   --typed: "Courier Prime", "Liberation Mono", "Courier New", Courier, monospace;
   --font-sans: "Iowan Old Style", Charter, Georgia, "Liberation Serif", serif;
-  --font-heading: var(--typed);
   --font-size: 1.0625rem;
   --radius: 4px;
   --lifted: 0 1px 2px rgb(0 0 0 / 0.3), 0 12px 32px rgb(0 0 0 / 0.28);
@@ -29,6 +28,9 @@ main {
   outline: none;
 }
 
+h1, h2, h3 { font-family: var(--typed); }
+:focus-visible { outline-color: var(--brass); }
+
 /* A canvas's pixels are never blended with their neighbors. */
 canvas { display: block; flex: none; max-width: none; image-rendering: pixelated; }
 
@@ -42,3 +44,8 @@ canvas { display: block; flex: none; max-width: none; image-rendering: pixelated
 }
 
 .masthead h1 { margin: 0; font-size: 1rem; letter-spacing: 0.04em; }
+
+/* A card of the same paper, lying on the desk. */
+.note { padding: 20px 22px; background: var(--paper); color: #2b2922; box-shadow: var(--lifted); }
+.note h2 { margin: 0 0 14px; font-size: 1.0625rem; color: var(--carbon); }
+.note p { margin: 14px 0 0; font-size: 0.9375rem; line-height: 1.45; }

@@ -12,4 +12,8 @@
 
 .progress { display: flex; align-items: center; gap: 16px; margin-bottom: 12px; }
 .progress span { flex: none; font: 0.875rem var(--typed); color: var(--dim-chalk); }
-.progress progress { flex: 1; height: 4px; --primary: var(--brass); accent-color: var(--brass); }
+.progress progress { flex: 1; height: 4px; background: rgb(0 0 0 / 0.3); }
+progress::-webkit-progress-value { background: var(--brass); }
+progress::-moz-progress-bar { background: var(--brass); }
+
+aside { flex: 0 1 400px; margin-top: 28px; }

@@ -1,4 +1,5 @@
 // The screen on which the player names letters.
+import ./chart { Chart }
 import ./keys { Keys }
 import ./player
 import ./sheet { CarbonSheet }
@@ -16,5 +17,13 @@ pub view Desk() {
       <CarbonSheet question={player.question}/>
       <Keys last_answer={player.last_answer} on.name={player.name_letter(value)}/>
     </section>
+    <aside class="note light">
+      <h2>"Your edge so far"</h2>
+      <Chart known={player.known} answers={player.progress.answers}/>
+      <p>
+        "Each letter is picked where your answer will tell the most, so expect to miss a lot of "
+        "them. Go with your hunch."
+      </p>
+    </aside>
   </div>
 }

@@ -26,3 +26,11 @@ pub fn imagine_answer(limits: [F64], probe: Probe, edit rng: Rng) -> Answer {
   is_read = rng.chance((0.5 + margin / 0.3).clamp(0.0, 0.98))
   Answer { probe, shown, named: if is_read { shown } else { letters.draw(edit rng) } }
 }
+
+// Forty answers that put the edge at each size on the given sheet.
+pub fn answers_with_edges(edges: [InkedSheet]) -> List<Answer> {
+  TypeSize.all.flat_map(size => {
+    sheet = edges[Int(size)]
+    List.filled(2, right(size, sheet)) + List.filled(3, wrong(size, sheet + 1))
+  })
+}

@@ -28,7 +28,9 @@
 .space-bar {
   width: min(100%, 340px);
   min-height: 44px;
+  margin-top: 6px;
   border-radius: 10px;
+  background: linear-gradient(#333331, #141413);
   font: 0.9375rem var(--typed);
   text-align: center;
   justify-content: center;
@@ -39,5 +41,6 @@
 
 @media (max-width: 680px) {
   .keys { gap: 12px; padding-top: 18px; }
+  .verdict { font-size: 0.875rem; }
   .letter-keys { grid-template-columns: repeat(5, 50px); }
 }

@@ -1,9 +1,11 @@
 // Helpers with which a page test reads letters off a canvas, as a person with perfect sight would.
-import test_tabs { BrowserTab, css, wait }
+import json
+import test_tabs { BrowserTab, css, open_blank_tab, wait }
 import ./carbons { Color, InkedSheet }
 import ./letters { Letter }
 import ./player
-import ./reading { Probe }
+import ./reading { Answer, Probe }
+import ./sitting { Sitting }
 import ./sizes { TypeSize }
 import ./stencil { Side, Stencil }
 
@@ -55,4 +57,15 @@ pub fn other_than(letter: Letter) -> Letter {
 pub fn answer(tab: BrowserTab, key: Str) {
   tab.press(key)
   wait(player.feed_time + 50ms)
+}
+
+// Opens the page as someone who has already given these answers.
+pub fn return_with(answers: [Answer]) -> BrowserTab {
+  var saved = Sitting()
+  for given in answers { saved.record(given) }
+
+  tab = open_blank_tab()
+  tab.store(:local, "sitting", json.encode(saved))
+  tab.visit("/")
+  tab
 }
