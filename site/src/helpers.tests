@@ -31,6 +31,6 @@ pub fn imagine_answer(limits: [F64], probe: Probe, edit rng: Rng) -> Answer {
 pub fn answers_with_edges(edges: [InkedSheet]) -> List<Answer> {
   TypeSize.all.flat_map(size => {
     sheet = edges[Int(size)]
-    List.filled(2, right(size, sheet)) + List.filled(3, wrong(size, sheet + 1))
+    List.filled(3, right(size, sheet)) + List.filled(2, wrong(size, sheet + 1))
   })
 }

@@ -1,0 +1,16 @@
+import ./helpers { answers_with_edges }
+
+fn sample(seed: Int) -> Poster {
+  Poster(Estimate(answers_with_edges([12, 13, 13, 12, 11, 9, 7, 4])), 1080, seed)
+}
+
+test "each line has the player's own edge at its size" {
+  expect sample(1).lines.map(line => Int(line.edge)) == [12, 13, 13, 12, 11, 9, 7, 4]
+}
+
+test "the lines run down from the largest, 44 pixels apart" {
+  expect sample(1).lines.map(line => line.pieces[0].y)
+    == [150, 474, 686, 828, 928, 1007, 1072, 1128]
+}
+
+test "the seed decides the letters" { expect sample(1) == sample(1) and sample(1) != sample(2) }

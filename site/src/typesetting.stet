@@ -1,0 +1,81 @@
+// Where the letters of one line of the poster go, and which sheet each is typed on.
+//
+// A line starts with the top copy, and fades evenly to the player's last legible sheet. The curve
+// passes just after that letter. Paler sheets follow, for a friend who can see further.
+import ./carbons { InkedSheet }
+import ./estimate { LastLegible }
+import ./sizes { TypeSize }
+
+// The poster's width in CSS pixels. The narrowest has room for one letter of the largest size.
+pub const narrowest = 320
+pub const widest = 1080
+pub type Width = Int where narrowest <= it <= widest
+
+// The clear paper on each side of the curve.
+const gutter = 12
+
+pub fn margin(width: Width) -> Int { width / 24 }
+
+// A place for a letter, whose left side is at x.
+pub data Slot { sheet: InkedSheet, x: Int }
+
+// Where the curve crosses a line. As on the chart, each sheet moves it a twentieth of the way
+// across, except that it's never too near the margin for the last legible letter to fit.
+pub fn crossing(size: TypeSize, edge: LastLegible, width: Width) -> Int {
+  if edge == 0 { return margin(width) }
+  along = (width - 2 * margin(width)) * edge / carbons.sheet_count
+  margin(width) + max(along, size.height + gutter)
+}
+
+pub fn slots(size: TypeSize, edge: LastLegible, width: Width) -> List<Slot> {
+  // The letters before the curve are from sheets that the player can read, and the rest aren't.
+  claim every slot in result {
+    if slot.sheet <= edge {
+      slot.x + size.height < crossing(size, edge, width)
+    } else {
+      slot.x > crossing(size, edge, width)
+    }
+  }
+
+  // The last legible sheet itself is on the line, whenever there is one.
+  claim if edge > 0 {
+    any slot in result { slot.sheet == edge }
+  }
+
+  // No letter is cut off by the side of the poster.
+  claim every slot in result { 0 <= slot.x and slot.x + size.height <= width }
+
+  up_to_edge(size, edge, width) + past_edge(size, edge, width)
+}
+
+fn up_to_edge(size: TypeSize, edge: LastLegible, width: Width) -> List<Slot> {
+  if edge == 0 { return [] }
+  last_x = crossing(size, edge, width) - gutter - size.height
+  room = last_x - margin(width)
+  steps = room / pitch(size)
+  var line = List<Slot>()
+  for step in 0..steps {
+    line.push(Slot { sheet: 1 + (edge - 1) * step / steps, x: margin(width) + room * step / steps })
+  }
+
+  line.push(Slot { sheet: edge, x: last_x })
+  line
+}
+
+// The line stops at the margin, or where the ink would round to the paper's color.
+fn past_edge(size: TypeSize, edge: LastLegible, width: Width) -> List<Slot> {
+  first_x = crossing(size, edge, width) + gutter
+  span = width - 2 * margin(width)
+  var line = List<Slot>(), x = first_x
+  while x + size.height <= width - margin(width) {
+    sheet = InkedSheet.of(edge + 1 + (x - first_x) * carbons.sheet_count / span) else break
+    line.push(Slot { sheet, x })
+    x += pitch(size)
+  }
+
+  line
+}
+
+// From the start of one letter to the start of the next. Small letters get more room for their
+// size, since they're harder to read in a crowd.
+fn pitch(size: TypeSize) -> Int { size.height + size.height / 12 + 10 }
