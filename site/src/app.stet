@@ -1,11 +1,12 @@
 import ./desk { Desk }
 import ./keys
 import ./player
+import ./result { Result }
 
 view Page() {
   <main class="dark" on.keydown={hear_key(event)}>
     <header class="masthead"><h1>"The Last Legible Carbon"</h1></header>
-    if player.progress.is_finished() { <p>"That’s the last letter."</p> } else { <Desk/> }
+    if player.progress.is_finished() { <Result/> } else { <Desk/> }
   </main>
 }
 

@@ -33,8 +33,7 @@ pub fn strokes(letter: Letter) -> List<Stroke> {
       serif(24, base),
     ]
     :s => [
-      arc(49, 28, 29, 28 - top, from: -20, to: -255)
-        + arc(50, 71, 32, base - 71, from: -75, to: 160),
+      arc(49, 27, 29, 27 - top, from: 0, to: -248) + arc(50, 72, 32, base - 72, from: -68, to: 180),
       line(78, 9, 78, 27),
       line(18, 72, 18, 91),
     ]

@@ -1,7 +1,8 @@
 // Where the letters of one line of the poster go, and which sheet each is typed on.
 //
-// A line starts with the top copy, and fades evenly to the player's last legible sheet. The curve
-// passes just after that letter. Paler sheets follow, for a friend who can see further.
+// A line fades evenly from the top copy to the last legible sheet, or has just that sheet if only
+// one letter fits. The curve passes right after it. Paler sheets follow, for a friend who can see
+// further.
 import ./carbons { InkedSheet }
 import ./estimate { LastLegible }
 import ./sizes { TypeSize }
@@ -78,4 +79,4 @@ fn past_edge(size: TypeSize, edge: LastLegible, width: Width) -> List<Slot> {
 
 // From the start of one letter to the start of the next. Small letters get more room for their
 // size, since they're harder to read in a crowd.
-fn pitch(size: TypeSize) -> Int { size.height + size.height / 12 + 10 }
+fn pitch(size: TypeSize) -> Int { size.height + size.height / 28 + 10 }

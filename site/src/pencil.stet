@@ -1,0 +1,44 @@
+// Draws a curve down the poster, as if by hand.
+import browser
+import ./estimate { LastLegible }
+import ./poster
+import ./sizes { TypeSize }
+import ./typesetting { Width }
+
+// The curve strays no further than this from where it crosses a line, to keep clear of the letters.
+const most_lean = 7.0
+
+// A point on the curve, and how far right it goes there for each pixel down.
+data Knot { x: F64, y: F64, slope: F64 }
+
+// `edges` has the last legible sheet at each size. The curve goes straight through each line of
+// letters, and bends in the gaps between them.
+pub fn draw_curve(pen: CanvasRenderingContext2D, edges: [LastLegible], width: Width) {
+  xs = TypeSize.all.map(size => F64(typesetting.crossing(size, edges[Int(size)], width)))
+  passes = TypeSize.all.map(size => pass_through(size, xs))
+  pen.begin_path()
+  for i, (entry, exit) in passes {
+    if i == 0 { pen.move_to(entry.x, entry.y) } else { bend(pen, passes[i - 1].1, entry) }
+    pen.line_to(exit.x, exit.y)
+  }
+
+  pen.line_width = 2
+  pen.line_cap = :round
+  pen.stroke()
+}
+
+// Where the curve enters and leaves a line. It leans the way that the lines on either side go.
+fn pass_through(size: TypeSize, xs: [F64]) -> (Knot, Knot) {
+  i = Int(size)
+  drift = xs[min(i + 1, xs.size - 1)] - xs[max(i - 1, 0)]
+  lean = (drift / 16.0).clamp(-most_lean, most_lean)
+  (top, height) = (F64(poster.top_of(size)), F64(size.height))
+  slope = 2.0 * lean / height
+  (Knot { x: xs[i] - lean, y: top, slope }, Knot { x: xs[i] + lean, y: top + height, slope })
+}
+
+fn bend(pen: CanvasRenderingContext2D, from: Knot, to: Knot) {
+  pull = (to.y - from.y) * 0.45
+  (leaving, arriving) = (from.x + from.slope * pull, to.x - to.slope * pull)
+  pen.bezier_curve_to(leaving, from.y + pull, arriving, to.y - pull, to.x, to.y)
+}

@@ -1,0 +1,64 @@
+// Paints the poster.
+import browser
+import ./carbons
+import ./pencil
+import ./poster { Line, Poster }
+import ./press { Press }
+import ./typesetting
+
+const typed = `"Courier Prime", "Liberation Mono", "Courier New", Courier, monospace`
+const gray = "#6d6655"
+
+pub fn print(loaded: Press, sheet: Poster, title: Str) {
+  for line in sheet.lines {
+    for piece in line.pieces { loaded.strike(piece.question, piece.x, piece.y) }
+  }
+
+  pen = loaded.pen
+  pen.stroke_style = press.red_pencil
+  pencil.draw_curve(pen, sheet.lines.map(line => line.edge), sheet.width)
+  for line in sheet.lines { write_caption(pen, line, typesetting.margin(sheet.width)) }
+
+  write_title(pen, sheet, title)
+  write_small_print(pen, sheet)
+}
+
+fn write_title(pen: CanvasRenderingContext2D, sheet: Poster, title: Str) {
+  margin = typesetting.margin(sheet.width)
+  room = sheet.width - 2 * margin
+  pen.fill_style = press.red_pencil
+  pen.font = "13px {typed}"
+  pen.fill_text("THE LAST LEGIBLE CARBON", margin, 44)
+  pen.fill_style = carbons.ink(1).css()
+
+  // A typed character is six tenths as wide as its font's size.
+  pen.font = "bold {min(40, room * 10 / (6 * title.char_count()))}px {typed}"
+  pen.fill_text(title, margin, 86, room)
+  pen.fill_rect(margin, 104, room, 2)
+}
+
+// The caption has clean paper behind it, in case the curve passes that way.
+fn write_caption(pen: CanvasRenderingContext2D, line: Line, x: Int) {
+  caption = if line.edge == 0 {
+    "{line.size.label}, none"
+  } else {
+    "{line.size.label}, to no. {line.edge}"
+  }
+
+  y = poster.top_of(line.size) - 12
+  pen.font = "11px {typed}"
+  pen.fill_style = carbons.paper.css()
+  pen.fill_rect(x, y - 10, pen.measure_text(caption).width + 4.0, 14)
+  pen.fill_style = gray
+  pen.fill_text(caption, x, y)
+}
+
+fn write_small_print(pen: CanvasRenderingContext2D, sheet: Poster) {
+  margin = typesetting.margin(sheet.width)
+  room = sheet.width - 2 * margin
+  pen.fill_style = gray
+  pen.fill_rect(margin, poster.height - 66, room, 1)
+  pen.font = "12px {typed}"
+  pen.fill_text("Each line fades out at the red pencil.", margin, poster.height - 44, room)
+  pen.fill_text("True of one pair of eyes, on one screen.", margin, poster.height - 26, room)
+}

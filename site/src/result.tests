@@ -1,0 +1,41 @@
+import test_tabs { BrowserTab, css, wait }
+import ./carbons { InkedSheet }
+import ./helpers { answers_with_edges }
+import ./looking { answer, color_at, letter_at, return_with }
+import ./reading { Probe }
+import ./sizes { TypeSize }
+
+with test_tabs
+
+const edges: List<InkedSheet> = [12, 13, 13, 12, 11, 9, 7, 4]
+
+fn finished() -> BrowserTab { return_with(answers_with_edges(edges)) }
+
+test "the fortieth answer prints the poster" {
+  tab = return_with(answers_with_edges(edges)[..39])
+  expect not tab.is_visible(css("#poster"))
+  answer(tab, "k")
+  expect tab.is_visible(css("#poster")) and not tab.is_visible(css("#sheet"))
+}
+
+test "the letter just before the red pencil is from the last legible sheet, at every size" {
+  tab = finished()
+  for i, size in TypeSize.all {
+    // The lines have 990 pixels between margins of 45, for twenty sheets.
+    crossing = 45 + 990 * edges[i] / 20
+    top = poster.top_of(size)
+    _ = letter_at(tab, "#poster", Probe { size, sheet: edges[i] }, crossing - 12 - size.height, top)
+    _ = letter_at(tab, "#poster", Probe { size, sheet: edges[i] + 1 }, crossing + 12, top)
+    _ = letter_at(tab, "#poster", Probe { size, sheet: 1 }, 45, top)
+    expect color_at(tab, "#poster", crossing, top + size.height / 2).green < 100
+  }
+}
+
+test "on a phone the poster is set again to fit, and its letters keep their size" {
+  tab = finished()
+  tab.resize(360, 700)
+  wait(1s)
+  expect tab.bounding_box(css("#poster")).width == 360.0
+  expect not tab.overflows_horizontally(css("html"))
+  _ = letter_at(tab, "#poster", Probe { size: :billboard, sheet: 12 }, 15, 150)
+}
