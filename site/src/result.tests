@@ -1,5 +1,6 @@
 import test_tabs { BrowserTab, css, wait }
 import ./carbons { InkedSheet }
+import ./estimate { Estimate }
 import ./helpers { answers_with_edges }
 import ./looking { answer, color_at, letter_at, return_with }
 import ./reading { Probe }
@@ -38,4 +39,22 @@ test "on a phone the poster is set again to fit, and its letters keep their size
   expect tab.bounding_box(css("#poster")).width == 360.0
   expect not tab.overflows_horizontally(css("html"))
   _ = letter_at(tab, "#poster", Probe { size: :billboard, sheet: 12 }, 15, 150)
+}
+
+fn column(tab: BrowserTab, number: Int) -> List<Text> {
+  tab.texts(css("tbody tr > :nth-child({number})"))
+}
+
+test "the words and the table give the same edges as the poster" {
+  tab = finished()
+  expect tab.texts(css(".outcome h2")) == ["Your last legible carbon is no. 13"]
+  expect tab.texts(css("#summary")) == [
+    "Its ink is 2.7% darker than the paper. The smallest legible type is Agate, as far as no. 4.",
+  ]
+  expect column(tab, 1)[..2] == ["Billboard, 280 px", "Placard, 168 px"]
+  expect column(tab, 2) == ["12", "13", "13", "12", "11", "9", "7", "4"]
+  expect column(tab, 3)
+    == findings.by_size(Estimate(answers_with_edges(edges))).map(row => row.range)
+  expect column(tab, 4) == ["3.8%", "2.7%", "2.7%", "3.8%", "4.9%", "10%", "20%", "49%"]
+  expect tab.has_text(css("main"), "This is a curiosity, and not an eye test.")
 }

@@ -1,0 +1,65 @@
+// The result in words and figures.
+import fields
+import ./carbons
+import ./estimate { Edge, Estimate, LastLegible }
+import ./sizes { TypeSize }
+
+// The palest sheet that's legible at any size.
+pub fn best_sheet(known: Estimate) -> LastLegible {
+  TypeSize.all.map(size => known.edge(size).sheet).max() else panic("there are sizes")
+}
+
+pub fn headline(known: Estimate) -> Text {
+  best = best_sheet(known)
+  if best == 0 { "No carbon came out legible" } else { "Your last legible carbon is no. {best}" }
+}
+
+pub fn summary(known: Estimate) -> Text {
+  best = best_sheet(known)
+  if best == 0 {
+    return "Luck could explain your right answers. Try again, closer to the screen."
+  }
+
+  at_best = if best == carbons.last_inked_sheet {
+    "That’s the palest in the stack that this screen can show at all."
+  } else {
+    "Its ink is {percent(best)} darker than the paper."
+  }
+
+  "{at_best} {about_small_type(known)}"
+}
+
+fn about_small_type(known: Estimate) -> Text {
+  smallest = TypeSize.all.last_where(size => known.edge(size).sheet > 0) else return ""
+  "The smallest legible type is {smallest.label}, as far as no. {known.edge(smallest).sheet}."
+}
+
+fn percent(sheet: carbons.InkedSheet) -> Text {
+  amount = 100.0 * carbons.contrast(sheet)
+  "{amount.to_fixed(if amount < 10.0 { 1 } else { 0 })}%"
+}
+
+// One row of the table of results.
+pub data Finding { size: Text, sheet: Text, range: Text, contrast: Text }
+pub Finding is fields.Fields
+
+pub fn by_size(known: Estimate) -> List<Finding> {
+  TypeSize.all.map(size => {
+    edge = known.edge(size)
+    Finding {
+      size: "{size.label}, {size.height} px",
+      sheet: sheet_name(edge.sheet),
+      range: range_of(edge),
+      contrast: if edge.sheet == 0 { "–" } else { percent(edge.sheet) },
+    }
+  })
+}
+
+fn sheet_name(sheet: LastLegible) -> Text {
+  if sheet == 0 { "none" } else { "{sheet}" }
+}
+
+fn range_of(edge: Edge) -> Text {
+  if edge.at_least == edge.at_most { return sheet_name(edge.sheet) }
+  "{sheet_name(edge.at_least)} to {edge.at_most}"
+}

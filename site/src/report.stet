@@ -1,0 +1,32 @@
+// The figures behind the poster, and what to make of them.
+import extra/data_table
+import ./chart { Chart }
+import ./findings
+import ./player
+
+pub view Report() {
+  live columns = [
+    data_table.column("size", "Type size", sortable: false),
+    data_table.column("sheet", "Last legible", sortable: false, numeric: true),
+    data_table.column("range", "Likely range", sortable: false, numeric: true),
+    data_table.column("contrast", "Contrast", sortable: false, numeric: true),
+  ]
+  live rows = data_table.table(findings.by_size(player.known), row => row.size, @columns)
+
+  <div class="report">
+    <section class="note light">
+      <h2>"Your answers"</h2>
+      <Chart known={player.known} answers={player.progress.answers}/>
+    </section>
+    <section class="note light figures">
+      <h2>"Size by size"</h2>
+      <data_table.Table table={@rows} label="The last legible carbon at each size" cards={false}/>
+      <p>
+        <strong>"This is a curiosity, and not an eye test. "</strong>
+        "It’s about your eyes and this display together. Tilt the screen, dim it, zoom or lean "
+        "back, and the curve will move. The contrasts assume a standard screen, and yours hasn’t "
+        "been measured."
+      </p>
+    </section>
+  </div>
+}
