@@ -1,0 +1,64 @@
+import random
+import ./carbons { InkedSheet }
+import ./helpers { answers_with_edges, imagine_answer }
+import ./typesetting { Width }
+
+fn with_edges(edges: [InkedSheet]) -> Estimate { Estimate(answers_with_edges(edges)) }
+
+fn owner() -> Estimate { with_edges([13, 14, 14, 13, 12, 11, 8, 4]) }
+
+fn read_as(limits: [F64], seed: Int) -> Challenge {
+  var rng = random.new(seed), turn = Challenge(Poster(owner(), 1080, seed))
+  while turn.next_piece() is some(piece) {
+    is_right = imagine_answer(limits, piece.question.probe, edit rng).is_right()
+    letter = piece.question.letter
+    turn.name_letter(if is_right { letter } else if letter == :o { :z } else { :o })
+  }
+
+  turn
+}
+
+test "any poster is read from the top, through every line, with no letter asked twice" (
+  answers: List<Answer>,
+  width: Width,
+  named: Letter,
+) {
+  set_time_limit(120s)
+  var turn = Challenge(Poster(Estimate(answers), width, 1))
+  for _ in 0..turn.length() { turn.name_letter(named) }
+
+  expect turn.next_piece() is none and turn.attempts.size == turn.length()
+  rows = turn.attempts.map(attempt => attempt.piece.y)
+  expect rows == rows.sorted() and Set.of(rows).size == 8
+  expect Set.of(turn.attempts.map(attempt => (attempt.piece.x, attempt.piece.y))).size == rows.size
+}
+
+test "a letter that's named after the end changes nothing" {
+  var turn = read_as(helpers.keen, 1)
+  turn.name_letter(:k)
+  expect turn.attempts.size == 2 + 2 + 6 * 3  // The two largest lines are short.
+}
+
+test "the score counts right answers, and what luck would bring" {
+  var turn = Challenge(Poster(owner(), 1080, 1))
+  for i in 0..7 {
+    letter = turn.next_piece()?.question.letter else panic("there are more than 7")
+    turn.name_letter(if i < 5 { letter } else if letter == :o { :z } else { :o })
+  }
+
+  expect turn.score() == "Your friend named 5 of 7 letters. Luck alone would get 0.7."
+}
+
+test "a keener friend comes out ahead, and one in the sun comes out behind" {
+  seed = each(0..5)
+  expect compare(owner(), read_as(helpers.keen, seed).known()).starts_with("Your friend saw")
+  expect compare(owner(), read_as(helpers.in_sunlight, seed).known()).starts_with("You saw")
+}
+
+test "the comparison counts the sizes that each of them won" {
+  expect compare(owner(), owner()) == "Too close to call, at every size"
+  expect compare(owner(), with_edges([13, 14, 14, 13, 12, 11, 8, 8]))
+    == "Your friend saw further at 1 size"
+  expect compare(owner(), with_edges([10, 10, 11, 13, 12, 11, 11, 8]))
+    == "Your friend saw further at 2 sizes, and you at 3"
+}
