@@ -15,7 +15,11 @@ pub view Desk() {
         <progress aria-label="Progress" value={@answered} max={sitting.usual_length}></progress>
       </div>
       <CarbonSheet question={player.question}/>
-      <Keys last_answer={player.last_answer} on.name={player.name_letter(value)}/>
+      <Keys
+        prompt="Which letter is between the red marks?"
+        last_answer={player.last_answer}
+        on.name={player.name_letter(value)}
+      />
     </section>
     <aside class="note light">
       <h2>"Your edge so far"</h2>

@@ -40,10 +40,10 @@ fn percent(sheet: carbons.InkedSheet) -> Text {
 }
 
 // One row of the table of results.
-pub data Finding { size: Text, sheet: Text, range: Text, contrast: Text }
+pub data Finding { size: Text, sheet: Text, range: Text, contrast: Text, friend: Text }
 pub Finding is fields.Fields
 
-pub fn by_size(known: Estimate) -> List<Finding> {
+pub fn by_size(known: Estimate, friend: Estimate? = none) -> List<Finding> {
   TypeSize.all.map(size => {
     edge = known.edge(size)
     Finding {
@@ -51,6 +51,7 @@ pub fn by_size(known: Estimate) -> List<Finding> {
       sheet: sheet_name(edge.sheet),
       range: range_of(edge),
       contrast: if edge.sheet == 0 { "–" } else { percent(edge.sheet) },
+      friend: if friend is some(theirs) { sheet_name(theirs.edge(size).sheet) } else { "" },
     }
   })
 }

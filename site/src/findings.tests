@@ -5,7 +5,7 @@ test "someone who read nothing is told so" {
   expect headline(known) == "No carbon came out legible"
   expect summary(known).starts_with("Luck could explain")
   expect by_size(known)[3]
-    == Finding { size: "Canon, 56 px", sheet: "none", range: "none", contrast: "–" }
+    == Finding { size: "Canon, 56 px", sheet: "none", range: "none", contrast: "–", friend: "" }
 }
 
 test "someone who read everything is told that the screen gave out first" {

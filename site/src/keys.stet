@@ -6,10 +6,10 @@ import ./reading { Answer }
 
 // There's no way to pass. Giving up presses a key at random, so that it's right one time in ten,
 // like any other guess.
-pub view Keys(last_answer: Answer?, on.name: Letter) {
+pub view Keys(prompt: Str, last_answer: Answer?, on.name: Letter) {
   <div class="keys">
     <p class="verdict" role="status" class.missed={last_answer?.is_right() == false}>
-      {verdict(last_answer)}
+      if last_answer is some(answer) { {verdict(answer)} } else { {prompt} }
     </p>
     // A click leaves the focus where it is, so that Space doesn't press the last key again.
     <div class="letter-keys" role="group" aria-label="Letters" on.mousedown.prevent={}>
@@ -25,8 +25,7 @@ pub view Keys(last_answer: Answer?, on.name: Letter) {
   </div>
 }
 
-fn verdict(last_answer: Answer?) -> Text {
-  answer = last_answer else return "Which letter is between the red marks?"
+fn verdict(answer: Answer) -> Text {
   if answer.is_right() { return "Yes, that was {answer.shown.capital}." }
   "That was {answer.shown.capital}, not {answer.named.capital}."
 }

@@ -9,8 +9,9 @@ import ./sitting { Sitting }
 import ./sizes { TypeSize }
 import ./stencil { Side, Stencil }
 
+// This asks about the pixel's middle, since its corner may be rounded into the pixel before it.
 pub fn color_at(tab: BrowserTab, canvas: Str, x: Int, y: Int) -> Color {
-  found = tab.color_at(css(canvas), F64(x), F64(y))
+  found = tab.color_at(css(canvas), F64(x) + 0.5, F64(y) + 0.5)
   Color { red: u8(found.r), green: u8(found.g), blue: u8(found.b) }
 }
 
@@ -36,8 +37,11 @@ pub fn letter_at(tab: BrowserTab, canvas: Str, probe: Probe, x: Int, y: Int) -> 
 
 // The size and the sheet that the paper's heading names.
 pub fn probe_on_sheet(tab: BrowserTab) -> Probe {
-  label = tab.texts(css("#sheet-size"))[0]
   number = tab.texts(css("#sheet-number"))[0].replace("Carbon no. ", "")
+  probe_named(tab.texts(css("#sheet-size"))[0], number)
+}
+
+pub fn probe_named(label: Str, number: Str) -> Probe {
   Probe {
     size: TypeSize.all.first_where(size => size.label == label) else panic("no such size"),
     sheet: InkedSheet(number.to_int() else panic("no such sheet")),

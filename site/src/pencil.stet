@@ -1,7 +1,7 @@
-// Draws a curve down the poster, as if by hand.
+// Draws on the poster, as if by hand.
 import browser
 import ./estimate { LastLegible }
-import ./poster
+import ./poster { Piece }
 import ./sizes { TypeSize }
 import ./typesetting { Width }
 
@@ -41,4 +41,24 @@ fn bend(pen: CanvasRenderingContext2D, from: Knot, to: Knot) {
   pull = (to.y - from.y) * 0.45
   (leaving, arriving) = (from.x + from.slope * pull, to.x - to.slope * pull)
   pen.bezier_curve_to(leaving, from.y + pull, arriving, to.y - pull, to.x, to.y)
+}
+
+// A tick or a cross under a letter.
+pub fn mark(pen: CanvasRenderingContext2D, piece: Piece, is_right: Bool) {
+  side = piece.question.probe.size.height
+  (x, y) = (piece.x + side / 2, piece.y + side + 11)
+  pen.begin_path()
+  if is_right {
+    pen.move_to(x - 4, y)
+    pen.line_to(x - 1, y + 4)
+    pen.line_to(x + 5, y - 5)
+  } else {
+    pen.move_to(x - 4, y - 4)
+    pen.line_to(x + 4, y + 4)
+    pen.move_to(x + 4, y - 4)
+    pen.line_to(x - 4, y + 4)
+  }
+
+  pen.line_width = 2
+  pen.stroke()
 }

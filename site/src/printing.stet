@@ -1,22 +1,39 @@
 // Paints the poster.
 import browser
 import ./carbons
+import ./challenge { Challenge }
 import ./pencil
 import ./poster { Line, Poster }
 import ./press { Press }
+import ./sizes { TypeSize }
 import ./typesetting
 
 const typed = `"Courier Prime", "Liberation Mono", "Courier New", Courier, monospace`
+const green_pencil = "#1d7a4c"
 const gray = "#6d6655"
 
-pub fn print(loaded: Press, sheet: Poster, title: Str) {
+pub fn type_letters(loaded: Press, sheet: Poster) {
   for line in sheet.lines {
     for piece in line.pieces { loaded.strike(piece.question, piece.x, piece.y) }
   }
+}
 
-  pen = loaded.pen
+pub fn pencil_edge(pen: CanvasRenderingContext2D, sheet: Poster) {
   pen.stroke_style = press.red_pencil
   pencil.draw_curve(pen, sheet.lines.map(line => line.edge), sheet.width)
+}
+
+// The friend's curve is dashed, so that the player's shows through where they agree.
+pub fn pencil_friend(pen: CanvasRenderingContext2D, turn: Challenge) {
+  known = turn.known()
+  pen.stroke_style = green_pencil
+  for attempt in turn.attempts { pencil.mark(pen, attempt.piece, attempt.answer().is_right()) }
+
+  pen.set_line_dash([9.0, 7.0])
+  pencil.draw_curve(pen, TypeSize.all.map(size => known.edge(size).sheet), turn.poster.width)
+}
+
+pub fn write_words(pen: CanvasRenderingContext2D, sheet: Poster, title: Str) {
   for line in sheet.lines { write_caption(pen, line, typesetting.margin(sheet.width)) }
 
   write_title(pen, sheet, title)

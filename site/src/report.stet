@@ -2,16 +2,26 @@
 import extra/data_table
 import ./chart { Chart }
 import ./findings
+import ./friend
 import ./player
 
 pub view Report() {
-  live columns = [
+  live theirs = friend.finished_turn?.known()
+  live own_columns = [
     data_table.column("size", "Type size", sortable: false),
     data_table.column("sheet", "Last legible", sortable: false, numeric: true),
     data_table.column("range", "Likely range", sortable: false, numeric: true),
     data_table.column("contrast", "Contrast", sortable: false, numeric: true),
   ]
-  live rows = data_table.table(findings.by_size(player.known), row => row.size, @columns)
+  live friend_column = data_table.column("friend", "Friend", sortable: false, numeric: true)
+  live columns = if @theirs is none {
+    @own_columns[..]
+  } else {
+    @own_columns[..] + [@friend_column]
+  }
+
+  live rows =
+    data_table.table(findings.by_size(player.known, friend: @theirs), row => row.size, @columns)
 
   <div class="report">
     <section class="note light">

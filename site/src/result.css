@@ -1,3 +1,4 @@
 .outcome { max-width: 1080px; margin: 12px auto 20px; }
 h2 { margin: 0 0 10px; font-size: clamp(1.375rem, 4vw, 2.25rem); color: var(--brass); outline: none; }
 p { max-width: 60rem; margin: 4px 0; font-size: 1.0625rem; }
+.actions { margin-top: 18px; }

@@ -1,24 +1,49 @@
 // The screen that the player gets after the last letter.
-import ./dice
+import icons { Icon }
+import ./challenge { Challenge }
 import ./findings
+import ./friend
 import ./player
-import ./poster { Poster }
 import ./report { Report }
-import ./screen
 import ./wall { PinnedPoster }
 
 pub view Result() {
-  var seed = dice.seed()
-  live sheet = Poster(player.known, screen.poster_width, @seed)
-
   <div class="outcome">
-    <h2 tabindex="-1" autofocus>{findings.headline(player.known)}</h2>
-    <p id="summary">{findings.summary(player.known)}</p>
-    <p>
-      "Here’s a page printed along that edge. For you, on this screen, each line should give out "
-      "at the red pencil."
-    </p>
+    if friend.is_reading {
+      <h2>"Your turn, friend"</h2>
+      <p>"Sit where they sat. Name each letter that the arrow points to, and guess if you must."</p>
+    } else {
+      if friend.finished_turn is some(turn) { <Comparison turn={turn}/> } else { <OwnOutcome/> }
+      <div class="row actions">
+        <button class="brass" on.click={friend.begin()}>
+          <Icon name={icons.users}/>
+          if friend.finished_turn is none { "Let a friend try" } else { "Let another friend try" }
+        </button>
+      </div>
+    }
   </div>
-  <PinnedPoster sheet={@sheet} title="Along the edge of my sight"/>
-  <Report/>
+  <PinnedPoster title="Along the edge of my sight"/>
+  if not friend.is_reading { <Report/> }
+}
+
+view OwnOutcome() {
+  <Headline text={findings.headline(player.known)}/>
+  <p id="summary">{findings.summary(player.known)}</p>
+  <p>
+    "Here’s a page printed along that edge. For you, on this screen, each line should give out at "
+    "the red pencil."
+  </p>
+}
+
+view Comparison(turn: Challenge) {
+  <Headline text={challenge.compare(player.known, turn.known())}/>
+  <p id="summary">{turn.score()}</p>
+  <p>
+    "Your edge is in red pencil. Theirs is dashed in green, and is rougher, from fewer letters."
+  </p>
+}
+
+// The keys have just gone, so this takes the focus. A stray Space then presses nothing.
+view Headline(text: Text) {
+  <h2 tabindex="-1" autofocus on.mount={Window.scroll_to("top")}>{text}</h2>
 }

@@ -5,6 +5,7 @@ import ./helpers { answers_with_edges }
 import ./looking { answer, color_at, letter_at, return_with }
 import ./reading { Probe }
 import ./sizes { TypeSize }
+import ./poster
 
 with test_tabs
 

@@ -18,3 +18,34 @@
   from { clip-path: inset(0 0 100% 0); }
   to { clip-path: inset(0); }
 }
+
+/* The pointer is the letter's own square. What shows is a rule and an arrow below it. */
+#pointer { position: absolute; scroll-margin: 40px 20px; }
+#pointer.waiting { opacity: 0; }
+#pointer::before, #pointer::after { content: ""; position: absolute; background: var(--red-pencil); }
+#pointer::before { inset: calc(100% + 7px) -1px auto; height: 1px; }
+
+#pointer::after {
+  top: calc(100% + 9px);
+  left: calc(50% - 6px);
+  width: 12px;
+  height: 11px;
+  clip-path: polygon(50% 0, 100% 100%, 0 100%);
+}
+
+.dock {
+  position: sticky;
+  bottom: 0;
+  margin: 0 -12px -40px;
+  padding: 0 12px 18px;
+  background: var(--desk);
+}
+
+#count, .dock > button { position: absolute; top: 18px; }
+#count { left: max(16px, 50% - 540px); font: 0.875rem/2rem var(--typed); color: var(--dim-chalk); }
+.dock > button { right: max(8px, 50% - 540px); font: 0.875rem var(--typed); }
+
+@media (max-width: 760px) {
+  .dock { padding: 12px; }
+  #count, .dock > button { top: 0; }
+}

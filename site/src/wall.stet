@@ -1,18 +1,30 @@
 // The poster, pinned up at its true size.
 import browser
-import ./poster { Poster }
+import ./friend
+import ./keys { Keys }
+import ./poster { Piece }
 import ./press
 import ./printing
 import ./screen
 
-pub view PinnedPoster(sheet: Poster, title: Text) {
+pub view PinnedPoster(title: Text) {
   task paint {
-    restart on sheet, title, screen.pixel_ratio
+    restart on friend.shown_poster,
+      friend.is_reading,
+      friend.finished_turn,
+      title,
+      screen.pixel_ratio
 
     await next_draw()
+    sheet = friend.shown_poster
     canvas = document.element("canvas#poster")
     loaded = press.load(canvas, sheet.width, poster.height, screen.pixel_ratio) else return
-    printing.print(loaded, sheet, title)
+    printing.type_letters(loaded, sheet)
+
+    // A bright line beside the faintest letters would make them harder for the friend to see.
+    if not friend.is_reading { printing.pencil_edge(loaded.pen, sheet) }
+    if friend.finished_turn is some(turn) { printing.pencil_friend(loaded.pen, turn) }
+    printing.write_words(loaded.pen, sheet, title)
   }
 
   <div class="wall">
@@ -21,9 +33,45 @@ pub view PinnedPoster(sheet: Poster, title: Text) {
         id="poster"
         role="img"
         aria-label="{title}: a poster of letters that fade out along a curve"
-        style.width="{sheet.width}px"
+        style.width="{friend.shown_poster.width}px"
         style.height="{poster.height}px"
       ></canvas>
+      if friend.asked is some(piece) { <Pointer piece={piece}/> }
     </div>
   </div>
+  if friend.is_reading { <FriendKeys/> }
+}
+
+view Pointer(piece: Piece) {
+  task follow {
+    restart on piece
+
+    await next_draw()
+    Window.scroll_into_view("pointer")
+  }
+
+  side = piece.question.probe.size.height
+
+  <div
+    id="pointer"
+    class.waiting={friend.is_pausing}
+    role="img"
+    aria-label="{piece.question.probe.size.label}, carbon no. {piece.question.probe.sheet}"
+    style.left="{piece.x}px"
+    style.top="{piece.y}px"
+    style.width="{side}px"
+    style.height="{side}px"
+  ></div>
+}
+
+view FriendKeys() {
+  <section class="dock" aria-label="Name the letter">
+    <span id="count">{friend.count}</span>
+    <button class="ghost small" on.click={friend.stop()}>"Stop"</button>
+    <Keys
+      prompt="Which letter is above the red arrow?"
+      last_answer={friend.last_answer}
+      on.name={friend.name_letter(value)}
+    />
+  </section>
 }

@@ -1,0 +1,111 @@
+import test_tabs { BrowserTab, css, wait }
+import ./carbons { InkedSheet }
+import ./estimate { Estimate }
+import ./helpers { answers_with_edges }
+import ./looking { answer, color_at, letter_at, other_than, return_with }
+import ./reading { Answer, Probe }
+import ./sizes { TypeSize }
+
+with test_tabs
+
+const edges: List<InkedSheet> = [12, 13, 13, 12, 11, 9, 7, 4]
+
+fn hand_over() -> BrowserTab {
+  tab = return_with(answers_with_edges(edges))
+  tab.click("Let a friend try")
+  wait(100ms)
+  tab
+}
+
+// The size and sheet that the arrow says it's under, and the letter that's really there.
+fn pointed_at(tab: BrowserTab) -> (Probe, Letter) {
+  (label, number) = tab.name_of(css("#pointer")).cut_text(", carbon no. ")
+  probe = looking.probe_named(label, number else "")
+  (arrow, sheet) = (tab.bounding_box(css("#pointer")), tab.bounding_box(css("#poster")))
+  (x, y) = ((arrow.x - sheet.x).round(), (arrow.y - sheet.y).round())
+  (probe, letter_at(tab, "#poster", probe, x.to_int_clamped(), y.to_int_clamped()))
+}
+
+// Plays as a friend who reads every sheet up to this one, and no others.
+fn read_up_to(tab: BrowserTab, last_sheet: Int) -> List<Answer> {
+  var answers = List<Answer>()
+  while tab.is_visible(css("#pointer")) {
+    (probe, shown) = pointed_at(tab)
+    named = if probe.sheet <= last_sheet { shown } else { other_than(shown) }
+    answers.push(Answer { probe, shown, named })
+    answer(tab, named.name)
+  }
+
+  answers
+}
+
+fn has_green_pencil_at(tab: BrowserTab, x: Int, size: TypeSize) -> Bool {
+  middle = poster.top_of(size) + size.height / 2
+  List.filled_by(9, i => color_at(tab, "#poster", x, middle - 4 + i)).any(color => color.red < 100)
+}
+
+test "a friend who reads further gets their score, a curve and a column of the table" {
+  set_time_limit(120s)
+  tab = hand_over()
+  expect tab.texts(css("#count")) == ["Letter 1 of 22"]
+  answers = read_up_to(tab, 15)
+  right = answers.count(given => given.named == given.shown)
+  theirs = TypeSize.all.map(size => Estimate(answers).edge(size).sheet)
+  expect tab.texts(css("#summary"))
+    == ["Your friend named {right} of 22 letters. Luck alone would get 2.2."]
+  expect tab.texts(css(".outcome h2"))[0].starts_with("Your friend saw further at ")
+  expect tab.texts(css("tbody tr > :nth-child(2)")) == edges.map(sheet => "{sheet}")
+  expect tab.texts(css("tbody tr > :nth-child(5)")) == theirs.map(sheet => "{sheet}")
+  expect has_green_pencil_at(tab, 45 + 990 * theirs[3] / 20, :canon)
+}
+
+test "the red pencil is gone while a friend reads, and Stop brings it back" {
+  tab = hand_over()
+  expect color_at(tab, "#poster", 45 + 990 * 12 / 20, 290) == carbons.paper
+  answer(tab, "k")
+  tab.click("Stop")
+  expect color_at(tab, "#poster", 45 + 990 * 12 / 20, 290).green < 100
+  expect tab.texts(css(".outcome h2")) == ["Your last legible carbon is no. 13"]
+  tab.click("Let a friend try")
+  expect tab.texts(css("#count")) == ["Letter 1 of 22"]
+}
+
+test "a key that bounces answers once, and never for the player" {
+  tab = hand_over()
+  saved = tab.stored(:local, "sitting")
+  tab.press("k")
+  tab.press("k")
+  expect tab.texts(css("#count")) == ["Letter 2 of 22"]
+  expect tab.stored(:local, "sitting") == saved
+}
+
+test "the letter is always in view and clear of the keys" {
+  set_time_limit(120s)
+  (width, height) = each((1280, 720), (375, 667))
+  tab = return_with(answers_with_edges(edges))
+  tab.resize(width, height)
+  tab.click("Let a friend try")
+  wait(100ms)
+  while tab.is_visible(css("#pointer")) {
+    letter = tab.bounding_box(css("#pointer"))
+    expect letter.y >= 0.0 and letter.y + letter.height + 20.0 <= tab.bounding_box(css(".dock")).y
+    answer(tab, "k")
+  }
+
+  expect tab.bounding_box(css(".outcome h2")).y >= 0.0
+}
+
+test "turning the phone doesn't move the letters under a friend" {
+  tab = hand_over()
+  before = pointed_at(tab)
+  tab.resize(700, 800)
+  wait(1s)
+  expect pointed_at(tab) == before
+}
+
+test "a try ends if another tab changes the player's answers" {
+  tab = hand_over()
+  _ = return_with(answers_with_edges([9, 9, 9, 9, 8, 7, 5, 2]))
+  wait(1s)
+  expect tab.texts(css(".outcome h2")) == ["Your last legible carbon is no. 9"]
+}
