@@ -61,11 +61,10 @@ pub fn Challenge.score(self) -> Text {
   "Your friend named {right} of {@attempts.size} letters. Luck alone would get {by_luck.to_fixed(1)}."
 }
 
-// A few letters give only a rough curve, so a size is too close to call unless the player's edge is
-// outside the friend's likely range.
+// Neither curve is exact, so a size is too close to call if the two likely ranges overlap there.
 pub fn compare(player: Estimate, friend: Estimate) -> Text {
-  ahead = TypeSize.all.count(size => friend.edge(size).at_least > player.edge(size).sheet)
-  behind = TypeSize.all.count(size => friend.edge(size).at_most < player.edge(size).sheet)
+  ahead = TypeSize.all.count(size => friend.edge(size).at_least > player.edge(size).at_most)
+  behind = TypeSize.all.count(size => friend.edge(size).at_most < player.edge(size).at_least)
   match (ahead, behind) {
     (0, 0) => "Too close to call, at every size"
     (_, 0) => "Your friend saw further at {ahead.with_noun("size", "sizes")}"

@@ -62,3 +62,16 @@ test "the comparison counts the sizes that each of them won" {
   expect compare(owner(), with_edges([10, 10, 11, 13, 12, 11, 11, 8]))
     == "Your friend saw further at 2 sizes, and you at 3"
 }
+
+test "two readers with the same sight are usually too close to call" {
+  set_time_limit(120s)
+  var ties = 0
+  for seed in 0..20 {
+    player = Estimate(helpers.play(helpers.ordinary, 100 + seed))
+    if compare(player, read_as(helpers.ordinary, seed).known()).starts_with("Too close") {
+      ties += 1
+    }
+  }
+
+  expect ties >= 15
+}

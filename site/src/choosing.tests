@@ -1,15 +1,5 @@
-import random
-import ./helpers { imagine_answer, right, wrong }
+import ./helpers { play, right, wrong }
 import ./reading { Answer }
-
-fn play(limits: [F64], seed: Int) -> List<Answer> {
-  var rng = random.new(seed), answers = List<Answer>()
-  for _ in 0..40 {
-    answers.push(imagine_answer(limits, next_probe(Estimate(answers)), edit rng))
-  }
-
-  answers
-}
 
 fn true_edge(limit: F64) -> Int {
   var count = 0

@@ -1,5 +1,7 @@
 import random { Rng }
 import ./carbons { InkedSheet }
+import ./choosing
+import ./estimate { Estimate }
 import ./letters
 import ./reading { Answer, Probe }
 import ./sizes { TypeSize }
@@ -33,4 +35,14 @@ pub fn answers_with_edges(edges: [InkedSheet]) -> List<Answer> {
     sheet = edges[Int(size)]
     List.filled(3, right(size, sheet)) + List.filled(2, wrong(size, sheet + 1))
   })
+}
+
+// A whole sitting by one of those readers.
+pub fn play(limits: [F64], seed: Int) -> List<Answer> {
+  var rng = random.new(seed), answers = List<Answer>()
+  for _ in 0..40 {
+    answers.push(imagine_answer(limits, choosing.next_probe(Estimate(answers)), edit rng))
+  }
+
+  answers
 }
