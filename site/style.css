@@ -43,7 +43,8 @@ canvas { display: block; flex: none; max-width: none; image-rendering: pixelated
   margin: 0 auto;
 }
 
-.masthead h1 { margin: 0; font-size: 1rem; letter-spacing: 0.04em; }
+.masthead button { flex: none; font: 0.875rem var(--typed); color: var(--dim-chalk); }
+.masthead h1 { margin: 0; font-size: clamp(0.75rem, 4vw, 1rem); }
 
 /* A card of the same paper, lying on the desk. */
 .note { padding: 20px 22px; background: var(--paper); color: #2b2922; box-shadow: var(--lifted); }

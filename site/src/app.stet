@@ -1,18 +1,54 @@
+import icons { Icon }
+import widgets/dialog
 import ./desk { Desk }
 import ./friend
 import ./keys
 import ./player
 import ./result { Result }
+import ./welcome { Welcome }
+
+// The player's answers are never thrown away without asking.
+claim before player.start_over() { dialog.confirm returned true }
 
 view Page() {
   <main id="top" class="dark" on.keydown={hear_key(event)}>
-    <header class="masthead"><h1>"The Last Legible Carbon"</h1></header>
-    if player.progress.is_finished() { <Result/> } else { <Desk/> }
+    if player.stage != :welcome { <Masthead/> }
+    match player.stage {
+      :welcome => <Welcome/>
+      :warming_up | :naming => <Desk/>
+      :finished => <Result/>
+    }
+    <dialog.ConfirmDialog/>
   </main>
 }
 
+view Masthead() {
+  <header class="masthead">
+    <h1>"The Last Legible Carbon"</h1>
+    // A click leaves the focus on the keys, so that it goes back there if the answer is no.
+    <button class="ghost small" on.mousedown.prevent={} on.click={ask_to_start_over()}>
+      <Icon name={icons.rotate_ccw}/>
+      "Start over"
+    </button>
+  </header>
+}
+
+action ask_to_start_over() {
+  skip if running
+
+  detail = "Your answers, and any poster made from them, will be thrown away."
+  if await dialog.confirm(
+    "Start over?",
+    detail: detail,
+    accept: "Throw them away",
+    is_destructive: true,
+  ) {
+    player.start_over()
+  }
+}
+
 fn hear_key(event: KeyEvent) {
-  if player.progress.is_finished() and not friend.is_reading { return }
+  if not (player.stage is :warming_up | :naming or friend.is_reading) { return }
   letter = keys.letter_for(event) else return
   if friend.is_reading { friend.name_letter(letter) } else { player.name_letter(letter) }
 }

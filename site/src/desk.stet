@@ -11,18 +11,26 @@ pub view Desk() {
   <div class="desk">
     <section class="typewriter" aria-label="Name the letter">
       <div class="progress">
-        <span id="count">"Letter {@answered + 1} of {sitting.usual_length}"</span>
+        <span id="count">
+          if player.stage == :warming_up {
+            "Warm-up {player.warm_ups_done + 1} of {player.warm_up.size}, not scored"
+          } else {
+            "Letter {@answered + 1} of {sitting.usual_length}"
+          }
+        </span>
         <progress aria-label="Progress" value={@answered} max={sitting.usual_length}></progress>
       </div>
       <CarbonSheet question={player.question}/>
       <Keys
-        prompt="Which letter is between the red marks?"
+        prompt="Type or tap the marked letter."
         last_answer={player.last_answer}
         on.name={player.name_letter(value)}
       />
     </section>
     <aside class="note light">
-      <h2>"Your edge so far"</h2>
+      <h2>
+        if @answered == 0 { "A first guess at your edge" } else { "Your edge so far" }
+      </h2>
       <Chart known={player.known} answers={player.progress.answers}/>
       <p>
         "Each letter is picked where your answer will tell the most, so expect to miss a lot of "

@@ -7,7 +7,14 @@ import ./reading { Answer }
 
 with test_tabs
 
-fn sit_down() -> BrowserTab { open_tab("/") }
+fn sit_down() -> BrowserTab {
+  tab = open_tab("/")
+  tab.click("Roll in the paper")
+  wait(1s)
+  for _ in 0..3 { answer(tab, "k") }
+
+  tab
+}
 
 fn count(tab: BrowserTab) -> Text { tab.texts(css("#count"))[0] }
 

@@ -1,0 +1,89 @@
+import test_tabs { css, open_blank_tab, open_tab, wait }
+import ./helpers { answers_with_edges, right }
+import ./looking { answer, letter_on_sheet, other_than, probe_on_sheet, return_with }
+
+with test_tabs
+
+test "the first screen shows the whole stack, and takes no answers" {
+  tab = open_tab("/")
+  expect tab.count(css(".copy")) == 20
+  answer(tab, "k")
+  expect tab.is_visible("Roll in the paper") and tab.stored(:local, "sitting") is none
+}
+
+test "the warm-up isn't scored" {
+  tab = open_tab("/")
+  tab.click("Roll in the paper")
+  wait(1s)
+  for number in 1..=3 {
+    expect tab.texts(css("#count")) == ["Warm-up {number} of 3, not scored"]
+    answer(tab, letter_on_sheet(tab).name)
+  }
+
+  expect tab.texts(css("#count")) == ["Letter 1 of 40"]
+  expect tab.stored(:local, "sitting") is none
+}
+
+test "a whole sitting finds the edge of someone who reads as far as the tenth sheet" {
+  set_time_limit(180s)
+  tab = open_tab("/")
+  tab.click("Roll in the paper")
+  wait(1s)
+  for _ in 0..3 + 40 {
+    letter = letter_on_sheet(tab)
+    answer(tab, if probe_on_sheet(tab).sheet <= 10 { letter.name } else { other_than(letter).name })
+  }
+
+  expect tab.texts(css(".outcome h2")) == ["Your last legible carbon is no. 10"]
+  expect tab.texts(css("tbody tr > :nth-child(2)")) == List.filled(8, "10")
+}
+
+test "starting over asks first, and keys aren't answers while it's asking" {
+  tab = return_with([right(:canon, 10)])
+  tab.click("Start over")
+  answer(tab, "k")
+  tab.click("Cancel")
+  expect tab.texts(css("#count")) == ["Letter 2 of 40"]
+  tab.click("Start over")
+  tab.click("Throw them away")
+  tab.reload()
+  expect tab.is_visible("Roll in the paper")
+}
+
+test "Space still guesses after thinking better of starting over" {
+  tab = return_with([right(:canon, 10)])
+  tab.click("Start over")
+  tab.click("Cancel")
+  answer(tab, "space")
+  expect tab.texts(css("#count")) == ["Letter 3 of 40"]
+}
+
+test "starting over during a friend's try gives the keys back to the player" {
+  tab = return_with(answers_with_edges([12, 13, 13, 12, 11, 9, 7, 4]))
+  tab.click("Let a friend try")
+  tab.click("Start over")
+  tab.click("Throw them away")
+  tab.click("Roll in the paper")
+  wait(1s)
+  answer(tab, "k")
+  expect tab.texts(css("#count")) == ["Warm-up 2 of 3, not scored"]
+}
+
+test "saved answers that include a blank sheet aren't scored" {
+  tab = open_blank_tab()
+  saved = `{"answers":[{"probe":{"size":"canon","sheet":18},"shown":"k","named":"k"}]}`
+  tab.store(:local, "sitting", saved)
+  tab.visit("/")
+  expect tab.texts(css("#count")) == ["Letter 2 of 40"]
+  tab.store(:local, "sitting", saved.replace("18", "19"))
+  tab.reload()
+  expect tab.is_visible("Roll in the paper")
+}
+
+test "every screen fits a small phone" {
+  answers = answers_with_edges([12, 13, 13, 12, 11, 9, 7, 4])
+  tab = return_with(answers[..each(0, 10, 40)])
+  tab.resize(320, 640)
+  wait(2s)
+  expect not tab.overflows_horizontally(css("html"))
+}
