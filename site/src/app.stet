@@ -49,6 +49,6 @@ action ask_to_start_over() {
 
 fn hear_key(event: KeyEvent) {
   if not (player.stage is :warming_up | :naming or friend.is_reading) { return }
-  letter = keys.letter_for(event) else return
+  letter = keys.hear(event) else return
   if friend.is_reading { friend.name_letter(letter) } else { player.name_letter(letter) }
 }

@@ -89,3 +89,12 @@ test "two tabs add to the same sitting, and a reload keeps it" {
   first.reload()
   expect count(first) == "Letter 3 of 40"
 }
+
+test "a letter that isn't one of the ten gets a hint, until the next answer" {
+  tab = sit_down()
+  tab.press("g")
+  expect tab.texts(css(".verdict")) == ["There’s no G. Pick one of these ten."]
+  letter = letter_on_sheet(tab)
+  if each(true, false) { tab.press(letter.name) } else { tab.click(letter.capital) }
+  expect tab.texts(css(".verdict")) == ["Yes, that was {letter.capital}."]
+}

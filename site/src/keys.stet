@@ -4,22 +4,36 @@ import ./glyph { Glyph }
 import ./letters { Letter }
 import ./reading { Answer }
 
+// A letter that isn't one of the ten was just typed. It isn't scored, so the reader is told why.
+var stray_letter: Text? = none
+
 // There's no way to pass. Giving up presses a key at random, so that it's right one time in ten,
 // like any other guess.
 pub view Keys(prompt: Str, last_answer: Answer?, on.name: Letter) {
-  <div class="keys">
+  fn press(letter: Letter) {
+    @stray_letter = none
+    on.name(letter)
+  }
+
+  <div class="keys" on.mount={@stray_letter = none}>
     <p class="verdict" role="status" class.missed={last_answer?.is_right() == false}>
-      if last_answer is some(answer) { {verdict(answer)} } else { {prompt} }
+      if @stray_letter is some(stray) {
+        "There’s no {stray}. Pick one of these ten."
+      } else if last_answer is some(answer) {
+        {verdict(answer)}
+      } else {
+        {prompt}
+      }
     </p>
     // A click leaves the focus where it is, so that Space doesn't press the last key again.
     <div class="letter-keys" role="group" aria-label="Letters" on.mousedown.prevent={}>
       for letter in Letter.all {
-        <button class="plain key" aria-label={letter.capital} on.click={on.name(letter)}>
+        <button class="plain key" aria-label={letter.capital} on.click={press(letter)}>
           <Glyph letter={letter}/>
         </button>
       }
     </div>
-    <button class="plain space-bar" autofocus on.click={on.name(dice.letter())}>
+    <button class="plain space-bar" autofocus on.click={press(dice.letter())}>
       "Can’t see it? Guess for me"
     </button>
   </div>
@@ -31,7 +45,7 @@ fn verdict(answer: Answer) -> Text {
 }
 
 // The letter that a key press names, if any. A key that's held down answers only once.
-pub fn letter_for(event: KeyEvent) -> Letter? {
+pub fn hear(event: KeyEvent) -> Letter? {
   if event.in_text_field or event.ctrl or event.meta or event.alt { return none }
   if event.repeat {
     if event.key is "Enter" | " " { event.prevent_default() }
@@ -41,8 +55,13 @@ pub fn letter_for(event: KeyEvent) -> Letter? {
   // Space presses whichever button has the focus, and stands for the space bar if none has.
   if event.key == " " and event.target_is_self {
     event.prevent_default()
+    @stray_letter = none
     return dice.letter()
   }
 
-  letters.from_key(event.key)
+  key = event.key.upper_ascii()
+  if key.size != 1 or key[0] is not 'A'..='Z' { return none }
+  letter = letters.from_key(key)
+  @stray_letter = if letter is none { key } else { none }
+  letter
 }
