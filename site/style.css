@@ -56,3 +56,5 @@ html:has(.dock) { scroll-padding: 40px 0 260px; }
 
 button.brass { border-color: var(--brass); background: var(--brass); color: #20190a; font-weight: bold; }
 button.brass:hover { background: #f3d695; }
+button.outlined { border: 1px solid rgb(255 255 255 / 0.35); background: none; color: var(--chalk); }
+button.outlined:hover { background: rgb(255 255 255 / 0.08); }

@@ -3,7 +3,6 @@ import ./chart { Chart }
 import ./keys { Keys }
 import ./player
 import ./sheet { CarbonSheet }
-import ./sitting
 
 pub view Desk() {
   live answered = player.progress.answers.size
@@ -15,10 +14,10 @@ pub view Desk() {
           if player.stage == :warming_up {
             "Warm-up {player.warm_ups_done + 1} of {player.warm_up.size}, not scored"
           } else {
-            "Letter {@answered + 1} of {sitting.usual_length}"
+            "Letter {@answered + 1} of {player.progress.length}"
           }
         </span>
-        <progress aria-label="Progress" value={@answered} max={sitting.usual_length}></progress>
+        <progress aria-label="Progress" value={@answered} max={player.progress.length}></progress>
       </div>
       <CarbonSheet question={player.question}/>
       <Keys

@@ -40,7 +40,7 @@ test "any answers give every size a range that holds its best guess" (answers: L
 }
 
 test "answers that flatly contradict each other still give an estimate" {
-  answers = List.filled(40, right(:agate, 18)) + List.filled(40, wrong(:pica, 1))
+  answers = List.filled(50, right(:agate, 18)) + List.filled(50, wrong(:pica, 1))
   found = last_sheets(answers)
   expect found[7] == 18 and found[6] == 0
 }

@@ -65,6 +65,12 @@ pub fn name_letter(named: Letter) {
   feed_paper()
 }
 
+pub fn read_more() {
+  @saved.change(it => it.extend())
+  @last_answer = none
+  feed_paper()
+}
+
 pub fn start_over() {
   @saved.set(Sitting())
   @is_seated = false

@@ -5,6 +5,7 @@ import ./findings
 import ./friend
 import ./player
 import ./report { Report }
+import ./sitting
 import ./wall { PinnedPoster }
 
 pub view Result() {
@@ -19,6 +20,12 @@ pub view Result() {
           <Icon name={icons.users}/>
           if friend.finished_turn is none { "Let a friend try" } else { "Let another friend try" }
         </button>
+        if player.progress.can_extend() {
+          <button class="outlined" on.click={player.read_more()}>
+            <Icon name={icons.pencil_line}/>
+            "Sharpen it with {sitting.extra_length} more letters"
+          </button>
+        }
       </div>
     }
   </div>

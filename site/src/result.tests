@@ -59,3 +59,14 @@ test "the words and the table give the same edges as the poster" {
   expect column(tab, 4) == ["3.8%", "2.7%", "2.7%", "3.8%", "4.9%", "10%", "20%", "49%"]
   expect tab.has_text(css("main"), "This is a curiosity, and not an eye test.")
 }
+
+test "ten more letters are added to the first forty" {
+  tab = finished()
+  tab.click("Sharpen it with 10 more letters")
+  wait(1s)
+  expect tab.texts(css("#count")) == ["Letter 41 of 50"]
+  for _ in 0..10 { answer(tab, "k") }
+
+  expect tab.is_visible(css("#poster"))
+  expect tab.count(css("circle.right, circle.missed")) == 50
+}

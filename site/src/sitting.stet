@@ -3,19 +3,33 @@ import json { Json }
 import ./reading { Answer }
 
 pub const usual_length = 40
+pub const extra_length = 10
+const longest = 100
 
-pub type Sitting { pub readonly answers: List<Answer> = [] }
-  claim @answers.size <= usual_length
+pub type Sitting {
+  pub readonly answers: List<Answer> = [],
+  pub readonly length: Int = usual_length,
+}
+  claim usual_length <= @length <= longest and @answers.size <= @length
 
 pub Sitting is Json
 
 pub fn Sitting.new() -> Sitting { Sitting {} }
 
-pub fn Sitting.is_finished(self) -> Bool { @answers.size == usual_length }
+pub fn Sitting.is_finished(self) -> Bool { @answers.size == @length }
 
 // An answer can come too late, if another tab has just finished the sitting.
 pub fn Sitting.record(edit self, answer: Answer) {
   claim @answers == if old @is_finished() { old @answers } else { old @answers + [answer] }
 
   if not @is_finished() { @answers.push(answer) }
+}
+
+pub fn Sitting.can_extend(self) -> Bool { @is_finished() and @length + extra_length <= longest }
+
+// Asks for a few more letters, to narrow the estimate. Asking twice at once adds them only once.
+pub fn Sitting.extend(edit self) {
+  claim @answers == old @answers
+
+  if @can_extend() { @length += extra_length }
 }

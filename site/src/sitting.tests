@@ -1,0 +1,21 @@
+import ./helpers { right }
+
+fn finish(edit sitting: Sitting) {
+  for _ in 0..200 { sitting.record(right(:canon, 3)) }
+}
+
+test "only a finished sitting is extended, ten letters at a time, up to a hundred" {
+  var sitting = Sitting()
+  sitting.extend()
+  finish(edit sitting)
+  expect sitting.answers.size == 40
+  sitting.extend()
+  sitting.extend()
+  expect sitting.length == 50
+  for _ in 0..9 {
+    finish(edit sitting)
+    sitting.extend()
+  }
+
+  expect sitting.answers.size == 100 and not sitting.can_extend()
+}
