@@ -1,5 +1,6 @@
 import icons { Icon }
 import widgets/dialog
+import widgets/toasts
 import ./desk { Desk }
 import ./friend
 import ./keys
@@ -19,6 +20,7 @@ view Page() {
       :finished => <Result/>
     }
     <dialog.ConfirmDialog/>
+    <toasts.ToastList/>
   </main>
 }
 

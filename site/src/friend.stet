@@ -47,7 +47,7 @@ action pause() {
 
 // A try is at one curve. It ends if the player's answers change, even in another tab.
 task follow_player {
-  restart on player.progress
+  restart on player.progress.answers, player.stage
 
   stop()
 }

@@ -1,4 +1,4 @@
-import test_tabs { BrowserTab, css, wait }
+import test_tabs { BrowserTab, css, open_tab, wait }
 import ./carbons { InkedSheet }
 import ./estimate { Estimate }
 import ./helpers { answers_with_edges }
@@ -108,4 +108,12 @@ test "a try ends if another tab changes the player's answers" {
   _ = return_with(answers_with_edges([9, 9, 9, 9, 8, 7, 5, 2]))
   wait(1s)
   expect tab.texts(css(".outcome h2")) == ["Your last legible carbon is no. 9"]
+}
+
+test "signing the poster in another tab doesn't end a friend's try" {
+  tab = hand_over()
+  open_tab("/").type("Your name, for the poster", "Ada")
+  wait(1s)
+  expect tab.name_of(css("#poster")).starts_with("Along the edge of Ada’s sight")
+  expect tab.texts(css("#count")) == ["Letter 1 of 22"]
 }

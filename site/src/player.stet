@@ -71,6 +71,8 @@ pub fn read_more() {
   feed_paper()
 }
 
+pub fn sign(name: Text) { @saved.change(it => it.name = copy name) }
+
 pub fn start_over() {
   @saved.set(Sitting())
   @is_seated = false

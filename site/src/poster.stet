@@ -39,3 +39,8 @@ fn set_line(size: TypeSize, edge: LastLegible, width: Width, edit rng: Rng) -> L
 
   Line { size, edge, pieces }
 }
+
+pub fn title(name: Str) -> Text {
+  whose = if name.is_blank() { "my" } else { "{name.trim()}’s" }
+  "Along the edge of {whose} sight"
+}

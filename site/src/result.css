@@ -2,3 +2,9 @@
 h2 { margin: 0 0 10px; font-size: clamp(1.375rem, 4vw, 2.25rem); color: var(--brass); outline: none; }
 p { max-width: 60rem; margin: 4px 0; font-size: 1.0625rem; }
 .actions { margin-top: 18px; }
+input { width: 13rem; border-color: rgb(255 255 255 / 0.35); background: rgb(0 0 0 / 0.2); color: var(--chalk); }
+input::placeholder { color: var(--dim-chalk); }
+
+@media (max-width: 800px) {
+  .actions > * { flex: 1 1 auto; margin-inline-start: 0; }
+}

@@ -4,6 +4,7 @@ import ./challenge { Challenge }
 import ./findings
 import ./friend
 import ./player
+import ./poster
 import ./report { Report }
 import ./sitting
 import ./wall { PinnedPoster }
@@ -15,22 +16,39 @@ pub view Result() {
       <p>"Sit where they sat. Name each letter that the arrow points to, and guess if you must."</p>
     } else {
       if friend.finished_turn is some(turn) { <Comparison turn={turn}/> } else { <OwnOutcome/> }
-      <div class="row actions">
-        <button class="brass" on.click={friend.begin()}>
-          <Icon name={icons.users}/>
-          if friend.finished_turn is none { "Let a friend try" } else { "Let another friend try" }
-        </button>
-        if player.progress.can_extend() {
-          <button class="outlined" on.click={player.read_more()}>
-            <Icon name={icons.pencil_line}/>
-            "Sharpen it with {sitting.extra_length} more letters"
-          </button>
-        }
-      </div>
+      <Actions/>
     }
   </div>
-  <PinnedPoster title="Along the edge of my sight"/>
+  <PinnedPoster title={poster.title(player.progress.name)}/>
   if not friend.is_reading { <Report/> }
+}
+
+view Actions() {
+  <div class="row actions">
+    <button class="brass" on.click={friend.begin()}>
+      <Icon name={icons.users}/>
+      if friend.finished_turn is none { "Let a friend try" } else { "Let another friend try" }
+    </button>
+    if player.progress.can_extend() {
+      <button class="outlined" on.click={player.read_more()}>
+        <Icon name={icons.pencil_line}/>
+        "Sharpen it with {sitting.extra_length} more letters"
+      </button>
+    }
+    <input
+      class="end"
+      aria-label="Your name, for the poster"
+      placeholder="Sign it with your name"
+      maxlength="20"
+      autocomplete="given-name"
+      value={player.progress.name}
+      on.input={player.sign(value)}
+    />
+    <button class="outlined" on.click={await wall.save_picture()}>
+      <Icon name={icons.download}/>
+      "Save"
+    </button>
+  </div>
 }
 
 view OwnOutcome() {

@@ -1,4 +1,4 @@
-import test_tabs { BrowserTab, css, wait }
+import test_tabs { BrowserTab, becomes_true, css, wait }
 import ./carbons { InkedSheet }
 import ./estimate { Estimate }
 import ./helpers { answers_with_edges }
@@ -69,4 +69,24 @@ test "ten more letters are added to the first forty" {
 
   expect tab.is_visible(css("#poster"))
   expect tab.count(css("circle.right, circle.missed")) == 50
+}
+
+test "a name goes on the poster, isn't taken for answers, and is kept" {
+  tab = finished()
+  expect tab.name_of(css("#poster")).starts_with("Along the edge of my sight")
+  tab.type("Your name, for the poster", " Ron Vos ")
+  tab.reload()
+  expect tab.name_of(css("#poster")).starts_with("Along the edge of Ron Vos’s sight")
+  expect tab.count(css("circle.right, circle.missed")) == 40
+}
+
+test "the poster is saved as a PNG with one pixel for each of the screen's" {
+  tab = finished()
+  tab.resize(1280, 800, pixel_ratio: 2.0)
+  wait(1s)
+  tab.click("Save")
+  expect becomes_true(10s, () => tab.downloads().size == 1)
+  picture = tab.downloads()[0]
+  expect picture.name == "last-legible-carbon.png" and picture.body[1..].starts_with("PNG")
+  expect picture.body.be32(16) == 2160
 }

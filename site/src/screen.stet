@@ -3,17 +3,24 @@ import browser
 import ./typesetting { Width }
 
 // How many of the screen's pixels there are across one CSS pixel.
-pub var pixel_ratio = 1.0
+pub var pixel_ratio = window.device_pixel_ratio
 
 var window_width = Window.size().0
 
 pub live poster_width = Width(@window_width.clamp(typesetting.narrowest, typesetting.widest))
 
-// Zooming counts as a resize too.
-task follow_window {
+task follow_width {
   loop {
-    @pixel_ratio = window.device_pixel_ratio
-    @window_width = Window.size().0
     await Window.wait_for(["resize"])
+    @window_width = Window.size().0
+    @pixel_ratio = window.device_pixel_ratio
+  }
+}
+
+// A window that's dragged to another monitor can get a new ratio without being resized.
+task follow_monitor {
+  loop {
+    _ = await window.match_media("(resolution: {@pixel_ratio}dppx)").next_change()
+    @pixel_ratio = window.device_pixel_ratio
   }
 }

@@ -9,6 +9,7 @@ const longest = 100
 pub type Sitting {
   pub readonly answers: List<Answer> = [],
   pub readonly length: Int = usual_length,
+  pub name: Text = "",
 }
   claim usual_length <= @length <= longest and @answers.size <= @length
 

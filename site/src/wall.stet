@@ -1,5 +1,6 @@
 // The poster, pinned up at its true size.
 import browser
+import widgets/toasts
 import ./friend
 import ./keys { Keys }
 import ./poster { Piece }
@@ -40,6 +41,16 @@ pub view PinnedPoster(title: Text) {
     </div>
   </div>
   if friend.is_reading { <FriendKeys/> }
+}
+
+// A PNG keeps every pixel's color, where a JPEG would smear away the palest letters.
+pub fn save_picture() {
+  if await document.element("canvas#poster").blob("image/png") is some(picture) {
+    Files.download(File([picture], "last-legible-carbon.png", type: "image/png"))
+    toasts.show("It only holds on this screen, at this size. Anywhere else, it’s a souvenir.")
+  } else {
+    toasts.show("This browser couldn’t make the picture.", kind: :error)
+  }
 }
 
 view Pointer(piece: Piece) {
