@@ -40,9 +40,12 @@ pub fn write_words(pen: CanvasRenderingContext2D, sheet: Poster, title: Str) {
   write_small_print(pen, sheet)
 }
 
-fn write_title(pen: CanvasRenderingContext2D, sheet: Poster, title: Str) {
+// This replaces any title that's there.
+pub fn write_title(pen: CanvasRenderingContext2D, sheet: Poster, title: Str) {
   margin = typesetting.margin(sheet.width)
   room = sheet.width - 2 * margin
+  pen.fill_style = carbons.paper.css()
+  pen.fill_rect(0, 0, sheet.width, 110)
   pen.fill_style = press.red_pencil
   pen.font = "13px {typed}"
   pen.fill_text("THE LAST LEGIBLE CARBON", margin, 44)

@@ -1,5 +1,5 @@
 import test_tabs { BrowserTab, becomes_true, css, wait }
-import ./carbons { InkedSheet }
+import ./carbons { Color, InkedSheet }
 import ./estimate { Estimate }
 import ./helpers { answers_with_edges }
 import ./looking { answer, color_at, letter_at, return_with }
@@ -89,4 +89,17 @@ test "the poster is saved as a PNG with one pixel for each of the screen's" {
   picture = tab.downloads()[0]
   expect picture.name == "last-legible-carbon.png" and picture.body[1..].starts_with("PNG")
   expect picture.body.be32(16) == 2160
+}
+
+test "a new title replaces the old one on the poster" {
+  tab = finished()
+  usual = title_row(tab)
+  tab.type("Your name, for the poster", "Wilhelmina")
+  expect title_row(tab) != usual
+  tab.type("Your name, for the poster", "")
+  expect title_row(tab) == usual
+}
+
+fn title_row(tab: BrowserTab) -> List<Color> {
+  List.filled_by(40, i => color_at(tab, "#poster", 480 + 9 * i, 78))
 }

@@ -10,11 +10,7 @@ import ./screen
 
 pub view PinnedPoster(title: Text) {
   task paint {
-    restart on friend.shown_poster,
-      friend.is_reading,
-      friend.finished_turn,
-      title,
-      screen.pixel_ratio
+    restart on friend.shown_poster, friend.is_reading, friend.finished_turn, screen.pixel_ratio
 
     await next_draw()
     sheet = friend.shown_poster
@@ -26,6 +22,15 @@ pub view PinnedPoster(title: Text) {
     if not friend.is_reading { printing.pencil_edge(loaded.pen, sheet) }
     if friend.finished_turn is some(turn) { printing.pencil_friend(loaded.pen, turn) }
     printing.write_words(loaded.pen, sheet, title)
+  }
+
+  // Typing all the letters again would make each keystroke of a name lag.
+  task retitle {
+    restart on title
+
+    await next_draw()
+    pen = document.element("canvas#poster").get_context("2d", alpha: false) else return
+    printing.write_title(pen, friend.shown_poster, title)
   }
 
   <div class="wall">
