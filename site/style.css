@@ -18,6 +18,7 @@
   --lifted: 0 1px 2px rgb(0 0 0 / 0.3), 0 12px 32px rgb(0 0 0 / 0.28);
 }
 
+html { overflow-y: scroll; }
 html, body { background: var(--desk); }
 
 main {

@@ -87,3 +87,11 @@ test "every screen fits a small phone" {
   wait(2s)
   expect not tab.overflows_horizontally(css("html"))
 }
+
+test "random clicks, keys and reloads never break the page" {
+  set_time_limit(180s)
+  answers = answers_with_edges([12, 13, 13, 12, 11, 9, 7, 4])
+  tab = return_with(answers[..each(0, 38, 40)])
+  tab.run_random_steps(40)
+  expect tab.is_visible("The Last Legible Carbon")
+}

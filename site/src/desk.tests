@@ -4,6 +4,7 @@ import ./choosing
 import ./estimate { Estimate }
 import ./looking { answer, color_at, letter_on_sheet, other_than, probe_on_sheet }
 import ./reading { Answer }
+import ./stencil { Stencil }
 
 with test_tabs
 
@@ -97,4 +98,19 @@ test "a letter that isn't one of the ten gets a hint, until the next answer" {
   letter = letter_on_sheet(tab)
   if each(true, false) { tab.press(letter.name) } else { tab.click(letter.capital) }
   expect tab.texts(css(".verdict")) == ["Yes, that was {letter.capital}."]
+}
+
+test "on any screen, the tiniest letter is copied to the canvas pixel for pixel" {
+  (ratio, side) = each((0.5, 7), (1.0, 7), (1.5, 11), (3.0, 21))
+  tab = sit_down()
+  probe = probe_on_sheet(tab)
+  expect probe.size == :agate
+  letter = letter_on_sheet(tab)
+  tab.resize(1280, 800, pixel_ratio: ratio)
+  wait(1s)
+  (left, top) = ((316.0 * ratio).round(), (166.0 * ratio).round())
+  for i, color in Stencil(letter, side).print(probe.sheet) {
+    (x, y) = (left + F64(i % side) + 0.5, top + F64(i / side) + 0.5)
+    expect tab.color_at(css("#sheet"), x / ratio, y / ratio).r == color.red
+  }
 }

@@ -21,9 +21,13 @@ fn hand_over() -> BrowserTab {
 fn pointed_at(tab: BrowserTab) -> (Probe, Letter) {
   (label, number) = tab.name_of(css("#pointer")).cut_text(", carbon no. ")
   probe = looking.probe_named(label, number else "")
+  (x, y) = pointer_position(tab)
+  (probe, letter_at(tab, "#poster", probe, x, y))
+}
+
+fn pointer_position(tab: BrowserTab) -> (Int, Int) {
   (arrow, sheet) = (tab.bounding_box(css("#pointer")), tab.bounding_box(css("#poster")))
-  (x, y) = ((arrow.x - sheet.x).round(), (arrow.y - sheet.y).round())
-  (probe, letter_at(tab, "#poster", probe, x.to_int_clamped(), y.to_int_clamped()))
+  ((arrow.x - sheet.x).round().to_int_clamped(), (arrow.y - sheet.y).round().to_int_clamped())
 }
 
 // Plays as a friend who reads every sheet up to this one, and no others.
@@ -57,6 +61,20 @@ test "a friend who reads further gets their score, a curve and a column of the t
   expect tab.texts(css("tbody tr > :nth-child(2)")) == edges.map(sheet => "{sheet}")
   expect tab.texts(css("tbody tr > :nth-child(5)")) == theirs.map(sheet => "{sheet}")
   expect has_green_pencil_at(tab, 45 + 990 * theirs[3] / 20, :canon)
+}
+
+test "each letter that a friend was asked gets a tick or a cross" {
+  set_time_limit(120s)
+  tab = hand_over()
+  (x, y) = pointer_position(tab)
+  is_right = each(true, false)
+  letter = pointed_at(tab).1
+  answer(tab, if is_right { letter.name } else { other_than(letter).name })
+  while tab.is_visible(css("#pointer")) { answer(tab, "k") }
+
+  // Both marks reach the upper right of their place, but only a cross reaches the upper left.
+  expect color_at(tab, "#poster", x + 140 + 3, y + 291 - 4).red < 140
+  expect (color_at(tab, "#poster", x + 140 - 4, y + 291 - 4) == carbons.paper) == is_right
 }
 
 test "the red pencil is gone while a friend reads, and Stop brings it back" {

@@ -5,14 +5,17 @@ import ./typesetting { Width }
 // How many of the screen's pixels there are across one CSS pixel.
 pub var pixel_ratio = window.device_pixel_ratio
 
-var window_width = Window.size().0
+var window_width = measure_width()
 
 pub live poster_width = Width(@window_width.clamp(typesetting.narrowest, typesetting.widest))
+
+// This leaves out the scroll bar, which style.css always makes room for.
+fn measure_width() -> Int { document.document_element.client_width }
 
 task follow_width {
   loop {
     await Window.wait_for(["resize"])
-    @window_width = Window.size().0
+    @window_width = measure_width()
     @pixel_ratio = window.device_pixel_ratio
   }
 }
