@@ -13,11 +13,17 @@ pub type Press { pub readonly pen: CanvasRenderingContext2D, pixel_ratio: F64 }
 pub fn load(canvas: HTMLCanvasElement, width: Int, height: Int, pixel_ratio: F64) -> Press? {
   canvas.width = (F64(width) * pixel_ratio).round()
   canvas.height = (F64(height) * pixel_ratio).round()
-  pen = try canvas.get_context("2d", alpha: false)
+  pen = try pen_of(canvas)
   pen.fill_style = carbons.paper.css()
   pen.fill_rect(0, 0, canvas.width, canvas.height)
   pen.scale(pixel_ratio, pixel_ratio)
   Press { pen, pixel_ratio }
+}
+
+// Asking to read the canvas often keeps it off the GPU, which may drop what's on it. A letter that
+// had been wiped that way would still be scored.
+pub fn pen_of(canvas: HTMLCanvasElement) -> CanvasRenderingContext2D? {
+  canvas.get_context("2d", alpha: false, will_read_frequently: true)
 }
 
 // Types a letter with its top left corner at (x, y). Its pixels are copied as they are, so the

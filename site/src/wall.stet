@@ -29,7 +29,7 @@ pub view PinnedPoster(title: Text) {
     restart on title
 
     await next_draw()
-    pen = document.element("canvas#poster").get_context("2d", alpha: false) else return
+    pen = press.pen_of(document.element("canvas#poster")) else return
     printing.write_title(pen, friend.shown_poster, title)
   }
 
