@@ -47,7 +47,7 @@ pub fn by_size(known: Estimate, friend: Estimate? = none) -> List<Finding> {
   TypeSize.all.map(size => {
     edge = known.edge(size)
     Finding {
-      size: "{size.label}, {size.height} px",
+      size: "{size.label}, {size.height}px",
       sheet: sheet_name(edge.sheet),
       range: range_of(edge),
       contrast: if edge.sheet == 0 { "–" } else { percent(edge.sheet) },
@@ -62,5 +62,5 @@ fn sheet_name(sheet: LastLegible) -> Text {
 
 fn range_of(edge: Edge) -> Text {
   if edge.at_least == edge.at_most { return sheet_name(edge.sheet) }
-  "{sheet_name(edge.at_least)} to {edge.at_most}"
+  "{sheet_name(edge.at_least)}–{edge.at_most}"
 }

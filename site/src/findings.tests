@@ -5,7 +5,7 @@ test "someone who read nothing is told so" {
   expect headline(known) == "No carbon came out legible"
   expect summary(known).starts_with("Luck could explain")
   expect by_size(known)[3]
-    == Finding { size: "Canon, 56 px", sheet: "none", range: "none", contrast: "–", friend: "" }
+    == Finding { size: "Canon, 56px", sheet: "none", range: "none", contrast: "–", friend: "" }
 }
 
 test "someone who read everything is told that the screen gave out first" {
@@ -24,6 +24,6 @@ test "a size at which nothing was read isn't called the smallest that was" {
 }
 
 test "a range names both of its ends" {
-  expect range_of(Edge { sheet: 2, at_least: 0, at_most: 3 }) == "none to 3"
-  expect range_of(Edge { sheet: 12, at_least: 11, at_most: 14 }) == "11 to 14"
+  expect range_of(Edge { sheet: 2, at_least: 0, at_most: 3 }) == "none–3"
+  expect range_of(Edge { sheet: 12, at_least: 11, at_most: 14 }) == "11–14"
 }

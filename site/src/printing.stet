@@ -31,6 +31,15 @@ pub fn pencil_friend(pen: CanvasRenderingContext2D, turn: Challenge) {
 
   pen.set_line_dash([9.0, 7.0])
   pencil.draw_curve(pen, TypeSize.all.map(size => known.edge(size).sheet), turn.poster.width)
+  write_friend_key(pen, turn.poster)
+}
+
+fn write_friend_key(pen: CanvasRenderingContext2D, sheet: Poster) {
+  words = "- - - a friend’s edge"
+  pen.font = "11px {typed}"
+  pen.fill_style = green_pencil
+  right = F64(sheet.width - typesetting.margin(sheet.width))
+  pen.fill_text(words, right - pen.measure_text(words).width, 126)
 }
 
 pub fn write_words(pen: CanvasRenderingContext2D, sheet: Poster, title: Str) {

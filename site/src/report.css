@@ -9,4 +9,6 @@ section { flex: 1 1 380px; min-width: 0; }
 
 @media (max-width: 520px) {
   .figures :global(:is(th, td)) { padding-inline: 4px; font-size: 0.75rem; white-space: normal; }
+  .figures :global(td:not(:first-child)) { white-space: nowrap; }
+  .figures { padding-inline: 14px; }
 }

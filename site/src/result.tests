@@ -52,7 +52,7 @@ test "the words and the table give the same edges as the poster" {
   expect tab.texts(css("#summary")) == [
     "Its ink is 2.7% darker than the paper. The smallest legible type is Agate, as far as no. 4.",
   ]
-  expect column(tab, 1)[..2] == ["Billboard, 280 px", "Placard, 168 px"]
+  expect column(tab, 1)[..2] == ["Billboard, 280px", "Placard, 168px"]
   expect column(tab, 2) == ["12", "13", "13", "12", "11", "9", "7", "4"]
   expect column(tab, 3)
     == findings.by_size(Estimate(answers_with_edges(edges))).map(row => row.range)
