@@ -1,9 +1,11 @@
+import json
 import test_tabs { BrowserTab, css, open_tab, wait }
 import ./carbons
 import ./choosing
 import ./estimate { Estimate }
 import ./looking { answer, color_at, letter_on_sheet, other_than, probe_on_sheet }
 import ./reading { Answer }
+import ./sitting { Sitting }
 import ./stencil { Stencil }
 
 with test_tabs
@@ -113,4 +115,15 @@ test "on any screen, the tiniest letter is copied to the canvas pixel for pixel"
     (x, y) = (left + F64(i % side) + 0.5, top + F64(i / side) + 0.5)
     expect tab.color_at(css("#sheet"), x / ratio, y / ratio).r == color.red
   }
+}
+
+test "the letters vary, and guessing for the player is right only by luck" {
+  set_time_limit(120s)
+  tab = sit_down()
+  for _ in 0..40 { answer(tab, "space") }
+
+  answers = json.decode<Sitting>(tab.stored(:local, "sitting") else "").answers
+  expect Set.of(answers.map(given => given.shown)).size >= 8
+  expect Set.of(answers.map(given => given.named)).size >= 8
+  expect 1 <= answers.count(given => given.is_right()) <= 9
 }

@@ -135,3 +135,17 @@ test "signing the poster in another tab doesn't end a friend's try" {
   expect tab.name_of(css("#poster")).starts_with("Along the edge of Ada’s sight")
   expect tab.texts(css("#count")) == ["Letter 1 of 22"]
 }
+
+test "each friend gets new letters" {
+  tab = hand_over()
+  first = first_letters(tab)
+  tab.click("Stop")
+  tab.click("Let a friend try")
+  expect first_letters(tab) != first
+}
+
+fn first_letters(tab: BrowserTab) -> List<Letter> {
+  TypeSize.all.map(
+    size => letter_at(tab, "#poster", Probe { size, sheet: 1 }, 45, poster.top_of(size))
+  )
+}

@@ -44,3 +44,7 @@ pub fn title(name: Str) -> Text {
   whose = if name.is_blank() { "my" } else { "{name.trim()}’s" }
   "Along the edge of {whose} sight"
 }
+
+pub fn Line.caption(self) -> Text {
+  if @edge == 0 { "{@size.label}, none" } else { "{@size.label}, to no. {@edge}" }
+}

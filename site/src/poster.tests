@@ -14,3 +14,8 @@ test "the lines run down from the largest, 44 pixels apart" {
 }
 
 test "the seed decides the letters" { expect sample(1) == sample(1) and sample(1) != sample(2) }
+
+test "a caption names the line's size and its last legible sheet" {
+  expect sample(1).lines[4].caption() == "Paragon, to no. 11"
+  expect Line { size: :agate, edge: 0, pieces: [] }.caption() == "Agate, none"
+}

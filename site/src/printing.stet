@@ -68,12 +68,7 @@ pub fn write_title(pen: CanvasRenderingContext2D, sheet: Poster, title: Str) {
 
 // The caption has clean paper behind it, in case the curve passes that way.
 fn write_caption(pen: CanvasRenderingContext2D, line: Line, x: Int) {
-  caption = if line.edge == 0 {
-    "{line.size.label}, none"
-  } else {
-    "{line.size.label}, to no. {line.edge}"
-  }
-
+  caption = line.caption()
   y = poster.top_of(line.size) - 12
   pen.font = "11px {typed}"
   pen.fill_style = carbons.paper.css()
