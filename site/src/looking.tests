@@ -1,6 +1,6 @@
 // Helpers with which a page test reads letters off a canvas, as a person with perfect sight would.
 import json
-import test_tabs { BrowserTab, css, open_blank_tab, wait }
+import test_tabs { BoundingBox, BrowserTab, css, open_blank_tab, wait }
 import ./carbons { Color, InkedSheet }
 import ./letters { Letter }
 import ./player
@@ -65,11 +65,65 @@ pub fn answer(tab: BrowserTab, key: Str) {
 
 // Opens the page as someone who has already given these answers.
 pub fn return_with(answers: [Answer]) -> BrowserTab {
+  tab = open_blank_tab()
+  save_and_visit(tab, answers)
+  tab
+}
+
+fn save_and_visit(tab: BrowserTab, answers: [Answer]) {
   var saved = Sitting()
   for given in answers { saved.record(given) }
 
-  tab = open_blank_tab()
   tab.store(:local, "sitting", json.encode(saved))
   tab.visit("/")
+}
+
+pub data Glass { width: Int, height: Int }
+
+// Opens the page in a window of this size, on a touch screen, with these answers already given.
+pub fn open_on_phone(glass: Glass, answers: [Answer]) -> BrowserTab {
+  tab = open_blank_tab()
+  tab.add_touch_screen()
+  tab.resize(glass.width, glass.height)
+  save_and_visit(tab, answers)
+  wait(100ms)
   tab
+}
+
+// Fails unless the whole letter, the ten keys and the guess button are on the screen, uncovered.
+pub fn expect_in_view(tab: BrowserTab, glass: Glass) {
+  keys = tab.bounding_boxes(css(".key, .space-bar"))
+  expect keys.size == 11
+  for key in keys { expect is_within(key, glass) and key.width >= 36.0 and key.height >= 36.0 }
+
+  sheet = tab.bounding_box(css("#sheet"))
+  expect sheet.width == 640.0 and sheet.height == 340.0
+  side = probe_on_sheet(tab).size.height
+  (x, y) = (F64((640 - side) / 2), F64((340 - side) / 2))
+  expect_shown(tab, glass, "#sheet", BoundingBox { x, y, width: F64(side), height: F64(side) })
+  expect tab.bounding_boxes(css(".key, .space-bar")) == keys
+}
+
+// `part` is measured from the element's corner. Pointing fails if it's cropped or covered there.
+fn expect_shown(tab: BrowserTab, glass: Glass, element: Str, part: BoundingBox) {
+  whole = tab.bounding_box(css(element))
+  expect is_within(BoundingBox { ..part, x: whole.x + part.x, y: whole.y + part.y }, glass)
+  tab.point_at(css(element), part.x + 0.5, part.y + 0.5)
+  tab.point_at(css(element), part.x + part.width - 1.0, part.y + part.height - 1.0)
+
+  // It would also scroll, if it had to.
+  expect tab.bounding_box(css(element)) == whole
+}
+
+fn is_within(box: BoundingBox, glass: Glass) -> Bool {
+  box.x >= 0.0
+    and box.y >= 0.0
+    and box.x + box.width <= F64(glass.width)
+    and box.y + box.height <= F64(glass.height)
+}
+
+// Taps a key, and waits for the next letter.
+pub fn tap_answer(tab: BrowserTab, key: Str) {
+  tab.tap(key)
+  wait(player.feed_time + 50ms)
 }

@@ -1,0 +1,58 @@
+// Whoever is asked for a letter can see all of it, along with the keys.
+import test_tabs { BrowserTab, css, wait }
+import ./helpers { answers_with_edges }
+import ./looking { Glass, answer, expect_in_view, open_on_phone, probe_on_sheet, tap_answer }
+import ./reading { Answer }
+
+with test_tabs
+
+const small_phone = Glass { width: 375, height: 553 }
+
+fn forty_answers() -> List<Answer> { answers_with_edges([12, 13, 13, 12, 11, 9, 7, 4]) }
+
+fn count(tab: BrowserTab) -> Text { tab.texts(css("#count"))[0] }
+
+test "on a small phone, all 43 letters are in view with the keys" {
+  set_time_limit(180s)
+  (width, height) = each((375, 553), (320, 540), (375, 629))
+  glass = Glass { width, height }
+  tab = open_on_phone(glass, [])
+  tab.tap("Roll in the paper")
+  wait(1s)
+  for turn in 0..43 {
+    expect_in_view(tab, glass)
+    if turn == 1 { expect probe_on_sheet(tab).size.height == 280 }
+    tap_answer(tab, if turn % 2 == 0 { "K" } else { "Can’t see it? Guess for me" })
+  }
+
+  expect tab.is_visible(css("#poster"))
+}
+
+test "the letter is in view after a reload, wherever the page was scrolled to" {
+  glass = Glass { width: 360, height: 612 }
+  tab = open_on_phone(glass, forty_answers()[..1])
+  tab.scroll_by(css(".keys"), 0.0, each(0.0, 2000.0))
+  wait(1s)
+  tab.reload()
+  wait(100ms)
+  expect count(tab) == "Letter 2 of 40"
+  expect_in_view(tab, glass)
+}
+
+test "the letter is in view after sharpening" {
+  glass = Glass { width: 360, height: 612 }
+  tab = open_on_phone(glass, forty_answers())
+  tap_answer(tab, "Sharpen it with 10 more letters")
+  expect count(tab) == "Letter 41 of 50"
+  expect_in_view(tab, glass)
+}
+
+test "the next letter is in view after scrolling away and answering" {
+  tab = open_on_phone(small_phone, forty_answers()[..1])
+  tab.scroll_by(css(".keys"), 0.0, tab.bounding_box(css(".keys")).y)
+  wait(1s)
+  expect tab.bounding_box(css("#sheet")).y + 310.0 < 0.0
+  tap_answer(tab, "K")
+  expect count(tab) == "Letter 3 of 40"
+  expect_in_view(tab, small_phone)
+}
