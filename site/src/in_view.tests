@@ -56,3 +56,63 @@ test "the next letter is in view after scrolling away and answering" {
   expect count(tab) == "Letter 3 of 40"
   expect_in_view(tab, small_phone)
 }
+
+type Across = Int where 320 <= it <= 1400
+type Down = Int where 540 <= it <= 900
+type Distance = Int where -2000 <= it <= 2000
+type Reader = newcomer | returning | sharpening
+
+type Step =
+  | tap_key
+  | scroll_and_type(Distance)
+  | resize(Across, Down)
+  | think_of_starting_over
+  | reload
+
+fn begin(reader: Reader, glass: Glass) -> BrowserTab {
+  (answered, button) = match reader {
+    :newcomer => (0, some("Roll in the paper"))
+    :returning => (1, none)
+    :sharpening => (40, some("Sharpen it with 10 more letters"))
+  }
+
+  tab = open_on_phone(glass, forty_answers()[..answered])
+  if button is some(label) { tap_answer(tab, label) }
+  tab
+}
+
+test "in any window, whatever the reader does, the letter is in view with the keys" (
+  reader: Reader,
+  width: Across,
+  height: Down,
+  steps: [Step; 4],
+) {
+  set_time_limit(180s)
+  var glass = Glass { width, height }
+  tab = begin(reader, glass)
+  expect_in_view(tab, glass)
+  for step in steps {
+    match step {
+      :tap_key => tap_answer(tab, "K")
+      :scroll_and_type(distance) => {
+        tab.scroll_by(css(".keys"), 0.0, F64(distance))
+        answer(tab, "k")
+      }
+      :resize(across, down) => {
+        glass = Glass { width: across, height: down }
+        tab.resize(across, down)
+      }
+      :think_of_starting_over => {
+        tab.tap("Start over")
+        tab.tap("Cancel")
+      }
+      :reload => {
+        tab.reload()
+        if tab.is_visible("Roll in the paper") { tap_answer(tab, "Roll in the paper") }
+      }
+    }
+
+    wait(100ms)
+    expect_in_view(tab, glass)
+  }
+}

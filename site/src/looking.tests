@@ -98,9 +98,10 @@ pub fn expect_in_view(tab: BrowserTab, glass: Glass) {
 
   sheet = tab.bounding_box(css("#sheet"))
   expect sheet.width == 640.0 and sheet.height == 340.0
-  side = probe_on_sheet(tab).size.height
-  (x, y) = (F64((640 - side) / 2), F64((340 - side) / 2))
-  expect_shown(tab, glass, "#sheet", BoundingBox { x, y, width: F64(side), height: F64(side) })
+
+  // Any letter could come next, so this looks at the square of the largest, which holds the rest.
+  expect tab.is_visible(css("#sheet-size"))
+  expect_shown(tab, glass, "#sheet", BoundingBox { x: 180.0, y: 30.0, width: 280.0, height: 280.0 })
   expect tab.bounding_boxes(css(".key, .space-bar")) == keys
 }
 
