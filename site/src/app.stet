@@ -6,17 +6,18 @@ import ./friend
 import ./keys
 import ./player
 import ./result { Result }
+import ./screen
 import ./welcome { Welcome }
 
 // The player's answers are never thrown away without asking.
 claim before player.start_over() { dialog.confirm returned true }
 
 view Page() {
-  <main id="top" class="dark" on.keydown={hear_key(event)}>
+  <main id="top" class="dark {screen.layout.name}" on.keydown={hear_key(event)}>
     if player.stage != :welcome { <Masthead/> }
     match player.stage {
       :welcome => <Welcome/>
-      :warming_up | :naming => <Desk/>
+      :warming_up | :naming => <Desk is_interrupted={ask_to_start_over.running}/>
       :finished => <Result/>
     }
     <dialog.ConfirmDialog/>

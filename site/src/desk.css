@@ -8,7 +8,8 @@
   margin: 0 auto;
 }
 
-.typewriter { flex: 0 1 640px; min-width: 0; }
+/* It's never higher than the window, so it can be scrolled wholly into view. The paper gives way. */
+#typewriter { display: flex; flex: 0 1 640px; flex-direction: column; min-width: 0; max-height: 100svh; }
 
 .progress { display: flex; align-items: center; gap: 16px; margin-bottom: 12px; }
 .progress span { flex: none; font: 0.875rem var(--typed); color: var(--dim-chalk); }
@@ -17,3 +18,6 @@ progress::-webkit-progress-value { background: var(--brass); }
 progress::-moz-progress-bar { background: var(--brass); }
 
 aside { flex: 0 1 400px; margin-top: 28px; }
+
+:global(.snug) .progress { margin-bottom: 0; }
+:global(.snug) .progress span { font: 13px/20px var(--typed); }

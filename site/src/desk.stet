@@ -2,13 +2,22 @@
 import ./chart { Chart }
 import ./keys { Keys }
 import ./player
+import ./screen
 import ./sheet { CarbonSheet }
 
-pub view Desk() {
+pub view Desk(is_interrupted: Bool) {
   live answered = player.progress.answers.size
 
+  task keep_in_view {
+    run while not is_interrupted
+    restart on player.question, screen.window_size
+
+    await next_draw()
+    Window.scroll_into_view("typewriter")
+  }
+
   <div class="desk">
-    <section class="typewriter" aria-label="Name the letter">
+    <section id="typewriter" aria-label="Name the letter">
       <div class="progress">
         <span id="count">
           if player.stage == :warming_up {

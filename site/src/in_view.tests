@@ -1,4 +1,5 @@
 // Whoever is asked for a letter can see all of it, along with the keys.
+import random { Rng }
 import test_tabs { BrowserTab, css, wait }
 import ./helpers { answers_with_edges }
 import ./looking { Glass, answer, expect_in_view, open_on_phone, probe_on_sheet, tap_answer }
@@ -57,17 +58,14 @@ test "the next letter is in view after scrolling away and answering" {
   expect_in_view(tab, small_phone)
 }
 
-type Across = Int where 320 <= it <= 1400
-type Down = Int where 540 <= it <= 900
-type Distance = Int where -2000 <= it <= 2000
 type Reader = newcomer | returning | sharpening
+type Step = tap_key | scroll_and_type | resize | think_of_starting_over | scroll_and_reload
 
-type Step =
-  | tap_key
-  | scroll_and_type(Distance)
-  | resize(Across, Down)
-  | think_of_starting_over
-  | reload
+// Most of these are near the smallest, where there's least to spare.
+fn any_window(edit rng: Rng) -> Glass {
+  (across, down) = (rng.below(33), rng.below(20))
+  Glass { width: 320 + across * across, height: 540 + down * down }
+}
 
 fn begin(reader: Reader, glass: Glass) -> BrowserTab {
   (answered, button) = match reader {
@@ -81,32 +79,36 @@ fn begin(reader: Reader, glass: Glass) -> BrowserTab {
   tab
 }
 
-test "in any window, whatever the reader does, the letter is in view with the keys" (
-  reader: Reader,
-  width: Across,
-  height: Down,
-  steps: [Step; 4],
-) {
+fn scroll_anywhere(tab: BrowserTab, edit rng: Rng) {
+  tab.scroll_by(css(".keys"), 0.0, F64(rng.below(2000) - 1000))
+}
+
+// The cases come from seeds, since Chromium is too slow for the hundreds that parameters would get.
+test "in any window, whatever the reader does, the letter is in view with the keys" {
   set_time_limit(180s)
-  var glass = Glass { width, height }
+  reader = Reader.all[each(0..Reader.all.size)]
+  var rng = random.new(10 * each(0..4) + Int(reader)), glass = any_window(edit rng)
   tab = begin(reader, glass)
   expect_in_view(tab, glass)
+  var steps = Step.all[..] + Step.all[..] + [Step.resize, Step.resize]
+  rng.shuffle(edit steps)
   for step in steps {
     match step {
       :tap_key => tap_answer(tab, "K")
-      :scroll_and_type(distance) => {
-        tab.scroll_by(css(".keys"), 0.0, F64(distance))
+      :scroll_and_type => {
+        scroll_anywhere(tab, edit rng)
         answer(tab, "k")
       }
-      :resize(across, down) => {
-        glass = Glass { width: across, height: down }
-        tab.resize(across, down)
+      :resize => {
+        glass = any_window(edit rng)
+        tab.resize(glass.width, glass.height)
       }
       :think_of_starting_over => {
         tab.tap("Start over")
         tab.tap("Cancel")
       }
-      :reload => {
+      :scroll_and_reload => {
+        scroll_anywhere(tab, edit rng)
         tab.reload()
         if tab.is_visible("Roll in the paper") { tap_answer(tab, "Roll in the paper") }
       }

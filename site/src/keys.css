@@ -3,7 +3,7 @@
 .verdict { margin: 0; font: 1rem var(--typed); }
 .verdict.missed { color: #ffc2ae; }
 
-.letter-keys { display: grid; grid-template-columns: repeat(10, 54px); gap: 10px; }
+.letter-keys { --columns: 10; display: grid; grid-template-columns: repeat(var(--columns), 54px); gap: 10px; }
 
 .key, .space-bar {
   background: radial-gradient(circle at 50% 30%, #3a3a38, #141413 75%);
@@ -42,5 +42,17 @@
 @media (max-width: 680px) {
   .keys { gap: 12px; padding-top: 18px; }
   .verdict { font-size: 0.875rem; }
-  .letter-keys { grid-template-columns: repeat(5, 50px); }
+  .letter-keys { --columns: 5; grid-template-columns: repeat(var(--columns), 50px); }
 }
+
+/* These are in pixels, and nothing wraps, since the letter needs all the rest of the window. */
+:global(.snug) .keys {
+  --key: clamp(40px, 8.2svh, 50px);
+  --between: clamp(4px, 5svh - 20px, 10px);
+  gap: var(--between);
+  padding: calc(var(--between) + 4px) 0 var(--between);
+}
+
+:global(.snug) .verdict { font: min(14px, 4vw)/16px var(--typed); white-space: nowrap; }
+:global(.snug) .letter-keys { grid-template-columns: repeat(var(--columns), var(--key)); gap: var(--between) 8px; }
+:global(.snug) .space-bar { max-width: 280px; min-height: calc(var(--key) - 4px); margin-top: 2px; padding: 0; font-size: 14px; }

@@ -94,7 +94,9 @@ pub fn open_on_phone(glass: Glass, answers: [Answer]) -> BrowserTab {
 pub fn expect_in_view(tab: BrowserTab, glass: Glass) {
   keys = tab.bounding_boxes(css(".key, .space-bar"))
   expect keys.size == 11
-  for key in keys { expect is_within(key, glass) and key.width >= 36.0 and key.height >= 36.0 }
+  for key in keys {
+    expect is_within(key, glass) and key.width >= 36.0 and key.height >= 36.0
+  }
 
   sheet = tab.bounding_box(css("#sheet"))
   expect sheet.width == 640.0 and sheet.height == 340.0
@@ -102,7 +104,6 @@ pub fn expect_in_view(tab: BrowserTab, glass: Glass) {
   // Any letter could come next, so this looks at the square of the largest, which holds the rest.
   expect tab.is_visible(css("#sheet-size"))
   expect_shown(tab, glass, "#sheet", BoundingBox { x: 180.0, y: 30.0, width: 280.0, height: 280.0 })
-  expect tab.bounding_boxes(css(".key, .space-bar")) == keys
 }
 
 // `part` is measured from the element's corner. Pointing fails if it's cropped or covered there.

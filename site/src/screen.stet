@@ -1,21 +1,29 @@
 // What the page knows about the screen that it's on.
 import browser
+import ./room
 import ./typesetting { Width }
 
 // How many of the screen's pixels there are across one CSS pixel.
 pub var pixel_ratio = window.device_pixel_ratio
 
-var window_width = measure_width()
+pub var window_size = measure_window()
 
-pub live poster_width = Width(@window_width.clamp(typesetting.narrowest, typesetting.widest))
+pub live layout = room.layout(@window_size.1)
+pub live poster_width = Width(@window_size.0.clamp(typesetting.narrowest, typesetting.widest))
 
-// This leaves out the scroll bar, which style.css always makes room for.
-fn measure_width() -> Int { document.document_element.client_width }
+// This leaves out the scroll bar, which style.css always makes room for. It also stays the same
+// when a phone's bars slide away, so that scrolling isn't taken for a change of window.
+fn measure_window() -> (Int, Int) {
+  (document.document_element.client_width, document.document_element.client_height)
+}
 
-task follow_width {
+// After a reload, the browser would scroll back to where it was, and away from the letter.
+task forget_scrolling { window.history.scroll_restoration = :manual }
+
+task follow_window {
   loop {
     await Window.wait_for(["resize"])
-    @window_width = measure_width()
+    @window_size = measure_window()
     @pixel_ratio = window.device_pixel_ratio
   }
 }

@@ -1,17 +1,18 @@
 // The sheet of paper with the letter to be named.
 import browser
+import page
 import ./press { Press }
 import ./reading { Question }
 import ./screen
 
-// The canvas is always this size. A narrow window crops its sides, since scaling it would change
-// the size of the letter.
+// The canvas is always this size. A small window crops it, since scaling it would change the size
+// of the letter.
 const width = 640
 const height = 340
 
 pub view CarbonSheet(question: Question?) {
   task paint {
-    restart on question, screen.pixel_ratio
+    restart on question, screen.pixel_ratio, screen.window_size
 
     await next_draw()
     canvas = document.element("canvas#sheet")
@@ -26,30 +27,38 @@ pub view CarbonSheet(question: Question?) {
         <span id="sheet-size">{asked.probe.size.label}</span>
       }
     </p>
-    <canvas
-      id="sheet"
-      role="img"
-      aria-label="A carbon copy of one letter"
-      style.width="{width}px"
-      style.height="{height}px"
-    ></canvas>
+    <div id="crop">
+      <canvas
+        id="sheet"
+        role="img"
+        aria-label="A carbon copy of one letter"
+        style.width="{width}px"
+        style.height="{height}px"
+      ></canvas>
+    </div>
   </div>
 }
 
 fn type_in_middle(loaded: Press, question: Question) {
   side = question.probe.size.height
   loaded.strike(question, (width - side) / 2, (height - side) / 2)
-  mark_corners(loaded.pen, F64(side) / 2.0 + 18.0)
+  shown = page.rect("#crop") else return
+  mark_corners(loaded.pen, reach(side, shown.width), reach(side, shown.height))
+}
+
+// How far the marks are from the letter's middle. They close in on it sooner than be cropped.
+fn reach(side: Int, shown: F64) -> F64 {
+  F64(side) / 2.0 + ((shown - F64(side)) / 2.0 - 2.0).clamp(1.0, 18.0)
 }
 
 // Four crop marks show where the letter is and how large, even when it can't be seen.
-fn mark_corners(pen: CanvasRenderingContext2D, reach: F64) {
+fn mark_corners(pen: CanvasRenderingContext2D, sideways: F64, upward: F64) {
   pen.stroke_style = press.red_pencil
   pen.global_alpha = 0.55
   pen.begin_path()
   for (across, down) in [(-1.0, -1.0), (1.0, -1.0), (-1.0, 1.0), (1.0, 1.0)] {
-    x = (F64(width) / 2.0 + across * reach).floor() + 0.5
-    y = (F64(height) / 2.0 + down * reach).floor() + 0.5
+    x = (F64(width) / 2.0 + across * sideways).floor() + 0.5
+    y = (F64(height) / 2.0 + down * upward).floor() + 0.5
     pen.move_to(x - across * 8.0, y)
     pen.line_to(x, y)
     pen.line_to(x, y - down * 8.0)
