@@ -58,6 +58,20 @@ test "the next letter is in view after scrolling away and answering" {
   expect_in_view(tab, small_phone)
 }
 
+test "on a small phone, each of a friend's letters is in view with its arrow and the keys" {
+  set_time_limit(120s)
+  glass = each(Glass { width: 320, height: 540 }, small_phone)
+  tab = open_on_phone(glass, forty_answers())
+  tap_answer(tab, "Let a friend try")
+  expect tab.bounding_box(css("#pointer")).height == 280.0
+  while tab.is_visible(css("#pointer")) {
+    expect_in_view(tab, glass)
+    tap_answer(tab, "K")
+  }
+
+  expect tab.has_text(css("#summary"), "Your friend named")
+}
+
 type Reader = newcomer | returning | sharpening
 type Step = tap_key | scroll_and_type | resize | think_of_starting_over | scroll_and_reload
 

@@ -98,10 +98,25 @@ pub fn expect_in_view(tab: BrowserTab, glass: Glass) {
     expect is_within(key, glass) and key.width >= 36.0 and key.height >= 36.0
   }
 
+  if tab.is_visible(css("#poster")) {
+    expect_poster_letter_shown(tab, glass)
+  } else {
+    expect_sheet_letter_shown(tab, glass)
+  }
+}
+
+// The arrow takes the 20 pixels below the letter.
+fn expect_poster_letter_shown(tab: BrowserTab, glass: Glass) {
+  letter = tab.bounding_box(css("#pointer"))
+  with_arrow = BoundingBox { ..letter, height: letter.height + 20.0 }
+  expect is_within(with_arrow, glass) and not with_arrow.overlaps(tab.bounding_box(css(".dock")))
+  expect_shown(tab, glass, "#pointer", BoundingBox { ..letter, x: 0.0, y: 0.0 })
+}
+
+// Any letter could come next, so this looks at the square of the largest, which holds the rest.
+fn expect_sheet_letter_shown(tab: BrowserTab, glass: Glass) {
   sheet = tab.bounding_box(css("#sheet"))
   expect sheet.width == 640.0 and sheet.height == 340.0
-
-  // Any letter could come next, so this looks at the square of the largest, which holds the rest.
   expect tab.is_visible(css("#sheet-size"))
   expect_shown(tab, glass, "#sheet", BoundingBox { x: 180.0, y: 30.0, width: 280.0, height: 280.0 })
 }
