@@ -72,7 +72,7 @@ test "on a small phone, each of a friend's letters is in view with its arrow and
   expect tab.has_text(css("#summary"), "Your friend named")
 }
 
-type Reader = newcomer | returning | sharpening
+type Reader = newcomer | returning | sharpening | friend
 type Step = tap_key | scroll_and_type | resize | think_of_starting_over | scroll_and_reload
 
 // Most of these are near the smallest, where there's least to spare.
@@ -86,6 +86,7 @@ fn begin(reader: Reader, glass: Glass) -> BrowserTab {
     :newcomer => (0, some("Roll in the paper"))
     :returning => (1, none)
     :sharpening => (40, some("Sharpen it with 10 more letters"))
+    :friend => (40, some("Let a friend try"))
   }
 
   tab = open_on_phone(glass, forty_answers()[..answered])
@@ -124,7 +125,9 @@ test "in any window, whatever the reader does, the letter is in view with the ke
       :scroll_and_reload => {
         scroll_anywhere(tab, edit rng)
         tab.reload()
-        if tab.is_visible("Roll in the paper") { tap_answer(tab, "Roll in the paper") }
+        for label in ["Roll in the paper", "Let a friend try"] {
+          if tab.is_visible(label) { tap_answer(tab, label) }
+        }
       }
     }
 
