@@ -52,9 +52,6 @@ canvas { display: block; flex: none; max-width: none; image-rendering: pixelated
 .note h2 { margin: 0 0 14px; font-size: 1.0625rem; color: var(--carbon); }
 .note p { margin: 14px 0 0; font-size: 0.9375rem; line-height: 1.45; }
 
-/* A letter that the friend is asked for has to be scrolled clear of their keys. */
-html:has(.dock) { scroll-padding: 40px 0 260px; }
-
 button.brass { border-color: var(--brass); background: var(--brass); color: #20190a; font-weight: bold; }
 button.brass:hover { background: #f3d695; }
 button.outlined { border: 1px solid rgb(255 255 255 / 0.35); background: none; color: var(--chalk); }

@@ -18,7 +18,7 @@ view Page() {
     match player.stage {
       :welcome => <Welcome/>
       :warming_up | :naming => <Desk is_interrupted={ask_to_start_over.running}/>
-      :finished => <Result/>
+      :finished => <Result is_interrupted={ask_to_start_over.running}/>
     }
     <dialog.ConfirmDialog/>
     <toasts.ToastList/>

@@ -10,6 +10,7 @@
 
 /* It's never higher than the window, so it can be scrolled wholly into view. The paper gives way. */
 #typewriter { display: flex; flex: 0 1 640px; flex-direction: column; min-width: 0; max-height: 100svh; }
+:global(.roomy) #typewriter { padding-bottom: 8px; }
 
 .progress { display: flex; align-items: center; gap: 16px; margin-bottom: 12px; }
 .progress span { flex: none; font: 0.875rem var(--typed); color: var(--dim-chalk); }

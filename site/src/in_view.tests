@@ -73,7 +73,14 @@ test "on a small phone, each of a friend's letters is in view with its arrow and
 }
 
 type Reader = newcomer | returning | sharpening | friend
-type Step = tap_key | scroll_and_type | resize | think_of_starting_over | scroll_and_reload
+
+type Step =
+  | tap_key
+  | stray_key
+  | scroll_and_type
+  | resize
+  | think_of_starting_over
+  | scroll_and_reload
 
 // Most of these are near the smallest, where there's least to spare.
 fn any_window(edit rng: Rng) -> Glass {
@@ -110,6 +117,7 @@ test "in any window, whatever the reader does, the letter is in view with the ke
   for step in steps {
     match step {
       :tap_key => tap_answer(tab, "K")
+      :stray_key => tab.press("g")
       :scroll_and_type => {
         scroll_anywhere(tab, edit rng)
         answer(tab, "k")

@@ -1,6 +1,7 @@
 .keys { display: grid; justify-items: center; gap: 14px; padding-top: 24px; }
 
-.verdict { margin: 0; font: 1rem var(--typed); }
+/* It keeps to one line, so that a long hint can't push the keys off the screen or over the letter. */
+.verdict { margin: 0; font: 1rem var(--typed); white-space: nowrap; }
 .verdict.missed { color: #ffc2ae; }
 
 .letter-keys { --columns: 10; display: grid; grid-template-columns: repeat(var(--columns), 54px); gap: 10px; }
@@ -41,11 +42,11 @@
 
 @media (max-width: 680px) {
   .keys { gap: 12px; padding-top: 18px; }
-  .verdict { font-size: 0.875rem; }
+  .verdict { font-size: min(0.875rem, 4vw); }
   .letter-keys { --columns: 5; grid-template-columns: repeat(var(--columns), 50px); }
 }
 
-/* These are in pixels, and nothing wraps, since the letter needs all the rest of the window. */
+/* These are in pixels, since the letter needs all the rest of the window. */
 :global(.snug) .keys {
   --key: clamp(40px, 8.2svh, 50px);
   --between: clamp(4px, 5svh - 20px, 10px);
@@ -53,6 +54,6 @@
   padding: calc(var(--between) + 4px) 0 var(--between);
 }
 
-:global(.snug) .verdict { font: min(14px, 4vw)/16px var(--typed); white-space: nowrap; }
+:global(.snug) .verdict { font: min(14px, 4vw)/16px var(--typed); }
 :global(.snug) .letter-keys { grid-template-columns: repeat(var(--columns), var(--key)); gap: var(--between) 8px; }
 :global(.snug) .space-bar { max-width: 280px; min-height: calc(var(--key) - 4px); margin-top: 2px; padding: 0; font-size: 14px; }

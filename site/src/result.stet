@@ -9,7 +9,7 @@ import ./report { Report }
 import ./sitting
 import ./wall { PinnedPoster }
 
-pub view Result() {
+pub view Result(is_interrupted: Bool) {
   <div class="outcome">
     if friend.is_reading {
       <h2>"Your turn, friend"</h2>
@@ -19,7 +19,7 @@ pub view Result() {
       <Actions/>
     }
   </div>
-  <PinnedPoster title={poster.title(player.progress.name)}/>
+  <PinnedPoster title={poster.title(player.progress.name)} is_interrupted={is_interrupted}/>
   if not friend.is_reading { <Report/> }
 }
 

@@ -20,7 +20,7 @@
 }
 
 /* The pointer is the letter's own square. What shows is a rule and an arrow below it. */
-#pointer { position: absolute; scroll-margin: 40px 20px; }
+#pointer { position: absolute; }
 #pointer.waiting { opacity: 0; }
 #pointer::before, #pointer::after { content: ""; position: absolute; background: var(--red-pencil); }
 #pointer::before { inset: calc(100% + 7px) -1px auto; height: 1px; }
@@ -49,3 +49,6 @@
   .dock { padding: 12px; }
   #count, .dock > button { top: 0; }
 }
+
+:global(.snug) .dock { padding: 16px 0 0; }
+:global(.snug) #count, :global(.snug) .dock > button { top: 0; min-height: 24px; font-size: 13px; line-height: 24px; padding-block: 0; }

@@ -1,14 +1,16 @@
 // The poster, pinned up at its true size.
 import browser
+import page
 import widgets/toasts
 import ./friend
 import ./keys { Keys }
 import ./poster { Piece }
 import ./press
 import ./printing
+import ./room
 import ./screen
 
-pub view PinnedPoster(title: Text) {
+pub view PinnedPoster(title: Text, is_interrupted: Bool) {
   task paint {
     restart on friend.shown_poster, friend.is_reading, friend.finished_turn, screen.pixel_ratio
 
@@ -31,6 +33,14 @@ pub view PinnedPoster(title: Text) {
     await next_draw()
     pen = press.pen_of(document.element("canvas#poster")) else return
     printing.write_title(pen, friend.shown_poster, title)
+  }
+
+  task keep_in_view {
+    run while friend.is_reading and not is_interrupted
+    restart on friend.asked, friend.is_pausing, screen.window_size
+
+    await next_draw()
+    show_pointer()
   }
 
   <div class="wall">
@@ -58,14 +68,19 @@ pub fn save_picture() {
   }
 }
 
+// The arrow and its rule take this much below the letter, as wall.css draws them.
+const arrow_height = 20.0
+
+// Scrolls the letter and its arrow into the part of the window that the keys leave free.
+fn show_pointer() {
+  (some(letter), some(dock)) = (page.rect("#pointer"), page.rect(".dock")) else return
+  wall = document.element(".wall")
+  free_height = F64(screen.window_size.1) - dock.height
+  wall.scroll_by(room.scroll_to_show(letter.x, letter.width, F64(wall.client_width)), 0)
+  window.scroll_by(0, room.scroll_to_show(letter.y, letter.height + arrow_height, free_height))
+}
+
 view Pointer(piece: Piece) {
-  task follow {
-    restart on piece
-
-    await next_draw()
-    Window.scroll_into_view("pointer")
-  }
-
   side = piece.question.probe.size.height
 
   <div
