@@ -1,8 +1,10 @@
 // Whoever is asked for a letter can see all of it, along with the keys.
 import random { Rng }
-import test_tabs { BrowserTab, css, wait }
+import test_tabs { BrowserTab, css, role, wait }
 import ./helpers { answers_with_edges }
-import ./looking { Glass, answer, expect_in_view, open_on_phone, probe_on_sheet, tap_answer }
+import ./looking {
+  Glass, answer, expect_in_view, letter_on_sheet, open_on_phone, probe_on_sheet, tap_answer,
+}
 import ./reading { Answer }
 
 with test_tabs
@@ -99,6 +101,66 @@ fn begin(reader: Reader, glass: Glass) -> BrowserTab {
   tab = open_on_phone(glass, forty_answers()[..answered])
   if button is some(label) { tap_answer(tab, label) }
   tab
+}
+
+const more_room = "Turn your phone upright or enlarge the window, to make room for the letters."
+
+// Fails unless the page asks for more room, and takes no answer.
+fn expect_waiting(tab: BrowserTab, glass: Glass) {
+  saved = tab.stored(:local, "sitting")
+  for key in ["k", "space", "enter"] { answer(tab, key) }
+
+  expect tab.texts(role(:alert)) == [more_room]
+  expect looking.is_within(tab.bounding_box(role(:alert)), glass)
+  expect not tab.is_visible(css(".key, .space-bar"))
+  expect tab.stored(:local, "sitting") == saved
+}
+
+fn resize(tab: BrowserTab, glass: Glass) {
+  tab.resize(glass.width, glass.height)
+  wait(100ms)
+}
+
+const phone = Glass { width: 390, height: 664 }
+const too_low = Glass { width: 844, height: 260 }
+
+test "the player's letter waits for more room, and is then the same one" {
+  tab = open_on_phone(phone, forty_answers()[..4])
+  (probe, letter) = (probe_on_sheet(tab), letter_on_sheet(tab))
+  resize(tab, too_low)
+  expect_waiting(tab, too_low)
+  resize(tab, phone)
+  expect count(tab) == "Letter 5 of 40"
+  expect probe_on_sheet(tab) == probe and letter_on_sheet(tab) == letter
+  expect_in_view(tab, phone)
+  answer(tab, "k")
+  expect count(tab) == "Letter 6 of 40"
+}
+
+test "a friend's try waits for more room, and goes on from the same letter" {
+  tab = begin(:friend, phone)
+  for _ in 0..4 { tap_answer(tab, "K") }
+
+  asked = tab.name_of(css("#pointer"))
+  resize(tab, too_low)
+  expect_waiting(tab, too_low)
+  resize(tab, phone)
+  expect count(tab).starts_with("Letter 5 of") and tab.name_of(css("#pointer")) == asked
+  expect_in_view(tab, phone)
+  answer(tab, "k")
+  expect count(tab).starts_with("Letter 6 of")
+}
+
+test "on a phone that's on its side, every letter is in view with the keys" {
+  set_time_limit(120s)
+  glass = Glass { width: 844, height: 340 }
+  tab = begin(each(Reader.sharpening, Reader.friend), glass)
+  while tab.is_visible(css(".keys")) {
+    expect_in_view(tab, glass)
+    tap_answer(tab, "K")
+  }
+
+  expect tab.is_visible(css("#summary"))
 }
 
 fn scroll_anywhere(tab: BrowserTab, edit rng: Rng) {

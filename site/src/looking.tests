@@ -132,7 +132,7 @@ fn expect_shown(tab: BrowserTab, glass: Glass, element: Str, part: BoundingBox) 
   expect tab.bounding_box(css(element)) == whole
 }
 
-fn is_within(box: BoundingBox, glass: Glass) -> Bool {
+pub fn is_within(box: BoundingBox, glass: Glass) -> Bool {
   box.x >= 0.0
     and box.y >= 0.0
     and box.x + box.width <= F64(glass.width)
