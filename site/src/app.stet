@@ -12,6 +12,10 @@ import ./welcome { Welcome }
 // The player's answers are never thrown away without asking.
 claim before player.start_over() { dialog.confirm returned true }
 
+// No answer is taken, by any tap or key, while the window is too small.
+claim before player.name_letter(_) { screen.has_room() returned true }
+claim before friend.name_letter(_) { screen.has_room() returned true }
+
 view Page() {
   <main id="top" class="dark {screen.layout.name}" on.keydown={hear_key(event)}>
     if player.stage != :welcome { <Masthead/> }

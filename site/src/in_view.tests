@@ -81,13 +81,20 @@ type Step =
   | stray_key
   | scroll_and_type
   | resize
+  | shrink_and_restore
   | think_of_starting_over
   | scroll_and_reload
 
-// Most of these are near the smallest, where there's least to spare.
+// These are the limits that README.md gives.
+fn is_large_enough(glass: Glass) -> Bool {
+  (glass.width >= 280 and glass.height >= 480) or (glass.width >= 480 and glass.height >= 304)
+}
+
+// Most of these are near a limit, where there's least to spare.
 fn any_window(edit rng: Rng) -> Glass {
+  (width, height) = [(280, 480), (320, 540), (480, 304)][rng.below(3)]
   (across, down) = (rng.below(33), rng.below(20))
-  Glass { width: 320 + across * across, height: 540 + down * down }
+  Glass { width: width + across * across, height: height + down * down }
 }
 
 fn begin(reader: Reader, glass: Glass) -> BrowserTab {
@@ -163,6 +170,22 @@ test "on a phone that's on its side, every letter is in view with the keys" {
   expect tab.is_visible(css("#summary"))
 }
 
+test "on each side of every limit, either the largest letter fits or the page waits" {
+  set_time_limit(180s)
+  first = each(phone, Glass { width: 1280, height: 800 })
+  tab = begin(each(Reader.returning, Reader.friend), first)
+  before = count(tab)
+  for width in [279, 280, 361, 479, 480, 680, 681, 1400] {
+    for height in [303, 304, 479, 480, 639, 640] {
+      glass = Glass { width, height }
+      resize(tab, glass)
+      if is_large_enough(glass) { expect_in_view(tab, glass) } else { expect_waiting(tab, glass) }
+    }
+  }
+
+  expect count(tab) == before
+}
+
 fn scroll_anywhere(tab: BrowserTab, edit rng: Rng) {
   tab.scroll_by(css(".keys"), 0.0, F64(rng.below(2000) - 1000))
 }
@@ -187,6 +210,14 @@ test "in any window, whatever the reader does, the letter is in view with the ke
       :resize => {
         glass = any_window(edit rng)
         tab.resize(glass.width, glass.height)
+      }
+      :shrink_and_restore => {
+        before = count(tab)
+        small = Glass { width: 200 + rng.below(280), height: 200 + rng.below(280) }
+        resize(tab, small)
+        expect_waiting(tab, small)
+        resize(tab, glass)
+        expect count(tab) == before
       }
       :think_of_starting_over => {
         tab.tap("Start over")

@@ -1,10 +1,27 @@
 // How a letter and its keys share the window. The styles go by the layout's name.
 
-// A snug layout has smaller keys, and less paper around the letter.
-pub type Layout = roomy | snug
+import ./sizes { TypeSize }
 
-pub fn layout(height: Int) -> Layout {
-  if height >= 640 { :roomy } else { :snug }
+// The arrow under a friend's letter takes this much more, as wall.css draws it.
+pub const arrow_height = 20
+
+// A snug layout has smaller keys, and less paper around the letter. A sideways one has those keys
+// beside the letter.
+pub type Layout = roomy | snug | sideways | too_small
+
+// The limits are what the styles need for the largest letter, and for keys that a finger can hit.
+pub fn layout(width: Int, height: Int) -> Layout {
+  // A small phone that's held upright is never asked for more room, even with a scroll bar.
+  claim if width >= 300 and height >= 540 { result != :too_small }
+
+  // No letter is asked for in a window that's smaller than the largest.
+  claim if result != :too_small {
+    width >= TypeSize.billboard.height and height >= TypeSize.billboard.height + arrow_height
+  }
+
+  if width >= 280 and height >= 640 { return :roomy }
+  if width >= 280 and height >= 480 { return :snug }
+  if width >= 480 and height >= 304 { :sideways } else { :too_small }
 }
 
 // How far to scroll along one direction to show something, which begins at `start` from the edge

@@ -68,16 +68,13 @@ pub fn save_picture() {
   }
 }
 
-// The arrow and its rule take this much below the letter, as wall.css draws them.
-const arrow_height = 20.0
-
 // Scrolls the letter and its arrow into the part of the window that the keys leave free.
 fn show_pointer() {
   (some(letter), some(dock)) = (page.rect("#pointer"), page.rect(".dock")) else return
   wall = document.element(".wall")
   free_height = F64(screen.window_size.1) - dock.height
   wall.scroll_by(room.scroll_to_show(letter.x, letter.width, F64(wall.client_width)), 0)
-  window.scroll_by(0, room.scroll_to_show(letter.y, letter.height + arrow_height, free_height))
+  window.scroll_by(0, room.scroll_to_show(letter.y, letter.height + F64(room.arrow_height), free_height))
 }
 
 view Pointer(piece: Piece) {
