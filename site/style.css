@@ -52,6 +52,14 @@ canvas { display: block; flex: none; max-width: none; image-rendering: pixelated
 .note h2 { margin: 0 0 14px; font-size: 1.0625rem; color: var(--carbon); }
 .note p { margin: 14px 0 0; font-size: 0.9375rem; line-height: 1.45; }
 
+/* In a low window the keys go beside the letter, in a column of this width. */
+main.sideways { --keys-width: clamp(180px, 100vw - 320px, 320px); }
+main.sideways:has(.dock) { padding-right: calc(var(--keys-width) + 12px); }
+
+.more-room { display: grid; justify-items: center; gap: 8px; text-align: center; }
+.more-room p { max-width: 30rem; margin: 0; }
+.more-room [role="alert"] { font: bold 1rem/1.3 var(--typed); color: var(--brass); }
+
 button.brass { border-color: var(--brass); background: var(--brass); color: #20190a; font-weight: bold; }
 button.brass:hover { background: #f3d695; }
 button.outlined { border: 1px solid rgb(255 255 255 / 0.35); background: none; color: var(--chalk); }

@@ -1,6 +1,7 @@
 import icons { Icon }
 import widgets/dialog
 import widgets/toasts
+import ./asking
 import ./desk { Desk }
 import ./friend
 import ./keys
@@ -20,6 +21,7 @@ view Page() {
   <main id="top" class="dark {screen.layout.name}" on.keydown={hear_key(event)}>
     if player.stage != :welcome { <Masthead/> }
     match player.stage {
+      _ if asking.needs_room => <MoreRoom/>
       :welcome => <Welcome/>
       :warming_up | :naming => <Desk is_interrupted={ask_to_start_over.running}/>
       :finished => <Result is_interrupted={ask_to_start_over.running}/>
@@ -40,6 +42,14 @@ view Masthead() {
   </header>
 }
 
+view MoreRoom() {
+  <div class="more-room">
+    <p role="alert">"Turn your phone upright or enlarge the window, to make room for the letters."</p>
+    <p>"You’ll go on from the same place."</p>
+    if friend.is_reading { <button class="outlined" on.click={friend.stop()}>"Stop"</button> }
+  </div>
+}
+
 action ask_to_start_over() {
   skip if running
 
@@ -55,7 +65,7 @@ action ask_to_start_over() {
 }
 
 fn hear_key(event: KeyEvent) {
-  if not (player.stage is :warming_up | :naming or friend.is_reading) { return }
+  if not asking.is_on { return }
   letter = keys.hear(event) else return
-  if friend.is_reading { friend.name_letter(letter) } else { player.name_letter(letter) }
+  asking.name_letter(letter)
 }

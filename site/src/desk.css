@@ -20,5 +20,18 @@ progress::-moz-progress-bar { background: var(--brass); }
 
 aside { flex: 0 1 400px; margin-top: 28px; }
 
-:global(.snug) .progress { margin-bottom: 0; }
-:global(.snug) .progress span { font: 13px/20px var(--typed); }
+:global(:is(.snug, .sideways)) .progress { margin-bottom: 0; }
+:global(:is(.snug, .sideways)) .progress span { font: 13px/20px var(--typed); }
+
+:global(.sideways) #typewriter {
+  display: grid;
+  flex-basis: calc(640px + var(--keys-width));
+  grid-template: auto minmax(0, 1fr) / minmax(0, 1fr) var(--keys-width);
+  align-items: center;
+  height: min(100svh, 356px);
+  margin-inline: -12px;
+}
+
+:global(.sideways) .progress { grid-area: 1 / 2; gap: 8px; padding: 4px 8px 0; }
+:global(.sideways) .progress span { flex: initial; line-height: 16px; }
+:global(.sideways) .progress progress { min-width: 0; }

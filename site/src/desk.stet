@@ -1,4 +1,5 @@
 // The screen on which the player names letters.
+import ./asking
 import ./chart { Chart }
 import ./keys { Keys }
 import ./player
@@ -32,7 +33,7 @@ pub view Desk(is_interrupted: Bool) {
       <Keys
         prompt="Type or tap the marked letter."
         last_answer={player.last_answer}
-        on.name={player.name_letter(value)}
+        on.name={asking.name_letter(value)}
       />
     </section>
     <aside class="note light">

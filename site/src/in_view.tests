@@ -173,7 +173,7 @@ test "on a phone that's on its side, every letter is in view with the keys" {
 test "on each side of every limit, either the largest letter fits or the page waits" {
   set_time_limit(180s)
   first = each(phone, Glass { width: 1280, height: 800 })
-  tab = begin(each(Reader.returning, Reader.friend), first)
+  tab = begin(each(Reader.newcomer, Reader.friend), first)
   before = count(tab)
   for width in [279, 280, 361, 479, 480, 680, 681, 1400] {
     for height in [303, 304, 479, 480, 639, 640] {

@@ -43,17 +43,29 @@
 @media (max-width: 680px) {
   .keys { gap: 12px; padding-top: 18px; }
   .verdict { font-size: min(0.875rem, 4vw); }
-  .letter-keys { --columns: 5; grid-template-columns: repeat(var(--columns), 50px); }
+  .letter-keys { --columns: 5; grid-template-columns: repeat(var(--columns), min(50px, 15vw)); }
 }
 
 /* These are in pixels, since the letter needs all the rest of the window. */
-:global(.snug) .keys {
-  --key: clamp(40px, 8.2svh, 50px);
+:global(:is(.snug, .sideways)) .keys {
+  --key: clamp(40px, min(8.2svh, 15vw), 50px);
   --between: clamp(4px, 5svh - 20px, 10px);
   gap: var(--between);
   padding: calc(var(--between) + 4px) 0 var(--between);
 }
 
-:global(.snug) .verdict { font: min(14px, 4vw)/16px var(--typed); }
-:global(.snug) .letter-keys { grid-template-columns: repeat(var(--columns), var(--key)); gap: var(--between) 8px; }
-:global(.snug) .space-bar { max-width: 280px; min-height: calc(var(--key) - 4px); margin-top: 2px; padding: 0; font-size: 14px; }
+:global(:is(.snug, .sideways)) .verdict { font: min(14px, 4vw)/16px var(--typed); }
+:global(:is(.snug, .sideways)) .letter-keys { grid-template-columns: repeat(var(--columns), var(--key)); gap: var(--between) 8px; }
+:global(:is(.snug, .sideways)) .space-bar { max-width: 280px; min-height: calc(var(--key) - 4px); margin-top: 2px; padding: 0; font-size: 14px; }
+
+/* Beside the letter there's height to spare, but a narrow column has fewer than five keys to a row. */
+:global(.sideways) .keys {
+  --key: clamp(40px, (var(--keys-width) - 60px) / 5, 50px);
+  --between: clamp(4px, (var(--keys-width) - 150px) / 12, 10px);
+  padding-inline: 8px;
+}
+
+:global(.sideways) .verdict { display: grid; align-items: center; height: 32px; font-size: 13px; white-space: normal; text-align: center; }
+:global(.sideways) .letter-keys { display: flex; flex-wrap: wrap; justify-content: center; max-width: calc(5 * var(--key) + 32px); }
+:global(.sideways) .key { width: var(--key); }
+:global(.sideways) .space-bar { font-size: 13px; line-height: 16px; white-space: normal; }

@@ -110,7 +110,7 @@ fn expect_poster_letter_shown(tab: BrowserTab, glass: Glass) {
   letter = tab.bounding_box(css("#pointer"))
   with_arrow = BoundingBox { ..letter, height: letter.height + 20.0 }
   expect is_within(with_arrow, glass) and not with_arrow.overlaps(tab.bounding_box(css(".dock")))
-  expect_shown(tab, glass, "#pointer", BoundingBox { ..letter, x: 0.0, y: 0.0 })
+  expect_shown(tab, glass, "#pointer", letter)
 }
 
 // Any letter could come next, so this looks at the square of the largest, which holds the rest.
@@ -118,15 +118,17 @@ fn expect_sheet_letter_shown(tab: BrowserTab, glass: Glass) {
   sheet = tab.bounding_box(css("#sheet"))
   expect sheet.width == 640.0 and sheet.height == 340.0
   expect tab.is_visible(css("#sheet-size"))
-  expect_shown(tab, glass, "#sheet", BoundingBox { x: 180.0, y: 30.0, width: 280.0, height: 280.0 })
+  letter = BoundingBox { x: sheet.x + 180.0, y: sheet.y + 30.0, width: 280.0, height: 280.0 }
+  expect_shown(tab, glass, "#crop", letter)
 }
 
-// `part` is measured from the element's corner. Pointing fails if it's cropped or covered there.
+// Pointing at a corner of this part of the element fails if it's cropped or covered there.
 fn expect_shown(tab: BrowserTab, glass: Glass, element: Str, part: BoundingBox) {
   whole = tab.bounding_box(css(element))
-  expect is_within(BoundingBox { ..part, x: whole.x + part.x, y: whole.y + part.y }, glass)
-  tab.point_at(css(element), part.x + 0.5, part.y + 0.5)
-  tab.point_at(css(element), part.x + part.width - 1.0, part.y + part.height - 1.0)
+  expect is_within(part, glass)
+  (left, top) = (part.x - whole.x, part.y - whole.y)
+  tab.point_at(css(element), left + 0.5, top + 0.5)
+  tab.point_at(css(element), left + part.width - 1.0, top + part.height - 1.0)
 
   // It would also scroll, if it had to.
   expect tab.bounding_box(css(element)) == whole

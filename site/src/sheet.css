@@ -24,7 +24,9 @@
   color: #6d6655;
 }
 
-:global(.snug) .sheet-heading { height: 16px; font-size: 12px; }
+:global(:is(.snug, .sideways)) .sheet-heading { height: 16px; font-size: 12px; }
+
+:global(.sideways) .sheet { grid-area: 1 / 1 / 3; height: 100%; box-shadow: var(--lifted); }
 
 @media (max-width: 360px) {
   .sheet { margin-inline: -12px; }

@@ -50,5 +50,17 @@
   #count, .dock > button { top: 0; }
 }
 
-:global(.snug) .dock { padding: 16px 0 0; }
-:global(.snug) #count, :global(.snug) .dock > button { top: 0; min-height: 24px; font-size: 13px; line-height: 24px; padding-block: 0; }
+:global(:is(.snug, .sideways)) .dock { padding: 16px 0 0; }
+:global(:is(.snug, .sideways)) #count, :global(:is(.snug, .sideways)) .dock > button { top: 0; min-height: 24px; font-size: 13px; line-height: 24px; padding-block: 0; }
+
+/* style.css keeps this column free. */
+:global(.sideways) .dock {
+  position: fixed;
+  inset: 0 0 0 auto;
+  display: grid;
+  align-content: center;
+  width: var(--keys-width);
+  margin: 0;
+}
+
+:global(.sideways) #count { left: 8px; }

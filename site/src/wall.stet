@@ -2,6 +2,7 @@
 import browser
 import page
 import widgets/toasts
+import ./asking
 import ./friend
 import ./keys { Keys }
 import ./poster { Piece }
@@ -72,7 +73,7 @@ pub fn save_picture() {
 fn show_pointer() {
   (some(letter), some(dock)) = (page.rect("#pointer"), page.rect(".dock")) else return
   wall = document.element(".wall")
-  free_height = F64(screen.window_size.1) - dock.height
+  free_height = F64(screen.window_size.1) - if screen.layout == :sideways { 0.0 } else { dock.height }
   wall.scroll_by(room.scroll_to_show(letter.x, letter.width, F64(wall.client_width)), 0)
   window.scroll_by(0, room.scroll_to_show(letter.y, letter.height + F64(room.arrow_height), free_height))
 }
@@ -99,7 +100,7 @@ view FriendKeys() {
     <Keys
       prompt="Which letter is above the red arrow?"
       last_answer={friend.last_answer}
-      on.name={friend.name_letter(value)}
+      on.name={asking.name_letter(value)}
     />
   </section>
 }
