@@ -63,6 +63,16 @@ pub fn answer(tab: BrowserTab, key: Str) {
   wait(player.feed_time + 50ms)
 }
 
+// The browser makes the picture in real time, which `becomes_true` would skip past in three looks.
+pub fn save_poster(tab: BrowserTab) {
+  tab.click("Save")
+  for _ in 0..1000 {
+    if tab.downloads().is_empty() { wait(10ms) } else { break }
+  }
+
+  expect tab.downloads().size == 1
+}
+
 // Opens the page as someone who has already given these answers.
 pub fn return_with(answers: [Answer]) -> BrowserTab {
   tab = open_blank_tab()

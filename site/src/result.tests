@@ -1,4 +1,4 @@
-import test_tabs { BrowserTab, becomes_true, css, wait }
+import test_tabs { BrowserTab, css, wait }
 import ./carbons { Color, InkedSheet }
 import ./estimate { Estimate }
 import ./helpers { answers_with_edges }
@@ -84,8 +84,7 @@ test "the poster is saved as a PNG with one pixel for each of the screen's" {
   tab = finished()
   tab.resize(1280, 800, pixel_ratio: 2.0)
   wait(1s)
-  tab.click("Save")
-  expect becomes_true(10s, () => tab.downloads().size == 1)
+  looking.save_poster(tab)
   picture = tab.downloads()[0]
   expect picture.name == "last-legible-carbon.png" and picture.body[1..].starts_with("PNG")
   expect picture.body.be32(16) == 2160
