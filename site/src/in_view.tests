@@ -74,6 +74,22 @@ test "on a small phone, each of a friend's letters is in view with its arrow and
   expect tab.has_text(css("#summary"), "Your friend named")
 }
 
+test "the toast for a saved poster doesn't cover the keys" {
+  tab = open_on_phone(small_phone, forty_answers())
+  looking.save_poster(tab)
+  expect tab.has_text(css("main"), "souvenir")
+  tap_answer(tab, each("Sharpen it with 10 more letters", "Let a friend try"))
+  expect not tab.has_text(css("main"), "souvenir")
+}
+
+test "the notice that answers can't be saved doesn't cover the keys" {
+  tab = open_on_phone(small_phone, forty_answers()[..1])
+  tab.set_storage_full(true)
+  tap_answer(tab, "K")
+  expect tab.has_text(role(:alert), "couldn't be saved")
+  expect not tab.bounding_box(role(:alert)).overlaps(tab.bounding_box(css(".keys")))
+}
+
 type Reader = newcomer | returning | sharpening | friend
 
 type Step =
