@@ -95,6 +95,7 @@ type Reader = newcomer | returning | sharpening | friend
 type Step =
   | tap_key
   | stray_key
+  | fail_to_save
   | scroll_and_type
   | resize
   | shrink_and_restore
@@ -122,6 +123,7 @@ fn begin(reader: Reader, glass: Glass) -> BrowserTab {
   }
 
   tab = open_on_phone(glass, forty_answers()[..answered])
+  if answered == 40 { looking.save_poster(tab) }
   if button is some(label) { tap_answer(tab, label) }
   tab
 }
@@ -133,8 +135,9 @@ fn expect_waiting(tab: BrowserTab, glass: Glass) {
   saved = tab.stored(:local, "sitting")
   for key in ["k", "space", "enter"] { answer(tab, key) }
 
-  expect tab.texts(role(:alert)) == [more_room]
-  expect looking.is_within(tab.bounding_box(role(:alert)), glass)
+  request = css(`.more-room [role="alert"]`)
+  expect tab.texts(request) == [more_room]
+  expect looking.is_within(tab.bounding_box(request), glass)
   expect not tab.is_visible(css(".key, .space-bar"))
   expect tab.stored(:local, "sitting") == saved
 }
@@ -218,6 +221,11 @@ test "in any window, whatever the reader does, the letter is in view with the ke
   for step in steps {
     match step {
       :tap_key => tap_answer(tab, "K")
+      :fail_to_save => {
+        tab.set_storage_full(true)
+        tap_answer(tab, "K")
+        tab.set_storage_full(false)
+      }
       :stray_key => tab.press("g")
       :scroll_and_type => {
         scroll_anywhere(tab, edit rng)

@@ -108,6 +108,11 @@ pub fn expect_in_view(tab: BrowserTab, glass: Glass) {
     expect is_within(key, glass) and key.width >= 36.0 and key.height >= 36.0
   }
 
+  // Nothing lies over the keys, from the middle of the first to the middle of the guess button.
+  (first, last) = (keys[0], keys[10])
+  (x, y) = (first.x + first.width / 2.0, first.y + first.height / 2.0)
+  (width, height) = (last.x + last.width / 2.0 - x, last.y + last.height / 2.0 - y)
+  expect_shown(tab, glass, ".keys", BoundingBox { x, y, width, height })
   if tab.is_visible(css("#poster")) {
     expect_poster_letter_shown(tab, glass)
   } else {
