@@ -56,9 +56,11 @@ canvas { display: block; flex: none; max-width: none; image-rendering: pixelated
 main.sideways { --keys-width: clamp(180px, 100vw - 320px, 320px); }
 main.sideways:has(.dock) { padding-right: calc(var(--keys-width) + 12px); }
 
+.notices { max-width: 1080px; margin: 0 auto 8px; }
+
 .more-room { display: grid; justify-items: center; gap: 8px; text-align: center; }
 .more-room p { max-width: 30rem; margin: 0; }
-.more-room [role="alert"] { font: bold 1rem/1.3 var(--typed); color: var(--brass); }
+#request { font: bold 1rem/1.3 var(--typed); color: var(--brass); }
 
 button.brass { border-color: var(--brass); background: var(--brass); color: #20190a; font-weight: bold; }
 button.brass:hover { background: #f3d695; }

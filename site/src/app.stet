@@ -1,4 +1,5 @@
 import icons { Icon }
+import notices { Notices }
 import widgets/dialog
 import widgets/toasts
 import ./asking
@@ -20,6 +21,11 @@ claim before friend.name_letter(_) { screen.has_room() returned true }
 view Page() {
   <main id="top" class="dark {screen.layout.name}" on.keydown={hear_key(event)}>
     if player.stage != :welcome { <Masthead/> }
+
+    // Left to themselves, these float at the foot of the window, which is where the keys are.
+    <Notices class="notices"/>
+    <Notices status class="notices"/>
+    if not asking.is_on { <toasts.ToastList/> }
     match player.stage {
       _ if asking.needs_room => <MoreRoom/>
       :welcome => <Welcome/>
@@ -27,7 +33,6 @@ view Page() {
       :finished => <Result is_interrupted={ask_to_start_over.running}/>
     }
     <dialog.ConfirmDialog/>
-    <toasts.ToastList/>
   </main>
 }
 
@@ -44,7 +49,7 @@ view Masthead() {
 
 view MoreRoom() {
   <div class="more-room">
-    <p role="alert">"Turn your phone upright or enlarge the window, to make room for the letters."</p>
+    <p id="request" role="alert" on.mount={Window.scroll_into_view("request")}>"Turn your phone upright or enlarge the window, to make room for the letters."</p>
     <p>"You’ll go on from the same place."</p>
     if friend.is_reading { <button class="outlined" on.click={friend.stop()}>"Stop"</button> }
   </div>

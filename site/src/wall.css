@@ -14,6 +14,9 @@
   canvas { animation: print 1.2s steps(24); }
 }
 
+/* A friend's letter can't wait for that. */
+.poster:has(#pointer) canvas { clip-path: none !important; }
+
 @keyframes print {
   from { clip-path: inset(0 0 100% 0); }
   to { clip-path: inset(0); }
