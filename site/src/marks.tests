@@ -1,0 +1,88 @@
+// The corner marks around a line of the poster that has just one letter.
+import test_tabs { BrowserTab, css, wait }
+import ./carbons { InkedSheet }
+import ./estimate { Estimate }
+import ./helpers { answers_with_edges }
+import ./looking { Glass, answer, color_at, letter_at, open_on_phone }
+import ./poster { Piece, Poster }
+import ./reading { Answer }
+import ./typesetting { Width }
+
+with test_tabs
+
+// The neighboring sizes pull the Billboard edge up to 13.
+fn keen_answers() -> List<Answer> { answers_with_edges([12, 14, 14, 13, 11, 9, 7, 4]) }
+
+// The seed only chooses the letters, and not their places.
+fn layout_of(answers: [Answer], width: Width) -> Poster { Poster(Estimate(answers), width, 0) }
+
+// One corner of a letter's square, and which way is outward from it.
+data Corner { x: Int, y: Int, across: Int, down: Int }
+
+fn corners(piece: Piece) -> List<Corner> {
+  last = piece.question.probe.size.height - 1
+  [(0, 0), (1, 0), (0, 1), (1, 1)].map(((right, low)) => Corner {
+    x: piece.x + right * last,
+    y: piece.y + low * last,
+    across: 2 * right - 1,
+    down: 2 * low - 1,
+  })
+}
+
+fn Corner.color(self, tab: BrowserTab, out_across: Int, out_down: Int) -> carbons.Color {
+  color_at(tab, "#poster", @x + @across * out_across, @y + @down * out_down)
+}
+
+// Light red is the pencil at a little over half strength.
+fn is_light_red(color: carbons.Color) -> Bool { color.red > 210 and 135 <= color.green <= 147 }
+
+// How far out the corner of a mark is, if there's one whose two arms point along the letter.
+fn Corner.find_mark(self, tab: BrowserTab) -> Int? {
+  List.filled_by(8, i => i + 1).first_where(out => {
+    [(0, 0), (6, 0), (0, 6)].all(((a, b)) => is_light_red(@color(tab, out - a, out - b)))
+  })
+}
+
+fn count_marks(tab: BrowserTab, piece: Piece) -> Int {
+  corners(piece).count(corner => corner.find_mark(tab) is not none)
+}
+
+test "on a phone, the two lines of one letter have marks, and say so" {
+  sheet = layout_of(keen_answers(), 390)
+  expect sheet.lines[..4].map(line => Int(line.edge)) == [13, 14, 14, 13]
+  expect sheet.lines[..3].map(line => line.pieces.size) == [1, 1, 2]
+  tab = open_on_phone(Glass { width: 390, height: 664 }, keen_answers())
+  for line in sheet.lines[..2] {
+    piece = line.pieces[0]
+    expect piece.question.probe.sheet == line.edge
+    _ = letter_at(tab, "#poster", piece.question.probe, piece.x, piece.y)
+    expect count_marks(tab, piece) == 4
+  }
+
+  for piece in sheet.lines[2].pieces { expect count_marks(tab, piece) == 0 }
+
+  expect sheet.lines[..3].map(line => line.caption()) == [
+    "Billboard, to no. 13 (a single letter)",
+    "Placard, to no. 14 (a single letter)",
+    "Headline, to no. 14",
+  ]
+}
+
+test "the marks go away while a friend reads" {
+  piece = layout_of(keen_answers(), 390).lines[0].pieces[0]
+  tab = open_on_phone(Glass { width: 390, height: 664 }, keen_answers())
+  tab.tap("Let a friend try")
+  expect count_marks(tab, piece) == 0
+  tab.tap("Stop")
+  expect count_marks(tab, piece) == 4
+}
+
+test "a wide poster has no marks, and its captions are plain" {
+  sheet = layout_of(keen_answers(), 1080)
+  expect sheet.lines[0].pieces.size == 3
+  tab = open_on_phone(Glass { width: 1080, height: 800 }, keen_answers())
+  for line in sheet.lines {
+    expect line.caption() == "{line.size.label}, to no. {line.edge}"
+    expect count_marks(tab, line.pieces[0]) == 0
+  }
+}
