@@ -1,11 +1,13 @@
 // The corner marks around a line of the poster that has just one letter.
+import random { Rng }
 import test_tabs { BrowserTab, css, wait }
 import ./carbons { InkedSheet }
 import ./estimate { Estimate }
-import ./helpers { answers_with_edges }
+import ./helpers { answers_with_edges, right, wrong }
 import ./looking { Glass, answer, color_at, letter_at, open_on_phone }
 import ./poster { Piece, Poster }
 import ./reading { Answer }
+import ./sizes { TypeSize }
 import ./typesetting { Width }
 
 with test_tabs
@@ -21,10 +23,10 @@ data Corner { x: Int, y: Int, across: Int, down: Int }
 
 fn corners(piece: Piece) -> List<Corner> {
   last = piece.question.probe.size.height - 1
-  [(0, 0), (1, 0), (0, 1), (1, 1)].map(((right, low)) => Corner {
-    x: piece.x + right * last,
+  [(0, 0), (1, 0), (0, 1), (1, 1)].map(((far, low)) => Corner {
+    x: piece.x + far * last,
     y: piece.y + low * last,
-    across: 2 * right - 1,
+    across: 2 * far - 1,
     down: 2 * low - 1,
   })
 }
@@ -84,5 +86,50 @@ test "a wide poster has no marks, and its captions are plain" {
   for line in sheet.lines {
     expect line.caption() == "{line.size.label}, to no. {line.edge}"
     expect count_marks(tab, line.pieces[0]) == 0
+  }
+}
+
+// Each size has an edge of its own, which may be no sheet at all, so that the curve swings widely.
+fn any_answers(edit rng: Rng) -> List<Answer> {
+  TypeSize.all.flat_map(size => {
+    edge = max(0, rng.below(22) - 4)
+    reached = if edge == 0 { wrong(size, 1) } else { right(size, InkedSheet(edge)) }
+    List.filled(3, reached) + List.filled(2, wrong(size, InkedSheet(edge + 1)))
+  })
+}
+
+// Fails unless the mark is outside the letter's square, with bare paper all around it.
+fn Corner.expect_clear_mark(self, tab: BrowserTab) {
+  out = @find_mark(tab) else panic("there's no mark at {@x}, {@y}")
+  expect out >= 2
+  for along in -1..=9 {
+    expect @color(tab, out + 1, out - along) == carbons.paper
+    expect @color(tab, out - along, out + 1) == carbons.paper
+    if along < 1 { continue }
+    expect @color(tab, out - 1, out - along) == carbons.paper
+    expect @color(tab, out - along, out - 1) == carbons.paper
+  }
+}
+
+test "on any poster, just the lines of one letter have marks, which touch nothing" {
+  set_time_limit(180s)
+  seed = each(0..12)
+  var rng = random.new(seed)
+  (answers, width) = (any_answers(edit rng), Width(320 + 3 * seed * seed))
+  tab = open_on_phone(Glass { width, height: 700 }, answers)
+
+  // A friend's curve can pass anywhere, even right through the letter.
+  if seed % 2 == 1 {
+    tab.tap("Let a friend try")
+    while tab.is_visible(css("#pointer")) { answer(tab, "k") }
+  }
+
+  for line in layout_of(answers, width).lines {
+    expect line.caption().contains("a single letter") == (line.pieces.size == 1)
+    if line.pieces.size == 1 {
+      for corner in corners(line.pieces[0]) { corner.expect_clear_mark(tab) }
+    } else {
+      expect count_marks(tab, line.pieces[0]) == 0
+    }
   }
 }
