@@ -41,7 +41,7 @@ fn is_light_red(color: carbons.Color) -> Bool { color.red > 210 and 135 <= color
 // How far out the corner of a mark is, if there's one whose two arms point along the letter.
 fn Corner.find_mark(self, tab: BrowserTab) -> Int? {
   List.filled_by(8, i => i + 1).first_where(out => {
-    [(0, 0), (6, 0), (0, 6)].all(((a, b)) => is_light_red(@color(tab, out - a, out - b)))
+    [(1, 0), (6, 0), (0, 1), (0, 6)].all(((a, b)) => is_light_red(@color(tab, out - a, out - b)))
   })
 }
 
@@ -100,7 +100,7 @@ fn any_answers(edit rng: Rng) -> List<Answer> {
 
 // Fails unless the mark is outside the letter's square, with bare paper all around it.
 fn Corner.expect_clear_mark(self, tab: BrowserTab) {
-  out = @find_mark(tab) else panic("there's no mark at {@x}, {@y}")
+  out = @find_mark(tab) else panic("this corner has no mark")
   expect out >= 2
   for along in -1..=9 {
     expect @color(tab, out + 1, out - along) == carbons.paper

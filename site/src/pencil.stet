@@ -1,7 +1,8 @@
 // Draws on the poster, as if by hand.
 import browser
 import ./estimate { LastLegible }
-import ./poster { Piece }
+import ./frame { Frame }
+import ./poster { Piece, Poster }
 import ./sizes { TypeSize }
 import ./typesetting { Width }
 
@@ -14,7 +15,7 @@ data Knot { x: F64, y: F64, slope: F64 }
 // `edges` has the last legible sheet at each size. The curve goes straight through each line of
 // letters, and bends in the gaps between them.
 pub fn draw_curve(pen: CanvasRenderingContext2D, edges: [LastLegible], width: Width) {
-  xs = TypeSize.all.map(size => F64(typesetting.crossing(size, edges[Int(size)], width)))
+  xs = crossings(edges, width)
   passes = TypeSize.all.map(size => pass_through(size, xs))
   pen.begin_path()
   for i, (entry, exit) in passes {
@@ -27,11 +28,21 @@ pub fn draw_curve(pen: CanvasRenderingContext2D, edges: [LastLegible], width: Wi
   pen.stroke()
 }
 
-// Where the curve enters and leaves a line. It leans the way that the lines on either side go.
-fn pass_through(size: TypeSize, xs: [F64]) -> (Knot, Knot) {
+fn crossings(edges: [LastLegible], width: Width) -> List<F64> {
+  TypeSize.all.map(size => F64(typesetting.crossing(size, edges[Int(size)], width)))
+}
+
+// The curve leans the way that the lines on either side go.
+fn lean_at(size: TypeSize, xs: [F64]) -> F64 {
   i = Int(size)
   drift = xs[min(i + 1, xs.size - 1)] - xs[max(i - 1, 0)]
-  lean = (drift / 16.0).clamp(-most_lean, most_lean)
+  (drift / 16.0).clamp(-most_lean, most_lean)
+}
+
+// Where the curve enters and leaves a line.
+fn pass_through(size: TypeSize, xs: [F64]) -> (Knot, Knot) {
+  i = Int(size)
+  lean = lean_at(size, xs)
   (top, height) = (F64(poster.top_of(size)), F64(size.height))
   slope = 2.0 * lean / height
   (Knot { x: xs[i] - lean, y: top, slope }, Knot { x: xs[i] + lean, y: top + height, slope })
@@ -41,6 +52,19 @@ fn bend(pen: CanvasRenderingContext2D, from: Knot, to: Knot) {
   pull = (to.y - from.y) * 0.45
   (leaving, arriving) = (from.x + from.slope * pull, to.x - to.slope * pull)
   pen.bezier_curve_to(leaving, from.y + pull, arriving, to.y - pull, to.x, to.y)
+}
+
+// The marks for each line that has just one letter. They fit under its caption, and close in on the
+// letter as the player's curve leans toward it.
+pub fn frames(sheet: Poster) -> List<Frame> {
+  xs = crossings(sheet.edges(), sheet.width)
+  sheet.lines.filter_map(line => {
+    piece = try line.single_piece()
+    half = F64(line.size.height) / 2.0
+    gap = (most_lean - lean_at(line.size, xs).abs()).floor().clamp(1.0, 5.0)
+    reach = half + gap + 0.5
+    Frame { x: F64(piece.x) + half, y: F64(piece.y) + half, half_width: reach, half_height: reach }
+  })
 }
 
 // A tick or a cross under a letter.

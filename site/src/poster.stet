@@ -40,11 +40,20 @@ fn set_line(size: TypeSize, edge: LastLegible, width: Width, edit rng: Rng) -> L
   Line { size, edge, pieces }
 }
 
+pub fn Poster.edges(self) -> List<LastLegible> { @lines.map(line => line.edge) }
+
 pub fn title(name: Str) -> Text {
   whose = if name.is_blank() { "my" } else { "{name.trim()}’s" }
   "Along the edge of {whose} sight"
 }
 
+// One faint letter by itself looks like bare paper, so such a line is marked and says what it is.
+pub fn Line.single_piece(self) -> Piece? {
+  if @pieces.size == 1 { @pieces[0] } else { none }
+}
+
 pub fn Line.caption(self) -> Text {
-  if @edge == 0 { "{@size.label}, none" } else { "{@size.label}, to no. {@edge}" }
+  extent = if @edge == 0 { "none" } else { "to no. {@edge}" }
+  remark = if @single_piece() is none { "" } else { " (a single letter)" }
+  "{@size.label}, {extent}{remark}"
 }

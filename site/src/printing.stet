@@ -2,6 +2,8 @@
 import browser
 import ./carbons
 import ./challenge { Challenge }
+import ./estimate { LastLegible }
+import ./frame
 import ./pencil
 import ./poster { Line, Poster }
 import ./press { Press }
@@ -19,8 +21,17 @@ pub fn type_letters(loaded: Press, sheet: Poster) {
 }
 
 pub fn pencil_edge(pen: CanvasRenderingContext2D, sheet: Poster) {
+  for marks in pencil.frames(sheet) { marks.draw(pen) }
+
   pen.stroke_style = press.red_pencil
-  pencil.draw_curve(pen, sheet.lines.map(line => line.edge), sheet.width)
+  pencil_curve(pen, sheet, sheet.edges())
+}
+
+// The pencil is lifted where it would touch a corner mark, as a friend's curve easily could.
+fn pencil_curve(pen: CanvasRenderingContext2D, sheet: Poster, edges: [LastLegible]) {
+  frame.keep_off(pen, pencil.frames(sheet), sheet.width, poster.height, () => {
+    pencil.draw_curve(pen, edges, sheet.width)
+  })
 }
 
 // The friend's curve is dashed, so that the player's shows through where they agree.
@@ -30,7 +41,7 @@ pub fn pencil_friend(pen: CanvasRenderingContext2D, turn: Challenge) {
   for attempt in turn.attempts { pencil.mark(pen, attempt.piece, attempt.answer().is_right()) }
 
   pen.set_line_dash([9.0, 7.0])
-  pencil.draw_curve(pen, TypeSize.all.map(size => known.edge(size).sheet), turn.poster.width)
+  pencil_curve(pen, turn.poster, TypeSize.all.map(size => known.edge(size).sheet))
   write_friend_key(pen, turn.poster)
 }
 

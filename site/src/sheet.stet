@@ -1,6 +1,7 @@
 // The sheet of paper with the letter to be named.
 import browser
 import page
+import ./frame { Frame }
 import ./press { Press }
 import ./reading { Question }
 import ./screen
@@ -43,26 +44,11 @@ fn type_in_middle(loaded: Press, question: Question) {
   side = question.probe.size.height
   loaded.strike(question, (width - side) / 2, (height - side) / 2)
   shown = page.rect("#crop") else return
-  mark_corners(loaded.pen, reach(side, shown.width), reach(side, shown.height))
+  (half_width, half_height) = (reach(side, shown.width), reach(side, shown.height))
+  Frame { x: F64(width) / 2.0, y: F64(height) / 2.0, half_width, half_height }.draw(loaded.pen)
 }
 
 // How far the marks are from the letter's middle. They close in on it sooner than be cropped.
 fn reach(side: Int, shown: F64) -> F64 {
   F64(side) / 2.0 + ((shown - F64(side)) / 2.0 - 2.0).clamp(1.0, 18.0)
-}
-
-// Four crop marks show where the letter is and how large, even when it can't be seen.
-fn mark_corners(pen: CanvasRenderingContext2D, sideways: F64, upward: F64) {
-  pen.stroke_style = press.red_pencil
-  pen.global_alpha = 0.55
-  pen.begin_path()
-  for (across, down) in [(-1.0, -1.0), (1.0, -1.0), (-1.0, 1.0), (1.0, 1.0)] {
-    x = (F64(width) / 2.0 + across * sideways).floor() + 0.5
-    y = (F64(height) / 2.0 + down * upward).floor() + 0.5
-    pen.move_to(x - across * 8.0, y)
-    pen.line_to(x, y)
-    pen.line_to(x, y - down * 8.0)
-  }
-
-  pen.stroke()
 }
