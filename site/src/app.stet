@@ -49,9 +49,13 @@ view Masthead() {
 
 view MoreRoom() {
   <div class="more-room">
-    <p id="request" role="alert" on.mount={Window.scroll_into_view("request")}>"Turn your phone upright or enlarge the window, to make room for the letters."</p>
+    <p id="request" role="alert" on.mount={Window.scroll_into_view("request")}>
+      "Turn your phone upright or enlarge the window, to make room for the letters."
+    </p>
     <p>"You’ll go on from the same place."</p>
-    if friend.is_reading { <button class="outlined" on.click={friend.stop()}>"Stop"</button> }
+    if friend.is_reading {
+      <button class="outlined" on.click={friend.stop()}>"Stop"</button>
+    }
   </div>
 }
 

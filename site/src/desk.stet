@@ -6,6 +6,7 @@ import ./player
 import ./screen
 import ./sheet { CarbonSheet }
 
+// It's interrupted while a dialog is open. Reaching that may have scrolled the keys away.
 pub view Desk(is_interrupted: Bool) {
   live answered = player.progress.answers.size
 

@@ -35,7 +35,13 @@ pub fn Frame.draw(self, pen: CanvasRenderingContext2D) {
 }
 
 // Whatever `draw` draws stops a pixel short of these frames' marks.
-pub fn keep_off(pen: CanvasRenderingContext2D, frames: [Frame], width: Int, height: Int, draw: fn()) {
+pub fn keep_off(
+  pen: CanvasRenderingContext2D,
+  frames: [Frame],
+  width: Int,
+  height: Int,
+  draw: fn(),
+) {
   pen.save()
   pen.begin_path()
   pen.rect(0, 0, width, height)

@@ -189,6 +189,23 @@ test "on a phone that's on its side, every letter is in view with the keys" {
   expect tab.is_visible(css("#summary"))
 }
 
+test "the largest letter has the same pixels in every layout" {
+  tab = begin(:newcomer, phone)
+  tap_answer(tab, "K")
+  letter = letter_on_sheet(tab)
+  for (width, height) in [(280, 480), (320, 540), (480, 304), (1280, 800)] {
+    resize(tab, Glass { width, height })
+    expect probe_on_sheet(tab).size == :billboard and letter_on_sheet(tab) == letter
+  }
+}
+
+test "a friend can stop while the page is asking for more room" {
+  tab = begin(:friend, too_low)
+  expect_waiting(tab, too_low)
+  tab.tap("Stop")
+  expect tab.is_visible("Let a friend try") and not tab.is_visible(more_room)
+}
+
 test "on each side of every limit, either the largest letter fits or the page waits" {
   set_time_limit(180s)
   first = each(phone, Glass { width: 1280, height: 800 })
@@ -199,6 +216,7 @@ test "on each side of every limit, either the largest letter fits or the page wa
       glass = Glass { width, height }
       resize(tab, glass)
       if is_large_enough(glass) { expect_in_view(tab, glass) } else { expect_waiting(tab, glass) }
+      expect not tab.overflows_horizontally(css("html"))
     }
   }
 

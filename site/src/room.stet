@@ -1,5 +1,4 @@
 // How a letter and its keys share the window. The styles go by the layout's name.
-
 import ./sizes { TypeSize }
 
 // The arrow under a friend's letter takes this much more, as wall.css draws it.

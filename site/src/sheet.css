@@ -8,7 +8,7 @@
 }
 
 /* The canvas stays in the middle, so it's cropped evenly. */
-#crop { display: flex; justify-content: center; align-items: center; min-height: 0; overflow: clip; }
+#crop { display: flex; justify-content: center; align-items: center; min-height: 0; overflow: hidden; }
 
 .sheet-heading {
   display: flex;

@@ -54,7 +54,14 @@
 }
 
 :global(:is(.snug, .sideways)) .dock { padding: 16px 0 0; }
-:global(:is(.snug, .sideways)) #count, :global(:is(.snug, .sideways)) .dock > button { top: 0; min-height: 24px; font-size: 13px; line-height: 24px; padding-block: 0; }
+
+:global(:is(.snug, .sideways)) #count,
+:global(:is(.snug, .sideways)) .dock > button {
+  top: 0;
+  min-height: 24px;
+  padding-block: 0;
+  font: 13px/24px var(--typed);
+}
 
 /* style.css keeps this column free. */
 :global(.sideways) .dock {

@@ -73,9 +73,11 @@ pub fn save_picture() {
 fn show_pointer() {
   (some(letter), some(dock)) = (page.rect("#pointer"), page.rect(".dock")) else return
   wall = document.element(".wall")
-  free_height = F64(screen.window_size.1) - if screen.layout == :sideways { 0.0 } else { dock.height }
+  keys_height = if screen.layout == :sideways { 0.0 } else { dock.height }
+  free_height = F64(screen.window_size.1) - keys_height
+  with_arrow = letter.height + F64(room.arrow_height)
   wall.scroll_by(room.scroll_to_show(letter.x, letter.width, F64(wall.client_width)), 0)
-  window.scroll_by(0, room.scroll_to_show(letter.y, letter.height + F64(room.arrow_height), free_height))
+  window.scroll_by(0, room.scroll_to_show(letter.y, with_arrow, free_height))
 }
 
 view Pointer(piece: Piece) {
