@@ -69,25 +69,51 @@ pub type LastLegible = Int where 0 <= it <= carbons.last_inked_sheet
 pub data Edge { sheet: LastLegible, at_least: LastLegible, at_most: LastLegible }
 
 pub fn Estimate.edge(self, size: TypeSize) -> Edge {
+  // The best guess is never outside its own likely range.
+  claim result.at_least <= result.sheet <= result.at_most
+
+  // A greater chance is reached no sooner, and the limits only rise.
+  prove every later, limit in limits {
+    every earlier in 0..=later { limits[earlier] <= limit }
+  }
+
+  shares = @chances[Int(size)]
   Edge {
-    sheet: last_legible(@limit_at(size, 0.5)),
-    at_least: last_legible(@limit_at(size, 0.1)),
-    at_most: last_legible(@limit_at(size, 0.9)),
+    sheet: last_legible(limits[first_to_reach(shares, 0.5)]),
+    at_least: last_legible(limits[first_to_reach(shares, 0.1)]),
+    at_most: last_legible(limits[first_to_reach(shares, 0.9)]),
   }
 }
 
-// The limit that the reader's own is no higher than, with this chance.
-fn Estimate.limit_at(self, size: TypeSize, chance: F64) -> F64 {
+// The place of the first share that brings their running total up to this chance.
+fn first_to_reach(shares: [F64], chance: F64) -> Int {
+  claim 0 <= result < shares.size and running_total(shares, result + 1) >= chance
+  claim every count in 1..=result { not (running_total(shares, count) >= chance) }
+
   var so_far = 0.0
-  for i, share in @chances[Int(size)] {
+  for i, share in shares {
+    invariant identical(so_far, running_total(shares, i))
+
     so_far += share
-    if so_far >= chance { return limits[i] }
+    if so_far >= chance { return i }
   }
 
   panic("the chances add up to 1")
 }
 
+spec fn running_total(shares: [F64], count: Int) -> F64 {
+  require 0 <= count <= shares.size
+
+  if count == 0 { 0.0 } else { running_total(shares, count - 1) + shares[count - 1] }
+}
+
 fn last_legible(limit: F64) -> LastLegible {
+  // That sheet is within the limit, and no later one is.
+  claim result == 0 or reading.faintness(result) <= limit
+  claim every sheet: InkedSheet {
+    if reading.faintness(sheet) <= limit { sheet <= result }
+  }
+
   for sheet in reverse 1..=carbons.last_inked_sheet {
     if reading.faintness(sheet) <= limit { return sheet }
   }
