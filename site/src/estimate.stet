@@ -31,19 +31,69 @@ const overall_leeway = 0.5
 pub type Estimate { chances: List<List<F64>> }
 
 pub fn Estimate.new(answers: [Answer]) -> Estimate {
+  // The answers count in no other way than by their weights.
+  claim identical(result.chances, tie_sizes(weigh(answers)))
+
+  Estimate { chances: tie_sizes(weigh(answers)) }
+}
+
+fn tie_sizes(evidence: [List<F64>]) -> List<List<F64>> { chain.chances(evidence, step_weight) }
+
+// For each size, how well each of the limits explains the answers at that size.
+fn weigh(answers: [Answer]) -> List<List<F64>> {
+  claim has_weights(result, answers)
+
   var evidence = TypeSize.all.map(_ => List.filled(limits.size, 1.0))
   evidence[0] = limits.map(limit => bell(limit - usual(:billboard).0, overall_leeway))
-  for answer in answers {
-    for i, right in chances_right(answer.probe.sheet) {
-      evidence[Int(answer.probe.size)][i] *= if answer.is_right() { right } else { 1.0 - right }
-    }
+  for done, answer in answers {
+    invariant has_weights(evidence, answers[..done])
+
+    weigh_in(edit evidence[Int(answer.probe.size)], answer)
   }
 
-  Estimate { chances: chain.chances(evidence, step_weight) }
+  evidence
+}
+
+fn weigh_in(edit weights: [F64], answer: Answer) {
+  require weights.size == limits.size
+
+  claim every i, limit in limits {
+    identical(weights[i], (old weights)[i] * chance_of(answer, limit))
+  }
+
+  for i, right in chances_right(answer.probe.sheet) {
+    weights[i] *= if answer.is_right() { right } else { 1.0 - right }
+  }
+}
+
+spec fn has_weights(evidence: [List<F64>], answers: [Answer]) -> Bool {
+  evidence.size == TypeSize.all.size and every row, weights in evidence {
+    weights.size == limits.size
+      and every i, limit in limits { identical(weights[i], weight(answers, row, limit)) }
+  }
+}
+
+// The starting guess, times the chance of each answer at the size in this row.
+spec fn weight(answers: [Answer], row: Int, limit: F64) -> F64 {
+  latest = answers.last() else {
+    return if row == 0 { bell(limit - usual(:billboard).0, overall_leeway) } else { 1.0 }
+  }
+
+  earlier = weight(answers[..answers.size - 1], row, limit)
+  if Int(latest.probe.size) == row { earlier * chance_of(latest, limit) } else { earlier }
+}
+
+// The chance that a reader with this limit would be right, or wrong, as this answer was.
+spec fn chance_of(answer: Answer, limit: F64) -> F64 {
+  right = reading.chance_with_luck(answer.probe.sheet, limit)
+  if answer.named == answer.shown { right } else { 1.0 - right }
 }
 
 // The chance of naming a letter from this sheet, for a reader with each of the limits.
 pub fn chances_right(sheet: InkedSheet) -> List<F64> {
+  claim result.size == limits.size
+  claim every i, limit in limits { identical(result[i], reading.chance_with_luck(sheet, limit)) }
+
   faintness = reading.faintness(sheet)
   limits.map(limit => reading.chance_right(reading.chance_read(limit - faintness)))
 }

@@ -44,3 +44,11 @@ test "answers that flatly contradict each other still give an estimate" {
   found = last_sheets(answers)
   expect found[7] == 18 and found[6] == 0
 }
+
+test "an answer counts by one in ten if it's right, and nine in ten if not, for a blind reader" {
+  size = each(TypeSize.all)
+  (before, row) = (weigh([]), Int(size))
+  (lucky, unlucky) = (weigh([right(size, 18)]), weigh([wrong(size, 18)]))
+  expect (lucky[row][0] / before[row][0]).is_near(0.1, 1e-9)
+  expect (unlucky[row][0] / before[row][0]).is_near(0.9, 1e-9)
+}

@@ -47,3 +47,10 @@ pub fn chance_right(read_chance: F64) -> F64 {
 
   read_chance + (1.0 - read_chance) / F64(Letter.all.size)
 }
+
+// The rule for luck, which the estimate and the choice of letters are proved to follow: a reader
+// with this limit reads some of a sheet's letters, and guesses one in ten of the rest.
+pub spec fn chance_with_luck(sheet: InkedSheet, limit: F64) -> F64 {
+  really_read = chance_read(limit - faintness(sheet))
+  really_read + (1.0 - really_read) / 10.0
+}
