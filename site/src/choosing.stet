@@ -39,9 +39,19 @@ fn best_at_size(known: Estimate, size: TypeSize) -> Probe {
 // about the answer, less the doubt that would remain even if the curve were known. An answer
 // depends only on the limit at its own size, so that's the only part of the curve that's needed.
 pub fn information(known: Estimate, probe: Probe) -> Int {
+  // Both doubts allow for lucky guesses, at every limit that the reader might have.
+  spec with_luck = estimate.limits.map(limit => reading.chance_with_luck(probe.sheet, limit))
+  spec bits = entropy(known.average(probe.size, with_luck))
+    - known.average(probe.size, with_luck.map(entropy))
+  claim result == (bits * 1e6).round().to_int_clamped()
+
   chances = estimate.chances_right(probe.sheet)
+  prove identical(chances, with_luck)
+  prove identical(chances.map(entropy), with_luck.map(entropy))
   doubt_now = entropy(known.average(probe.size, chances))
   doubt_left = known.average(probe.size, chances.map(entropy))
+  prove identical(doubt_now, entropy(known.average(probe.size, with_luck)))
+  prove identical(doubt_left, known.average(probe.size, with_luck.map(entropy)))
   ((doubt_now - doubt_left) * 1e6).round().to_int_clamped()
 }
 

@@ -9,7 +9,7 @@ import ./reading { Answer, Probe }
 import ./sizes { TypeSize }
 
 // The limits that are considered run from far worse than the top sheet to better than the palest.
-const limits: List<F64> = List.filled_by(85, i => -1.0 + 0.05 * F64(i))
+pub const limits: List<F64> = List.filled_by(85, i => -1.0 + 0.05 * F64(i))
 
 // The starting guess at each size's limit, and at how far a reader may stray from the usual step
 // between that size and the next smaller one. Eyes and screens differ most in the small sizes.
