@@ -28,6 +28,18 @@ pub fn crossing(size: TypeSize, edge: LastLegible, width: Width) -> Int {
   margin(width) + max(along, size.height + gutter)
 }
 
+// The curve stays on the poster, and seeing further never moves it back.
+pub proof fn curve_follows_edge(
+  size: TypeSize,
+  edge: LastLegible,
+  further: LastLegible,
+  width: Width,
+) {
+  require edge <= further
+
+  claim 0 < crossing(size, edge, width) <= crossing(size, further, width) < width
+}
+
 pub fn slots(size: TypeSize, edge: LastLegible, width: Width) -> List<Slot> {
   // The letters before the curve are from sheets that the player can read, and the rest aren't.
   claim every slot in result {
@@ -43,19 +55,52 @@ pub fn slots(size: TypeSize, edge: LastLegible, width: Width) -> List<Slot> {
     any slot in result { slot.sheet == edge }
   }
 
+  // Even a size at which nothing was legible has a letter for a friend to try.
+  claim not result.is_empty()
+
   // No letter is cut off by the side of the poster.
   claim every slot in result { 0 <= slot.x and slot.x + size.height <= width }
+
+  claim fades(result, size)
 
   up_to_edge(size, edge, width) + past_edge(size, edge, width)
 }
 
+// No letter is darker than one before it, or within ten pixels of it.
+spec fn fades(line: [Slot], size: TypeSize) -> Bool {
+  every j, later in line {
+    every i in 0..j {
+      line[i].sheet <= later.sheet and line[i].x + size.height + 10 <= later.x
+    }
+  }
+}
+
 fn up_to_edge(size: TypeSize, edge: LastLegible, width: Width) -> List<Slot> {
+  claim fades(result, size)
+  claim every slot in result {
+    slot.sheet <= edge
+      and 0 <= slot.x
+      and slot.x + size.height + gutter <= crossing(size, edge, width)
+  }
+
+  claim if edge > 0 { result.last()?.sheet == edge }
+
   if edge == 0 { return [] }
   last_x = crossing(size, edge, width) - gutter - size.height
   room = last_x - margin(width)
   steps = room / pitch(size)
   var line = List<Slot>()
   for step in 0..steps {
+    invariant fades(line, size)
+    invariant every slot in line {
+      steps > 0
+        and slot.sheet <= 1 + (edge - 1) * step / steps
+        and 0 <= slot.x
+        and slot.x + pitch(size) <= margin(width) + room * step / steps
+    }
+
+    proof steps_are_even(room, pitch(size), step, steps)
+    proof steps_are_even(edge - 1, 0, step, steps)
     line.push(Slot { sheet: 1 + (edge - 1) * step / steps, x: margin(width) + room * step / steps })
   }
 
@@ -63,12 +108,37 @@ fn up_to_edge(size: TypeSize, edge: LastLegible, width: Width) -> List<Slot> {
   line
 }
 
+// If a distance has room for equal steps of some length, rounding makes none of them shorter.
+proof fn steps_are_even(distance: Int, length: Int, step: Int, steps: Int) {
+  require 0 <= step < steps and length >= 0 and length * steps <= distance
+
+  claim 0 <= distance * step / steps
+  claim distance * step / steps + length <= distance * (step + 1) / steps <= distance
+}
+
 // The line stops at the margin, or where the ink would round to the paper's color.
 fn past_edge(size: TypeSize, edge: LastLegible, width: Width) -> List<Slot> {
+  claim fades(result, size)
+  claim every slot in result {
+    slot.sheet > edge
+      and slot.x >= crossing(size, edge, width) + gutter
+      and slot.x + size.height <= width
+  }
+
+  claim if edge == 0 { not result.is_empty() }
+
   first_x = crossing(size, edge, width) + gutter
   span = width - 2 * margin(width)
   var line = List<Slot>(), x = first_x
   while x + size.height <= width - margin(width) {
+    invariant x >= first_x and fades(line, size) and (x == first_x or not line.is_empty())
+    invariant every slot in line {
+      edge < slot.sheet <= edge + 1 + (x - first_x) * carbons.sheet_count / span
+        and first_x <= slot.x
+        and slot.x + pitch(size) <= x
+        and slot.x + size.height <= width
+    }
+
     sheet = InkedSheet.of(edge + 1 + (x - first_x) * carbons.sheet_count / span) else break
     line.push(Slot { sheet, x })
     x += pitch(size)
