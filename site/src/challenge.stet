@@ -12,25 +12,59 @@ pub data Attempt { piece: Piece, named: Letter }
 pub fn Attempt.answer(self) -> Answer { @piece.question.answer(@named) }
 
 pub type Challenge { pub readonly poster: Poster, pub readonly attempts: List<Attempt> = [] }
+  claim every line in @poster.lines { asked_at(@attempts, line.size) <= quota(line) }
+  // No letter is asked for twice.
+  claim every j, later in @attempts {
+    every i in 0..j { @attempts[i].piece != later.piece }
+  }
 
-pub fn Challenge.new(take sheet: Poster) -> Challenge { Challenge { poster: sheet } }
+pub fn Challenge.new(take sheet: Poster) -> Challenge {
+  claim result.poster == sheet and result.attempts.is_empty()
+
+  Challenge { poster: sheet }
+}
 
 // How many letters are asked for in all.
-pub fn Challenge.length(self) -> Int { @poster.lines.sum(quota) }
+pub fn Challenge.length(self) -> Int {
+  claim TypeSize.all.size <= result <= 3 * TypeSize.all.size
+
+  @poster.lines.sum(quota)
+}
 
 // A short line's boldest letters would tell nothing, so no more than half of a line is asked for.
-fn quota(line: Line) -> Int { min(3, line.pieces.size.ceil_div(2)) }
+fn quota(line: Line) -> Int {
+  claim 1 <= result <= 3
+
+  min(3, line.pieces.size.ceil_div(2))
+}
 
 pub fn Challenge.known(self) -> Estimate { Estimate(@attempts.map(attempt => attempt.answer())) }
 
 // The letter to name now, or none once the last line is done.
 pub fn Challenge.next_piece(self) -> Piece? {
-  line = try @poster.lines.first_where(line => @asked_at(line.size) < quota(line))
+  // The try ends after just as many letters as it states, and no sooner.
+  claim @attempts.size <= @length() and (result is none) == (@attempts.size == @length())
+
+  // The letter is on the poster, and no other that's left on its line would tell more.
+  claim if result is some(chosen) {
+    pieces = @poster.lines[Int(chosen.question.probe.size)].pieces
+    pieces.has(chosen) and every piece in pieces {
+      was_asked(@attempts, piece) or worth(@known(), piece) <= worth(@known(), chosen)
+    }
+  }
+
+  proof lines_share_attempts(@poster, @attempts)
+  line = try @poster.lines.first_where(line => asked_at(@attempts, line.size) < quota(line))
+  proof attempts_use_up_one_piece(line, @attempts)
   most_telling(@known(), line.pieces, @attempts)
 }
 
-fn Challenge.asked_at(self, size: TypeSize) -> Int {
-  @attempts.count(attempt => attempt.piece.question.probe.size == size)
+fn asked_at(attempts: [Attempt], size: TypeSize) -> Int {
+  attempts.count(attempt => attempt.piece.question.probe.size == size)
+}
+
+spec fn was_asked(attempts: [Attempt], piece: Piece) -> Bool {
+  attempts.any(attempt => attempt.piece == piece)
 }
 
 fn most_telling(known: Estimate, pieces: [Piece], attempts: [Attempt]) -> Piece? {
@@ -51,6 +85,15 @@ fn most_telling(known: Estimate, pieces: [Piece], attempts: [Attempt]) -> Piece?
 fn worth(known: Estimate, piece: Piece) -> Int { choosing.information(known, piece.question.probe) }
 
 pub fn Challenge.name_letter(edit self, named: Letter) {
+  claim @poster == old @poster
+  claim @attempts.size == min(old @attempts.size + 1, old @length())
+
+  // The answer goes with the letter that was being asked for.
+  claim match old @next_piece() {
+    some(asked) => @attempts == old @attempts + [Attempt { piece: asked, named }]
+    none => @attempts == old @attempts
+  }
+
   piece = @next_piece() else return
   @attempts.push(Attempt { piece, named })
 }
@@ -70,5 +113,26 @@ pub fn compare(player: Estimate, friend: Estimate) -> Text {
     (_, 0) => "Your friend saw further at {ahead.with_noun("size", "sizes")}"
     (0, _) => "You saw further at {behind.with_noun("size", "sizes")}"
     else => "Your friend saw further at {ahead.with_noun("size", "sizes")}, and you at {behind}"
+  }
+}
+
+// Each attempt counts toward just one line.
+proof fn lines_share_attempts(sheet: Poster, attempts: [Attempt]) {
+  claim sheet.lines.sum(line => asked_at(attempts, line.size)) == attempts.size
+
+  if not attempts.is_empty() { lines_share_attempts(sheet, attempts[..attempts.size - 1]) }
+}
+
+// An attempt uses up at most one letter, so a line can't run out before its quota is met.
+proof fn attempts_use_up_one_piece(line: Line, attempts: [Attempt]) {
+  claim line.pieces.count(piece => was_asked(attempts, piece)) <= asked_at(attempts, line.size)
+
+  if attempts.last() is some(latest) {
+    earlier = attempts[..attempts.size - 1]
+    attempts_use_up_one_piece(line, earlier)
+    prove line.pieces.count(piece => piece == latest.piece) <= 1
+    prove line.pieces.count(piece => was_asked(attempts, piece))
+      <= line.pieces.count(piece => was_asked(earlier, piece))
+        + line.pieces.count(piece => piece == latest.piece)
   }
 }

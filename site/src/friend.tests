@@ -63,6 +63,24 @@ test "a friend who reads further gets their score, a curve and a column of the t
   expect has_green_pencil_at(tab, 45 + 990 * theirs[3] / 20, :canon)
 }
 
+test "a try counts up to the number that it states, and then ends, even with lines of one letter" {
+  set_time_limit(120s)
+  (width, length) = each((1280, 2 + 2 + 6 * 3), (320, 1 + 1 + 1 + 2 + 4 * 3))
+  tab = return_with(answers_with_edges(edges))
+  tab.resize(width, 800)
+  saved = tab.stored(:local, "sitting")
+  tab.click("Let a friend try")
+  for number in 1..=length {
+    expect tab.texts(css("#count")) == ["Letter {number} of {length}"]
+    answer(tab, "k")
+  }
+
+  expect tab.has_text(css("#summary"), " of {length} letters.")
+  answer(tab, "k")
+  expect tab.has_text(css("#summary"), " of {length} letters.")
+  expect tab.stored(:local, "sitting") == saved and tab.stored_keys(:local) == ["sitting"]
+}
+
 test "each letter that a friend was asked gets a tick or a cross" {
   set_time_limit(120s)
   tab = hand_over()
