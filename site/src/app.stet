@@ -7,8 +7,10 @@ import ./desk { Desk }
 import ./friend
 import ./keys
 import ./player
+import ./reading
 import ./result { Result }
 import ./screen
+import ./sitting
 import ./welcome { Welcome }
 
 // The player's answers are never thrown away without asking.
@@ -17,6 +19,22 @@ claim before player.start_over() { dialog.confirm returned true }
 // No answer is taken, by any tap or key, while the window is too small.
 claim before player.name_letter(_) { screen.has_room() returned true }
 claim before friend.name_letter(_) { screen.has_room() returned true }
+
+// Only naming a letter adds to the saved answers, and nothing else is saved but the sitting.
+claim never uses sitting.Sitting.record except [player.save_answer]
+claim never uses player.save_answer except [player.name_letter]
+claim never uses player.name_letter except [asking.name_letter]
+
+claim before player.save_answer(given) {
+  any reading.Question.answer returned made { made == given }
+}
+
+claim never uses Storage.set except [
+  player.save_answer,
+  player.read_more,
+  player.sign,
+  player.start_over,
+]
 
 view Page() {
   <main id="top" class="dark {screen.layout.name}" on.keydown={hear_key(event)}>

@@ -60,9 +60,16 @@ pub fn sit_down() {
 pub fn name_letter(named: Letter) {
   asked = @question else return
   answer = asked.answer(named)
-  if @stage == :warming_up { @warm_ups_done += 1 } else { @saved.change(it => it.record(answer)) }
+  if @stage == :warming_up { @warm_ups_done += 1 } else { save_answer(answer) }
   @last_answer = answer
   feed_paper()
+}
+
+fn save_answer(answer: Answer) {
+  // The warm-up is never scored.
+  proved require @stage != :warming_up
+
+  @saved.change(it => it.record(answer))
 }
 
 pub fn read_more() {

@@ -18,6 +18,8 @@ pub Probe is Json
 pub Answer is Json
 
 pub fn Question.answer(self, named: Letter) -> Answer {
+  claim result.probe == @probe and result.shown == @letter and result.named == named
+
   Answer { probe: @probe, shown: @letter, named }
 }
 

@@ -11,7 +11,11 @@ pub var window_size = measure_window()
 pub live layout = room.layout(@window_size.0, @window_size.1)
 pub live poster_width = Width(@window_size.0.clamp(typesetting.narrowest, typesetting.widest))
 
-pub fn has_room() -> Bool { @layout != :too_small }
+pub fn has_room() -> Bool {
+  claim result == (room.layout(@window_size.0, @window_size.1) != :too_small)
+
+  @layout != :too_small
+}
 
 // This leaves out the scroll bar, which style.css always makes room for. It also stays the same
 // when a phone's bars slide away, so that scrolling isn't taken for a change of window.

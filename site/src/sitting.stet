@@ -12,16 +12,24 @@ pub type Sitting {
   pub name: Text = "",
 }
   claim usual_length <= @length <= longest and @answers.size <= @length
+  claim every method except [record] { @answers == old @answers }
 
 pub Sitting is Json
 
-pub fn Sitting.new() -> Sitting { Sitting {} }
+pub fn Sitting.new() -> Sitting {
+  claim result.answers.is_empty() and result.length == 40
+
+  Sitting {}
+}
 
 pub fn Sitting.is_finished(self) -> Bool { @answers.size == @length }
 
 // An answer can come too late, if another tab has just finished the sitting.
 pub fn Sitting.record(edit self, answer: Answer) {
-  claim @answers == if old @is_finished() { old @answers } else { old @answers + [answer] }
+  claim @answers
+    == if old @answers.size == old @length { old @answers } else { old @answers + [answer] }
+
+  claim @length == old @length
 
   if not @is_finished() { @answers.push(answer) }
 }
@@ -30,7 +38,12 @@ pub fn Sitting.can_extend(self) -> Bool { @is_finished() and @length + extra_len
 
 // Asks for a few more letters, to narrow the estimate. Asking twice at once adds them only once.
 pub fn Sitting.extend(edit self) {
-  claim @answers == old @answers
+  claim @length
+    == if old @answers.size == old @length and old @length <= 90 {
+      old @length + 10
+    } else {
+      old @length
+    }
 
   if @can_extend() { @length += extra_length }
 }
