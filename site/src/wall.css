@@ -9,17 +9,10 @@
   box-shadow: var(--lifted);
 }
 
-/* It comes off the typewriter a line at a time. */
-@media (prefers-reduced-motion: no-preference) {
-  canvas { animation: print 1.2s steps(24); }
-}
+.unprinted { position: absolute; inset: auto 0 0; background: var(--paper); }
 
-/* A friend's letter can't wait for that. */
-.poster:has(#pointer) canvas { clip-path: none !important; }
-
-@keyframes print {
-  from { clip-path: inset(0 0 100% 0); }
-  to { clip-path: inset(0); }
+@media (prefers-reduced-motion: reduce) {
+  .unprinted { display: none; }
 }
 
 /* The pointer is the letter's own square. What shows is a rule and an arrow below it. */

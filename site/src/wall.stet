@@ -11,7 +11,20 @@ import ./printing
 import ./room
 import ./screen
 
+// The poster comes off the typewriter in this many strips.
+const strips = 24
+
 pub view PinnedPoster(title: Text, is_interrupted: Bool) {
+  var strips_left = strips
+
+  // This isn't left to CSS, since a test can't look at the page partway through a CSS animation.
+  task roll_out {
+    while @strips_left > 0 {
+      await sleep(50ms)
+      @strips_left -= 1
+    }
+  }
+
   task paint {
     restart on friend.shown_poster, friend.is_reading, friend.finished_turn, screen.pixel_ratio
 
@@ -53,7 +66,12 @@ pub view PinnedPoster(title: Text, is_interrupted: Bool) {
         style.width="{friend.shown_poster.width}px"
         style.height="{poster.height}px"
       ></canvas>
-      if friend.asked is some(piece) { <Pointer piece={piece}/> }
+      // A friend's letter can't wait for the printing.
+      if friend.asked is some(piece) {
+        <Pointer piece={piece}/>
+      } else if @strips_left > 0 {
+        <div class="unprinted" style.height="{poster.height * @strips_left / strips}px"></div>
+      }
     </div>
   </div>
   if friend.is_reading { <FriendKeys/> }
