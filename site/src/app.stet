@@ -20,6 +20,10 @@ claim before player.start_over() { dialog.confirm returned true }
 claim before player.name_letter(_) { screen.has_room() returned true }
 claim before friend.name_letter(_) { screen.has_room() returned true }
 
+// Nor is one taken while the page is zoomed out too far for its letters.
+claim before player.name_letter(_) { screen.is_zoomed_too_far() returned false }
+claim before friend.name_letter(_) { screen.is_zoomed_too_far() returned false }
+
 // Only naming a letter adds to the saved answers, and nothing else is saved but the sitting.
 claim never uses sitting.Sitting.record except [player.save_answer]
 claim never uses player.save_answer except [player.name_letter]
@@ -45,7 +49,7 @@ view Page() {
     <Notices status class="notices"/>
     if not asking.is_on { <toasts.ToastList/> }
     match player.stage {
-      _ if asking.needs_room => <MoreRoom/>
+      _ if asking.needs_room or screen.is_zoomed_too_far() => <MoreRoom/>
       :welcome => <Welcome/>
       :warming_up | :naming => <Desk is_interrupted={ask_to_start_over.running}/>
       :finished => <Result is_interrupted={ask_to_start_over.running}/>
@@ -66,9 +70,13 @@ view Masthead() {
 }
 
 view MoreRoom() {
-  <div class="more-room">
+  <div class="more-room" class.enlarged={screen.is_zoomed_too_far()}>
     <p id="request" role="alert" on.mount={Window.scroll_into_view("request")}>
-      "Turn your phone upright or enlarge the window, to make room for the letters."
+      if screen.is_zoomed_too_far() {
+        "Zoom in, to make room for the smallest letters."
+      } else {
+        "Turn your phone upright or enlarge the window, to make room for the letters."
+      }
     </p>
     <p>"You’ll go on from the same place."</p>
     if friend.is_reading {

@@ -8,6 +8,6 @@ pub live is_on = player.stage is :warming_up | :naming or friend.is_reading
 pub live needs_room = @is_on and not screen.has_room()
 
 pub fn name_letter(named: Letter) {
-  if not screen.has_room() { return }
+  if screen.is_zoomed_too_far() or not screen.has_room() { return }
   if friend.is_reading { friend.name_letter(named) } else { player.name_letter(named) }
 }

@@ -17,6 +17,10 @@ pub fn has_room() -> Bool {
   @layout != :too_small
 }
 
+// A letter takes at least seven of the screen's pixels, so below half size the tiniest would run
+// into each other. The limit is just under that, since a browser's ratio isn't exact.
+pub fn is_zoomed_too_far() -> Bool { @pixel_ratio < 0.49 }
+
 // This leaves out the scroll bar, which style.css always makes room for. It also stays the same
 // when a phone's bars slide away, so that scrolling isn't taken for a change of window.
 fn measure_window() -> (Int, Int) {

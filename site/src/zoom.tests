@@ -1,0 +1,57 @@
+// A letter takes at least seven of the screen's pixels, so zooming far out makes it outgrow its
+// place.
+import test_tabs { BrowserTab, css, wait }
+import ./estimate { Estimate }
+import ./helpers { answers_with_edges }
+import ./letters { Letter }
+import ./looking { answer, return_with }
+import ./poster { Piece, Poster }
+import ./reading { Answer }
+import ./stencil { Stencil }
+
+with test_tabs
+
+fn forty_answers() -> List<Answer> { answers_with_edges([12, 13, 13, 12, 11, 9, 7, 4]) }
+
+fn zoom(tab: BrowserTab, ratio: F64) {
+  tab.resize(1280, 800, pixel_ratio: ratio)
+  wait(100ms)
+}
+
+// Whether the seven by seven pixels at this piece's place are those of some letter.
+fn is_whole(tab: BrowserTab, piece: Piece, ratio: F64) -> Bool {
+  (left, top) = ((F64(piece.x) * ratio).round(), (F64(piece.y) * ratio).round())
+  (across, down) = (1080.0 / (1080.0 * ratio).round(), 1235.0 / (1235.0 * ratio).round())
+  reds = List.filled_by(49, i => {
+    (x, y) = (left + F64(i % 7) + 0.5, top + F64(i / 7) + 0.5)
+    u8(tab.color_at(css("#poster"), x * across, y * down).r)
+  })
+
+  sheet = piece.question.probe.sheet
+  Letter.all.any(letter => Stencil(letter, 7).print(sheet).map(color => color.red) == reds)
+}
+
+test "zoomed out to half, the tiniest letters of the poster are still whole" {
+  set_time_limit(120s)
+  ratio = F64(F32(each(0.9, 0.67, 0.5)))  // Chromium keeps it as an F32.
+  tab = return_with(forty_answers())
+  zoom(tab, ratio)
+  line = Poster(Estimate(forty_answers()), 1080, 0).lines[7]
+  for piece in line.pieces[..4] { expect is_whole(tab, piece, ratio) }
+}
+
+test "any further out, the page shows no letters and takes no answer until it's zoomed back in" {
+  set_time_limit(120s)
+  (answered, has_friend) = each((4, false), (40, false), (40, true))
+  tab = return_with(forty_answers()[..answered])
+  if has_friend { tab.click("Let a friend try") }
+  (before, saved) = (tab.screen(), tab.stored(:local, "sitting"))
+  zoom(tab, each(0.48, 0.33, 0.25))
+  for key in ["k", "space"] { answer(tab, key) }
+
+  expect tab.texts(css("#request")) == ["Zoom in, to make room for the smallest letters."]
+  expect not tab.is_visible(css("canvas"))
+  zoom(tab, 0.5)
+  expect tab.is_visible(css("canvas"))
+  expect tab.screen() == before and tab.stored(:local, "sitting") == saved
+}
