@@ -130,6 +130,8 @@ proof fn attempts_use_up_one_piece(line: Line, attempts: [Attempt]) {
   if attempts.last() is some(latest) {
     earlier = attempts[..attempts.size - 1]
     attempts_use_up_one_piece(line, earlier)
+
+    // No two pieces of a line are alike, since each has its own place.
     prove line.pieces.count(piece => piece == latest.piece) <= 1
     prove line.pieces.count(piece => was_asked(attempts, piece))
       <= line.pieces.count(piece => was_asked(earlier, piece))

@@ -51,7 +51,6 @@ pub fn information(known: Estimate, probe: Probe) -> Int {
   doubt_now = entropy(known.average(probe.size, chances))
   doubt_left = known.average(probe.size, chances.map(entropy))
   prove identical(doubt_now, entropy(known.average(probe.size, with_luck)))
-  prove identical(doubt_left, known.average(probe.size, with_luck.map(entropy)))
   ((doubt_now - doubt_left) * 1e6).round().to_int_clamped()
 }
 

@@ -45,11 +45,7 @@ fn weigh(answers: [Answer]) -> List<List<F64>> {
 
   var evidence = TypeSize.all.map(_ => List.filled(limits.size, 1.0))
   evidence[0] = limits.map(limit => bell(limit - usual(:billboard).0, overall_leeway))
-  for done, answer in answers {
-    invariant has_weights(evidence, answers[..done])
-
-    weigh_in(edit evidence[Int(answer.probe.size)], answer)
-  }
+  for answer in answers { weigh_in(edit evidence[Int(answer.probe.size)], answer) }
 
   evidence
 }

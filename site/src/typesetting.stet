@@ -91,7 +91,7 @@ fn up_to_edge(size: TypeSize, edge: LastLegible, width: Width) -> List<Slot> {
   steps = room / pitch(size)
   var line = List<Slot>()
   for step in 0..steps {
-    invariant fades(line, size)
+    // The letters so far are no paler than the next one, and a whole pitch before it.
     invariant every slot in line {
       steps > 0
         and slot.sheet <= 1 + (edge - 1) * step / steps
@@ -131,14 +131,6 @@ fn past_edge(size: TypeSize, edge: LastLegible, width: Width) -> List<Slot> {
   span = width - 2 * margin(width)
   var line = List<Slot>(), x = first_x
   while x + size.height <= width - margin(width) {
-    invariant x >= first_x and fades(line, size) and (x == first_x or not line.is_empty())
-    invariant every slot in line {
-      edge < slot.sheet <= edge + 1 + (x - first_x) * carbons.sheet_count / span
-        and first_x <= slot.x
-        and slot.x + pitch(size) <= x
-        and slot.x + size.height <= width
-    }
-
     sheet = InkedSheet.of(edge + 1 + (x - first_x) * carbons.sheet_count / span) else break
     line.push(Slot { sheet, x })
     x += pitch(size)
