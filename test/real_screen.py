@@ -1,0 +1,145 @@
+#!/usr/bin/env python3
+"""Looks at what Chromium really puts on the screen. A page test can only read the canvas."""
+import contextlib, fcntl, functools, http.server, json, os, shutil, subprocess, sys
+import tempfile, threading, time
+
+CHROMIUM = os.environ.get("CHROME_PATH") or os.environ.get("CHROME") or shutil.which("chromium")
+SIZES = "billboard placard headline canon paragon primer pica agate".split()
+
+# Whether the screenshot has this canvas's pixels, one for one, wherever its parent shows it.
+SHOWS_CANVAS = """async (selector, screenshot) => {
+  const canvas = document.querySelector(selector)
+  if (!canvas || document.querySelector(".unprinted")) return false
+  const picture = await createImageBitmap(
+    new Blob([Uint8Array.from(atob(screenshot), c => c.charCodeAt(0))]))
+  const screen = new OffscreenCanvas(picture.width, picture.height).getContext("2d")
+  screen.drawImage(picture, 0, 0)
+
+  const box = canvas.getBoundingClientRect(), parent = canvas.parentNode.getBoundingClientRect()
+  const scaled = length => Math.round(length * devicePixelRatio)
+  const left = scaled(Math.max(box.left, parent.left, 0)) + 2
+  const top = scaled(Math.max(box.top, parent.top, 0)) + 2
+  const width = scaled(Math.min(box.right, parent.right)) - 2 - left
+  const height = scaled(Math.min(box.bottom, parent.bottom, innerHeight)) - 2 - top
+  const read = (pen, x, y) => new Uint32Array(pen.getImageData(x, y, width, height).data.buffer)
+  const painted = read(canvas.getContext("2d"), left - scaled(box.left), top - scaled(box.top))
+  if (painted.every(pixel => pixel == painted[0])) return false
+
+  // The browser may round the canvas's place either way.
+  return [-1, 0, 1].some(across => [-1, 0, 1].some(down =>
+    read(screen, left + across, top + down).every((pixel, i) => pixel == painted[i])))
+}"""
+
+
+class Tab:
+    """Chromium's one tab, which is driven through its debugging pipe."""
+
+    def __init__(self, commands, replies, address):
+        self.commands, self.replies, self.address = commands, replies, address
+        self.session, self.unread, self.sent = {}, b"", 0
+        self.target = self.call("Target.createTarget", url="about:blank")["targetId"]
+        self.session = self.call("Target.attachToTarget", targetId=self.target, flatten=True)
+
+    def call(self, method, **params):
+        self.sent += 1
+        command = {"id": self.sent, "method": method, "params": params, **self.session}
+        self.commands.write(json.dumps(command).encode() + b"\0")
+        self.commands.flush()
+        while True:
+            while b"\0" not in self.unread:
+                self.unread += self.replies.read1() or sys.exit("Chromium has gone")
+            text, self.unread = self.unread.split(b"\0", 1)
+            reply = json.loads(text)
+            if reply.get("id") == self.sent:
+                return reply["result"] if "result" in reply else sys.exit(f"{method}: {reply}")
+
+    def run(self, function, *arguments):
+        reply = self.call("Runtime.evaluate", awaitPromise=True, returnByValue=True,
+                          expression=f"({function})(...{json.dumps(arguments)})")
+        return sys.exit(str(reply)) if "exceptionDetails" in reply else reply["result"].get("value")
+
+    def screenshot(self):
+        return self.call("Page.captureScreenshot")["data"]
+
+    def resize(self, width, height):
+        window = self.call("Browser.getWindowForTarget", targetId=self.target)["windowId"]
+        self.call("Browser.setWindowBounds", windowId=window,
+                  bounds={"width": width, "height": height})
+        expect("the window changes", lambda: abs(self.run("() => outerHeight") - height) <= 2)
+
+    def wait_for(self, selector):
+        expect(f"{selector} appears", lambda: self.run("s => !!document.querySelector(s)", selector))
+
+    def return_with(self, count):
+        """Opens the page as someone who has already named this many letters."""
+        answers = [
+            {"probe": {"size": size, "sheet": sheet}, "shown": "k", "named": named}
+            for size in SIZES for sheet, named in [(6, "k")] * 3 + [(7, "r")] * 2
+        ]
+        self.call("Page.navigate", url=self.address + "/icon.svg")
+        self.run("text => localStorage.sitting = text", json.dumps({"answers": answers[:count]}))
+        self.call("Page.navigate", url=self.address)
+        self.wait_for("main")
+
+
+class QuietHandler(http.server.SimpleHTTPRequestHandler):
+    def log_message(self, *_):
+        pass
+
+
+@contextlib.contextmanager
+def open_tab(pixel_ratio):
+    handler = functools.partial(QuietHandler, directory=os.environ["SITE"])
+    server = http.server.ThreadingHTTPServer(("127.0.0.1", 0), handler)
+    threading.Thread(target=server.serve_forever, daemon=True).start()
+    (its_commands, commands), (replies, its_replies) = os.pipe(), os.pipe()
+
+    def connect():  # Chromium looks for the pipe at 3 and 4.
+        ends = [fcntl.fcntl(end, fcntl.F_DUPFD, 10) for end in (its_commands, its_replies)]
+        os.dup2(ends[0], 3), os.dup2(ends[1], 4)
+
+    with tempfile.TemporaryDirectory(ignore_cleanup_errors=True) as profile:
+        flags = ["--headless", "--remote-debugging-pipe", "--force-color-profile=srgb",
+                 f"--user-data-dir={profile}", f"--force-device-scale-factor={pixel_ratio}"]
+        if os.environ.get("STET_NO_BROWSER_SANDBOX") == "1":  # As for the page tests.
+            flags.append("--no-sandbox")
+        browser = subprocess.Popen([CHROMIUM, *flags], preexec_fn=connect, close_fds=False,
+                                   stdout=subprocess.DEVNULL, stderr=subprocess.DEVNULL)
+        os.close(its_commands), os.close(its_replies)
+        try:
+            address = f"http://127.0.0.1:{server.server_port}"
+            yield Tab(open(commands, "wb"), open(replies, "rb"), address)
+        finally:
+            browser.terminate()
+            browser.wait()
+            server.shutdown()
+
+
+def expect(what, is_so):
+    """The page paints in real time, so this keeps looking for a while."""
+    deadline = time.monotonic() + 30
+    while not is_so():
+        if time.monotonic() > deadline:
+            sys.exit(f"failed: {what}")
+        time.sleep(0.1)
+
+
+def letters_reach_the_screen_whole(pixel_ratio):
+    with open_tab(pixel_ratio) as tab:
+        for answered, canvas in [(1, "#sheet"), (40, "#poster")]:
+            tab.return_with(answered)
+            for width, height in [(1200, 900), (1003, 690), (801, 761)]:
+                tab.resize(width, height)
+                tab.run("s => document.querySelector(s).scrollIntoView({block: 'center'})", canvas)
+                expect(f"{canvas} is shown pixel for pixel, at {pixel_ratio} in {width} by {height}",
+                       lambda: tab.run(SHOWS_CANVAS, canvas, tab.screenshot()))
+
+
+if not CHROMIUM:
+    with open(os.environ["SKIP_FILE"], "w") as reason:
+        reason.write("Chromium wasn't found")
+    sys.exit()
+
+# A plain screen, one zoomed out to 67%, a laptop at 125% that's zoomed to 90%, and a common phone.
+for ratio in [1, 2 / 3, 1.125, 2.625]:
+    letters_reach_the_screen_whole(ratio)
