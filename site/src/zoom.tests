@@ -1,5 +1,6 @@
-// A letter takes at least seven of the screen's pixels, so zooming far out makes it outgrow its
-// place.
+// Letters on screens whose pixels aren't CSS pixels. A letter takes at least seven of the screen's,
+// so zooming far out makes it outgrow its place.
+import random
 import test_tabs { BrowserTab, css, wait }
 import ./estimate { Estimate }
 import ./helpers { answers_with_edges }
@@ -54,4 +55,27 @@ test "any further out, the page shows no letters and takes no answer until it's 
   zoom(tab, 0.5)
   expect tab.is_visible(css("canvas"))
   expect tab.screen() == before and tab.stored(:local, "sitting") == saved
+}
+
+// A browser stretches a canvas to fit its box, by dropping or doubling rows and columns.
+fn expect_unstretched(tab: BrowserTab, ratio: F64) {
+  box = tab.bounding_box(css("canvas"))
+  for (side, shown) in [("width", box.width), ("height", box.height)] {
+    pixels = tab.attribute(css("canvas"), side)?.to_float() else panic("it has a size")
+    expect (shown * ratio).is_near(pixels, 0.1)
+  }
+}
+
+test "on any screen and in any window, a canvas has one pixel for each of the screen's" {
+  set_time_limit(120s)
+  (answered, has_friend) = each((4, false), (40, false), (40, true))
+  tab = return_with(forty_answers()[..answered])
+  if has_friend { tab.click("Let a friend try") }
+  var rng = random.new(answered)
+  for _ in 0..20 {
+    ratio = F64(F32(0.5 + 3.0 * rng.float()))
+    tab.resize(320 + rng.below(900), 540 + rng.below(400), pixel_ratio: ratio)
+    wait(100ms)
+    expect_unstretched(tab, ratio)
+  }
 }
