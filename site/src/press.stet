@@ -9,10 +9,19 @@ pub const red_pencil = "#c23b2a"
 // The pen's coordinates are CSS pixels.
 pub type Press { pub readonly pen: CanvasRenderingContext2D, pixel_ratio: F64 }
 
+// The CSS length to give a side of a canvas that's loaded at this length. It's a whole number of the
+// screen's pixels, or the browser would drop or double a row of the canvas to make it fit. The hair
+// that's added keeps it whole when the browser rounds down to 64ths of a pixel.
+pub fn shown_length(length: Int, pixel_ratio: F64) -> F64 {
+  (screen_pixels(length, pixel_ratio) + 0.002) / pixel_ratio
+}
+
+fn screen_pixels(length: Int, pixel_ratio: F64) -> F64 { (F64(length) * pixel_ratio).round() }
+
 // Sizes the canvas, and covers it with clean paper.
 pub fn load(canvas: HTMLCanvasElement, width: Int, height: Int, pixel_ratio: F64) -> Press? {
-  canvas.width = (F64(width) * pixel_ratio).round()
-  canvas.height = (F64(height) * pixel_ratio).round()
+  canvas.width = screen_pixels(width, pixel_ratio)
+  canvas.height = screen_pixels(height, pixel_ratio)
   pen = try pen_of(canvas)
   pen.fill_style = carbons.paper.css()
   pen.fill_rect(0, 0, canvas.width, canvas.height)
@@ -37,7 +46,7 @@ pub fn Press.strike(self, question: Question, x: Int, y: Int) {
 }
 
 fn Press.in_screen_pixels(self, length: Int) -> Int {
-  (F64(length) * @pixel_ratio).round().to_int_clamped()
+  screen_pixels(length, @pixel_ratio).to_int_clamped()
 }
 
 fn fill_rgba(edit bytes: [u8], colors: [Color]) {

@@ -33,8 +33,8 @@ pub view CarbonSheet(question: Question?) {
         id="sheet"
         role="img"
         aria-label="A carbon copy of one letter"
-        style.width="{width}px"
-        style.height="{height}px"
+        style.width="{press.shown_length(width, screen.pixel_ratio)}px"
+        style.height="{press.shown_length(height, screen.pixel_ratio)}px"
       ></canvas>
     </div>
   </div>

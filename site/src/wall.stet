@@ -63,8 +63,8 @@ pub view PinnedPoster(title: Text, is_interrupted: Bool) {
         id="poster"
         role="img"
         aria-label="{title}: a poster of letters that fade out along a curve"
-        style.width="{friend.shown_poster.width}px"
-        style.height="{poster.height}px"
+        style.width="{press.shown_length(friend.shown_poster.width, screen.pixel_ratio)}px"
+        style.height="{press.shown_length(poster.height, screen.pixel_ratio)}px"
       ></canvas>
       // A friend's letter can't wait for the printing.
       if friend.asked is some(piece) {

@@ -22,10 +22,9 @@ fn zoom(tab: BrowserTab, ratio: F64) {
 // Whether the seven by seven pixels at this piece's place are those of some letter.
 fn is_whole(tab: BrowserTab, piece: Piece, ratio: F64) -> Bool {
   (left, top) = ((F64(piece.x) * ratio).round(), (F64(piece.y) * ratio).round())
-  (across, down) = (1080.0 / (1080.0 * ratio).round(), 1235.0 / (1235.0 * ratio).round())
   reds = List.filled_by(49, i => {
     (x, y) = (left + F64(i % 7) + 0.5, top + F64(i / 7) + 0.5)
-    u8(tab.color_at(css("#poster"), x * across, y * down).r)
+    u8(tab.color_at(css("#poster"), x / ratio, y / ratio).r)
   })
 
   sheet = piece.question.probe.sheet
