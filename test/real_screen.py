@@ -30,6 +30,8 @@ SHOWS_CANVAS = """async (selector, screenshot) => {
     read(screen, left + across, top + down).every((pixel, i) => pixel == painted[i])))
 }"""
 
+ARROW_COLOR = """() => getComputedStyle(document.querySelector("#pointer"), "::after").backgroundColor"""
+
 
 class Tab:
     """Chromium's one tab, which is driven through its debugging pipe."""
@@ -66,6 +68,12 @@ class Tab:
         self.call("Browser.setWindowBounds", windowId=window,
                   bounds={"width": width, "height": height})
         expect("the window changes", lambda: abs(self.run("() => outerHeight") - height) <= 2)
+
+    def set_high_contrast(self, theme):
+        """The theme is "light" or "dark", or None to turn it off."""
+        features = {"forced-colors": "active", "prefers-color-scheme": theme} if theme else {}
+        self.call("Emulation.setEmulatedMedia",
+                  features=[{"name": name, "value": value} for name, value in features.items()])
 
     def wait_for(self, selector):
         expect(f"{selector} appears", lambda: self.run("s => !!document.querySelector(s)", selector))
@@ -135,6 +143,15 @@ def letters_reach_the_screen_whole(pixel_ratio):
                        lambda: tab.run(SHOWS_CANVAS, canvas, tab.screenshot()))
 
 
+def the_arrow_is_red_in_high_contrast():
+    with open_tab(1) as tab:
+        tab.set_high_contrast("light")
+        tab.return_with(40)
+        tab.run("() => document.querySelector('.brass').click()")
+        tab.wait_for("#pointer")
+        expect("the friend's arrow is red", lambda: tab.run(ARROW_COLOR) == "rgb(194, 59, 42)")
+
+
 if not CHROMIUM:
     with open(os.environ["SKIP_FILE"], "w") as reason:
         reason.write("Chromium wasn't found")
@@ -143,3 +160,5 @@ if not CHROMIUM:
 # A plain screen, one zoomed out to 67%, a laptop at 125% that's zoomed to 90%, and a common phone.
 for ratio in [1, 2 / 3, 1.125, 2.625]:
     letters_reach_the_screen_whole(ratio)
+
+the_arrow_is_red_in_high_contrast()
