@@ -32,6 +32,11 @@ SHOWS_CANVAS = """async (selector, screenshot) => {
 
 ARROW_COLOR = """() => getComputedStyle(document.querySelector("#pointer"), "::after").backgroundColor"""
 
+# The colors of every part of every picture.
+PICTURE_COLORS = """() => [...document.querySelectorAll(`[role=img], [role=img] *, figure, figure *`)]
+  .flatMap(part => [null, "::before", "::after"].map(pseudo => getComputedStyle(part, pseudo)))
+  .map(style => [style.color, style.backgroundColor, style.borderColor])"""
+
 
 class Tab:
     """Chromium's one tab, which is driven through its debugging pipe."""
@@ -89,6 +94,10 @@ class Tab:
         self.call("Page.navigate", url=self.address)
         self.wait_for("main")
 
+    def let_a_friend_try(self):
+        self.run("() => document.querySelector('.actions .brass').click()")
+        self.wait_for("#pointer")
+
 
 class QuietHandler(http.server.SimpleHTTPRequestHandler):
     def log_message(self, *_):
@@ -138,6 +147,7 @@ def letters_reach_the_screen_whole(pixel_ratio):
             tab.return_with(answered)
             for width, height in [(1200, 900), (1003, 690), (801, 761)]:
                 tab.resize(width, height)
+                tab.wait_for(canvas)  # The first window may have been too small for it.
                 tab.run("s => document.querySelector(s).scrollIntoView({block: 'center'})", canvas)
                 expect(f"{canvas} is shown pixel for pixel, at {pixel_ratio} in {width} by {height}",
                        lambda: tab.run(SHOWS_CANVAS, canvas, tab.screenshot()))
@@ -147,9 +157,25 @@ def the_arrow_is_red_in_high_contrast():
     with open_tab(1) as tab:
         tab.set_high_contrast("light")
         tab.return_with(40)
-        tab.run("() => document.querySelector('.brass').click()")
-        tab.wait_for("#pointer")
+        tab.let_a_friend_try()
         expect("the friend's arrow is red", lambda: tab.run(ARROW_COLOR) == "rgb(194, 59, 42)")
+
+
+def pictures_keep_their_colors_in_high_contrast():
+    def compare(screen):
+        tab.set_high_contrast(None)
+        usual = tab.run(PICTURE_COLORS)
+        for theme in ["light", "dark"]:
+            tab.set_high_contrast(theme)
+            expect(f"the pictures on {screen} keep their colors in the {theme} theme",
+                   lambda: usual and tab.run(PICTURE_COLORS) == usual)
+
+    with open_tab(1) as tab:
+        for answered, screen in [(0, "the first screen"), (20, "the desk"), (40, "the result")]:
+            tab.return_with(answered)
+            compare(screen)
+        tab.let_a_friend_try()
+        compare("a friend's screen")
 
 
 if not CHROMIUM:
@@ -161,4 +187,5 @@ if not CHROMIUM:
 for ratio in [1, 2 / 3, 1.125, 2.625]:
     letters_reach_the_screen_whole(ratio)
 
+pictures_keep_their_colors_in_high_contrast()
 the_arrow_is_red_in_high_contrast()
