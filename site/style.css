@@ -35,6 +35,9 @@ h1, h2, h3 { font-family: var(--typed); }
 /* A canvas's pixels are never blended with their neighbors. */
 canvas { display: block; flex: none; max-width: none; image-rendering: pixelated; }
 
+/* A picture's colors are its meaning, so a high-contrast theme is kept from replacing them. */
+[role="img"], figure { forced-color-adjust: none; }
+
 .masthead {
   display: flex;
   align-items: center;

@@ -1,4 +1,4 @@
-.chart { margin: 0; }
+.chart { margin: 0; background: var(--paper); }
 svg { width: 100%; }
 text { font: 11.5px var(--typed); fill: #5f5949; }
 
