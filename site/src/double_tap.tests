@@ -1,0 +1,48 @@
+// The last answer changes the whole screen, and in these windows it brings "Sharpen it" under the
+// finger. The page relies on Stet to drop a second tap there.
+import test_tabs { BoundingBox, BrowserTab, css, wait }
+import ./helpers { answers_with_edges }
+import ./looking { Glass, answer, open_on_phone, tap_answer }
+import ./reading { Answer }
+
+with test_tabs
+
+fn forty_answers() -> List<Answer> { answers_with_edges([12, 13, 13, 12, 11, 9, 7, 4]) }
+
+// Taps the middle of this part of the window, whatever is there.
+fn tap_place(tab: BrowserTab, place: BoundingBox) {
+  whole = tab.bounding_box(css("main"))
+  (x, y) = (place.x + place.width / 2.0, place.y + place.height / 2.0)
+  tab.finger_down(css("main"), x - whole.x, y - whole.y)
+  tab.finger_up()
+}
+
+fn double_tap(tab: BrowserTab, label: Str) {
+  place = tab.bounding_box(label)
+  tap_place(tab, place)
+  wait(200ms)
+  tap_place(tab, place)
+  wait(2s)
+}
+
+// A friend names every letter but the last.
+fn read_to_last_letter(tab: BrowserTab) {
+  tap_answer(tab, "Let a friend try")
+  count = tab.texts(css("#count"))[0]
+  length = count.strip_prefix("Letter 1 of ")?.to_int() else panic("the try states its length")
+  for _ in 1..length { answer(tab, "k") }
+}
+
+test "a double tap on the player's last letter leaves the poster up" {
+  tab = open_on_phone(Glass { width: 320, height: 480 }, forty_answers()[..39])
+  double_tap(tab, "K")
+  expect tab.is_visible(css("#poster"))
+}
+
+test "a double tap on a friend's last letter keeps their result" {
+  set_time_limit(120s)
+  tab = open_on_phone(Glass { width: 667, height: 331 }, forty_answers())
+  read_to_last_letter(tab)
+  double_tap(tab, "R")
+  expect tab.is_visible("Let another friend try")
+}
