@@ -90,6 +90,21 @@ test "the notice that answers can't be saved doesn't cover the keys" {
   expect not tab.bounding_box(role(:alert)).overlaps(tab.bounding_box(css(".keys")))
 }
 
+test "a small phone shows that answers aren't being saved, without scrolling" {
+  tab = open_on_phone(small_phone, forty_answers()[..1])
+  tab.set_storage_full(true)
+  tap_answer(tab, "K")
+  expect is_warned(tab, small_phone)
+  expect_in_view(tab, small_phone)
+}
+
+// Whether anything that's in the window speaks of answers not being saved.
+fn is_warned(tab: BrowserTab, glass: Glass) -> Bool {
+  [css(".notices", showing: "couldn't be saved"), css("#count", showing: "not saved")].any(
+    words => tab.is_visible(words) and looking.is_within(tab.bounding_box(words), glass)
+  )
+}
+
 type Reader = newcomer | returning | sharpening | friend
 
 type Step =
