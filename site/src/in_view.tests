@@ -1,4 +1,5 @@
 // Whoever is asked for a letter can see all of it, along with the keys.
+import json
 import random { Rng }
 import test_tabs { BrowserTab, css, role, wait }
 import ./helpers { answers_with_edges }
@@ -6,6 +7,7 @@ import ./looking {
   Glass, answer, expect_in_view, letter_on_sheet, open_on_phone, probe_on_sheet, tap_answer,
 }
 import ./reading { Answer }
+import ./sitting { Sitting }
 
 with test_tabs
 
@@ -242,6 +244,13 @@ fn scroll_anywhere(tab: BrowserTab, edit rng: Rng) {
   tab.scroll_by(css(".keys"), 0.0, F64(rng.below(2000) - 1000))
 }
 
+// How many of the answers that the page counts a reload would lose.
+fn unsaved_answers(tab: BrowserTab) -> Int {
+  if tab.is_visible(css("#poster")) or count(tab).starts_with("Warm-up") { return 0 }
+  number = count(tab).words().list()[1].to_int() else panic("the count has a number")
+  number - 1 - json.decode<Sitting>(tab.stored(:local, "sitting") else "\{}").answers.size
+}
+
 // The cases come from seeds, since Chromium is too slow for the hundreds that parameters would get.
 test "in any window, whatever the reader does, the letter is in view with the keys" {
   set_time_limit(180s)
@@ -291,5 +300,6 @@ test "in any window, whatever the reader does, the letter is in view with the ke
 
     wait(100ms)
     expect_in_view(tab, glass)
+    expect is_warned(tab, glass) == (unsaved_answers(tab) > 0)
   }
 }
