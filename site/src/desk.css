@@ -14,6 +14,7 @@
 
 .progress { display: flex; align-items: center; gap: 16px; margin-bottom: 12px; }
 .progress span { flex: none; font: 0.875rem var(--typed); color: var(--dim-chalk); }
+.progress strong { color: #ffc2ae; }
 .progress progress { flex: 1; height: 4px; background: rgb(0 0 0 / 0.3); }
 progress::-webkit-progress-value { background: var(--brass); }
 progress::-moz-progress-bar { background: var(--brass); }

@@ -26,6 +26,9 @@ pub view Desk(is_interrupted: Bool) {
             "Warm-up {player.warm_ups_done + 1} of {player.warm_up.size}, not scored"
           } else {
             "Letter {@answered + 1} of {player.progress.length}"
+
+            // The full notice is at the top of the page, which a low window has scrolled away.
+            if player.is_unsaved { <strong>", not saved"</strong> }
           }
         </span>
         <progress aria-label="Progress" value={@answered} max={player.progress.length}></progress>

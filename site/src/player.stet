@@ -28,6 +28,7 @@ var letter = dice.letter()
 pub var last_answer: Answer? = none
 
 pub live progress = @saved.value
+pub live is_unsaved = @saved.has_failed
 pub live known = Estimate(@progress.answers)
 pub live stage = find_stage()
 
