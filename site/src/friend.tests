@@ -63,6 +63,21 @@ test "a friend who reads further gets their score, a curve and a column of the t
   expect has_green_pencil_at(tab, 45 + 990 * theirs[3] / 20, :canon)
 }
 
+test "on a phone, a friend's curve passes before a large letter that they can't read" {
+  set_time_limit(120s)
+  tab = return_with(answers_with_edges(edges))
+  tab.resize(390, 800)
+  tab.click("Let a friend try")
+  wait(100ms)
+  _ = read_up_to(tab, 8)
+
+  // The Billboard line is one letter from sheet 12, which begins at 16. The red pencil is at 308.
+  theirs = tab.texts(css("tbody tr > :nth-child(5)"))[0].to_int() else 0
+  expect 1 <= theirs < 12
+  expect not has_green_pencil_at(tab, 308, :billboard)
+  expect List.filled_by(16, x => has_green_pencil_at(tab, x, :billboard)).has(true)
+}
+
 test "a try counts up to the number that it states, and then ends, even with lines of one letter" {
   set_time_limit(120s)
   (width, length) = each((1280, 2 + 2 + 6 * 3), (320, 1 + 1 + 1 + 2 + 4 * 3))
