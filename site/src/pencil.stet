@@ -4,7 +4,6 @@ import ./estimate { LastLegible }
 import ./frame { Frame }
 import ./poster { Piece, Poster }
 import ./sizes { TypeSize }
-import ./typesetting { Width }
 
 // The curve strays no further than this from where it crosses a line, to keep clear of the letters.
 const most_lean = 7.0
@@ -14,8 +13,8 @@ data Knot { x: F64, y: F64, slope: F64 }
 
 // `edges` has the last legible sheet at each size. The curve goes straight through each line of
 // letters, and bends in the gaps between them.
-pub fn draw_curve(pen: CanvasRenderingContext2D, edges: [LastLegible], width: Width) {
-  xs = crossings(edges, width)
+pub fn draw_curve(pen: CanvasRenderingContext2D, sheet: Poster, edges: [LastLegible]) {
+  xs = crossings(sheet, edges)
   passes = TypeSize.all.map(size => pass_through(size, xs))
   pen.begin_path()
   for i, (entry, exit) in passes {
@@ -28,8 +27,8 @@ pub fn draw_curve(pen: CanvasRenderingContext2D, edges: [LastLegible], width: Wi
   pen.stroke()
 }
 
-fn crossings(edges: [LastLegible], width: Width) -> List<F64> {
-  TypeSize.all.map(size => F64(typesetting.crossing(size, edges[Int(size)], width)))
+fn crossings(sheet: Poster, edges: [LastLegible]) -> List<F64> {
+  TypeSize.all.map(size => F64(sheet.crossing(size, edges[Int(size)])))
 }
 
 // The curve leans the way that the lines on either side go.
@@ -57,7 +56,7 @@ fn bend(pen: CanvasRenderingContext2D, from: Knot, to: Knot) {
 // The marks for each line that has just one letter. They fit under its caption, and close in on the
 // letter as the player's curve leans toward it.
 pub fn frames(sheet: Poster) -> List<Frame> {
-  xs = crossings(sheet.edges(), sheet.width)
+  xs = crossings(sheet, sheet.edges())
   sheet.lines.filter_map(line => {
     piece = try line.single_piece()
     half = F64(line.size.height) / 2.0

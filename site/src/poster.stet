@@ -99,6 +99,28 @@ pub fn Poster.edges(self) -> List<LastLegible> {
   @lines.map(line => line.edge)
 }
 
+// Where a reader's curve crosses the line of this size, be it the player's or a friend's.
+pub fn Poster.crossing(self, size: TypeSize, edge: LastLegible) -> Int {
+  spec line = @lines[Int(size)]
+
+  // The letters that this reader can read are before their curve, and the others are after it.
+  claim every piece in line.pieces {
+    if piece.question.probe.sheet <= edge {
+      piece.x + size.height < result
+    } else {
+      result < piece.x
+    }
+  }
+
+  // A friend who sees further is never drawn behind the player, nor one who sees less far ahead.
+  spec players = typesetting.crossing(size, line.edge, @width)
+  claim if edge >= line.edge { result >= players }
+  claim if edge <= line.edge { result <= players }
+
+  proof typesetting.curve_follows_edge(size, min(edge, line.edge), max(edge, line.edge), @width)
+  typesetting.crossing(size, edge, @width)
+}
+
 pub fn title(name: Str) -> Text {
   whose = if name.is_blank() { "my" } else { "{name.trim()}’s" }
   "Along the edge of {whose} sight"

@@ -9,9 +9,9 @@ pub const red_pencil = "#c23b2a"
 // The pen's coordinates are CSS pixels.
 pub type Press { pub readonly pen: CanvasRenderingContext2D, pixel_ratio: F64 }
 
-// The CSS length to give a side of a canvas that's loaded at this length. It's a whole number of the
-// screen's pixels, or the browser would drop or double a row of the canvas to make it fit. The hair
-// that's added keeps it whole when the browser rounds down to 64ths of a pixel.
+// The CSS length to give a side of a canvas that's loaded at this length. It's a whole number of
+// the screen's pixels, or the browser would drop or double a row of the canvas to make it fit. The
+// hair that's added keeps it whole when the browser rounds down to 64ths of a pixel.
 pub fn shown_length(length: Int, pixel_ratio: F64) -> F64 {
   (screen_pixels(length, pixel_ratio) + 0.002) / pixel_ratio
 }

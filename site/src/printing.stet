@@ -30,7 +30,7 @@ pub fn pencil_edge(pen: CanvasRenderingContext2D, sheet: Poster) {
 // The pencil is lifted where it would touch a corner mark, as a friend's curve easily could.
 fn pencil_curve(pen: CanvasRenderingContext2D, sheet: Poster, edges: [LastLegible]) {
   frame.keep_off(pen, pencil.frames(sheet), sheet.width, poster.height, () => {
-    pencil.draw_curve(pen, edges, sheet.width)
+    pencil.draw_curve(pen, sheet, edges)
   })
 }
 
