@@ -60,7 +60,11 @@ test "a friend who reads further gets their score, a curve and a column of the t
   expect tab.texts(css(".outcome h2"))[0].starts_with("Your friend saw further at ")
   expect tab.texts(css("tbody tr > :nth-child(2)")) == edges.map(sheet => "{sheet}")
   expect tab.texts(css("tbody tr > :nth-child(5)")) == theirs.map(sheet => "{sheet}")
-  expect has_green_pencil_at(tab, 45 + 990 * theirs[3] / 20, :canon)
+
+  // Their curve passes five pixels after the last Canon letter that they can read.
+  line = poster.Poster(Estimate(answers_with_edges(edges)), 1080, 0).lines[3]
+  last = line.pieces.last_where(piece => piece.question.probe.sheet <= theirs[3]) else panic("none")
+  expect has_green_pencil_at(tab, last.x + 56 + 5, :canon)
 }
 
 test "on a phone, a friend's curve passes before a large letter that they can't read" {

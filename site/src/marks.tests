@@ -118,7 +118,7 @@ test "on any poster, just the lines of one letter have marks, which touch nothin
   (answers, width) = (any_answers(edit rng), Width(320 + 3 * seed * seed))
   tab = open_on_phone(Glass { width, height: 700 }, answers)
 
-  // A friend's curve can pass anywhere, even right through the letter.
+  // A friend's curve can pass on either side of the letter, even right through its marks.
   if seed % 2 == 1 {
     tab.tap("Let a friend try")
     while tab.is_visible(css("#pointer")) { answer(tab, "k") }

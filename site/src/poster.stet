@@ -4,7 +4,7 @@ import ./estimate { Estimate, LastLegible }
 import ./letters
 import ./reading { Probe, Question }
 import ./sizes { TypeSize }
-import ./typesetting { Width }
+import ./typesetting { Width, clearance }
 
 // The room for the title, between lines, and for the small print.
 const head = 150
@@ -42,9 +42,9 @@ spec fn is_along_curve(line: Line, width: Width) -> Bool {
   curve = typesetting.crossing(line.size, line.edge, width)
   every piece in line.pieces {
     if piece.question.probe.sheet <= line.edge {
-      0 <= piece.x and piece.x + line.size.height < curve
+      0 <= piece.x and piece.x + line.size.height + clearance <= curve
     } else {
-      curve < piece.x and piece.x + line.size.height <= width
+      curve + clearance <= piece.x and piece.x + line.size.height <= width
     }
   }
 }
@@ -118,7 +118,18 @@ pub fn Poster.crossing(self, size: TypeSize, edge: LastLegible) -> Int {
   claim if edge <= line.edge { result <= players }
 
   proof typesetting.curve_follows_edge(size, min(edge, line.edge), max(edge, line.edge), @width)
-  typesetting.crossing(size, edge, @width)
+
+  // The letters were placed for the player's edge, so another's may have to move aside for them.
+  var x = typesetting.crossing(size, edge, @width)
+  for piece in @lines[Int(size)].pieces {
+    x = if piece.question.probe.sheet <= edge {
+      max(x, piece.x + size.height + clearance)
+    } else {
+      min(x, piece.x - clearance)
+    }
+  }
+
+  x
 }
 
 pub fn title(name: Str) -> Text {

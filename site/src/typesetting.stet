@@ -12,8 +12,11 @@ pub const narrowest = 320
 pub const widest = 1080
 pub type Width = Int where narrowest <= it <= widest
 
-// The clear paper on each side of the curve.
+// The clear paper on each side of the player's curve.
 const gutter = 12
+
+// A friend's curve has to make do with half of the least gap between two letters.
+pub const clearance = 5
 
 pub fn margin(width: Width) -> Int { width / 24 }
 
@@ -44,9 +47,9 @@ pub fn slots(size: TypeSize, edge: LastLegible, width: Width) -> List<Slot> {
   // The letters before the curve are from sheets that the player can read, and the rest aren't.
   claim every slot in result {
     if slot.sheet <= edge {
-      slot.x + size.height < crossing(size, edge, width)
+      slot.x + size.height + clearance <= crossing(size, edge, width)
     } else {
-      slot.x > crossing(size, edge, width)
+      slot.x >= crossing(size, edge, width) + clearance
     }
   }
 
