@@ -30,7 +30,8 @@ pub fn summary(known: Estimate) -> Text {
 }
 
 fn about_small_type(known: Estimate) -> Text {
-  smallest = TypeSize.all.last_where(size => known.edge(size).sheet > 0) else return ""
+  smallest =
+    TypeSize.all.last_where(size => known.edge(size).sheet > 0) else panic("some sheet was legible")
   "The smallest legible type is {smallest.label}, as far as no. {known.edge(smallest).sheet}."
 }
 

@@ -19,10 +19,10 @@ pub fn shown_length(length: Int, pixel_ratio: F64) -> F64 {
 fn screen_pixels(length: Int, pixel_ratio: F64) -> F64 { (F64(length) * pixel_ratio).round() }
 
 // Sizes the canvas, and covers it with clean paper.
-pub fn load(canvas: HTMLCanvasElement, width: Int, height: Int, pixel_ratio: F64) -> Press? {
+pub fn load(canvas: HTMLCanvasElement, width: Int, height: Int, pixel_ratio: F64) -> Press {
   canvas.width = screen_pixels(width, pixel_ratio)
   canvas.height = screen_pixels(height, pixel_ratio)
-  pen = try pen_of(canvas)
+  pen = pen_of(canvas)
   pen.fill_style = carbons.paper.css()
   pen.fill_rect(0, 0, canvas.width, canvas.height)
   pen.scale(pixel_ratio, pixel_ratio)
@@ -31,8 +31,9 @@ pub fn load(canvas: HTMLCanvasElement, width: Int, height: Int, pixel_ratio: F64
 
 // Asking to read the canvas often keeps it off the GPU, which may drop what's on it. A letter that
 // had been wiped that way would still be scored.
-pub fn pen_of(canvas: HTMLCanvasElement) -> CanvasRenderingContext2D? {
+pub fn pen_of(canvas: HTMLCanvasElement) -> CanvasRenderingContext2D {
   canvas.get_context("2d", alpha: false, will_read_frequently: true)
+    else panic("a canvas can be drawn on")
 }
 
 // Types a letter with its top left corner at (x, y). Its pixels are copied as they are, so the

@@ -17,7 +17,7 @@ pub view CarbonSheet(question: Question?) {
 
     await next_draw()
     canvas = document.element("canvas#sheet")
-    loaded = press.load(canvas, width, height, screen.pixel_ratio) else return
+    loaded = press.load(canvas, width, height, screen.pixel_ratio)
     if question is some(asked) { type_in_middle(loaded, asked) }
   }
 

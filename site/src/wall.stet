@@ -31,7 +31,7 @@ pub view PinnedPoster(title: Text, is_interrupted: Bool) {
     await next_draw()
     sheet = friend.shown_poster
     canvas = document.element("canvas#poster")
-    loaded = press.load(canvas, sheet.width, poster.height, screen.pixel_ratio) else return
+    loaded = press.load(canvas, sheet.width, poster.height, screen.pixel_ratio)
     printing.type_letters(loaded, sheet)
 
     // A bright line beside the faintest letters would make them harder for the friend to see.
@@ -45,7 +45,7 @@ pub view PinnedPoster(title: Text, is_interrupted: Bool) {
     restart on title
 
     await next_draw()
-    pen = press.pen_of(document.element("canvas#poster")) else return
+    pen = press.pen_of(document.element("canvas#poster"))
     printing.write_title(pen, friend.shown_poster, title)
   }
 
