@@ -3,6 +3,7 @@ import notices { Notices }
 import widgets/dialog
 import widgets/toasts
 import ./asking
+import ./challenge
 import ./desk { Desk }
 import ./friend
 import ./keys
@@ -23,6 +24,9 @@ claim before friend.name_letter(_) { screen.has_room() returned true }
 // Nor is one taken while the page is zoomed out too far for its letters.
 claim before player.name_letter(_) { screen.is_zoomed_too_far() returned false }
 claim before friend.name_letter(_) { screen.is_zoomed_too_far() returned false }
+
+// A friend's answer has no way in but the one that those claims watch.
+claim never uses challenge.Challenge.name_letter except [friend.name_letter]
 
 // Only naming a letter adds to the saved answers, and nothing else is saved but the sitting.
 claim never uses sitting.Sitting.record except [player.save_answer]

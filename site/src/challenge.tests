@@ -33,6 +33,21 @@ test "any poster is read from the top, through every line, with no letter asked 
   expect Set.of(turn.attempts.map(attempt => (attempt.piece.x, attempt.piece.y))).size == rows.size
 }
 
+// The claim about this goes through `worth` and `known`, so it would share a slip in either.
+test "each letter is the most telling that's left on its line, given the friend's own answers" {
+  set_time_limit(120s)
+  turn = read_as(each(helpers.keen, helpers.in_sunlight), 1)
+  var answers = List<Answer>(), left = turn.poster.lines.flat_map(line => copy line.pieces)
+  for attempt in turn.attempts {
+    (known, asked) = (Estimate(answers), attempt.piece.question)
+    rivals = left.map(piece => piece.question.probe).filter(probe => probe.size == asked.probe.size)
+    expect rivals.map(probe => choosing.information(known, probe)).max()
+      == choosing.information(known, asked.probe)
+    answers.push(Answer { probe: asked.probe, shown: asked.letter, named: attempt.named })
+    left.retain(piece => piece != attempt.piece)
+  }
+}
+
 test "a letter that's named after the end changes nothing" {
   var turn = read_as(helpers.keen, 1)
   turn.name_letter(:k)
