@@ -2,7 +2,9 @@ import test_tabs { BrowserTab, css, open_tab, wait }
 import ./carbons { InkedSheet }
 import ./estimate { Estimate }
 import ./helpers { answers_with_edges }
-import ./looking { answer, color_at, letter_at, other_than, return_with }
+import ./looking {
+  answer, color_at, letter_at, other_than, pointed_at, pointer_position, read_poster, return_with,
+}
 import ./reading { Answer, Probe }
 import ./sizes { TypeSize }
 
@@ -17,30 +19,9 @@ fn hand_over() -> BrowserTab {
   tab
 }
 
-// The size and sheet that the arrow says it's under, and the letter that's really there.
-fn pointed_at(tab: BrowserTab) -> (Probe, Letter) {
-  (label, number) = tab.name_of(css("#pointer")).cut_text(", carbon no. ")
-  probe = looking.probe_named(label, number else "")
-  (x, y) = pointer_position(tab)
-  (probe, letter_at(tab, "#poster", probe, x, y))
-}
-
-fn pointer_position(tab: BrowserTab) -> (Int, Int) {
-  (arrow, sheet) = (tab.bounding_box(css("#pointer")), tab.bounding_box(css("#poster")))
-  ((arrow.x - sheet.x).round().to_int_clamped(), (arrow.y - sheet.y).round().to_int_clamped())
-}
-
 // Plays as a friend who reads every sheet up to this one, and no others.
 fn read_up_to(tab: BrowserTab, last_sheet: Int) -> List<Answer> {
-  var answers = List<Answer>()
-  while tab.is_visible(css("#pointer")) {
-    (probe, shown) = pointed_at(tab)
-    named = if probe.sheet <= last_sheet { shown } else { other_than(shown) }
-    answers.push(Answer { probe, shown, named })
-    answer(tab, named.name)
-  }
-
-  answers
+  read_poster(tab, (probe, _) => probe.sheet <= last_sheet).map(attempt => attempt.answer())
 }
 
 fn has_green_pencil_at(tab: BrowserTab, x: Int, size: TypeSize) -> Bool {

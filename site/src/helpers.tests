@@ -46,3 +46,15 @@ pub fn play(limits: [F64], seed: Int) -> List<Answer> {
 
   answers
 }
+
+// The forty answers of someone who gets every letter right as far as these sheets, from the largest
+// size down, and every paler one wrong.
+pub fn sitting_that_reads_to(sheets: [Int]) -> List<Answer> {
+  var answers = List<Answer>()
+  for _ in 0..40 {
+    Probe { size, sheet } = choosing.next_probe(Estimate(answers))
+    answers.push(if sheet <= sheets[Int(size)] { right(size, sheet) } else { wrong(size, sheet) })
+  }
+
+  answers
+}

@@ -2,9 +2,11 @@
 import json
 import test_tabs { BoundingBox, BrowserTab, css, open_blank_tab, wait }
 import ./carbons { Color, InkedSheet }
+import ./challenge { Attempt }
 import ./letters { Letter }
 import ./player
-import ./reading { Answer, Probe }
+import ./poster { Piece }
+import ./reading { Answer, Probe, Question }
 import ./sitting { Sitting }
 import ./sizes { TypeSize }
 import ./stencil { Side, Stencil }
@@ -61,6 +63,34 @@ pub fn other_than(letter: Letter) -> Letter {
 pub fn answer(tab: BrowserTab, key: Str) {
   tab.press(key)
   wait(player.feed_time + 50ms)
+}
+
+// The size and sheet that the arrow says it's under, and the letter that's really there.
+pub fn pointed_at(tab: BrowserTab) -> (Probe, Letter) {
+  (label, number) = tab.name_of(css("#pointer")).cut_text(", carbon no. ")
+  probe = probe_named(label, number else "")
+  (x, y) = pointer_position(tab)
+  (probe, letter_at(tab, "#poster", probe, x, y))
+}
+
+pub fn pointer_position(tab: BrowserTab) -> (Int, Int) {
+  (arrow, sheet) = (tab.bounding_box(css("#pointer")), tab.bounding_box(css("#poster")))
+  ((arrow.x - sheet.x).round().to_int_clamped(), (arrow.y - sheet.y).round().to_int_clamped())
+}
+
+// Plays the rest of a friend's try. `gets_right` is also told how many letters of that line came
+// before.
+pub fn read_poster(tab: BrowserTab, gets_right: fn(Probe, Int) -> Bool) -> List<Attempt> {
+  var attempts = List<Attempt>()
+  while tab.is_visible(css("#pointer")) {
+    ((probe, letter), (x, y)) = (pointed_at(tab), pointer_position(tab))
+    earlier = attempts.count(attempt => attempt.piece.y == y)
+    named = if gets_right(probe, earlier) { letter } else { other_than(letter) }
+    attempts.push(Attempt { piece: Piece { question: Question { probe, letter }, x, y }, named })
+    answer(tab, named.name)
+  }
+
+  attempts
 }
 
 // The browser makes the picture in real time, which `becomes_true` would skip past in three looks.
