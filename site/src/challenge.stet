@@ -38,7 +38,9 @@ fn quota(line: Line) -> Int {
   min(3, line.pieces.size.ceil_div(2))
 }
 
-pub fn Challenge.known(self) -> Estimate { Estimate(@attempts.map(attempt => attempt.answer())) }
+pub fn Challenge.answers(self) -> List<Answer> { @attempts.map(attempt => attempt.answer()) }
+
+pub fn Challenge.known(self) -> Estimate { Estimate(@answers()) }
 
 // The letter to name now, or none once the last line is done.
 pub fn Challenge.next_piece(self) -> Piece? {
@@ -104,10 +106,42 @@ pub fn Challenge.score(self) -> Text {
   "Your friend named {right} of {@attempts.size} letters. Luck alone would get {by_luck.to_fixed(1)}."
 }
 
-// Neither curve is exact, so a size is too close to call if the two likely ranges overlap there.
-pub fn compare(player: Estimate, friend: Estimate) -> Text {
-  ahead = TypeSize.all.count(size => friend.edge(size).at_least > player.edge(size).at_most)
-  behind = TypeSize.all.count(size => friend.edge(size).at_most < player.edge(size).at_least)
+type Winner = player | friend | neither
+
+// Who saw further at each size, given the friend's answers. Neither curve is exact, so a size is
+// too close to call if the two likely ranges overlap there.
+fn winners(player: Estimate, answers: [Answer]) -> List<Winner> {
+  claim result.size == TypeSize.all.size
+
+  // A friend never wins a size at which they missed more letters than they got right.
+  claim every size: TypeSize {
+    if is_mostly_missed(answers, size) { result[Int(size)] != :friend }
+  }
+
+  // Apart from that, a size goes to whoever's likely range is wholly past the other's.
+  claim every size: TypeSize {
+    (ours, theirs, winner) = (player.edge(size), Estimate(answers).edge(size), result[Int(size)])
+    (winner == :player) == (ours.at_least > theirs.at_most)
+      and (is_mostly_missed(answers, size)
+        or (winner == :friend) == (theirs.at_least > ours.at_most))
+  }
+
+  friend = Estimate(answers)
+  TypeSize.all.map(size => {
+    (ours, theirs) = (player.edge(size), friend.edge(size))
+    if theirs.at_most < ours.at_least { return :player }
+    if theirs.at_least > ours.at_most { :friend } else { :neither }
+  })
+}
+
+spec fn is_mostly_missed(answers: [Answer], size: TypeSize) -> Bool {
+  answers.count(given => given.probe.size == size and given.named != given.shown)
+    > answers.count(given => given.probe.size == size and given.named == given.shown)
+}
+
+pub fn compare(player: Estimate, friend: [Answer]) -> Text {
+  by_size = winners(player, friend)
+  (ahead, behind) = (by_size.count(it => it == :friend), by_size.count(it => it == :player))
   match (ahead, behind) {
     (0, 0) => "Too close to call, at every size"
     (_, 0) => "Your friend saw further at {ahead.with_noun("size", "sizes")}"

@@ -3,9 +3,9 @@ import ./carbons { InkedSheet }
 import ./helpers { answers_with_edges, imagine_answer }
 import ./typesetting { Width }
 
-fn with_edges(edges: [InkedSheet]) -> Estimate { Estimate(answers_with_edges(edges)) }
+const owners_edges: List<InkedSheet> = [13, 14, 14, 13, 12, 11, 8, 4]
 
-fn owner() -> Estimate { with_edges([13, 14, 14, 13, 12, 11, 8, 4]) }
+fn owner() -> Estimate { Estimate(answers_with_edges(owners_edges)) }
 
 fn read_as(limits: [F64], seed: Int) -> Challenge {
   var rng = random.new(seed), turn = Challenge(Poster(owner(), 1080, seed))
@@ -66,15 +66,15 @@ test "the score counts right answers, and what luck would bring" {
 
 test "a keener friend comes out ahead, and one in the sun comes out behind" {
   seed = each(0..5)
-  expect compare(owner(), read_as(helpers.keen, seed).known()).starts_with("Your friend saw")
-  expect compare(owner(), read_as(helpers.in_sunlight, seed).known()).starts_with("You saw")
+  expect compare(owner(), read_as(helpers.keen, seed).answers()).starts_with("Your friend saw")
+  expect compare(owner(), read_as(helpers.in_sunlight, seed).answers()).starts_with("You saw")
 }
 
 test "the comparison counts the sizes that each of them won" {
-  expect compare(owner(), owner()) == "Too close to call, at every size"
-  expect compare(owner(), with_edges([13, 14, 14, 13, 12, 11, 8, 8]))
+  expect compare(owner(), answers_with_edges(owners_edges)) == "Too close to call, at every size"
+  expect compare(owner(), answers_with_edges([13, 14, 14, 13, 12, 11, 8, 8]))
     == "Your friend saw further at 1 size"
-  expect compare(owner(), with_edges([10, 10, 11, 13, 12, 11, 11, 8]))
+  expect compare(owner(), answers_with_edges([10, 10, 11, 13, 12, 11, 11, 8]))
     == "Your friend saw further at 2 sizes, and you at 3"
 }
 
@@ -83,10 +83,28 @@ test "two readers with the same sight are usually too close to call" {
   var ties = 0
   for seed in 0..20 {
     player = Estimate(helpers.play(helpers.ordinary, 100 + seed))
-    if compare(player, read_as(helpers.ordinary, seed).known()).starts_with("Too close") {
+    if compare(player, read_as(helpers.ordinary, seed).answers()).starts_with("Too close") {
       ties += 1
     }
   }
 
   expect ties >= 15
+}
+
+test "at any width, a friend is said to win no more sizes than they got half right" {
+  set_time_limit(120s)
+  var rng = random.new(each(0..30))
+  player = Estimate(helpers.sitting_that_reads_to(TypeSize.all.map(_ => rng.below(8))))
+  var turn = Challenge(Poster(player, Width(320 + rng.below(761)), 1))
+  var balances = TypeSize.all.map(_ => 0)
+  while turn.next_piece() is some(piece) {
+    (letter, is_right) = (piece.question.letter, rng.chance(0.3))
+    turn.name_letter(if is_right { letter } else if letter == :o { :z } else { :o })
+    balances[Int(piece.question.probe.size)] += if is_right { 1 } else { -1 }
+  }
+
+  if compare(player, turn.answers()).strip_prefix("Your friend saw further at ") is some(rest) {
+    won = rest.cut(' ').0.to_int() else panic("a number comes next")
+    expect won <= balances.count(balance => balance >= 0)
+  }
 }

@@ -61,7 +61,7 @@ view OwnOutcome() {
 }
 
 view Comparison(turn: Challenge) {
-  <Headline text={challenge.compare(player.known, turn.known())}/>
+  <Headline text={challenge.compare(player.known, turn.answers())}/>
   <p id="summary">{turn.score()}</p>
   <p>
     "Your edge is in red pencil. Theirs is dashed in green, and is rougher, from fewer letters."
