@@ -130,8 +130,23 @@ fn winners(player: Estimate, answers: [Answer]) -> List<Winner> {
   TypeSize.all.map(size => {
     (ours, theirs) = (player.edge(size), friend.edge(size))
     if theirs.at_most < ours.at_least { return :player }
-    if theirs.at_least > ours.at_most { :friend } else { :neither }
+
+    // A few misses barely move a range from the starting guess, so the range alone isn't enough.
+    if theirs.at_least > ours.at_most and is_half_right(answers, size) { :friend } else { :neither }
   })
+}
+
+fn is_half_right(answers: [Answer], size: TypeSize) -> Bool {
+  claim result == not is_mostly_missed(answers, size)
+
+  var lead = 0
+  for given in answers {
+    if given.probe.size == size {
+      lead += if given.is_right() { 1 } else { -1 }
+    }
+  }
+
+  lead >= 0
 }
 
 spec fn is_mostly_missed(answers: [Answer], size: TypeSize) -> Bool {
