@@ -1,8 +1,11 @@
 // What the page says of a friend's try, once it's over.
 import test_tabs { BrowserTab, css, wait }
+import ./challenge { Attempt }
 import ./helpers { sitting_that_reads_to }
-import ./looking { Glass, open_on_phone, read_poster }
+import ./looking { Glass, color_at, open_on_phone, read_poster }
+import ./poster
 import ./reading { Probe }
+import ./sizes { TypeSize }
 
 with test_tabs
 
@@ -24,31 +27,75 @@ fn hand_over(glass: Glass, players_sheets: [Int]) -> BrowserTab {
 
 fn headline(tab: BrowserTab) -> Text { tab.texts(css(".outcome h2"))[0] }
 
+fn friend_column(tab: BrowserTab) -> List<Text> { tab.texts(css("tbody tr > :nth-child(5)")) }
+
+fn is_green(tab: BrowserTab, x: Int, y: Int) -> Bool {
+  color = color_at(tab, "#poster", x, y)
+  Int(color.green) > Int(color.red) + 20 and color.green > color.blue
+}
+
+// Looks across the poster, at each of these distances below `top`. The pencil is two pixels wide.
+fn has_green(tab: BrowserTab, top: Int, rows: [Int]) -> Bool {
+  width = tab.bounding_box(css("#poster")).width.to_int_clamped()
+  rows.any(row => List.filled_by(width / 2, i => 2 * i).any(x => is_green(tab, x, top + row)))
+}
+
+// Fails unless the green curve crosses just these lines, and just the gaps between two of them. The
+// rows are far enough apart to meet a dash, and clear of the ticks and crosses.
+fn expect_curve_on(tab: BrowserTab, lines: [Bool]) {
+  for i, size in TypeSize.all {
+    (top, height) = (poster.top_of(size), size.height)
+    expect has_green(tab, top + height / 2, [-3, 3]) == lines[i]
+    expect has_green(tab, top + height, [2, 19, 22, 41]) == (lines[i] and lines.get(i + 1) == true)
+  }
+
+  expect has_green(tab, 122, [0]) == lines.has(true)  // This is where it says "a friend’s edge".
+  expect tab.has_text(css(".outcome"), "Theirs is dashed in green") == lines.has(true)
+}
+
+// Only a cross reaches both the upper left and the lower right of its place.
+fn has_cross(tab: BrowserTab, attempt: Attempt) -> Bool {
+  side = attempt.piece.question.probe.size.height
+  (x, y) = (attempt.piece.x + side / 2, attempt.piece.y + side + 11)
+  is_green(tab, x - 4, y - 4) and is_green(tab, x + 3, y + 3)
+}
+
 test "a friend who reads just what the player does, and no small type, is too close to call" {
   set_time_limit(120s)
   tab = hand_over(laptop, only_large_type)
-  _ = read_poster(tab, (probe, _) => reads(only_large_type, probe))
+  attempts = read_poster(tab, (probe, _) => reads(only_large_type, probe))
   expect tab.has_text(css("#summary"), "Your friend named 6 of 22 letters.")
   expect headline(tab) == "Too close to call, at every size"
+  expect friend_column(tab)
+    == ["14 (13–15)", "14 (14–15)", "14 (13–15)", "14 (13–14)", "13 (11–14)"]
+      + List<Text>.filled(3, "all missed")
+  expect_curve_on(tab, [true, true, true, true, true, false, false, false])
+  expect attempts[13..].count(attempt => has_cross(tab, attempt)) == 9
 }
 
 test "one lucky letter of three doesn't win a size, and two do" {
   set_time_limit(120s)
-  (lucky, verdict) =
-    each((1, "Too close to call, at every size"), (2, "Your friend saw further at 1 size"))
+  (lucky, verdict, at_primer) = each(
+    (1, "Too close to call, at every size", "10 (9–12)"),
+    (2, "Your friend saw further at 1 size", "12 (10–13)"),
+  )
   tab = hand_over(laptop, only_large_type)
   _ = read_poster(tab, (probe, earlier) => {
     reads(only_large_type, probe) or (probe.size == :primer and earlier < lucky)
   })
 
   expect headline(tab) == verdict
+  expect friend_column(tab)[5..7] == [at_primer, "all missed"]
 }
 
-test "a friend who misses every letter loses every size" {
+test "a friend who misses every letter loses every size, and has no curve" {
   set_time_limit(120s)
   tab = hand_over(phone, every_size)
-  expect read_poster(tab, (_, _) => false).size == 17
+  attempts = read_poster(tab, (_, _) => false)
   expect headline(tab) == "You saw further at 8 sizes"
+  expect attempts.size == 17 and attempts.all(attempt => has_cross(tab, attempt))
+  expect_curve_on(tab, List.filled(8, false))
+  expect friend_column(tab) == List<Text>.filled(8, "all missed")
 }
 
 test "a friend who names every letter wins every size" {
@@ -56,6 +103,8 @@ test "a friend who names every letter wins every size" {
   tab = hand_over(phone, every_size)
   expect read_poster(tab, (_, _) => true).size == 17
   expect headline(tab) == "Your friend saw further at 8 sizes"
+  column = friend_column(tab)
+  expect column[..2] == ["18 (17–18)", "18"] and column[7] == "17"
 }
 
 test "a friend who misses just the one Billboard letter is too close to call" {
@@ -63,4 +112,6 @@ test "a friend who misses just the one Billboard letter is too close to call" {
   tab = hand_over(phone, every_size)
   _ = read_poster(tab, (probe, _) => reads(every_size, probe) and probe.size != :billboard)
   expect headline(tab) == "Too close to call, at every size"
+  expect_curve_on(tab, [false, true, true, true, true, true, true, true])
+  expect friend_column(tab)[..2] == ["all missed", "14 (13–15)"]
 }
