@@ -1,6 +1,8 @@
 // What the page says of a friend's try, once it's over.
+import random
 import test_tabs { BrowserTab, css, wait }
 import ./challenge { Attempt }
+import ./estimate { Estimate }
 import ./helpers { sitting_that_reads_to }
 import ./looking { Glass, color_at, open_on_phone, read_poster }
 import ./poster
@@ -114,4 +116,33 @@ test "a friend who misses just the one Billboard letter is too close to call" {
   expect headline(tab) == "Too close to call, at every size"
   expect_curve_on(tab, [false, true, true, true, true, true, true, true])
   expect friend_column(tab)[..2] == ["all missed", "14 (13–15)"]
+}
+
+fn name_of(sheet: Int) -> Text {
+  if sheet == 0 { "none" } else { "{sheet}" }
+}
+
+test "on any poster, a friend has an edge and a curve at just the sizes where they named a letter" {
+  set_time_limit(180s)
+  seed = each(0..8)
+  var rng = random.new(seed)
+  glass = Glass { width: 280 + 6 * seed * seed, height: 700 }
+  tab = hand_over(glass, TypeSize.all.map(_ => max(0, rng.below(24) - 6)))
+  is_right = TypeSize.all.map(_ => List.filled_by(3, _ => rng.chance(0.35)))
+  answers = read_poster(tab, (probe, earlier) => is_right[Int(probe.size)][earlier])
+    .map(attempt => attempt.answer())
+  has_named =
+    TypeSize.all.map(size => answers.any(given => given.probe.size == size and given.is_right()))
+  expect_curve_on(tab, has_named)
+  (known, column) = (Estimate(answers), friend_column(tab))
+  for i, size in TypeSize.all {
+    edge = known.edge(size)
+    range = if edge.at_least == edge.at_most {
+      ""
+    } else {
+      " ({name_of(edge.at_least)}–{edge.at_most})"
+    }
+
+    expect column[i] == if has_named[i] { "{name_of(edge.sheet)}{range}" } else { "all missed" }
+  }
 }
