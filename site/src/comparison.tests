@@ -146,3 +146,21 @@ test "on any poster, a friend has an edge and a curve at just the sizes where th
     expect column[i] == if has_named[i] { "{name_of(edge.sheet)}{range}" } else { "all missed" }
   }
 }
+
+test "at any width, the whole Friend column shows without scrolling sideways" {
+  set_time_limit(120s)
+  tab = hand_over(laptop, only_large_type)
+  _ = read_poster(tab, (probe, earlier) => {
+    reads(only_large_type, probe) or (probe.size == :agate and earlier == 2)
+  })
+
+  expect friend_column(tab)[7] == "none (none–1)"  // Few are longer.
+  for width in [280, 320, 360, 389, 390, 520, 521, 700, 1036, 1280] {
+    tab.resize(width, 700)
+    wait(100ms)
+    expect not tab.overflows_horizontally(css("html, .figures, .data-table"))
+
+    // No range is broken at its dash.
+    expect tab.bounding_boxes(css(".unbroken")).all(word => word.height < 20.0)
+  }
+}

@@ -44,7 +44,8 @@ fn percent(sheet: carbons.InkedSheet) -> Text {
 pub data Finding { size: Text, sheet: Text, range: Text, contrast: Text, friend: Text }
 pub Finding is fields.Fields
 
-pub fn by_size(known: Estimate, friend: Estimate? = none) -> List<Finding> {
+// A friend has no edge at a size where they missed every letter.
+pub fn by_size(known: Estimate, friend: List<Edge?>? = none) -> List<Finding> {
   TypeSize.all.map(size => {
     edge = known.edge(size)
     Finding {
@@ -52,9 +53,15 @@ pub fn by_size(known: Estimate, friend: Estimate? = none) -> List<Finding> {
       sheet: sheet_name(edge.sheet),
       range: range_of(edge),
       contrast: if edge.sheet == 0 { "–" } else { percent(edge.sheet) },
-      friend: if friend is some(theirs) { sheet_name(theirs.edge(size).sheet) } else { "" },
+      friend: if friend is some(theirs) { friends_figures(theirs[Int(size)]) } else { "" },
     }
   })
+}
+
+fn friends_figures(shown: Edge?) -> Text {
+  edge = shown else return "all missed"
+  if edge.at_least == edge.at_most { return sheet_name(edge.sheet) }
+  "{sheet_name(edge.sheet)} ({range_of(edge)})"
 }
 
 fn sheet_name(sheet: LastLegible) -> Text {

@@ -24,6 +24,11 @@ fn read_up_to(tab: BrowserTab, last_sheet: Int) -> List<Answer> {
   read_poster(tab, (probe, _) => probe.sheet <= last_sheet).map(attempt => attempt.answer())
 }
 
+// The Friend column, without its likely ranges.
+fn friends_edges(tab: BrowserTab) -> List<Text> {
+  tab.texts(css("tbody tr > :nth-child(5)")).map(figures => copy figures.cut_text(" (").0)
+}
+
 fn has_green_pencil_at(tab: BrowserTab, x: Int, size: TypeSize) -> Bool {
   middle = poster.top_of(size) + size.height / 2
   List.filled_by(9, i => color_at(tab, "#poster", x, middle - 4 + i)).any(color => color.red < 100)
@@ -40,7 +45,7 @@ test "a friend who reads further gets their score, a curve and a column of the t
     == ["Your friend named {right} of 22 letters. Luck alone would get 2.2."]
   expect tab.texts(css(".outcome h2"))[0].starts_with("Your friend saw further at ")
   expect tab.texts(css("tbody tr > :nth-child(2)")) == edges.map(sheet => "{sheet}")
-  expect tab.texts(css("tbody tr > :nth-child(5)")) == theirs.map(sheet => "{sheet}")
+  expect friends_edges(tab) == theirs.map(sheet => "{sheet}")
 
   // Their curve passes five pixels after the last Canon letter that they can read.
   line = poster.Poster(Estimate(answers_with_edges(edges)), 1080, 0).lines[3]
@@ -54,10 +59,12 @@ test "on a phone, a friend's curve passes before a large letter that they can't 
   tab.resize(390, 800)
   tab.click("Let a friend try")
   wait(100ms)
-  _ = read_up_to(tab, 8)
+
+  // They guess the Billboard letter, so their curve is on that line, but it looks like luck.
+  _ = read_poster(tab, (probe, _) => probe.size == :billboard or probe.sheet <= 4)
 
   // The Billboard line is one letter from sheet 12, which begins at 16. The red pencil is at 308.
-  theirs = tab.texts(css("tbody tr > :nth-child(5)"))[0].to_int() else 0
+  theirs = friends_edges(tab)[0].to_int() else 0
   expect 1 <= theirs < 12
   expect not has_green_pencil_at(tab, 308, :billboard)
   expect List.filled_by(16, x => has_green_pencil_at(tab, x, :billboard)).has(true)

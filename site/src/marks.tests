@@ -4,7 +4,7 @@ import test_tabs { BrowserTab, css, wait }
 import ./carbons { InkedSheet }
 import ./estimate { Estimate }
 import ./helpers { answers_with_edges, right, wrong }
-import ./looking { Glass, answer, color_at, letter_at, open_on_phone }
+import ./looking { Glass, color_at, letter_at, open_on_phone, read_poster }
 import ./poster { Piece, Poster }
 import ./reading { Answer }
 import ./sizes { TypeSize }
@@ -118,10 +118,11 @@ test "on any poster, just the lines of one letter have marks, which touch nothin
   (answers, width) = (any_answers(edit rng), Width(320 + 3 * seed * seed))
   tab = open_on_phone(Glass { width, height: 700 }, answers)
 
-  // A friend's curve can pass on either side of the letter, even right through its marks.
+  // A friend's curve can pass on either side of the letter, even right through its marks. They
+  // guess the Billboard letters, so that it's on that line however little else they can read.
   if seed % 2 == 1 {
     tab.tap("Let a friend try")
-    while tab.is_visible(css("#pointer")) { answer(tab, "k") }
+    _ = read_poster(tab, (probe, _) => probe.size == :billboard or probe.sheet <= seed / 2)
   }
 
   for line in layout_of(answers, width).lines {

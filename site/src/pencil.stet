@@ -12,13 +12,20 @@ const most_lean = 7.0
 data Knot { x: F64, y: F64, slope: F64 }
 
 // `edges` has the last legible sheet at each size. The curve goes straight through each line of
-// letters, and bends in the gaps between them.
-pub fn draw_curve(pen: CanvasRenderingContext2D, sheet: Poster, edges: [LastLegible]) {
+// letters, and bends in the gaps between them. It's left off a line that has no edge, and off the
+// gaps on either side.
+pub fn draw_curve(pen: CanvasRenderingContext2D, sheet: Poster, edges: [LastLegible?]) {
   xs = crossings(sheet, edges)
   passes = TypeSize.all.map(size => pass_through(size, xs))
   pen.begin_path()
-  for i, (entry, exit) in passes {
-    if i == 0 { pen.move_to(entry.x, entry.y) } else { bend(pen, passes[i - 1].1, entry) }
+  for i, pass in passes {
+    (entry, exit) = pass else continue
+    if i > 0 and passes[i - 1] is some((_, above)) {
+      bend(pen, above, entry)
+    } else {
+      pen.move_to(entry.x, entry.y)
+    }
+
     pen.line_to(exit.x, exit.y)
   }
 
@@ -27,24 +34,25 @@ pub fn draw_curve(pen: CanvasRenderingContext2D, sheet: Poster, edges: [LastLegi
   pen.stroke()
 }
 
-fn crossings(sheet: Poster, edges: [LastLegible]) -> List<F64> {
-  TypeSize.all.map(size => F64(sheet.crossing(size, edges[Int(size)])))
+fn crossings(sheet: Poster, edges: [LastLegible?]) -> List<F64?> {
+  TypeSize.all.map(size => edges[Int(size)].map(edge => F64(sheet.crossing(size, edge))))
 }
 
-// The curve leans the way that the lines on either side go.
-fn lean_at(size: TypeSize, xs: [F64]) -> F64 {
+// The curve leans the way that it goes on the lines to either side, where it has those.
+fn lean_at(size: TypeSize, xs: [F64?]) -> F64 {
   i = Int(size)
-  drift = xs[min(i + 1, xs.size - 1)] - xs[max(i - 1, 0)]
+  x = xs[i] else panic("the curve crosses this line")
+  drift = (xs[min(i + 1, xs.size - 1)] else x) - (xs[max(i - 1, 0)] else x)
   (drift / 16.0).clamp(-most_lean, most_lean)
 }
 
-// Where the curve enters and leaves a line.
-fn pass_through(size: TypeSize, xs: [F64]) -> (Knot, Knot) {
-  i = Int(size)
+// Where the curve enters and leaves a line, if it crosses it.
+fn pass_through(size: TypeSize, xs: [F64?]) -> (Knot, Knot)? {
+  x = try xs[Int(size)]
   lean = lean_at(size, xs)
   (top, height) = (F64(poster.top_of(size)), F64(size.height))
   slope = 2.0 * lean / height
-  (Knot { x: xs[i] - lean, y: top, slope }, Knot { x: xs[i] + lean, y: top + height, slope })
+  (Knot { x: x - lean, y: top, slope }, Knot { x: x + lean, y: top + height, slope })
 }
 
 fn bend(pen: CanvasRenderingContext2D, from: Knot, to: Knot) {
@@ -56,7 +64,7 @@ fn bend(pen: CanvasRenderingContext2D, from: Knot, to: Knot) {
 // The marks for each line that has just one letter. They fit under its caption, and close in on the
 // letter as the player's curve leans toward it.
 pub fn frames(sheet: Poster) -> List<Frame> {
-  xs = crossings(sheet, sheet.edges())
+  xs = crossings(sheet, sheet.edges().map(edge => some(edge)))
   sheet.lines.filter_map(line => {
     piece = try line.single_piece()
     half = F64(line.size.height) / 2.0

@@ -7,7 +7,6 @@ import ./frame
 import ./pencil
 import ./poster { Line, Poster }
 import ./press { Press }
-import ./sizes { TypeSize }
 import ./typesetting
 
 const typed = `"Courier Prime", "Liberation Mono", "Courier New", Courier, monospace`
@@ -24,11 +23,11 @@ pub fn pencil_edge(pen: CanvasRenderingContext2D, sheet: Poster) {
   for marks in pencil.frames(sheet) { marks.draw(pen) }
 
   pen.stroke_style = press.red_pencil
-  pencil_curve(pen, sheet, sheet.edges())
+  pencil_curve(pen, sheet, sheet.edges().map(edge => some(edge)))
 }
 
 // The pencil is lifted where it would touch a corner mark, as a friend's curve easily could.
-fn pencil_curve(pen: CanvasRenderingContext2D, sheet: Poster, edges: [LastLegible]) {
+fn pencil_curve(pen: CanvasRenderingContext2D, sheet: Poster, edges: [LastLegible?]) {
   frame.keep_off(pen, pencil.frames(sheet), sheet.width, poster.height, () => {
     pencil.draw_curve(pen, sheet, edges)
   })
@@ -36,12 +35,12 @@ fn pencil_curve(pen: CanvasRenderingContext2D, sheet: Poster, edges: [LastLegibl
 
 // The friend's curve is dashed, so that the player's shows through where they agree.
 pub fn pencil_friend(pen: CanvasRenderingContext2D, turn: Challenge) {
-  known = turn.known()
   pen.stroke_style = green_pencil
   for attempt in turn.attempts { pencil.mark(pen, attempt.piece, attempt.answer().is_right()) }
 
+  if not turn.has_curve() { return }
   pen.set_line_dash([9.0, 7.0])
-  pencil_curve(pen, turn.poster, TypeSize.all.map(size => known.edge(size).sheet))
+  pencil_curve(pen, turn.poster, turn.edges().map(edge => edge?.sheet))
   write_friend_key(pen, turn.poster)
 }
 

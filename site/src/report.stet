@@ -6,7 +6,7 @@ import ./friend
 import ./player
 
 pub view Report() {
-  live theirs = friend.finished_turn?.known()
+  live theirs = friend.finished_turn?.edges()
   live own_columns = [
     data_table.column("size", "Type size", sortable: false),
     data_table.column("sheet", "Last legible", sortable: false, numeric: true),
@@ -28,9 +28,14 @@ pub view Report() {
       <h2>"Your answers"</h2>
       <Chart known={player.known} answers={player.progress.answers}/>
     </section>
-    <section class="note light figures">
+    <section class="note light figures" class.with-friend={@theirs is not none}>
       <h2>"Size by size"</h2>
-      <data_table.Table table={@rows} label="The last legible carbon at each size" cards={false}/>
+      <data_table.Table table={@rows} label="The last legible carbon at each size" cards={false}>
+        view cell(finding, field) {
+          text = @rows.cell_text(finding, field)
+          if field == "friend" { <UnbrokenWords text={text}/> } else { {text} }
+        }
+      </data_table.Table>
       <p>
         <strong>"This is a curiosity, and not an eye test. "</strong>
         "It’s about your eyes and this display together. Tilt the screen, dim it, zoom or lean "
@@ -39,4 +44,12 @@ pub view Report() {
       </p>
     </section>
   </div>
+}
+
+// A narrow column may wrap between these words, but not at the dash of a range.
+view UnbrokenWords(text: Text) {
+  for i, word in text.words().list() key i {
+    if i > 0 { " " }
+    <span class="unbroken">{word}</span>
+  }
 }

@@ -64,7 +64,10 @@ view Comparison(turn: Challenge) {
   <Headline text={challenge.compare(player.known, turn.answers())}/>
   <p id="summary">{turn.score()}</p>
   <p>
-    "Your edge is in red pencil. Theirs is dashed in green, and is rougher, from fewer letters."
+    "Your edge is in red pencil."
+    if turn.has_curve() {
+      " Theirs is dashed in green, and is rougher, from fewer letters."
+    }
   </p>
 }
 
