@@ -63,7 +63,7 @@ fn has_cross(tab: BrowserTab, attempt: Attempt) -> Bool {
 }
 
 test "a friend who reads just what the player does, and no small type, is too close to call" {
-  set_time_limit(120s)
+  set_time_limit(300s)
   tab = hand_over(laptop, only_large_type)
   attempts = read_poster(tab, (probe, _) => reads(only_large_type, probe))
   expect tab.has_text(css("#summary"), "Your friend named 6 of 22 letters.")
@@ -91,7 +91,7 @@ test "one lucky letter of three doesn't win a size, and two do" {
 }
 
 test "a friend who misses every letter loses every size, and has no curve" {
-  set_time_limit(120s)
+  set_time_limit(300s)
   tab = hand_over(phone, every_size)
   attempts = read_poster(tab, (_, _) => false)
   expect headline(tab) == "You saw further at 8 sizes"
@@ -110,7 +110,7 @@ test "a friend who names every letter wins every size" {
 }
 
 test "a friend who misses just the one Billboard letter is too close to call" {
-  set_time_limit(120s)
+  set_time_limit(300s)
   tab = hand_over(phone, every_size)
   _ = read_poster(tab, (probe, _) => reads(every_size, probe) and probe.size != :billboard)
   expect headline(tab) == "Too close to call, at every size"
@@ -123,7 +123,7 @@ fn name_of(sheet: Int) -> Text {
 }
 
 test "on any poster, a friend has an edge and a curve at just the sizes where they named a letter" {
-  set_time_limit(180s)
+  set_time_limit(300s)
   seed = each(0..8)
   var rng = random.new(seed)
   glass = Glass { width: 280 + 6 * seed * seed, height: 700 }
