@@ -95,12 +95,13 @@ pub fn read_poster(tab: BrowserTab, gets_right: fn(Probe, Int) -> Bool) -> List<
 
 // The browser makes the picture in real time, which `becomes_true` would skip past in three looks.
 pub fn save_poster(tab: BrowserTab) {
+  before = tab.downloads().size
   tab.click("Save")
   for _ in 0..1000 {
-    if tab.downloads().is_empty() { wait(10ms) } else { break }
+    if tab.downloads().size == before { wait(10ms) } else { break }
   }
 
-  expect tab.downloads().size == 1
+  expect tab.downloads().size == before + 1
 }
 
 // Opens the page as someone who has already given these answers.

@@ -1,0 +1,76 @@
+// One press never throws away a friend's answers.
+import test_tabs { BrowserTab, css, role, wait }
+import ./helpers { sitting_that_reads_to }
+import ./looking { Glass, answer, expect_in_view, open_on_phone, pointed_at, read_poster }
+
+with test_tabs
+
+const phone = Glass { width: 390, height: 664 }
+const sharpen = "Sharpen it with 10 more letters"
+const own_result = "Your last legible carbon is no. 14"
+
+// The wait is long enough that the next press isn't taken for the second half of a double one.
+fn press(tab: BrowserTab, label: Str) {
+  tab.click(label)
+  wait(600ms)
+}
+
+fn hand_over() -> BrowserTab {
+  tab = open_on_phone(phone, sitting_that_reads_to([14, 14, 14, 14, 12, 10, 8, 4]))
+  press(tab, "Let a friend try")
+  tab
+}
+
+fn is_asking(tab: BrowserTab) -> Bool {
+  tab.is_visible(css("dialog", showing: "Your friend’s answers will be thrown away."))
+}
+
+fn count(tab: BrowserTab) -> Text { tab.texts(css("#count"))[0] }
+
+test "Stop ends a try at once if no letter has been answered" {
+  tab = hand_over()
+  expect count(tab) == "Letter 1 of 17"
+  press(tab, "Stop")
+  expect not is_asking(tab) and tab.is_visible(own_result)
+}
+
+test "Stop asks once a friend has answered, and takes no answer meanwhile" {
+  set_time_limit(120s)
+  tab = hand_over()
+  for _ in 0..12 { answer(tab, "k") }
+
+  before = (pointed_at(tab), tab.bounding_box(css("#pointer")))
+  press(tab, "Stop")
+  expect is_asking(tab)
+  answer(tab, "c")
+  press(tab, "Cancel")
+  expect count(tab) == "Letter 13 of 17"
+  expect (pointed_at(tab), tab.bounding_box(css("#pointer"))) == before
+  expect_in_view(tab, phone)
+  press(tab, "Stop")
+  press(tab, "Throw them away")
+  expect tab.is_visible(own_result)
+}
+
+test "Sharpen it asks while a friend's result is showing" {
+  set_time_limit(120s)
+  tab = hand_over()
+  _ = read_poster(tab, (probe, _) => probe.sheet <= 15)
+  (shown, saved) = (tab.screen(), tab.stored(:local, "sitting"))
+  looking.save_poster(tab)
+  wait(1m)
+  press(tab, sharpen)
+  expect is_asking(tab)
+  press(tab, "Cancel")
+  expect tab.screen() == shown and tab.stored(:local, "sitting") == saved
+
+  // The poster still has the friend's curve, to the last pixel.
+  looking.save_poster(tab)
+  expect tab.downloads()[1].body == tab.downloads()[0].body
+  press(tab, sharpen)
+  press(tab, "Throw them away")
+  expect count(tab) == "Letter 41 of 50"
+  expect_in_view(tab, phone)
+  answer(tab, "space")
+  expect count(tab) == "Letter 42 of 50"
+}
