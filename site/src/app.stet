@@ -17,6 +17,15 @@ import ./welcome { Welcome }
 // The player's answers are never thrown away without asking.
 claim before player.start_over() { dialog.confirm returned true }
 
+// Nor does stopping or sharpening throw away a friend's.
+claim before friend.stop() {
+  dialog.confirm returned true or friend.has_answers() returned false
+}
+
+claim before player.read_more() {
+  dialog.confirm returned true or friend.has_answers() returned false
+}
+
 // No answer is taken, by any tap or key, while the window is too small.
 claim before player.name_letter(_) { screen.has_room() returned true }
 claim before friend.name_letter(_) { screen.has_room() returned true }

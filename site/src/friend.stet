@@ -31,6 +31,13 @@ pub fn begin() {
   @turn = Challenge(Poster(player.known, screen.poster_width, @seed))
 }
 
+// Whether there's anything to lose, be it a try that's under way or its result.
+pub fn has_answers() -> Bool {
+  claim result == (@turn is some(turn) and turn.attempts.size > 0)
+
+  @last_answer is not none
+}
+
 pub fn stop() { @turn = none }
 
 pub fn name_letter(named: Letter) {
@@ -49,5 +56,5 @@ action pause() {
 task follow_player {
   restart on player.progress.answers, player.stage
 
-  stop()
+  @turn = none
 }
