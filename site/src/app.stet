@@ -4,6 +4,7 @@ import widgets/dialog
 import widgets/toasts
 import ./asking
 import ./challenge
+import ./confirming
 import ./desk { Desk }
 import ./friend
 import ./keys
@@ -33,6 +34,10 @@ claim before friend.name_letter(_) { screen.has_room() returned true }
 // Nor is one taken while the page is zoomed out too far for its letters.
 claim before player.name_letter(_) { screen.is_zoomed_too_far() returned false }
 claim before friend.name_letter(_) { screen.is_zoomed_too_far() returned false }
+
+// Nor while a question is open.
+claim before player.name_letter(_) { confirming.is_open() returned false }
+claim before friend.name_letter(_) { confirming.is_open() returned false }
 
 // A friend's answer has no way in but the one that those claims watch.
 claim never uses challenge.Challenge.name_letter except [friend.name_letter]
@@ -64,8 +69,8 @@ view Page() {
     match player.stage {
       _ if asking.needs_room or screen.is_zoomed_too_far() => <MoreRoom/>
       :welcome => <Welcome/>
-      :warming_up | :naming => <Desk is_interrupted={ask_to_start_over.running}/>
-      :finished => <Result is_interrupted={ask_to_start_over.running}/>
+      :warming_up | :naming => <Desk/>
+      :finished => <Result/>
     }
     <dialog.ConfirmDialog/>
   </main>
@@ -75,7 +80,7 @@ view Masthead() {
   <header class="masthead">
     <h1>"The Last Legible Carbon"</h1>
     // A click leaves the focus on the keys, so that it goes back there if the answer is no.
-    <button class="ghost small" on.mousedown.prevent={} on.click={ask_to_start_over()}>
+    <button class="ghost small" on.mousedown.prevent={} on.click={confirming.start_over()}>
       <Icon name={icons.rotate_ccw}/>
       "Start over"
     </button>
@@ -93,23 +98,9 @@ view MoreRoom() {
     </p>
     <p>"You’ll go on from the same place."</p>
     if friend.is_reading {
-      <button class="outlined" on.click={friend.stop()}>"Stop"</button>
+      <button class="outlined" on.click={confirming.stop_friend()}>"Stop"</button>
     }
   </div>
-}
-
-action ask_to_start_over() {
-  skip if running
-
-  detail = "Your answers, and any poster made from them, will be thrown away."
-  if await dialog.confirm(
-    "Start over?",
-    detail: detail,
-    accept: "Throw them away",
-    is_destructive: true,
-  ) {
-    player.start_over()
-  }
 }
 
 fn hear_key(event: KeyEvent) {

@@ -1,4 +1,5 @@
 // Whoever is being asked for a letter, be it the player or a friend.
+import ./confirming
 import ./friend
 import ./letters { Letter }
 import ./player
@@ -8,6 +9,6 @@ pub live is_on = player.stage is :warming_up | :naming or friend.is_reading
 pub live needs_room = @is_on and not screen.has_room()
 
 pub fn name_letter(named: Letter) {
-  if screen.is_zoomed_too_far() or not screen.has_room() { return }
+  if screen.is_zoomed_too_far() or not screen.has_room() or confirming.is_open() { return }
   if friend.is_reading { friend.name_letter(named) } else { player.name_letter(named) }
 }

@@ -1,17 +1,18 @@
 // The screen on which the player names letters.
 import ./asking
 import ./chart { Chart }
+import ./confirming
 import ./keys { Keys }
 import ./player
 import ./screen
 import ./sheet { CarbonSheet }
 
-// It's interrupted while a dialog is open. Reaching that may have scrolled the keys away.
-pub view Desk(is_interrupted: Bool) {
+pub view Desk() {
   live answered = player.progress.answers.size
 
+  // Reaching a question may have scrolled the keys away, so this also runs when one closes.
   task keep_in_view {
-    run while not is_interrupted
+    run while not confirming.is_open()
     restart on player.question, screen.window_size
 
     await next_draw()

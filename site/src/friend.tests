@@ -107,6 +107,7 @@ test "the red pencil is gone while a friend reads, and Stop brings it back" {
   expect color_at(tab, "#poster", 45 + 990 * 12 / 20, 290) == carbons.paper
   answer(tab, "k")
   tab.click("Stop")
+  tab.click("Throw them away")
   expect color_at(tab, "#poster", 45 + 990 * 12 / 20, 290).green < 100
   expect tab.texts(css(".outcome h2")) == ["Your last legible carbon is no. 13"]
   tab.click("Let a friend try")

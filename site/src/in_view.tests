@@ -117,6 +117,7 @@ type Step =
   | resize
   | shrink_and_restore
   | think_of_starting_over
+  | think_of_stopping
   | scroll_and_reload
 
 // These are the limits that README.md gives.
@@ -287,6 +288,13 @@ test "in any window, whatever the reader does, the letter is in view with the ke
       }
       :think_of_starting_over => {
         tab.tap("Start over")
+        tab.tap("Cancel")
+      }
+      :think_of_stopping => if reader == :friend {
+        tap_answer(tab, "K")
+        tab.tap("Stop")
+        glass = any_window(edit rng)
+        resize(tab, glass)
         tab.tap("Cancel")
       }
       :scroll_and_reload => {

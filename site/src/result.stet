@@ -1,6 +1,7 @@
 // The screen that the player gets after the last letter.
 import icons { Icon }
 import ./challenge { Challenge }
+import ./confirming
 import ./findings
 import ./friend
 import ./player
@@ -9,7 +10,7 @@ import ./report { Report }
 import ./sitting
 import ./wall { PinnedPoster }
 
-pub view Result(is_interrupted: Bool) {
+pub view Result() {
   <div class="outcome">
     if friend.is_reading {
       <h2>"Your turn, friend"</h2>
@@ -19,7 +20,7 @@ pub view Result(is_interrupted: Bool) {
       <Actions/>
     }
   </div>
-  <PinnedPoster title={poster.title(player.progress.name)} is_interrupted={is_interrupted}/>
+  <PinnedPoster title={poster.title(player.progress.name)}/>
   if not friend.is_reading { <Report/> }
 }
 
@@ -30,7 +31,7 @@ view Actions() {
       if friend.finished_turn is none { "Let a friend try" } else { "Let another friend try" }
     </button>
     if player.progress.can_extend() {
-      <button class="outlined" on.click={player.read_more()}>
+      <button class="outlined" on.click={confirming.sharpen()}>
         <Icon name={icons.pencil_line}/>
         "Sharpen it with {sitting.extra_length} more letters"
       </button>

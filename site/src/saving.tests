@@ -24,6 +24,7 @@ fn play_with_poster(tab: BrowserTab) {
   answer(tab, "k")
   tab.click("Z")
   tab.click("Stop")
+  tab.click("Throw them away")
   tab.click("Sharpen it with 10 more letters")
   tab.press("k")
   wait(1s)

@@ -3,6 +3,7 @@ import browser
 import page
 import widgets/toasts
 import ./asking
+import ./confirming
 import ./friend
 import ./keys { Keys }
 import ./poster { Piece }
@@ -14,7 +15,7 @@ import ./screen
 // The poster comes off the typewriter in this many strips.
 const strips = 24
 
-pub view PinnedPoster(title: Text, is_interrupted: Bool) {
+pub view PinnedPoster(title: Text) {
   var strips_left = strips
 
   // This isn't left to CSS, since a test can't look at the page partway through a CSS animation.
@@ -50,7 +51,7 @@ pub view PinnedPoster(title: Text, is_interrupted: Bool) {
   }
 
   task keep_in_view {
-    run while friend.is_reading and not is_interrupted
+    run while friend.is_reading and not confirming.is_open()
     restart on friend.asked, friend.is_pausing, screen.window_size
 
     await next_draw()
@@ -116,7 +117,10 @@ view Pointer(piece: Piece) {
 view FriendKeys() {
   <section class="dock" aria-label="Name the letter">
     <span id="count">{friend.count}</span>
-    <button class="ghost small" on.click={friend.stop()}>"Stop"</button>
+    // A click leaves the focus on the keys, so that it goes back there if the answer is no.
+    <button class="ghost small" on.mousedown.prevent={} on.click={confirming.stop_friend()}>
+      "Stop"
+    </button>
     <Keys
       prompt="Which letter is above the red arrow?"
       last_answer={friend.last_answer}

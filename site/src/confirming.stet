@@ -1,0 +1,39 @@
+// The questions that are asked before any answers are thrown away.
+import widgets/dialog
+import ./friend
+import ./player
+
+pub fn is_open() -> Bool { start_over.running or stop_friend.running or sharpen.running }
+
+pub action start_over() {
+  skip if running
+
+  detail = "Your answers, and any poster made from them, will be thrown away."
+  if await ask("Start over?", detail) { player.start_over() }
+}
+
+const friends_loss = "Your friend’s answers will be thrown away."
+
+pub action stop_friend() {
+  skip if running
+
+  if not friend.has_answers() or await ask("Stop this try?", friends_loss) { friend.stop() }
+}
+
+pub action sharpen() {
+  skip if running
+
+  if not friend.has_answers() or await ask("Sharpen it?", friends_loss) { player.read_more() }
+}
+
+fn ask(title: Str, detail: Str) -> Bool {
+  await dialog.confirm(title, detail: detail, accept: "Throw them away", is_destructive: true)
+}
+
+// Another tab can end a friend's try, and then there's nothing left to ask about.
+task withdraw {
+  run while not friend.has_answers()
+
+  stop_friend.stop()
+  sharpen.stop()
+}
