@@ -1,19 +1,13 @@
 // One press never throws away a friend's answers.
 import test_tabs { BrowserTab, becomes_true, css, open_tab, wait }
 import ./helpers { sitting_that_reads_to }
-import ./looking { Glass, answer, expect_in_view, open_on_phone, pointed_at, read_poster }
+import ./looking { Glass, answer, expect_in_view, open_on_phone, pointed_at, press, read_poster }
 
 with test_tabs
 
 const phone = Glass { width: 390, height: 664 }
 const sharpen_it = "Sharpen it with 10 more letters"
 const own_result = "Your last legible carbon is no. 14"
-
-// The wait is long enough that the next press isn't taken for the second half of a double one.
-fn press(tab: BrowserTab, label: Str) {
-  tab.click(label)
-  wait(600ms)
-}
 
 fn hand_over() -> BrowserTab {
   tab = open_on_phone(phone, sitting_that_reads_to([14, 14, 14, 14, 12, 10, 8, 4]))

@@ -65,6 +65,12 @@ pub fn answer(tab: BrowserTab, key: Str) {
   wait(player.feed_time + 50ms)
 }
 
+// The wait is long enough that the next press isn't taken for the second half of a double one.
+pub fn press(tab: BrowserTab, label: Str) {
+  tab.click(label)
+  wait(600ms)
+}
+
 // The size and sheet that the arrow says it's under, and the letter that's really there.
 pub fn pointed_at(tab: BrowserTab) -> (Probe, Letter) {
   (label, number) = tab.name_of(css("#pointer")).cut_text(", carbon no. ")

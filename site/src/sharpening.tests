@@ -1,0 +1,96 @@
+// Going back to the poster, partway through sharpening.
+import json
+import test_tabs { BrowserTab, css, open_blank_tab, open_tab, wait }
+import ./estimate { Estimate }
+import ./findings
+import ./helpers { sitting_that_reads_to, right }
+import ./looking { Glass, answer, expect_in_view, open_on_phone, press, read_poster }
+import ./reading { Answer }
+import ./sitting { Sitting }
+
+with test_tabs
+
+const phone = Glass { width: 390, height: 664 }
+const sharpen = "Sharpen it with 10 more letters"
+const go_back = "Back to the poster"
+
+fn forty_answers() -> List<Answer> { sitting_that_reads_to([14, 14, 14, 14, 12, 10, 8, 4]) }
+
+fn count(tab: BrowserTab) -> Text { tab.texts(css("#count"))[0] }
+
+fn saved_answers(tab: BrowserTab) -> List<Answer> {
+  json.decode<Sitting>(tab.stored(:local, "sitting") else "").answers
+}
+
+fn expect_result_of(tab: BrowserTab, answers: [Answer]) {
+  known = Estimate(answers)
+  expect tab.is_visible(css("#poster")) and not tab.is_visible(go_back)
+  expect tab.texts(css(".outcome h2")) == [findings.headline(known)]
+  expect tab.texts(css("tbody tr"))
+    == findings.by_size(known).map(row => "{row.size} {row.sheet} {row.range} {row.contrast}")
+  expect tab.count(css("circle.right, circle.missed")) == answers.size
+}
+
+test "going back at once shows the player's own result as it was, without the friend's" {
+  set_time_limit(120s)
+  tab = open_on_phone(phone, forty_answers())
+  before = tab.screen()
+  press(tab, "Let a friend try")
+  _ = read_poster(tab, (_, _) => true)
+  press(tab, sharpen)
+  press(tab, "Throw them away")
+  expect count(tab) == "Letter 41 of 50"
+  press(tab, go_back)
+  expect tab.screen() == before and saved_answers(tab) == forty_answers()
+}
+
+test "going back keeps the answers so far, in every tab, and sharpening adds ten to those" {
+  set_time_limit(120s)
+  tab = open_on_phone(phone, forty_answers())
+  other = open_tab("/")
+  press(tab, sharpen)
+  for _ in 0..3 { answer(tab, "k") }
+
+  answers = saved_answers(tab)
+  expect answers.size == 43 and other.is_visible(go_back)
+  press(tab, go_back)
+  expect_result_of(tab, answers)
+  expect_result_of(other, answers)
+  tab.reload()
+  expect_result_of(tab, answers)
+  press(tab, sharpen)
+  expect count(tab) == "Letter 44 of 53"
+}
+
+// The page's storage as it was before there was a way back.
+fn open_saved(glass: Glass, answers: [Answer], length: Int) -> BrowserTab {
+  tab = open_blank_tab()
+  tab.resize(glass.width, glass.height)
+  saved = "\{\"answers\":{json.encode(copy answers)},\"length\":{length},\"name\":\"\"}"
+  tab.store(:local, "sitting", saved)
+  tab.visit("/")
+  wait(100ms)
+  tab
+}
+
+test "there's no way back during the warm-up or the first forty letters" {
+  tab = open_on_phone(phone, [])
+  press(tab, "Roll in the paper")
+  expect count(tab).starts_with("Warm-up 1") and not tab.is_visible(go_back)
+  length = each(40, 50)
+  later = open_saved(phone, forty_answers()[..39], length)
+  expect count(later) == "Letter 40 of {length}" and not later.is_visible(go_back)
+}
+
+test "a sitting that was saved partway can go back, and is sharpened only up to a hundred" {
+  set_time_limit(120s)
+  (answered, is_offered) = each((90, true), (91, false), (93, false), (99, false))
+  answers = forty_answers() + List.filled(answered - 40, right(:pica, 10))
+  glass = Glass { width: 320, height: 540 }
+  tab = open_saved(glass, answers, 100)
+  expect count(tab) == "Letter {answered + 1} of 100"
+  expect_in_view(tab, glass)
+  press(tab, go_back)
+  expect_result_of(tab, answers)
+  expect saved_answers(tab) == answers and tab.is_visible(sharpen) == is_offered
+}
