@@ -1,10 +1,13 @@
 // Going back to the poster, partway through sharpening.
 import json
+import random
 import test_tabs { BrowserTab, css, open_blank_tab, open_tab, wait }
 import ./estimate { Estimate }
 import ./findings
 import ./helpers { sitting_that_reads_to, right }
-import ./looking { Glass, answer, expect_in_view, open_on_phone, press, read_poster }
+import ./looking {
+  Glass, answer, expect_in_view, letter_on_sheet, open_on_phone, press, probe_on_sheet, read_poster,
+}
 import ./reading { Answer }
 import ./sitting { Sitting }
 
@@ -93,4 +96,43 @@ test "a sitting that was saved partway can go back, and is sharpened only up to 
   press(tab, go_back)
   expect_result_of(tab, answers)
   expect saved_answers(tab) == answers and tab.is_visible(sharpen) == is_offered
+}
+
+type Step = name_letter | reload | back | back_from_small_window
+
+test "whatever is done in two tabs, the poster for every answer so far is one press away" {
+  set_time_limit(180s)
+  var rng = random.new(each(0..3)), expected = forty_answers()
+  tabs = [open_on_phone(phone, expected), open_tab("/")]
+  var steps = Step.all[..] + Step.all[..] + List.filled(8, Step.name_letter)
+  rng.shuffle(edit steps)
+  for step in steps {
+    tab = tabs[rng.below(2)]
+    if tab.is_visible(sharpen) {
+      press(tab, sharpen)
+      expect count(tab) == "Letter {expected.size + 1} of {expected.size + 10}"
+    }
+
+    match step {
+      :name_letter => {
+        expected.push(Answer { probe: probe_on_sheet(tab), shown: letter_on_sheet(tab), named: :k })
+        answer(tab, "k")
+      }
+      :reload => tab.reload()
+      :back => press(tab, go_back)
+      :back_from_small_window => {
+        tab.resize(200 + rng.below(280), 200 + rng.below(280))
+        press(tab, go_back)
+        tab.resize(phone.width, phone.height)
+      }
+    }
+
+    wait(100ms)
+    expect saved_answers(tab) == expected
+    for each_tab in tabs {
+      if step is :back | :back_from_small_window or not each_tab.is_visible(go_back) {
+        expect_result_of(each_tab, expected)
+      }
+    }
+  }
 }
