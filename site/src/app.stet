@@ -5,7 +5,7 @@ import widgets/toasts
 import ./asking
 import ./challenge
 import ./confirming
-import ./desk { Desk }
+import ./desk { BackToPoster, Desk }
 import ./friend
 import ./keys
 import ./player
@@ -54,6 +54,7 @@ claim before player.save_answer(given) {
 claim never uses Storage.set except [
   player.save_answer,
   player.read_more,
+  player.back_to_poster,
   player.sign,
   player.start_over,
 ]
@@ -100,6 +101,7 @@ view MoreRoom() {
     if friend.is_reading {
       <button class="outlined" on.click={confirming.stop_friend()}>"Stop"</button>
     }
+    <BackToPoster/>
   </div>
 }
 

@@ -19,7 +19,9 @@
 progress::-webkit-progress-value { background: var(--brass); }
 progress::-moz-progress-bar { background: var(--brass); }
 
-aside { flex: 0 1 400px; margin-top: 28px; }
+/* The way back is here, and not with the keys, so that it takes no room from the letter. */
+.beside { flex: 0 1 400px; }
+aside { margin-top: 28px; }
 
 :global(:is(.snug, .sideways)) .progress { margin-bottom: 0; }
 :global(:is(.snug, .sideways)) .progress span { font: 13px/20px var(--typed); }

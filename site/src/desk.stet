@@ -1,4 +1,5 @@
 // The screen on which the player names letters.
+import icons { Icon }
 import ./asking
 import ./chart { Chart }
 import ./confirming
@@ -41,15 +42,27 @@ pub view Desk() {
         on.name={asking.name_letter(value)}
       />
     </section>
-    <aside class="note light">
-      <h2>
-        if @answered == 0 { "A first guess at your edge" } else { "Your edge so far" }
-      </h2>
-      <Chart known={player.known} answers={player.progress.answers}/>
-      <p>
-        "Each letter is picked where your answer will tell the most, so expect to miss a lot of "
-        "them. Go with your hunch."
-      </p>
-    </aside>
+    <div class="beside">
+      <BackToPoster/>
+      <aside class="note light">
+        <h2>
+          if @answered == 0 { "A first guess at your edge" } else { "Your edge so far" }
+        </h2>
+        <Chart known={player.known} answers={player.progress.answers}/>
+        <p>
+          "Each letter is picked where your answer will tell the most, so expect to miss a lot of "
+          "them. Go with your hunch."
+        </p>
+      </aside>
+    </div>
   </div>
+}
+
+pub view BackToPoster() {
+  if player.progress.is_sharpening() {
+    <button class="outlined" on.click={player.back_to_poster()}>
+      <Icon name={icons.arrow_left}/>
+      "Back to the poster"
+    </button>
+  }
 }

@@ -79,6 +79,8 @@ pub fn read_more() {
   feed_paper()
 }
 
+pub fn back_to_poster() { @saved.change(it => it.cut_short()) }
+
 pub fn sign(name: Text) { @saved.change(it => it.name = copy name) }
 
 pub fn start_over() {

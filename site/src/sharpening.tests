@@ -136,3 +136,27 @@ test "whatever is done in two tabs, the poster for every answer so far is one pr
     }
   }
 }
+
+test "going back keeps the answers that couldn't be saved, and saves them if it can" {
+  tab = open_on_phone(phone, forty_answers())
+  press(tab, sharpen)
+  tab.set_storage_full(true)
+  for _ in 0..2 { answer(tab, "k") }
+
+  is_full = each(true, false)
+  tab.set_storage_full(is_full)
+  press(tab, go_back)
+  expect tab.is_visible(css("#poster")) and tab.count(css("circle.right, circle.missed")) == 42
+  expect saved_answers(tab).size == if is_full { 40 } else { 42 }
+  expect tab.is_visible(css(".notices", showing: "couldn't be saved")) == is_full
+}
+
+test "going back keeps an answer from another tab that this one hasn't heard of" {
+  tab = open_saved(phone, forty_answers(), 50)
+  var newer = json.decode<Sitting>(tab.stored(:local, "sitting") else "")
+  newer.record(right(:pica, 10))
+  tab.store(:local, "sitting", json.encode(newer), is_heard: false)
+  press(tab, go_back)
+  expect saved_answers(tab) == newer.answers
+  expect_result_of(tab, newer.answers)
+}

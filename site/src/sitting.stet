@@ -47,3 +47,17 @@ pub fn Sitting.extend(edit self) {
 
   if @can_extend() { @length += extra_length }
 }
+
+pub fn Sitting.is_sharpening(self) -> Bool {
+  claim result == (40 <= @answers.size < @length)
+
+  @answers.size >= usual_length and not @is_finished()
+}
+
+// Drops the extra letters that are still to come. The first forty can't be dropped.
+pub fn Sitting.cut_short(edit self) {
+  claim @answers == old @answers and @name == old @name
+  claim if @answers.size >= 40 { @is_finished() } else { @length == old @length }
+
+  if @is_sharpening() { @length = @answers.size }
+}
