@@ -1,5 +1,6 @@
 // The last answer changes the whole screen, and in these windows it brings "Sharpen it" under the
-// finger. The page relies on Stet to drop a second tap there.
+// finger. "Stop" can bring up "Throw them away" in the same way. The page relies on Stet to drop a
+// second tap there.
 import test_tabs { BoundingBox, BrowserTab, css, wait }
 import ./helpers { answers_with_edges }
 import ./looking { Glass, answer, open_on_phone, tap_answer }
@@ -11,14 +12,14 @@ fn forty_answers() -> List<Answer> { answers_with_edges([12, 13, 13, 12, 11, 9, 
 
 // Taps the middle of this part of the window, whatever is there.
 fn tap_place(tab: BrowserTab, place: BoundingBox) {
-  whole = tab.bounding_box(css("main"))
+  front = css(if tab.is_visible(css("dialog")) { "dialog" } else { "main" })
+  whole = tab.bounding_box(front)
   (x, y) = (place.x + place.width / 2.0, place.y + place.height / 2.0)
-  tab.finger_down(css("main"), x - whole.x, y - whole.y)
+  tab.finger_down(front, x - whole.x, y - whole.y)
   tab.finger_up()
 }
 
-fn double_tap(tab: BrowserTab, label: Str) {
-  place = tab.bounding_box(label)
+fn double_tap(tab: BrowserTab, place: BoundingBox) {
   tap_place(tab, place)
   wait(200ms)
   tap_place(tab, place)
@@ -35,7 +36,7 @@ fn read_to_last_letter(tab: BrowserTab) {
 
 test "a double tap on the player's last letter leaves the poster up" {
   tab = open_on_phone(Glass { width: 320, height: 480 }, forty_answers()[..39])
-  double_tap(tab, "K")
+  double_tap(tab, tab.bounding_box("K"))
   expect tab.is_visible(css("#poster"))
 }
 
@@ -43,6 +44,17 @@ test "a double tap on a friend's last letter keeps their result" {
   set_time_limit(120s)
   tab = open_on_phone(Glass { width: 667, height: 331 }, forty_answers())
   read_to_last_letter(tab)
-  double_tap(tab, "R")
+  double_tap(tab, tab.bounding_box("R"))
   expect tab.is_visible("Let another friend try")
+}
+
+test "a double tap on Stop doesn't also say yes, though that button comes up in its place" {
+  tab = open_on_phone(Glass { width: 320, height: 540 }, forty_answers())
+  tap_answer(tab, "Let a friend try")
+  answer(tab, "k")
+  place = BoundingBox { ..tab.bounding_box("Stop"), width: 6.0 }
+  double_tap(tab, place)
+  expect tab.bounding_box("Throw them away").overlaps(place)
+  tab.tap("Cancel")
+  expect tab.has_text(css("#count"), "Letter 2 of")
 }
