@@ -10,9 +10,12 @@ pub type Sitting {
   pub readonly answers: List<Answer> = [],
   pub readonly length: Int = usual_length,
   pub name: Text = "",
+  // A reader's number is used again once they're removed. This tells them from whoever gets it next.
+  pub readonly id: Int = 0,
 }
   claim usual_length <= @length <= longest and @answers.size <= @length
   claim every method except [record] { @answers == old @answers }
+  claim every method { @id == old @id }
 
 pub Sitting is Json
 
@@ -20,6 +23,23 @@ pub fn Sitting.new() -> Sitting {
   claim result.answers.is_empty() and result.length == 40
 
   Sitting {}
+}
+
+// A new reader's sitting. It has answers already if they're a friend who was kept.
+pub fn Sitting.begin(id: Int, name: Str, answers: [Answer]) -> Sitting {
+  require answers.size < usual_length
+
+  claim result.id == id and result.name == name
+  claim result.answers == answers and result.length == 40
+
+  Sitting { answers, name, id }
+}
+
+pub fn Sitting.restarted(self) -> Sitting {
+  claim result.id == @id and result.name == @name
+  claim result.answers.is_empty() and result.length == 40
+
+  Sitting { name: @name, id: @id }
 }
 
 pub fn Sitting.is_finished(self) -> Bool { @answers.size == @length }

@@ -1,0 +1,90 @@
+// Who is in the drawer, and what they're called.
+import unicode
+import ./sitting { Sitting }
+
+pub const most = 8
+pub type Number = Int where 1 <= it <= most
+
+// Says which reader is meant, even if their number has gone to someone else since.
+pub data Tag { number: Number, id: Int }
+
+pub data Reader { key number: Number, sitting: Sitting }
+
+pub fn Reader.tag(self) -> Tag { Tag { number: @number, id: @sitting.id } }
+
+pub type Readers { pub readonly all: List<Reader> }
+  claim 1 <= @all.size <= 8
+  // They're in order of number, and no two share one.
+  claim every j, later in @all {
+    every i in 0..j { @all[i].number < later.number }
+  }
+
+// `kept` has what's saved under each number, from 1 up.
+pub fn Readers.new(kept: [Sitting?]) -> Readers {
+  require kept.size == most
+
+  // Everyone who was saved is there, under their own number.
+  claim every i, saved in kept {
+    if saved is some(sitting) {
+      any reader in result.all { reader.number == i + 1 and reader.sitting == sitting }
+    }
+  }
+
+  // Nobody else is, except that an empty drawer gets an empty reader 1.
+  claim every reader in result.all {
+    if kept.all(saved => saved is none) {
+      reader.number == 1 and reader.sitting.answers.is_empty() and reader.sitting.name == ""
+    } else {
+      kept[reader.number - 1] == reader.sitting
+    }
+  }
+
+  var all = List<Reader>()
+  for i, saved in kept {
+    if saved is some(sitting) { all.push(Reader { number: i + 1, sitting }) }
+  }
+
+  if all.is_empty() { all.push(Reader { number: 1, sitting: Sitting() }) }
+  Readers { all }
+}
+
+// The reader who was last opened, or the one with the lowest number if they've been removed.
+pub fn Readers.open(self, last_opened: Number) -> Reader {
+  claim @all.has(result)
+  claim if @all.any(reader => reader.number == last_opened) {
+    result.number == last_opened
+  } else {
+    every reader in @all { result.number <= reader.number }
+  }
+
+  @all.first_where(reader => reader.number == last_opened) else @all[0]
+}
+
+pub fn Readers.find(self, tag: Tag) -> Reader? { @all.first_where(reader => reader.tag() == tag) }
+
+pub fn Readers.free_number(self) -> Number? {
+  // A new reader never takes someone's place.
+  claim every reader in @all { result != reader.number }
+
+  // They get the lowest number that's free, and are only turned away if none is.
+  claim every lower in 1..(if result is some(free) { Int(free) } else { 9 }) {
+    any reader in @all { reader.number == lower }
+  }
+
+  for number in 1..=most {
+    if not @all.any(reader => reader.number == number) { return number }
+  }
+
+  none
+}
+
+// What the page calls a reader, everywhere but in the poster's title.
+pub fn Readers.label(self, reader: Reader) -> Text {
+  name = reader.plain_name()
+  is_shared = @all.any(other => other.number != reader.number and other.plain_name() == name)
+  if is_shared { "{name} ({reader.number})" } else { name }
+}
+
+fn Reader.plain_name(self) -> Text {
+  if @sitting.name.is_blank() { "Reader {@number}" } else { unicode.trim(@sitting.name) }
+}

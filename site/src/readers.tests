@@ -1,0 +1,43 @@
+fn drawer_of(names: [Str?]) -> Readers {
+  Readers(List.filled_by(most, i => {
+    name = try (try names.get(i))
+    Sitting.begin(100 + i, name, [])
+  }))
+}
+
+fn labels(names: [Str?]) -> List<Text> {
+  everyone = drawer_of(names)
+  everyone.all.map(reader => everyone.label(reader))
+}
+
+test "a blank name is listed by its number" {
+  expect labels([]) == ["Reader 1"]
+  expect labels(["", none, "  ", " Ann "]) == ["Reader 1", "Reader 3", "Ann"]
+}
+
+test "names that are the same once trimmed get their numbers" {
+  expect labels(["Ann", "ann", "Ann ", "Cy"]) == ["Ann (1)", "ann", "Ann (3)", "Cy"]
+  expect labels(["Ann", "\u{3000}Ann\u{a0}"]) == ["Ann (1)", "Ann (2)"]
+}
+
+test "someone who's named like a blank reader is told from them" {
+  expect labels(["Reader 2", ""]) == ["Reader 2 (1)", "Reader 2 (2)"]
+}
+
+test "a new reader gets the lowest free number, if there is one" {
+  expect drawer_of([]).free_number() == 2
+  expect drawer_of([none, "Bob"]).free_number() == 1
+  expect drawer_of(["Ann", "Bob", none, "Di"]).free_number() == 3
+  expect drawer_of(List<Str?>.filled(8, "W")).free_number() is none
+}
+
+test "the lowest number is open in place of one that's gone" {
+  everyone = drawer_of([none, "Bob", none, "Di"])
+  expect everyone.open(4).number == 4 and everyone.open(3).number == 2
+}
+
+test "a reader isn't mistaken for the last one who had their number" {
+  everyone = drawer_of(["Ann", "Bob"])
+  expect everyone.find(Tag { number: 2, id: 101 })?.sitting.name == "Bob"
+  expect everyone.find(Tag { number: 2, id: 7 }) is none
+}
