@@ -6,6 +6,7 @@ import ./asking
 import ./challenge
 import ./confirming
 import ./desk { BackToPoster, Desk }
+import ./drawer
 import ./friend
 import ./keys
 import ./player
@@ -69,9 +70,9 @@ view Page() {
     if not asking.is_on { <toasts.ToastList/> }
     match player.stage {
       _ if asking.needs_room or screen.is_zoomed_too_far() => <MoreRoom/>
-      :welcome => <Welcome/>
-      :warming_up | :naming => <Desk/>
-      :finished => <Result/>
+      :welcome => <Welcome key={drawer.open_tag}/>
+      :warming_up | :naming => <Desk key={drawer.open_tag}/>
+      :finished => <Result key={drawer.open_tag}/>
     }
     <dialog.ConfirmDialog/>
   </main>

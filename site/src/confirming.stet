@@ -1,5 +1,6 @@
 // The questions that are asked before any answers are thrown away.
 import widgets/dialog
+import ./drawer
 import ./friend
 import ./player
 
@@ -36,4 +37,11 @@ task withdraw {
 
   stop_friend.stop()
   sharpen.stop()
+}
+
+// A yes would be taken to be about whoever another tab has just opened.
+task follow_reader {
+  restart on drawer.open_tag
+
+  start_over.stop()
 }

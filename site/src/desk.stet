@@ -3,6 +3,7 @@ import icons { Icon }
 import ./asking
 import ./chart { Chart }
 import ./confirming
+import ./drawer
 import ./keys { Keys }
 import ./player
 import ./screen
@@ -30,7 +31,7 @@ pub view Desk() {
             "Letter {@answered + 1} of {player.progress.length}"
 
             // The full notice is at the top of the page, which a low window has scrolled away.
-            if player.is_unsaved { <strong>", not saved"</strong> }
+            if drawer.is_unsaved { <strong>", not saved"</strong> }
           }
         </span>
         <progress aria-label="Progress" value={@answered} max={player.progress.length}></progress>

@@ -1,6 +1,7 @@
 // The state of the poster, and of a friend's try at it.
 import ./challenge { Challenge }
 import ./dice
+import ./drawer
 import ./letters { Letter }
 import ./player
 import ./poster { Poster }
@@ -52,9 +53,9 @@ action pause() {
   await sleep(player.feed_time)
 }
 
-// A try is at one curve. It ends if the player's answers change, even in another tab.
+// A try is at one curve. It ends if the player or their answers change, even in another tab.
 task follow_player {
-  restart on player.progress.answers, player.stage
+  restart on drawer.open_tag, player.progress.answers, player.stage
 
   @turn = none
 }

@@ -1,11 +1,11 @@
-// The state of the player's own sitting.
-import storage
+// The state of the player's own sitting. The player is whichever reader is open.
 import ./choosing
 import ./dice
+import ./drawer
 import ./estimate { Estimate }
 import ./letters { Letter }
+import ./readers { Tag }
 import ./reading { Answer, Probe, Question }
-import ./sitting { Sitting }
 
 // The paper is empty for this long between letters, so that a repeated letter is seen to be a new
 // one, and a key that bounces doesn't answer twice.
@@ -21,14 +21,13 @@ pub const warm_up: List<Probe> = [
 
 pub type Stage = welcome | warming_up | naming | finished
 
-live saved = storage.slot("sitting", Sitting(), on.outside_change: @letter = dice.letter())
-var is_seated = false
-pub var warm_ups_done = 0
+// Everyone who has sat down in this tab, and how many letters of the warm-up they've named.
+var seated = Map<Tag, Int>()
 var letter = dice.letter()
 pub var last_answer: Answer? = none
 
-pub live progress = @saved.value
-pub live is_unsaved = @saved.has_failed
+pub live progress = drawer.open_reader.sitting
+pub live warm_ups_done = @seated.get(drawer.open_tag) else 0
 pub live known = Estimate(@progress.answers)
 pub live stage = find_stage()
 
@@ -36,7 +35,7 @@ pub live stage = find_stage()
 fn find_stage() -> Stage {
   if @progress.is_finished() { return :finished }
   if not @progress.answers.is_empty() { return :naming }
-  if not @is_seated { return :welcome }
+  if not @seated.has(drawer.open_tag) { return :welcome }
   if @warm_ups_done < warm_up.size { :warming_up } else { :naming }
 }
 
@@ -54,14 +53,14 @@ pub live question: Question? = if @probe is some(probe) and not feed_paper.runni
 }
 
 pub fn sit_down() {
-  @is_seated = true
+  @seated[drawer.open_tag] = 0
   feed_paper()
 }
 
 pub fn name_letter(named: Letter) {
   asked = @question else return
   answer = asked.answer(named)
-  if @stage == :warming_up { @warm_ups_done += 1 } else { save_answer(answer) }
+  if @stage == :warming_up { @seated[drawer.open_tag] += 1 } else { save_answer(answer) }
   @last_answer = answer
   feed_paper()
 }
@@ -70,24 +69,40 @@ fn save_answer(answer: Answer) {
   // The warm-up is never scored.
   proved require @stage != :warming_up
 
-  @saved.change(it => it.record(answer))
+  drawer.change_open(it => it.record(answer))
 }
 
 pub fn read_more() {
-  @saved.change(it => it.extend())
+  drawer.change_open(it => it.extend())
   @last_answer = none
   feed_paper()
 }
 
-pub fn back_to_poster() { @saved.change(it => it.cut_short()) }
+pub fn back_to_poster() { drawer.change_open(it => it.cut_short()) }
 
-pub fn sign(name: Text) { @saved.change(it => it.name = copy name) }
+pub fn sign(name: Text) { drawer.change_open(it => it.name = copy name) }
 
 pub fn start_over() {
-  @saved.set(Sitting())
-  @is_seated = false
-  @warm_ups_done = 0
+  _ = @seated.swap_remove(drawer.open_tag)
+  drawer.change_open(it => it = it.restarted())
   @last_answer = none
+}
+
+// Each reader starts on clean paper, so that a key that was meant for the last one isn't theirs.
+task follow_reader {
+  loop {
+    reader = drawer.open_tag
+    await until drawer.open_tag != reader
+    @last_answer = none
+    feed_paper()
+  }
+}
+
+// An answer in another tab brings a new letter too.
+task follow_answers {
+  restart on @progress.answers
+
+  @letter = dice.letter()
 }
 
 action feed_paper() {

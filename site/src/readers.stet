@@ -20,28 +20,27 @@ pub type Readers { pub readonly all: List<Reader> }
   }
 
 // `kept` has what's saved under each number, from 1 up.
-pub fn Readers.new(kept: [Sitting?]) -> Readers {
+pub fn Readers.new(kept: [Sitting]) -> Readers {
   require kept.size == most
 
   // Everyone who was saved is there, under their own number.
   claim every i, saved in kept {
-    if saved is some(sitting) {
-      any reader in result.all { reader.number == i + 1 and reader.sitting == sitting }
-    }
+    saved.is_vacant
+      or any reader in result.all { reader.number == i + 1 and reader.sitting == saved }
   }
 
   // Nobody else is, except that an empty drawer gets an empty reader 1.
   claim every reader in result.all {
-    if kept.all(saved => saved is none) {
+    if kept.all(saved => saved.is_vacant) {
       reader.number == 1 and reader.sitting.answers.is_empty() and reader.sitting.name == ""
     } else {
-      kept[reader.number - 1] == reader.sitting
+      kept[reader.number - 1] == reader.sitting and not reader.sitting.is_vacant
     }
   }
 
   var all = List<Reader>()
-  for i, saved in kept {
-    if saved is some(sitting) { all.push(Reader { number: i + 1, sitting }) }
+  for i, sitting in kept {
+    if not sitting.is_vacant { all.push(Reader { number: i + 1, sitting }) }
   }
 
   if all.is_empty() { all.push(Reader { number: 1, sitting: Sitting() }) }
@@ -87,4 +86,18 @@ pub fn Readers.label(self, reader: Reader) -> Text {
 
 fn Reader.plain_name(self) -> Text {
   if @sitting.name.is_blank() { "Reader {@number}" } else { unicode.trim(@sitting.name) }
+}
+
+// Changes what's saved under a number, but only if it's still this reader's.
+pub fn change_own(edit saved: Sitting, tag: Tag, make_change: pure fn(edit Sitting)) {
+  claim if old saved.is_vacant or old saved.id != tag.id { saved == old saved }
+
+  if not saved.is_vacant and saved.id == tag.id { make_change(edit saved) }
+}
+
+// Saves a new reader under a number, but never in place of another.
+pub fn fill(edit saved: Sitting, newcomer: Sitting) {
+  claim saved == if old saved.is_vacant { newcomer } else { old saved }
+
+  if saved.is_vacant { saved = newcomer }
 }

@@ -1,6 +1,6 @@
 fn drawer_of(names: [Str?]) -> Readers {
   Readers(List.filled_by(most, i => {
-    name = try (try names.get(i))
+    some(some(name)) = names.get(i) else return Sitting.vacant()
     Sitting.begin(100 + i, name, [])
   }))
 }

@@ -10,12 +10,15 @@ pub type Sitting {
   pub readonly answers: List<Answer> = [],
   pub readonly length: Int = usual_length,
   pub name: Text = "",
-  // A reader's number is used again once they're removed. This tells them from whoever gets it next.
+  // A reader's number is used again once they're removed. This tells them from whoever gets it
+  // next.
   pub readonly id: Int = 0,
+  // This is what's saved under a number that nobody has.
+  pub readonly is_vacant: Bool = false,
 }
   claim usual_length <= @length <= longest and @answers.size <= @length
   claim every method except [record] { @answers == old @answers }
-  claim every method { @id == old @id }
+  claim every method { @id == old @id and @is_vacant == old @is_vacant }
 
 pub Sitting is Json
 
@@ -25,21 +28,27 @@ pub fn Sitting.new() -> Sitting {
   Sitting {}
 }
 
+pub fn Sitting.vacant() -> Sitting {
+  claim result.is_vacant and result.answers.is_empty() and result.name == ""
+
+  Sitting { is_vacant: true }
+}
+
 // A new reader's sitting. It has answers already if they're a friend who was kept.
 pub fn Sitting.begin(id: Int, name: Str, answers: [Answer]) -> Sitting {
   require answers.size < usual_length
 
-  claim result.id == id and result.name == name
+  claim result.id == id and result.name == name and not result.is_vacant
   claim result.answers == answers and result.length == 40
 
   Sitting { answers, name, id }
 }
 
 pub fn Sitting.restarted(self) -> Sitting {
-  claim result.id == @id and result.name == @name
+  claim result.id == @id and result.name == @name and result.is_vacant == @is_vacant
   claim result.answers.is_empty() and result.length == 40
 
-  Sitting { name: @name, id: @id }
+  Sitting { ..self, answers: [], length: usual_length }
 }
 
 pub fn Sitting.is_finished(self) -> Bool { @answers.size == @length }

@@ -1,0 +1,56 @@
+// Some readers, and helpers with which a page test puts them in the drawer.
+import json
+import test_tabs { BrowserTab, css, open_blank_tab, wait }
+import ./helpers { sitting_that_reads_to }
+import ./looking { Glass }
+import ./reading { Answer }
+import ./sitting { Sitting }
+
+pub const laptop = Glass { width: 1280, height: 900 }
+
+// The answers of someone who reads as far as these sheets, from Billboard down.
+pub fn ann() -> List<Answer> { sitting_that_reads_to([14, 14, 14, 14, 12, 10, 8, 4]) }
+pub fn bob() -> List<Answer> { sitting_that_reads_to([15, 15, 15, 15, 13, 11, 9, 5]) }
+pub fn cy() -> List<Answer> { sitting_that_reads_to([17, 17, 17, 14, 12, 8, 5, 2]) }
+
+// Names of different lengths get different ids.
+pub fn reader(name: Str, answers: [Answer], answered: Int = 40) -> Sitting {
+  var made = Sitting.begin(name.size, name, [])
+  for given in answers[..answered] { made.record(given) }
+
+  made
+}
+
+pub fn key_of(number: Int) -> Text {
+  if number == 1 { "sitting" } else { "sitting-{number}" }
+}
+
+// Opens the page with these readers in the drawer, numbered from 1.
+pub fn open_with(sittings: [Sitting], open: Int = 1, glass: Glass = laptop) -> BrowserTab {
+  tab = open_blank_tab()
+  tab.resize(glass.width, glass.height)
+  for i, saved in sittings { tab.store(:local, key_of(i + 1), json.encode(saved)) }
+
+  tab.store(:local, "open-reader", "{open}")
+  tab.visit("/")
+  wait(100ms)
+  tab
+}
+
+pub fn saved_sitting(tab: BrowserTab, number: Int) -> Sitting? {
+  saved = json.decode<Sitting>(try tab.stored(:local, key_of(number)))
+  if saved.is_vacant { none } else { saved }
+}
+
+// All that the browser keeps.
+pub fn all_saved(tab: BrowserTab) -> List<(Text, Text?)> {
+  tab.stored_keys(:local).map(key => (key, tab.stored(:local, key)))
+}
+
+pub fn count(tab: BrowserTab) -> Text { tab.texts(css("#count"))[0] }
+
+pub fn headline(tab: BrowserTab) -> Text { tab.texts(css(".outcome h2"))[0] }
+
+pub fn column(tab: BrowserTab, number: Int) -> List<Text> {
+  tab.texts(css("tbody tr > :nth-child({number})"))
+}
