@@ -41,7 +41,6 @@ canvas { display: block; flex: none; max-width: none; image-rendering: pixelated
 .masthead {
   display: flex;
   align-items: center;
-  justify-content: space-between;
   max-width: 1080px;
   min-height: 56px;
   margin: 0 auto;
@@ -49,6 +48,18 @@ canvas { display: block; flex: none; max-width: none; image-rendering: pixelated
 
 .masthead button { flex: none; font: 0.875rem var(--typed); color: var(--dim-chalk); }
 .masthead h1 { margin: 0; font-size: clamp(0.75rem, 4vw, 1rem); }
+.masthead .end { margin-inline-start: auto; }
+
+@media (max-width: 420px) {
+  .masthead button { padding-inline: 6px; }
+  .masthead svg { display: none; }
+}
+
+#open-reader { max-width: 1080px; margin: -6px auto 8px; font: 0.875rem var(--typed); color: var(--dim-chalk); }
+#open-reader strong { color: var(--chalk); }
+
+/* A name may be one long word. */
+#open-reader, dialog { overflow-wrap: anywhere; }
 
 /* A card of the same paper, lying on the desk. */
 .note { padding: 20px 22px; background: var(--paper); color: #2b2922; box-shadow: var(--lifted); }

@@ -9,9 +9,11 @@ import ./desk { BackToPoster, Desk }
 import ./drawer
 import ./friend
 import ./keys
+import ./naming { NameDialog }
 import ./player
 import ./reading
 import ./result { Result }
+import ./roster { Roster }
 import ./screen
 import ./sitting
 import ./welcome { Welcome }
@@ -28,6 +30,17 @@ claim before player.read_more() {
   dialog.confirm returned true or friend.has_answers() returned false
 }
 
+// Nor does opening or adding another reader.
+claim before drawer.open(tag) {
+  dialog.confirm returned true
+    or friend.has_answers() returned false
+    or drawer.is_open(tag) returned true
+}
+
+claim before drawer.add(_) {
+  dialog.confirm returned true or friend.has_answers() returned false
+}
+
 // No answer is taken, by any tap or key, while the window is too small.
 claim before player.name_letter(_) { screen.has_room() returned true }
 claim before friend.name_letter(_) { screen.has_room() returned true }
@@ -40,10 +53,14 @@ claim before friend.name_letter(_) { screen.is_zoomed_too_far() returned false }
 claim before player.name_letter(_) { confirming.is_open() returned false }
 claim before friend.name_letter(_) { confirming.is_open() returned false }
 
+// Nor while the drawer is out.
+claim before player.name_letter(_) { drawer.is_out() returned false }
+claim before friend.name_letter(_) { drawer.is_out() returned false }
+
 // A friend's answer has no way in but the one that those claims watch.
 claim never uses challenge.Challenge.name_letter except [friend.name_letter]
 
-// Only naming a letter adds to the saved answers, and nothing else is saved but the sitting.
+// Only naming a letter adds to the saved answers, and nothing else is saved but the readers.
 claim never uses sitting.Sitting.record except [player.save_answer]
 claim never uses player.save_answer except [player.name_letter]
 claim never uses player.name_letter except [asking.name_letter]
@@ -58,11 +75,13 @@ claim never uses Storage.set except [
   player.back_to_poster,
   player.sign,
   player.start_over,
+  drawer.open,
+  drawer.add,
 ]
 
 view Page() {
   <main id="top" class="dark {screen.layout.name}" on.keydown={hear_key(event)}>
-    if player.stage != :welcome { <Masthead/> }
+    <Masthead/>
 
     // Left to themselves, these float at the foot of the window, which is where the keys are.
     <Notices class="notices"/>
@@ -74,19 +93,30 @@ view Page() {
       :warming_up | :naming => <Desk key={drawer.open_tag}/>
       :finished => <Result key={drawer.open_tag}/>
     }
+    if drawer.is_out() { <Roster/> }
+    <NameDialog/>
     <dialog.ConfirmDialog/>
   </main>
 }
 
 view Masthead() {
   <header class="masthead">
-    <h1>"The Last Legible Carbon"</h1>
-    // A click leaves the focus on the keys, so that it goes back there if the answer is no.
-    <button class="ghost small" on.mousedown.prevent={} on.click={confirming.start_over()}>
-      <Icon name={icons.rotate_ccw}/>
-      "Start over"
+    if player.stage != :welcome { <h1>"The Last Legible Carbon"</h1> }
+    // A click leaves the focus on the keys, so that it goes back there afterward.
+    <button class="ghost small end" on.mousedown.prevent={} on.click={drawer.pull_out()}>
+      <Icon name={icons.archive}/>
+      "Readers"
     </button>
+    if player.stage != :welcome {
+      <button class="ghost small" on.mousedown.prevent={} on.click={confirming.start_over()}>
+        <Icon name={icons.rotate_ccw}/>
+        "Start over"
+      </button>
+    }
   </header>
+  if drawer.everyone.all.size > 1 {
+    <p id="open-reader">"Open: " <strong>{drawer.everyone.label(drawer.open_reader)}</strong></p>
+  }
 }
 
 view MoreRoom() {

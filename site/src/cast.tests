@@ -2,7 +2,7 @@
 import json
 import test_tabs { BrowserTab, css, open_blank_tab, wait }
 import ./helpers { sitting_that_reads_to }
-import ./looking { Glass }
+import ./looking { Glass, answer, letter_on_sheet, other_than, press, probe_on_sheet }
 import ./reading { Answer }
 import ./sitting { Sitting }
 
@@ -53,4 +53,43 @@ pub fn headline(tab: BrowserTab) -> Text { tab.texts(css(".outcome h2"))[0] }
 
 pub fn column(tab: BrowserTab, number: Int) -> List<Text> {
   tab.texts(css("tbody tr > :nth-child({number})"))
+}
+
+// Names this many letters, and is right just as far as these sheets.
+pub fn read_to(tab: BrowserTab, sheets: [Int], letters: Int) {
+  for _ in 0..letters {
+    (probe, letter) = (probe_on_sheet(tab), letter_on_sheet(tab))
+    answer(
+      tab,
+      (if probe.sheet <= sheets[Int(probe.size)] { letter } else { other_than(letter) }).name,
+    )
+  }
+}
+
+fn pull_out_drawer(tab: BrowserTab) {
+  if not tab.is_visible(css(".roster")) { press(tab, "Readers") }
+}
+
+// The rows of the drawer, which this leaves out.
+pub fn listed(tab: BrowserTab) -> List<Text> {
+  pull_out_drawer(tab)
+  (numbers, names) = (tab.texts(css(".place")), tab.texts(css(".who strong")))
+  standings = tab.texts(css(".who span"))
+  List.filled_by(numbers.size, i => "{numbers[i]}. {names[i]}: {standings[i]}")
+}
+
+pub fn open_reader(tab: BrowserTab, label: Str) {
+  pull_out_drawer(tab)
+  press(tab, "Open {label}")
+}
+
+pub fn add_reader(tab: BrowserTab, name: Str) {
+  pull_out_drawer(tab)
+  press(tab, "New reader")
+  give_name(tab, name)
+}
+
+pub fn give_name(tab: BrowserTab, name: Str) {
+  tab.type("Name", name)
+  press(tab, "Add reader")
 }

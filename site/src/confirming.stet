@@ -2,9 +2,17 @@
 import widgets/dialog
 import ./drawer
 import ./friend
+import ./naming
 import ./player
+import ./readers { Tag }
 
-pub fn is_open() -> Bool { start_over.running or stop_friend.running or sharpen.running }
+pub fn is_open() -> Bool {
+  start_over.running
+    or stop_friend.running
+    or sharpen.running
+    or open_reader.running
+    or add_reader.running
+}
 
 pub action start_over() {
   skip if running
@@ -27,6 +35,21 @@ pub action sharpen() {
   if not friend.has_answers() or await ask("Sharpen it?", friends_loss) { player.read_more() }
 }
 
+pub action open_reader(tag: Tag) {
+  skip if running
+
+  is_safe = drawer.is_open(tag) or not friend.has_answers()
+  if is_safe or await ask("Open another reader?", friends_loss) { drawer.open(tag) }
+}
+
+// The try goes on until the reader is really added.
+pub action add_reader() {
+  skip if running
+
+  if friend.has_answers() and not await ask("Add a reader?", friends_loss) { return }
+  if await naming.ask("New reader") is some(name) { drawer.add(name) }
+}
+
 fn ask(title: Str, detail: Str) -> Bool {
   await dialog.confirm(title, detail: detail, accept: "Throw them away", is_destructive: true)
 }
@@ -37,6 +60,8 @@ task withdraw {
 
   stop_friend.stop()
   sharpen.stop()
+  open_reader.stop()
+  if not naming.is_asking() { add_reader.stop() }
 }
 
 // A yes would be taken to be about whoever another tab has just opened.

@@ -2,7 +2,6 @@
 import icons { Icon }
 import ./asking
 import ./chart { Chart }
-import ./confirming
 import ./drawer
 import ./keys { Keys }
 import ./player
@@ -12,9 +11,10 @@ import ./sheet { CarbonSheet }
 pub view Desk() {
   live answered = player.progress.answers.size
 
-  // Reaching a question may have scrolled the keys away, so this also runs when one closes.
+  // Reaching a question or the drawer may have scrolled the keys away, so this also runs when one
+  // closes.
   task keep_in_view {
-    run while not confirming.is_open()
+    run while not asking.is_covered()
     restart on player.question, screen.window_size
 
     await next_draw()

@@ -1,6 +1,7 @@
 // The readers that this browser keeps, and which of them is open.
 import storage
-import ./readers { Number, Readers }
+import ./dice
+import ./readers { Number, Readers, Tag }
 import ./sitting { Sitting }
 import ./slots
 
@@ -10,6 +11,36 @@ pub live everyone = Readers(slots.all.map(slot => slot.saved))
 pub live open_reader = @everyone.open(@last_opened.value)
 pub live open_tag = @open_reader.tag()
 pub live is_unsaved = slots.all[@open_reader.number - 1].has_failed
+pub live is_full = @everyone.free_number() is none
+
+var is_pulled_out = false
+
+pub fn is_out() -> Bool {
+  claim result == @is_pulled_out
+
+  @is_pulled_out
+}
+
+pub fn pull_out() { @is_pulled_out = true }
+
+pub fn push_in() { @is_pulled_out = false }
+
+pub fn is_open(tag: Tag) -> Bool { tag == @open_tag }
+
+pub fn open(tag: Tag) {
+  prepare_to_save()
+  if @everyone.find(tag) is none { return }
+  @last_opened.set(tag.number)
+  push_in()
+}
+
+pub fn add(name: Str) {
+  prepare_to_save()
+  number = @everyone.free_number() else return
+  newcomer = Sitting.begin(dice.seed(), name, [])
+  put_in(number, newcomer)
+  open(Tag { number, id: newcomer.id })
+}
 
 // Changes the sitting that this tab is showing, unless another tab has opened a different one.
 pub fn change_open(make_change: pure fn(edit Sitting)) {

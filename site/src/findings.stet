@@ -2,6 +2,7 @@
 import fields
 import ./carbons
 import ./estimate { Edge, Estimate, LastLegible }
+import ./sitting { Sitting }
 import ./sizes { TypeSize }
 
 // The palest sheet that's legible at any size.
@@ -12,6 +13,17 @@ pub fn best_sheet(known: Estimate) -> LastLegible {
 pub fn headline(known: Estimate) -> Text {
   best = best_sheet(known)
   if best == 0 { "No carbon came out legible" } else { "Your last legible carbon is no. {best}" }
+}
+
+// A reader's last legible carbon, or how far they've got.
+pub fn standing(progress: Sitting) -> Text {
+  if progress.answers.is_empty() { return "No letters yet" }
+  if not progress.is_finished() {
+    return "Letter {progress.answers.size + 1} of {progress.length}"
+  }
+
+  best = best_sheet(Estimate(progress.answers))
+  if best == 0 { "No legible carbon" } else { "Last legible carbon no. {best}" }
 }
 
 pub fn summary(known: Estimate) -> Text {

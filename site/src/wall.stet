@@ -51,7 +51,7 @@ pub view PinnedPoster(title: Text) {
   }
 
   task keep_in_view {
-    run while friend.is_reading and not confirming.is_open()
+    run while friend.is_reading and not asking.is_covered()
     restart on friend.asked, friend.is_pausing, screen.window_size
 
     await next_draw()
