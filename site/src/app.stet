@@ -18,8 +18,9 @@ import ./screen
 import ./sitting
 import ./welcome { Welcome }
 
-// The player's answers are never thrown away without asking.
+// A reader's answers are never thrown away without asking.
 claim before player.start_over() { dialog.confirm returned true }
+claim before drawer.remove(_) { dialog.confirm returned true }
 
 // Nor does stopping or sharpening throw away a friend's.
 claim before friend.stop() {
@@ -77,6 +78,7 @@ claim never uses Storage.set except [
   player.start_over,
   drawer.open,
   drawer.add,
+  drawer.remove,
 ]
 
 view Page() {

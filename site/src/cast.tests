@@ -93,3 +93,17 @@ pub fn give_name(tab: BrowserTab, name: Str) {
   tab.type("Name", name)
   press(tab, "Add reader")
 }
+
+pub fn remove_reader(tab: BrowserTab, label: Str, reply: Str = "Remove") {
+  pull_out_drawer(tab)
+  press(tab, "Remove {label}")
+  expect tab.is_visible("Remove {label}?")
+  press(tab, reply)
+}
+
+// Ann, and seven others who have each got a little further than the last.
+pub fn eight_readers() -> List<Sitting> {
+  answers = ann()
+  others = ["Bob", "Cy", "Di", "Ed", "Flo", "Gus", "Hal"]
+  [reader("Ann", answers)] + List.filled_by(7, i => reader(others[i], answers, answered: i + 1))
+}

@@ -4,7 +4,7 @@ import ./drawer
 import ./friend
 import ./naming
 import ./player
-import ./readers { Tag }
+import ./readers { Reader, Tag }
 
 pub fn is_open() -> Bool {
   start_over.running
@@ -12,6 +12,7 @@ pub fn is_open() -> Bool {
     or sharpen.running
     or open_reader.running
     or add_reader.running
+    or remove_reader.running
 }
 
 pub action start_over() {
@@ -48,6 +49,18 @@ pub action add_reader() {
 
   if friend.has_answers() and not await ask("Add a reader?", friends_loss) { return }
   if await naming.ask("New reader") is some(name) { drawer.add(name) }
+}
+
+pub action remove_reader(reader: Reader) {
+  skip if running
+
+  title = "Remove {drawer.everyone.label(reader)}?"
+  own_loss = "Their answers, and any poster made from them, will be thrown away."
+  is_being_tried = drawer.is_open(reader.tag()) and friend.has_answers()
+  detail = if is_being_tried { "{own_loss} So will your friend’s answers." } else { own_loss }
+  if await dialog.confirm(title, detail: detail, accept: "Remove", is_destructive: true) {
+    drawer.remove(reader.tag())
+  }
 }
 
 fn ask(title: Str, detail: Str) -> Bool {

@@ -42,6 +42,12 @@ pub fn add(name: Str) {
   open(Tag { number, id: newcomer.id })
 }
 
+pub fn remove(tag: Tag) {
+  prepare_to_save()
+  slots.change(tag.number, it => readers.change_own(edit it, tag, own => own = Sitting.vacant()))
+  if is_bare() { put_in(1, Sitting.begin(dice.seed(), "", [])) }
+}
+
 // Changes the sitting that this tab is showing, unless another tab has opened a different one.
 pub fn change_open(make_change: pure fn(edit Sitting)) {
   shown = @open_tag
@@ -56,8 +62,10 @@ fn prepare_to_save() {
   @last_opened.read_again()
 
   // The reader that an empty drawer shows hasn't been saved until now.
-  if slots.all.all(slot => slot.saved.is_vacant) { put_in(1, Sitting()) }
+  if is_bare() { put_in(1, Sitting()) }
 }
+
+fn is_bare() -> Bool { slots.all.all(slot => slot.saved.is_vacant) }
 
 fn put_in(number: Number, newcomer: Sitting) {
   slots.change(number, it => readers.fill(edit it, newcomer))

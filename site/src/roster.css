@@ -1,4 +1,4 @@
-.roster { width: min(28rem, 100vw); max-width: 100vw; padding: 16px; background: var(--paper); color: #2b2922; }
+.roster { width: min(30rem, 100vw); max-width: 100vw; padding: 16px; background: var(--paper); color: #2b2922; }
 header { display: flex; align-items: center; justify-content: space-between; margin: 0; }
 h2 { margin: 0; font-size: 1.0625rem; color: var(--carbon); }
 ul { margin: 8px 0 16px; padding: 0; list-style: none; outline: none; }
@@ -18,3 +18,9 @@ li button { flex: none; }
 .current .place { border-color: var(--carbon); background: var(--carbon); color: var(--paper); }
 .who { display: grid; flex: 1; min-width: 0; overflow-wrap: anywhere; }
 .who span { color: #5f5949; }
+
+/* On a phone the buttons go under the name. */
+@media (max-width: 440px) {
+  li { flex-wrap: wrap; justify-content: end; }
+  .who { flex-basis: calc(100% - 3em); }
+}

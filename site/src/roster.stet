@@ -13,7 +13,7 @@ pub view Roster() {
       <h2>"Readers"</h2>
       <button class="ghost small" on.click={drawer.push_in()}>"Close"</button>
     </header>
-    <ul>
+    <ul tabindex="-1">
       for reader in drawer.everyone.all { <Row reader={reader}/> }
     </ul>
     <WhyNoRoom/>
@@ -41,6 +41,9 @@ view Row(reader: Reader) {
       on.click={confirming.open_reader(reader.tag())}
     >
       if @is_open { "Back" } else { "Open" }
+    </button>
+    <button class="small" aria-label="Remove {@label}" on.click={confirming.remove_reader(reader)}>
+      "Remove"
     </button>
   </li>
 }
