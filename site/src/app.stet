@@ -70,6 +70,11 @@ claim before player.save_answer(given) {
   any reading.Question.answer returned made { made == given }
 }
 
+// A new reader has no answers, unless they're those of a friend's try, just as they were given.
+claim before sitting.Sitting.begin(_, _, answers) {
+  answers.is_empty() or any challenge.Challenge.answers returned tried { tried == answers }
+}
+
 claim never uses Storage.set except [
   player.save_answer,
   player.read_more,
@@ -78,6 +83,7 @@ claim never uses Storage.set except [
   player.start_over,
   drawer.open,
   drawer.add,
+  drawer.keep_friend,
   drawer.remove,
 ]
 

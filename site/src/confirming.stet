@@ -1,4 +1,4 @@
-// The questions that are asked before any answers are thrown away.
+// The questions that are asked before any answers are thrown away, or a reader is added.
 import widgets/dialog
 import ./drawer
 import ./friend
@@ -12,6 +12,7 @@ pub fn is_open() -> Bool {
     or sharpen.running
     or open_reader.running
     or add_reader.running
+    or keep_friend.running
     or remove_reader.running
 }
 
@@ -49,6 +50,15 @@ pub action add_reader() {
 
   if friend.has_answers() and not await ask("Add a reader?", friends_loss) { return }
   if await naming.ask("New reader") is some(name) { drawer.add(name) }
+}
+
+// The answers are taken first, since another tab may end the try while the name is typed.
+pub action keep_friend() {
+  skip if running
+
+  turn = friend.finished_turn else return
+  answers = turn.answers()
+  if await naming.ask("Keep as a reader") is some(name) { drawer.keep_friend(name, answers) }
 }
 
 pub action remove_reader(reader: Reader) {

@@ -1,4 +1,4 @@
-// The last answer changes the whole screen, and in these windows it brings "Sharpen it" under the
+// The last answer changes the whole screen, and in these windows it brings a button under the
 // finger. "Stop" can bring up "Throw them away" in the same way. The page relies on Stet to drop a
 // second tap there.
 import test_tabs { BoundingBox, BrowserTab, css, wait }
@@ -45,7 +45,7 @@ test "a double tap on a friend's last letter keeps their result" {
   tab = open_on_phone(Glass { width: 667, height: 331 }, forty_answers())
   read_to_last_letter(tab)
   double_tap(tab, tab.bounding_box("R"))
-  expect tab.is_visible("Let another friend try")
+  expect tab.is_visible("Let another friend try") and not tab.is_visible(css("dialog"))
 }
 
 test "a double tap on Stop doesn't also say yes, though that button comes up in its place" {

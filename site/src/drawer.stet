@@ -2,6 +2,7 @@
 import storage
 import ./dice
 import ./readers { Number, Readers, Tag }
+import ./reading { Answer }
 import ./sitting { Sitting }
 import ./slots
 
@@ -29,17 +30,26 @@ pub fn is_open(tag: Tag) -> Bool { tag == @open_tag }
 
 pub fn open(tag: Tag) {
   prepare_to_save()
+  show(tag)
+}
+
+pub fn add(name: Str) { take_in(Sitting.begin(dice.seed(), name, [])) }
+
+pub fn keep_friend(name: Str, answers: [Answer]) {
+  take_in(Sitting.begin(dice.seed(), name, answers))
+}
+
+fn take_in(newcomer: Sitting) {
+  prepare_to_save()
+  number = @everyone.free_number() else return
+  put_in(number, newcomer)
+  show(Tag { number, id: newcomer.id })
+}
+
+fn show(tag: Tag) {
   if @everyone.find(tag) is none { return }
   @last_opened.set(tag.number)
   push_in()
-}
-
-pub fn add(name: Str) {
-  prepare_to_save()
-  number = @everyone.free_number() else return
-  newcomer = Sitting.begin(dice.seed(), name, [])
-  put_in(number, newcomer)
-  open(Tag { number, id: newcomer.id })
 }
 
 pub fn remove(tag: Tag) {

@@ -2,8 +2,10 @@
 import icons { Icon }
 import ./challenge { Challenge }
 import ./confirming
+import ./drawer
 import ./findings
 import ./friend
+import ./naming { WhyNoRoom }
 import ./player
 import ./poster
 import ./report { Report }
@@ -18,6 +20,7 @@ pub view Result() {
     } else {
       if friend.finished_turn is some(turn) { <Comparison turn={turn}/> } else { <OwnOutcome/> }
       <Actions/>
+      if friend.finished_turn is not none { <WhyNoRoom/> }
     }
   </div>
   <PinnedPoster title={poster.title(player.progress.name)}/>
@@ -30,6 +33,12 @@ view Actions() {
       <Icon name={icons.users}/>
       if friend.finished_turn is none { "Let a friend try" } else { "Let another friend try" }
     </button>
+    if friend.finished_turn is not none {
+      <button class="outlined" disabled={drawer.is_full} on.click={confirming.keep_friend()}>
+        <Icon name={icons.user_plus}/>
+        "Keep as a reader"
+      </button>
+    }
     if player.progress.can_extend() {
       <button class="outlined" on.click={confirming.sharpen()}>
         <Icon name={icons.pencil_line}/>

@@ -1,0 +1,76 @@
+// Keeping a friend as a reader.
+import test_tabs { BrowserTab, css, open_tab }
+import ./cast {
+  all_saved, ann, bob, column, count, eight_readers, give_name, listed, open_reader, open_with,
+  read_to, reader, remove_reader, saved_sitting,
+}
+import ./looking { answer, press, probe_on_sheet, read_poster }
+import ./reading { Answer, Probe }
+
+with test_tabs
+
+const keep = "Keep as a reader"
+const bobs_sheets: List<Int> = [15, 15, 15, 15, 13, 11, 9, 5]
+
+fn let_bob_try(tab: BrowserTab) -> List<Answer> {
+  press(tab, "Let a friend try")
+  expect not tab.is_visible(keep)
+  read_poster(tab, (probe, _) => probe.sheet <= bobs_sheets[Int(probe.size)])
+    .map(attempt => attempt.answer())
+}
+
+test "a friend who's kept has just their answers, and goes on to forty with no warm-up" {
+  set_time_limit(180s)
+  first = reader("Ann", ann())
+  tab = open_with([first])
+  before = all_saved(tab)
+  expect not tab.is_visible(keep)
+  answers = let_bob_try(tab)
+  expect tab.has_text(css("#summary"), "Your friend named 14 of 22 letters.")
+  shown = tab.screen()
+  press(tab, keep)
+  tab.type("Name", "Chuck")
+  press(tab, "Cancel")
+  expect tab.screen() == shown and all_saved(tab) == before
+  press(tab, keep)
+  expect tab.value("Name") == ""
+  give_name(tab, "Bob")
+  expect saved_sitting(tab, 2)?.answers == answers
+  for _ in 0..2 {
+    expect count(tab) == "Letter 23 of 40"
+      and probe_on_sheet(tab) == Probe { size: :agate, sheet: 6 }
+    tab.reload()
+  }
+
+  read_to(tab, bobs_sheets, 18)
+  expect column(tab, 2) == bobs_sheets.map(sheet => "{sheet}")
+  expect tab.name_of(css("#poster")).starts_with("Along the edge of Bob’s sight")
+  expect saved_sitting(tab, 1) == first
+}
+
+test "with eight readers a friend can't be kept, and the page says why, until one is removed" {
+  set_time_limit(120s)
+  tab = open_with(eight_readers())
+  why_not = "The drawer is full, with eight readers. Remove one to add another."
+  expect not tab.is_visible(why_not)
+  answers = let_bob_try(tab)
+  expect tab.is_disabled(keep) and tab.is_visible(why_not)
+  remove_reader(tab, "Di")
+  press(tab, "Close")
+  press(tab, keep)
+  give_name(tab, "")
+  expect saved_sitting(tab, 4)?.answers == answers
+    and listed(tab)[3] == "4. Reader 4: Letter 23 of 40"
+}
+
+test "a friend is still kept if another tab opens someone else while their name is typed" {
+  set_time_limit(120s)
+  second = reader("Cy", bob(), answered: 3)
+  tab = open_with([reader("Ann", ann()), second])
+  answers = let_bob_try(tab)
+  press(tab, keep)
+  open_reader(open_tab("/"), "Cy")
+  answer(tab, "k")
+  give_name(tab, "Bob")
+  expect saved_sitting(tab, 3)?.answers == answers and saved_sitting(tab, 2) == second
+}
