@@ -22,7 +22,7 @@ import ./welcome { Welcome }
 claim before player.start_over() { dialog.confirm returned true }
 claim before drawer.remove(_) { dialog.confirm returned true }
 
-// Nor does stopping or sharpening throw away a friend's.
+// Nor does stopping, comparing or sharpening throw away a friend's. A comparison stops the try.
 claim before friend.stop() {
   dialog.confirm returned true or friend.has_answers() returned false
 }
@@ -123,7 +123,7 @@ view Masthead() {
     }
   </header>
   if drawer.everyone.all.size > 1 {
-    <p id="open-reader">"Open: " <strong>{drawer.everyone.label(drawer.open_reader)}</strong></p>
+    <p id="open-reader">"Open: " <strong>{drawer.open_label}</strong></p>
   }
 }
 

@@ -1,6 +1,6 @@
 // Some readers, and helpers with which a page test puts them in the drawer.
 import json
-import test_tabs { BrowserTab, css, open_blank_tab, wait }
+import test_tabs { BrowserTab, css, open_blank_tab, role, wait }
 import ./helpers { sitting_that_reads_to }
 import ./looking { Glass, answer, letter_on_sheet, other_than, press, probe_on_sheet }
 import ./reading { Answer }
@@ -12,6 +12,7 @@ pub const laptop = Glass { width: 1280, height: 900 }
 pub fn ann() -> List<Answer> { sitting_that_reads_to([14, 14, 14, 14, 12, 10, 8, 4]) }
 pub fn bob() -> List<Answer> { sitting_that_reads_to([15, 15, 15, 15, 13, 11, 9, 5]) }
 pub fn cy() -> List<Answer> { sitting_that_reads_to([17, 17, 17, 14, 12, 8, 5, 2]) }
+pub fn glasses_off() -> List<Answer> { sitting_that_reads_to([14, 14, 13, 11, 8, 4, 0, 0]) }
 
 // Names of different lengths get different ids.
 pub fn reader(name: Str, answers: [Answer], answered: Int = 40) -> Sitting {
@@ -106,4 +107,9 @@ pub fn eight_readers() -> List<Sitting> {
   answers = ann()
   others = ["Bob", "Cy", "Di", "Ed", "Flo", "Gus", "Hal"]
   [reader("Ann", answers)] + List.filled_by(7, i => reader(others[i], answers, answered: i + 1))
+}
+
+pub fn compare_with(tab: BrowserTab, label: Str) {
+  press(tab, "Compare with")
+  press(tab, role(:menuitem, label))
 }

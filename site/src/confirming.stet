@@ -1,5 +1,6 @@
 // The questions that are asked before any answers are thrown away, or a reader is added.
 import widgets/dialog
+import ./comparing
 import ./drawer
 import ./friend
 import ./naming
@@ -10,6 +11,7 @@ pub fn is_open() -> Bool {
   start_over.running
     or stop_friend.running
     or sharpen.running
+    or compare.running
     or open_reader.running
     or add_reader.running
     or keep_friend.running
@@ -35,6 +37,12 @@ pub action sharpen() {
   skip if running
 
   if not friend.has_answers() or await ask("Sharpen it?", friends_loss) { player.read_more() }
+}
+
+pub action compare(other: Tag) {
+  skip if running
+
+  if not friend.has_answers() or await ask("Compare them?", friends_loss) { comparing.begin(other) }
 }
 
 pub action open_reader(tag: Tag) {
@@ -83,6 +91,7 @@ task withdraw {
 
   stop_friend.stop()
   sharpen.stop()
+  compare.stop()
   open_reader.stop()
   if not naming.is_asking() { add_reader.stop() }
 }

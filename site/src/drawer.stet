@@ -11,6 +11,7 @@ live last_opened = storage.slot<Number>("open-reader", 1)
 pub live everyone = Readers(slots.all.map(slot => slot.saved))
 pub live open_reader = @everyone.open(@last_opened.value)
 pub live open_tag = @open_reader.tag()
+pub live open_label = @everyone.label(@open_reader)
 pub live is_unsaved = slots.all[@open_reader.number - 1].has_failed
 pub live is_full = @everyone.free_number() is none
 

@@ -2,6 +2,7 @@
 import fields
 import ./carbons
 import ./estimate { Edge, Estimate, LastLegible }
+import ./matchup { Matchup }
 import ./sitting { Sitting }
 import ./sizes { TypeSize }
 
@@ -52,8 +53,16 @@ fn percent(sheet: carbons.InkedSheet) -> Text {
   "{amount.to_fixed(if amount < 10.0 { 1 } else { 0 })}%"
 }
 
-// One row of the table of results.
-pub data Finding { size: Text, sheet: Text, range: Text, contrast: Text, friend: Text }
+// One row of the table of results. In a comparison, `friend` has the other reader's figures.
+pub data Finding {
+  size: Text,
+  sheet: Text,
+  range: Text,
+  contrast: Text,
+  friend: Text,
+  winner: Text = "",
+}
+
 pub Finding is fields.Fields
 
 // A friend has no edge at a size where they missed every letter.
@@ -68,6 +77,11 @@ pub fn by_size(known: Estimate, friend: List<Edge?>? = none) -> List<Finding> {
       friend: if friend is some(theirs) { friends_figures(theirs[Int(size)]) } else { "" },
     }
   })
+}
+
+pub fn side_by_side(pair: Matchup) -> List<Finding> {
+  rows = by_size(pair.open.known, friend: pair.other.edges())
+  TypeSize.all.map(size => Finding { ..rows[Int(size)], winner: pair.name_of(pair.winner(size)) })
 }
 
 fn friends_figures(shown: Edge?) -> Text {

@@ -1,8 +1,8 @@
 // Keeping a friend as a reader.
 import test_tabs { BrowserTab, css, open_tab }
 import ./cast {
-  all_saved, ann, bob, column, count, eight_readers, give_name, listed, open_reader, open_with,
-  read_to, reader, remove_reader, saved_sitting,
+  all_saved, ann, bob, column, compare_with, count, cy, eight_readers, give_name, headline, listed,
+  open_reader, open_with, read_to, reader, remove_reader, saved_sitting,
 }
 import ./looking { answer, press, probe_on_sheet, read_poster }
 import ./reading { Answer, Probe }
@@ -22,7 +22,7 @@ fn let_bob_try(tab: BrowserTab) -> List<Answer> {
 test "a friend who's kept has just their answers, and goes on to forty with no warm-up" {
   set_time_limit(180s)
   first = reader("Ann", ann())
-  tab = open_with([first])
+  tab = open_with([first, reader("Cy", cy())])
   before = all_saved(tab)
   expect not tab.is_visible(keep)
   answers = let_bob_try(tab)
@@ -35,7 +35,7 @@ test "a friend who's kept has just their answers, and goes on to forty with no w
   press(tab, keep)
   expect tab.value("Name") == ""
   give_name(tab, "Bob")
-  expect saved_sitting(tab, 2)?.answers == answers
+  expect saved_sitting(tab, 3)?.answers == answers
   for _ in 0..2 {
     expect count(tab) == "Letter 23 of 40"
       and probe_on_sheet(tab) == Probe { size: :agate, sheet: 6 }
@@ -46,6 +46,10 @@ test "a friend who's kept has just their answers, and goes on to forty with no w
   expect column(tab, 2) == bobs_sheets.map(sheet => "{sheet}")
   expect tab.name_of(css("#poster")).starts_with("Along the edge of Bob’s sight")
   expect saved_sitting(tab, 1) == first
+  compare_with(tab, "Ann")
+  expect headline(tab) == "Too close to call, at every size"
+  compare_with(tab, "Cy")
+  expect headline(tab) == "Bob saw further at 3 sizes"
 }
 
 test "with eight readers a friend can't be kept, and the page says why, until one is removed" {

@@ -1,6 +1,7 @@
 // The figures behind the poster, and what to make of them.
 import extra/data_table
 import ./chart { Chart }
+import ./comparing
 import ./findings
 import ./friend
 import ./player
@@ -13,23 +14,42 @@ pub view Report() {
     data_table.column("range", "Likely range", sortable: false, numeric: true),
     data_table.column("contrast", "Contrast", sortable: false, numeric: true),
   ]
-  live friend_column = data_table.column("friend", "Friend", sortable: false, numeric: true)
-  live columns = if @theirs is none {
-    @own_columns[..]
+  live added_columns: List<data_table.Column> = if comparing.pairing is some(pair) {
+    [
+      data_table.column("friend", pair.other.label, sortable: false, numeric: true),
+      data_table.column("winner", "Saw further", sortable: false),
+    ]
+  } else if @theirs is not none {
+    [data_table.column("friend", "Friend", sortable: false, numeric: true)]
   } else {
-    @own_columns[..] + [@friend_column]
+    []
   }
 
-  live rows =
-    data_table.table(findings.by_size(player.known, friend: @theirs), row => row.size, @columns)
+  live figures = if comparing.pairing is some(pair) {
+    findings.side_by_side(pair)
+  } else {
+    findings.by_size(player.known, friend: @theirs)
+  }
+
+  live rows = data_table.table(@figures, row => row.size, @own_columns[..] + @added_columns)
 
   <div class="report">
     <section class="note light">
       <h2>"Your answers"</h2>
       <Chart known={player.known} answers={player.progress.answers}/>
     </section>
-    <section class="note light figures" class.with-friend={@theirs is not none}>
-      <h2>"Size by size"</h2>
+    <section
+      class="note light figures"
+      class.with-friend={not @added_columns.is_empty()}
+      class.compared={comparing.pairing is not none}
+    >
+      <h2>
+        if comparing.pairing is some(pair) {
+          "{pair.open.label}’s figures, beside {pair.other.label}’s"
+        } else {
+          "Size by size"
+        }
+      </h2>
       <data_table.Table table={@rows} label="The last legible carbon at each size" cards={false}>
         view cell(finding, field) {
           text = @rows.cell_text(finding, field)

@@ -1,10 +1,13 @@
 // The screen that the player gets after the last letter.
 import icons { Icon }
+import widgets/menus
 import ./challenge { Challenge }
+import ./comparing
 import ./confirming
 import ./drawer
 import ./findings
 import ./friend
+import ./matchup { Matchup }
 import ./naming { WhyNoRoom }
 import ./player
 import ./poster
@@ -18,7 +21,13 @@ pub view Result() {
       <h2>"Your turn, friend"</h2>
       <p>"Sit where they sat. Name each letter that the arrow points to, and guess if you must."</p>
     } else {
-      if friend.finished_turn is some(turn) { <Comparison turn={turn}/> } else { <OwnOutcome/> }
+      if friend.finished_turn is some(turn) {
+        <Comparison turn={turn}/>
+      } else if comparing.pairing is some(pair) {
+        <TwoReaders pair={pair}/>
+      } else {
+        <OwnOutcome/>
+      }
       <Actions/>
       if friend.finished_turn is not none { <WhyNoRoom/> }
     }
@@ -37,6 +46,13 @@ view Actions() {
       <button class="outlined" disabled={drawer.is_full} on.click={confirming.keep_friend()}>
         <Icon name={icons.user_plus}/>
         "Keep as a reader"
+      </button>
+    }
+    if not comparing.candidates.is_empty() { <CompareWith/> }
+    if comparing.pairing is not none {
+      <button class="outlined" on.click={comparing.close()}>
+        <Icon name={icons.x}/>
+        "Close the comparison"
       </button>
     }
     if player.progress.can_extend() {
@@ -61,6 +77,20 @@ view Actions() {
   </div>
 }
 
+view CompareWith() {
+  <menus.Menu class="outlined">
+    view label() {
+      "Compare with"
+      <Icon name={icons.chevron_down}/>
+    }
+    for reader in comparing.candidates {
+      <menus.MenuItem on.click={confirming.compare(reader.tag())}>
+        <span class="name">{drawer.everyone.label(reader)}</span>
+      </menus.MenuItem>
+    }
+  </menus.Menu>
+}
+
 view OwnOutcome() {
   <Headline text={findings.headline(player.known)}/>
   <p id="summary">{findings.summary(player.known)}</p>
@@ -78,6 +108,14 @@ view Comparison(turn: Challenge) {
     if turn.has_curve() {
       " Theirs is dashed in green, and is rougher, from fewer letters."
     }
+  </p>
+}
+
+view TwoReaders(pair: Matchup) {
+  <Headline text={pair.headline()}/>
+  <p id="summary">
+    "A size goes to whoever’s likely range is wholly past the other’s. That’s only fair if both had "
+    "the same screen, zoom and distance."
   </p>
 }
 

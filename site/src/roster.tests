@@ -2,8 +2,8 @@
 import json
 import test_tabs { BrowserTab, css, open_blank_tab, open_tab, wait }
 import ./cast {
-  add_reader, all_saved, ann, bob, column, count, give_name, listed, open_reader, open_with,
-  read_to, reader, saved_sitting,
+  add_reader, all_saved, ann, bob, column, compare_with, count, give_name, headline, listed,
+  open_reader, open_with, read_to, reader, saved_sitting,
 }
 import ./helpers { wrong }
 import ./looking { answer, pointed_at, press }
@@ -24,6 +24,7 @@ test "a finished sitting from before the drawer is reader 1, just as it was" {
   tab = open_old(ann(), 40, "Ann")
   expect tab.name_of(css("#poster")).starts_with("Along the edge of Ann’s sight")
   expect column(tab, 2) == ["14", "14", "14", "14", "12", "10", "8", "4"]
+  expect not tab.is_visible("Compare with")
   expect listed(tab) == ["1. Ann: Last legible carbon no. 14"]
 }
 
@@ -46,14 +47,18 @@ test "a new reader starts at the welcome, and each goes on from where they were"
   expect tab.texts(css("#open-reader")) == ["Open: Glasses off"]
   press(tab, "Roll in the paper")
   expect count(tab) == "Warm-up 1 of 3, not scored"
-  read_to(tab, [14, 14, 13, 11, 8, 4, 0, 0], 3 + 10)
+  sheets = [14, 14, 13, 11, 8, 4, 0, 0]
+  read_to(tab, sheets, 3 + 10)
   expect listed(tab) == ["1. Ann: Last legible carbon no. 14", "2. Glasses off: Letter 11 of 40"]
   open_reader(tab, "Ann")
-  expect tab.texts(css("tbody tr")) == figures
+  expect tab.texts(css("tbody tr")) == figures and not tab.is_visible("Compare with")
   tab.reload()
   expect tab.texts(css("tbody tr")) == figures
   open_reader(tab, "Glasses off")
   expect count(tab) == "Letter 11 of 40"
+  read_to(tab, sheets, 30)
+  compare_with(tab, "Ann")
+  expect headline(tab) == "Ann saw further at 5 sizes"
 }
 
 test "a reader who hasn't begun stays in the drawer, and each has a warm-up of their own" {
