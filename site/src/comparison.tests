@@ -4,7 +4,7 @@ import test_tabs { BrowserTab, css, wait }
 import ./challenge { Attempt }
 import ./estimate { Estimate }
 import ./helpers { sitting_that_reads_to }
-import ./looking { Glass, color_at, open_on_phone, read_poster }
+import ./looking { Glass, has_green, is_green, open_on_phone, read_poster }
 import ./poster
 import ./reading { Probe }
 import ./sizes { TypeSize }
@@ -30,17 +30,6 @@ fn hand_over(glass: Glass, players_sheets: [Int]) -> BrowserTab {
 fn headline(tab: BrowserTab) -> Text { tab.texts(css(".outcome h2"))[0] }
 
 fn friend_column(tab: BrowserTab) -> List<Text> { tab.texts(css("tbody tr > :nth-child(5)")) }
-
-fn is_green(tab: BrowserTab, x: Int, y: Int) -> Bool {
-  color = color_at(tab, "#poster", x, y)
-  Int(color.green) > Int(color.red) + 20 and color.green > color.blue
-}
-
-// Looks across the poster, at each of these distances below `top`. The pencil is two pixels wide.
-fn has_green(tab: BrowserTab, top: Int, rows: [Int]) -> Bool {
-  width = tab.bounding_box(css("#poster")).width.to_int_clamped()
-  rows.any(row => List.filled_by(width / 2, i => 2 * i).any(x => is_green(tab, x, top + row)))
-}
 
 // Fails unless the green curve crosses just these lines, and just the gaps between two of them. The
 // rows are far enough apart to meet a dash, and clear of the ticks and crosses.

@@ -17,6 +17,17 @@ pub fn color_at(tab: BrowserTab, canvas: Str, x: Int, y: Int) -> Color {
   Color { red: u8(found.r), green: u8(found.g), blue: u8(found.b) }
 }
 
+pub fn is_green(tab: BrowserTab, x: Int, y: Int) -> Bool {
+  color = color_at(tab, "#poster", x, y)
+  Int(color.green) > Int(color.red) + 20 and color.green > color.blue
+}
+
+// Looks across the poster, at each of these distances below `top`. The pencil is two pixels wide.
+pub fn has_green(tab: BrowserTab, top: Int, rows: [Int]) -> Bool {
+  width = tab.bounding_box(css("#poster")).width.to_int_clamped()
+  rows.any(row => List.filled_by(width / 2, i => 2 * i).any(x => is_green(tab, x, top + row)))
+}
+
 // Finds the letter by looking at pixels that tell the ten apart. It fails unless they have exactly
 // the colors of some letter of this size from this sheet.
 pub fn letter_at(tab: BrowserTab, canvas: Str, probe: Probe, x: Int, y: Int) -> Letter {

@@ -2,7 +2,7 @@
 import browser
 import ./carbons
 import ./challenge { Challenge }
-import ./estimate { LastLegible }
+import ./estimate { Edge, LastLegible }
 import ./frame
 import ./pencil
 import ./poster { Line, Poster }
@@ -33,23 +33,28 @@ fn pencil_curve(pen: CanvasRenderingContext2D, sheet: Poster, edges: [LastLegibl
   })
 }
 
-// The friend's curve is dashed, so that the player's shows through where they agree.
 pub fn pencil_friend(pen: CanvasRenderingContext2D, turn: Challenge) {
   pen.stroke_style = green_pencil
   for attempt in turn.attempts { pencil.mark(pen, attempt.piece, attempt.answer().is_right()) }
 
-  if not turn.has_curve() { return }
-  pen.set_line_dash([9.0, 7.0])
-  pencil_curve(pen, turn.poster, turn.edges().map(edge => edge?.sheet))
-  write_friend_key(pen, turn.poster)
+  if turn.has_curve() { pencil_other(pen, turn.poster, "a friend", turn.edges()) }
 }
 
-fn write_friend_key(pen: CanvasRenderingContext2D, sheet: Poster) {
-  words = "- - - a friend’s edge"
+// Someone else's curve is dashed, so that the player's shows through where they agree.
+pub fn pencil_other(pen: CanvasRenderingContext2D, sheet: Poster, name: Str, edges: [Edge?]) {
+  pen.stroke_style = green_pencil
+  pen.set_line_dash([9.0, 7.0])
+  pencil_curve(pen, sheet, edges.map(edge => edge?.sheet))
+  write_key(pen, sheet, "- - - {name}’s edge")
+}
+
+// This goes between the title and the first caption, and is squeezed if it's wider than they are.
+fn write_key(pen: CanvasRenderingContext2D, sheet: Poster, words: Str) {
+  margin = typesetting.margin(sheet.width)
   pen.font = "11px {typed}"
   pen.fill_style = green_pencil
-  right = F64(sheet.width - typesetting.margin(sheet.width))
-  pen.fill_text(words, right - pen.measure_text(words).width, 126)
+  length = min(pen.measure_text(words).width, F64(sheet.width - 2 * margin))
+  pen.fill_text(words, F64(sheet.width - margin) - length, 124, length)
 }
 
 pub fn write_words(pen: CanvasRenderingContext2D, sheet: Poster, title: Str) {

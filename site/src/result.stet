@@ -117,6 +117,7 @@ view TwoReaders(pair: Matchup) {
     "A size goes to whoever’s likely range is wholly past the other’s. That’s only fair if both had "
     "the same screen, zoom and distance."
   </p>
+  <p>"{pair.open.label}’s edge is in red pencil, and {pair.other.label}’s is dashed in green."</p>
 }
 
 // The keys have just gone, so this takes the focus. A stray Space then presses nothing.
