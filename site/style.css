@@ -8,6 +8,7 @@
   --paper: rgb(246 241 228); /* This is the same as `paper` in carbons.stet. */
   --carbon: rgb(36 66 128);
   --red-pencil: #c23b2a;
+  --green-pencil: #1d7a4c;
   --chalk: #f1ead7;
   --dim-chalk: #bfcabd;
   --brass: #e6c47a;

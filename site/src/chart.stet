@@ -17,24 +17,62 @@ fn right_of(sheet: Int) -> Int { left + cell_width * sheet }
 
 fn middle_of(size: TypeSize) -> Int { top + row_height * Int(size) + row_height / 2 }
 
-fn corners(known: Estimate, sheet_of: fn(Edge) -> Int) -> List<Text> {
-  TypeSize.all.map(size => "{right_of(sheet_of(known.edge(size)))},{middle_of(size)}")
+// A curve's edge at one size.
+data Stop { key size: TypeSize, edge: Edge }
+
+// Someone whose curve is drawn beside the player's. A friend has no edge where they missed every
+// letter.
+pub data Rival { label: Text, edges: List<Edge?> }
+
+// The parts of their curve, which breaks off at each size that has no edge.
+fn Rival.stretches(self) -> List<List<Stop>> {
+  var found = List<List<Stop>>(), stretch = List<Stop>()
+  for size in TypeSize.all {
+    if @edges[Int(size)] is some(edge) {
+      stretch.push(Stop { size, edge })
+    } else {
+      found.push(replace(edit stretch, []))
+    }
+  }
+
+  found.push(stretch)
+  found.filter(stops => not stops.is_empty())
 }
 
-fn description(known: Estimate) -> Text {
-  edges = TypeSize.all.map(size => "{size.label} {known.edge(size).sheet}")
-  "The last legible carbon at each size: {edges.join(", ")}"
+fn corners(stops: [Stop], sheet_of: fn(Edge) -> Int) -> List<Text> {
+  stops.map(stop => "{right_of(sheet_of(stop.edge))},{middle_of(stop.size)}")
 }
 
-pub view Chart(known: Estimate, answers: List<Answer>) {
-  live band =
-    corners(known, edge => edge.at_least) + corners(known, edge => edge.at_most).reversed()
+fn curve(stops: [Stop]) -> Text { corners(stops, edge => edge.sheet).join(" ") }
+
+fn band(stops: [Stop]) -> Text {
+  (corners(stops, edge => edge.at_least) + corners(stops, edge => edge.at_most).reversed()).join(
+    " "
+  )
+}
+
+fn in_words(stops: [Stop]) -> Text {
+  stops.map(stop => "{stop.size.label} {stop.edge.sheet}").join(", ")
+}
+
+fn description(own: [Stop], rival: Rival?) -> Text {
+  ours = "The last legible carbon at each size: {in_words(own)}"
+  other = rival else return ours
+  "{ours}. {other.label}: {other.stretches().map(stops => in_words(stops)).join(", ")}"
+}
+
+// `label` says whose curve the red one is, if there's a rival's beside it.
+pub view Chart(known: Estimate, answers: List<Answer>, label: Text = "You", rival: Rival? = none) {
+  live own = TypeSize.all.map(size => Stop { size, edge: known.edge(size) })
 
   <figure class="chart">
-    <svg viewBox="0 0 {width} {height}" role="img" aria-label={description(known)}>
+    <svg viewBox="0 0 {width} {height}" role="img" aria-label={description(@own, rival)}>
       <Stack/>
-      <polygon id="band" points={@band.join(" ")}/>
-      <polyline id="curve" points={corners(known, edge => edge.sheet).join(" ")}/>
+      <polygon id="band" points={band(@own)}/>
+      <polyline id="curve" points={curve(@own)}/>
+      if rival is some(other) {
+        for i, stops in other.stretches() key i { <RivalStretch stops={stops}/> }
+      }
       for size in TypeSize.all {
         <Tally size={size} answers={answers.filter(answer => answer.probe.size == size)}/>
       }
@@ -43,9 +81,32 @@ pub view Chart(known: Estimate, answers: List<Answer>) {
     <figcaption>
       <span class="legend-right">"named"</span>
       <span class="legend-missed">"missed"</span>
-      <span class="legend-band">"likely range"</span>
+      if rival is some(other) {
+        <p>
+          <span class="legend-curve">{label}</span><span class="legend-band">"likely range"</span>
+        </p>
+        <p class="rival">
+          <span class="legend-curve">{other.label}</span>
+          <span class="legend-band">"likely range"</span>
+        </p>
+      } else {
+        <span class="legend-band">"likely range"</span>
+      }
     </figcaption>
   </figure>
+}
+
+// Each size also gets a bar and a box, since a stretch of just one has no line or band to see.
+view RivalStretch(stops: List<Stop>) {
+  <g class="rival">
+    <polygon points={band(stops)}/>
+    <polyline points={curve(stops)}/>
+    for stop in stops {
+      y = middle_of(stop.size)
+      <line x1={right_of(stop.edge.at_least)} x2={right_of(stop.edge.at_most)} y1={y} y2={y}/>
+      <rect x={right_of(stop.edge.sheet) - 4} y={y - 4} width="8" height="8"/>
+    }
+  </g>
 }
 
 view Stack() {

@@ -1,6 +1,7 @@
-import test_tabs { css }
+import test_tabs { BrowserTab, css }
+import ./cast { ann, compare_with, cy, open_reader, open_with, reader }
 import ./helpers { answers_with_edges, right, wrong }
-import ./looking { answer, letter_on_sheet, return_with }
+import ./looking { answer, letter_on_sheet, press, read_poster, return_with }
 
 with test_tabs
 
@@ -33,4 +34,47 @@ test "the chart follows each answer" {
   answer(tab, letter_on_sheet(tab).name)
   expect tab.count(css("circle.right")) == 2
   expect tab.attribute(css("#curve"), "points") != before
+}
+
+fn points_of(tab: BrowserTab, selector: Str) -> Text {
+  tab.attribute(css(selector), "points") else panic("it has points")
+}
+
+test "another reader's curve and range are drawn to the scale of their own chart" {
+  tab = open_with([reader("Ann", ann()), reader("Cy", cy())], open: 2)
+  their_band = points_of(tab, "#band")
+  expect tab.count(css(".rival")) == 0
+  open_reader(tab, "Ann")
+  own_band = points_of(tab, "#band")
+  compare_with(tab, "Cy")
+
+  // They cross: Cy is ahead at the top, and behind at the bottom.
+  expect points_of(tab, "#curve") == "274,55 274,97 274,139 274,181 246,223 218,265 190,307 134,349"
+  expect points_of(tab, ".rival polyline")
+    == "316,55 316,97 316,139 274,181 246,223 190,265 148,307 106,349"
+  expect points_of(tab, "#band") == own_band and points_of(tab, ".rival polygon") == their_band
+  expect tab.texts(css("figcaption span"))
+    == ["named", "missed", "Ann", "likely range", "Cy", "likely range"]
+  expect tab.count(css("circle.right, circle.missed")) == 40
+}
+
+test "a friend's curve leaves out the sizes that they all missed" {
+  set_time_limit(120s)
+  tab = open_with([reader("Ann", ann())])
+  press(tab, "Let a friend try")
+  attempts = read_poster(tab, (probe, _) => {
+    probe.size is :billboard | :placard | :headline | :primer and probe.sheet <= 15
+  })
+
+  known = Estimate(attempts.map(attempt => attempt.answer()))
+  xs = TypeSize.all.map(size => 78 + 14 * known.edge(size).sheet)
+  expect tab.count(css("g.rival")) == 2 and tab.count(css(".rival rect")) == 4
+  expect points_of(tab, "#curve + g polyline") == "{xs[0]},55 {xs[1]},97 {xs[2]},139"
+
+  // Primer stands alone, so its range is a bar.
+  (alone, edge) = ("g.rival + g.rival", known.edge(:primer))
+  expect tab.attribute(css("{alone} rect"), "x") == "{xs[5] - 4}"
+  expect tab.attribute(css("{alone} line"), "x1") == "{78 + 14 * edge.at_least}"
+  expect tab.attribute(css("{alone} line"), "x2") == "{78 + 14 * edge.at_most}"
+  expect tab.texts(css(".legend-curve")) == ["You", "Friend"]
 }

@@ -42,6 +42,8 @@ fn expect_curve_on(tab: BrowserTab, lines: [Bool]) {
 
   expect has_green(tab, 122, [0]) == lines.has(true)  // This is where it says "a friend’s edge".
   expect tab.has_text(css(".outcome"), "Theirs is dashed in green") == lines.has(true)
+  expect tab.has_text(css(".chart"), "Friend") == lines.has(true)
+  expect tab.count(css(".rival rect")) == lines.count(has_edge => has_edge)
 }
 
 // Only a cross reaches both the upper left and the lower right of its place.

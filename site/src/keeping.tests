@@ -27,6 +27,7 @@ test "a friend who's kept has just their answers, and goes on to forty with no w
   expect not tab.is_visible(keep)
   answers = let_bob_try(tab)
   expect tab.has_text(css("#summary"), "Your friend named 14 of 22 letters.")
+  expect tab.count(css("#curve, .rival polyline")) == 2
   shown = tab.screen()
   press(tab, keep)
   tab.type("Name", "Chuck")

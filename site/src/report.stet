@@ -1,6 +1,6 @@
 // The figures behind the poster, and what to make of them.
 import extra/data_table
-import ./chart { Chart }
+import ./chart { Chart, Rival }
 import ./comparing
 import ./findings
 import ./friend
@@ -35,8 +35,15 @@ pub view Report() {
 
   <div class="report">
     <section class="note light">
-      <h2>"Your answers"</h2>
-      <Chart known={player.known} answers={player.progress.answers}/>
+      <h2>
+        if comparing.pairing is some(pair) { "{pair.open.label}’s answers" } else { "Your answers" }
+      </h2>
+      <Chart
+        known={player.known}
+        answers={player.progress.answers}
+        label={comparing.pairing?.open.label else "You"}
+        rival={rival()}
+      />
     </section>
     <section
       class="note light figures"
@@ -64,6 +71,15 @@ pub view Report() {
       </p>
     </section>
   </div>
+}
+
+fn rival() -> Rival? {
+  if comparing.pairing is some(pair) {
+    return Rival { label: pair.other.label, edges: pair.other.edges() }
+  }
+
+  turn = try friend.finished_turn
+  if turn.has_curve() { Rival { label: "Friend", edges: turn.edges() } } else { none }
 }
 
 // A narrow column may wrap between these words, but not at the dash of a range.
