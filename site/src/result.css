@@ -7,5 +7,6 @@ input { width: 13rem; border-color: rgb(255 255 255 / 0.35); background: rgb(0 0
 input::placeholder { color: var(--dim-chalk); }
 
 @media (max-width: 800px) {
-  .actions > * { flex: 1 1 auto; margin-inline-start: 0; }
+  .keepsake { display: contents; }
+  .actions > *, .keepsake > * { flex: 1 1 auto; margin-inline-start: 0; }
 }

@@ -61,19 +61,20 @@ view Actions() {
         "Sharpen it with {sitting.extra_length} more letters"
       </button>
     }
-    <input
-      class="end"
-      aria-label="Your name, for the poster"
-      placeholder="Sign it with your name"
-      maxlength="20"
-      autocomplete="given-name"
-      value={player.progress.name}
-      on.input={player.sign(value)}
-    />
-    <button class="outlined" on.click={await wall.save_picture()}>
-      <Icon name={icons.download}/>
-      "Save"
-    </button>
+    <div class="row end keepsake">
+      <input
+        aria-label="Your name, for the poster"
+        placeholder="Sign it with your name"
+        maxlength="20"
+        autocomplete="given-name"
+        value={player.progress.name}
+        on.input={player.sign(value)}
+      />
+      <button class="outlined" on.click={await wall.save_picture()}>
+        <Icon name={icons.download}/>
+        "Save"
+      </button>
+    </div>
   </div>
 }
 
