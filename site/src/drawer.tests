@@ -1,0 +1,122 @@
+// What the browser keeps for each reader, set beside a plain model of the drawer.
+import random { Rng }
+import test_tabs { BrowserTab, css, open_tab, wait }
+import ./cast {
+  add_reader, ann, bob, count, cy, listed, open_reader, open_with, reader, remove_reader,
+  saved_sitting,
+}
+import ./looking { answer, letter_on_sheet, press, probe_on_sheet }
+
+with test_tabs
+
+// Everyone's name is different here, so it's also their label, unless it's blank.
+data Person { name: Text, answers: List<Answer> = [] }
+
+data Model { people: Map<Int, Person>, open: Int }
+
+fn Model.label(self, number: Int) -> Text {
+  if @people[number].name == "" { "Reader {number}" } else { @people[number].name }
+}
+
+fn Model.anyone(self, edit rng: Rng) -> Int { @people.keys()[rng.below(@people.size)] }
+
+fn Model.add(edit self, name: Str) {
+  @open = 1
+  while @people.has(@open) { @open += 1 }
+
+  @people[@open] = Person { name }
+}
+
+fn Model.remove(edit self, number: Int) {
+  _ = @people.swap_remove(number)
+  if @people.is_empty() { @add("") }
+  if not @people.has(@open) { @open = @people.keys().sorted()[0] }
+}
+
+// Presses whatever it takes to be asked for a letter that's scored.
+fn get_to_letter(tab: BrowserTab) {
+  for label in ["Roll in the paper", "Sharpen it with 10 more letters"] {
+    if tab.is_visible(label) { press(tab, label) }
+  }
+
+  while count(tab).starts_with("Warm-up") { answer(tab, "k") }
+}
+
+type Step = name_letter | both_at_once | open_one | add_one | remove_one | start_over | reload
+
+fn take_step(step: Step, tab: BrowserTab, other: BrowserTab, edit model: Model, edit rng: Rng) {
+  if step is :name_letter | :both_at_once {
+    get_to_letter(tab)
+    given = Answer { probe: probe_on_sheet(tab), shown: letter_on_sheet(tab), named: :k }
+    model.people[model.open].answers.push(given)
+  }
+
+  match step {
+    :name_letter => answer(tab, "k")
+
+    // The key is pressed while the other tab is in the drawer, and just before it adds someone.
+    :both_at_once => {
+      for label in ["Readers", "New reader"] { press(other, label) }
+
+      tab.press("k")
+      other.click("Add reader")
+      tab.press("r")
+      model.add("")
+    }
+    :open_one => {
+      chosen = model.anyone(edit rng)
+      if chosen != model.open { open_reader(tab, model.label(chosen)) }
+      model.open = chosen
+    }
+    :add_one => {
+      name = "No. {rng.below(1_000_000)}"
+      add_reader(tab, name)
+      model.add(name)
+    }
+    :remove_one => {
+      chosen = model.anyone(edit rng)
+      remove_reader(tab, model.label(chosen))
+      press(tab, "Close")
+      model.remove(chosen)
+    }
+    :start_over => if tab.is_visible("Start over") {
+      for label in ["Start over", "Throw them away"] { press(tab, label) }
+
+      model.people[model.open].answers.clear()
+    }
+    :reload => tab.reload()
+  }
+}
+
+test "whatever is done in two tabs, each reader has just the letters that they named" {
+  set_time_limit(300s)
+  var rng = random.new(each(0..4))
+  sittings = [
+    reader("Ann", ann()),
+    reader("Bob", bob(), answered: 39),
+    reader("Cy", cy(), answered: 9),
+  ]
+  var model = Model { people: Map(), open: 1 }
+  for i, kept in sittings {
+    model.people[i + 1] = Person { name: kept.name, answers: kept.answers }
+  }
+
+  tabs = [open_with(sittings), open_tab("/")]
+  var steps = Step.all[..] + Step.all[..] + [Step.name_letter, Step.open_one, Step.open_one]
+  rng.shuffle(edit steps)
+  for step in steps {
+    which = rng.below(2)
+    take_step(step, tabs[which], tabs[1 - which], edit model, edit rng)
+    wait(600ms)
+    for number in 1..=8 {
+      saved =
+        saved_sitting(tabs[0], number).map(it => Person { name: it.name, answers: it.answers })
+      expect saved == model.people.get(number)
+    }
+
+    banner = if model.people.size > 1 { "Open: {model.label(model.open)}" } else { "" }
+    for tab in tabs { expect tab.texts(css("#open-reader")).join("") == banner }
+  }
+
+  expect listed(tabs[0]) == listed(tabs[1])
+}
