@@ -16,6 +16,7 @@ import ./result { Result }
 import ./roster { Roster }
 import ./screen
 import ./sitting
+import ./slots
 import ./welcome { Welcome }
 
 // A reader's answers are never thrown away without asking.
@@ -86,6 +87,12 @@ claim never uses Storage.set except [
   drawer.keep_friend,
   drawer.remove,
 ]
+
+// Only the open reader's sitting is changed, and only removing a reader frees their number.
+claim before slots.change_own(tag, _) { drawer.is_open(tag) returned true }
+claim never uses slots.vacate except [drawer.remove]
+claim never uses slots.change except [slots.change_own, slots.vacate, slots.fill]
+claim never uses sitting.Sitting.restarted except [player.start_over]
 
 view Page() {
   <main id="top" class="dark {screen.layout.name}" on.keydown={hear_key(event)}>

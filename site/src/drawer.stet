@@ -17,11 +17,7 @@ pub live is_full = @everyone.free_number() is none
 
 var is_pulled_out = false
 
-pub fn is_out() -> Bool {
-  claim result == @is_pulled_out
-
-  @is_pulled_out
-}
+pub fn is_out() -> Bool { @is_pulled_out }
 
 pub fn pull_out() { @is_pulled_out = true }
 
@@ -43,7 +39,7 @@ pub fn keep_friend(name: Str, answers: [Answer]) {
 fn take_in(newcomer: Sitting) {
   prepare_to_save()
   number = @everyone.free_number() else return
-  put_in(number, newcomer)
+  slots.fill(number, newcomer)
   show(Tag { number, id: newcomer.id })
 }
 
@@ -55,16 +51,15 @@ fn show(tag: Tag) {
 
 pub fn remove(tag: Tag) {
   prepare_to_save()
-  slots.change(tag.number, it => readers.change_own(edit it, tag, own => own = Sitting.vacant()))
-  if is_bare() { put_in(1, Sitting.begin(dice.seed(), "", [])) }
+  slots.vacate(tag)
+  if is_bare() { slots.fill(1, Sitting.begin(dice.seed(), "", [])) }
 }
 
 // Changes the sitting that this tab is showing, unless another tab has opened a different one.
 pub fn change_open(make_change: pure fn(edit Sitting)) {
   shown = @open_tag
   prepare_to_save()
-  if @open_tag != shown { return }
-  slots.change(shown.number, it => readers.change_own(edit it, shown, make_change))
+  if is_open(shown) { slots.change_own(shown, make_change) }
 }
 
 fn prepare_to_save() {
@@ -73,11 +68,7 @@ fn prepare_to_save() {
   @last_opened.read_again()
 
   // The reader that an empty drawer shows hasn't been saved until now.
-  if is_bare() { put_in(1, Sitting()) }
+  if is_bare() { slots.fill(1, Sitting()) }
 }
 
 fn is_bare() -> Bool { slots.all.all(slot => slot.saved.is_vacant) }
-
-fn put_in(number: Number, newcomer: Sitting) {
-  slots.change(number, it => readers.fill(edit it, newcomer))
-}

@@ -20,17 +20,16 @@ pub fn Matchup.winner(self, size: TypeSize) -> Winner {
   claim if result == :open { @open.known.edge(size).sheet > @other.known.edge(size).sheet }
   claim if result == :other { @other.known.edge(size).sheet > @open.known.edge(size).sheet }
 
-  (ours, theirs) = (@open.known.edge(size), @other.known.edge(size))
-  if ours.at_least > theirs.at_most { return :open }
-  if theirs.at_least > ours.at_most { :other } else { :neither }
+  // Two readers win the same sizes, whichever of them is open.
+  spec if_swapped = further(@other.known.edge(size), @open.known.edge(size))
+  claim (result == :open) == (if_swapped == :other) and (result == :other) == (if_swapped == :open)
+
+  further(@open.known.edge(size), @other.known.edge(size))
 }
 
-// Two readers win the same sizes, whichever of them is open.
-pub proof fn either_way_round(ann: Side, bob: Side, size: TypeSize) {
-  spec with_ann_open = Matchup { open: ann, other: bob }.winner(size)
-  spec with_bob_open = Matchup { open: bob, other: ann }.winner(size)
-  claim (with_ann_open == :open) == (with_bob_open == :other)
-  claim (with_ann_open == :other) == (with_bob_open == :open)
+fn further(open: Edge, other: Edge) -> Winner {
+  if open.at_least > other.at_most { return :open }
+  if other.at_least > open.at_most { :other } else { :neither }
 }
 
 pub fn Matchup.name_of(self, winner: Winner) -> Text {

@@ -192,8 +192,10 @@ test "answers that couldn't be saved are still there after a look at another rea
   tab = open_with([reader("Ann", ann(), answered: 5), reader("Bob", bob(), answered: 29)], open: 2)
   tab.set_storage_full(true)
   answer(tab, "k")
+  tab.set_storage_full(each(true, false))
   open_reader(tab, "Ann")
   expect count(tab) == "Letter 6 of 40"
+  expect tab.is_visible(css(".notices", showing: "couldn't be saved"))
   open_reader(tab, "Bob")
   expect count(tab) == "Letter 31 of 40, not saved"
   tab.set_storage_full(false)

@@ -4,7 +4,7 @@
 // save for one reader could undo another tab's save for another. One that's damaged also costs only
 // its own reader. Slots can't be put in a list, which is why each is named here.
 import storage
-import ./readers { Number }
+import ./readers { Number, Tag }
 import ./sitting { Sitting }
 
 // The first has the key that the only sitting had, before there was a drawer.
@@ -35,7 +35,19 @@ fn look_at(slot: storage.slot<Sitting>) -> Slot {
   Slot { saved: slot.value, has_failed: slot.has_failed }
 }
 
-pub fn change(number: Number, make_change: pure fn(edit Sitting)) {
+pub fn change_own(tag: Tag, make_change: pure fn(edit Sitting)) {
+  change(tag.number, it => readers.change_own(edit it, tag, make_change))
+}
+
+pub fn vacate(tag: Tag) {
+  change(tag.number, it => readers.change_own(edit it, tag, own => own = Sitting.vacant()))
+}
+
+pub fn fill(number: Number, newcomer: Sitting) {
+  change(number, it => readers.fill(edit it, newcomer))
+}
+
+fn change(number: Number, make_change: pure fn(edit Sitting)) {
   match number {
     1 => @slot_1.change(make_change)
     2 => @slot_2.change(make_change)
