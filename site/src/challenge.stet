@@ -106,7 +106,9 @@ fn most_telling(known: Estimate, pieces: [Piece], attempts: [Attempt]) -> Piece?
   unasked.max_by(piece => worth(known, piece))
 }
 
-fn worth(known: Estimate, piece: Piece) -> Int { choosing.information(known, piece.question.probe) }
+fn worth(known: Estimate, piece: Piece) -> Int {
+  choosing.information(known, piece.question.choices, piece.question.probe)
+}
 
 pub fn Challenge.name_letter(edit self, named: Letter) {
   claim @poster == old @poster
@@ -124,7 +126,7 @@ pub fn Challenge.name_letter(edit self, named: Letter) {
 
 pub fn Challenge.score(self) -> Text {
   right = @attempts.count(attempt => attempt.answer().is_right())
-  by_luck = F64(@attempts.size) * reading.chance_right(0.0)
+  by_luck = F64(@attempts.size) * reading.chance_right(0.0, :ten)
   "Your friend named {right} of {@attempts.size} letters. Luck alone would get {by_luck.to_fixed(1)}."
 }
 

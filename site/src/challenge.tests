@@ -10,7 +10,7 @@ fn owner() -> Estimate { Estimate(answers_with_edges(owners_edges)) }
 fn read_as(limits: [F64], seed: Int) -> Challenge {
   var rng = random.new(seed), turn = Challenge(Poster(owner(), 1080, seed))
   while turn.next_piece() is some(piece) {
-    is_right = imagine_answer(limits, piece.question.probe, edit rng).is_right()
+    is_right = imagine_answer(limits, piece.question.probe, :ten, edit rng).is_right()
     letter = piece.question.letter
     turn.name_letter(if is_right { letter } else if letter == :o { :z } else { :o })
   }
@@ -41,8 +41,8 @@ test "each letter is the most telling that's left on its line, given the friend'
   for attempt in turn.attempts {
     (known, asked) = (Estimate(answers), attempt.piece.question)
     rivals = left.map(piece => piece.question.probe).filter(probe => probe.size == asked.probe.size)
-    expect rivals.map(probe => choosing.information(known, probe)).max()
-      == choosing.information(known, asked.probe)
+    expect rivals.map(probe => choosing.information(known, :ten, probe)).max()
+      == choosing.information(known, :ten, asked.probe)
     answers.push(Answer { probe: asked.probe, shown: asked.letter, named: attempt.named })
     left.retain(piece => piece != attempt.piece)
   }

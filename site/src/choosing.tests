@@ -1,3 +1,4 @@
+import ./findings
 import ./helpers { play, right, wrong }
 import ./reading { Answer }
 
@@ -25,20 +26,23 @@ fn doubt(answers: [Answer], size: TypeSize) -> F64 {
 test "information is the doubt that an answer removes, on average" {
   size = each(TypeSize.placard, TypeSize.agate)
   sheet: InkedSheet = each(2, 6, 13, 18)
+  choices = each(Choices.all)
   so_far: List<Answer> = [right(:canon, 12), wrong(:pica, 9)]
-  chance = Estimate(so_far).average(size, estimate.chances_right(sheet))
-  after_right = doubt(so_far + [right(size, sheet)], size)
-  after_wrong = doubt(so_far + [wrong(size, sheet)], size)
+  chance = Estimate(so_far).average(size, estimate.chances_right(sheet, choices))
+  after_right = doubt(so_far + [right(size, sheet, choices: choices)], size)
+  after_wrong = doubt(so_far + [wrong(size, sheet, choices: choices)], size)
   removed = doubt(so_far, size) - chance * after_right - (1.0 - chance) * after_wrong
-  expect F64(information(Estimate(so_far), Probe { size, sheet })).is_near(removed * 1e6, 1.0)
+  score = information(Estimate(so_far), choices, Probe { size, sheet })
+  expect F64(score).is_near(removed * 1e6, 1.0)
 }
 
-test "forty letters find a reader's curve to about a sheet" {
+test "forty letters find a reader's curve to about a sheet, from ten choices, four or a mix" {
   set_time_limit(120s)
   limits = each(helpers.keen, helpers.ordinary, helpers.without_glasses, helpers.in_sunlight)
+  with_four = each(0, 20, 40)
   var sheets_off = 0, in_range = 0
   for seed in 0..10 {
-    known = Estimate(play(limits, seed))
+    known = Estimate(play(limits, seed, with_four: with_four))
     for size in TypeSize.all {
       (edge, truth) = (known.edge(size), true_edge(limits[Int(size)]))
       sheets_off += (edge.sheet - truth).abs()
@@ -56,6 +60,29 @@ test "someone who only guesses is told that they read next to nothing" {
   expect TypeSize.all.all(size => known.edge(size).sheet <= 1)
 }
 
+// Luck goes further among four, so now and then a guesser is credited with a few sheets.
+test "most who only guess among four letters are told that they read nothing" {
+  set_time_limit(120s)
+  guessers = List.filled_by(20, seed => Estimate(play(List.filled(8, -9.0), seed, with_four: 40)))
+  expect guessers.count(known => findings.best_sheet(known) == 0) >= 16
+}
+
 test "someone who reads everything reaches the last inked sheet" {
   expect Estimate(play(List.filled(8, 9.0), 1)).edge(:placard).sheet == 18
+}
+
+// These figures were printed by the build from before there was a choice of four.
+test "a reader with ten letters gets the sheets and the figures that they always did" {
+  answers = helpers.sitting_that_reads_to([14, 14, 14, 14, 12, 10, 8, 4])
+  expect answers.map(given => "{Int(given.probe.size)}:{given.probe.sheet}").join(" ")
+    == "7:5 5:9 0:14 6:8 4:14 7:4 1:15 5:11 2:14 7:5 6:8 3:14 6:9 7:4 4:13 3:14 0:15 0:14 4:13 3:14 "
+      + "5:10 7:4 2:15 5:11 6:8 7:5 4:12 6:9 3:14 1:15 0:14 4:13 7:4 5:10 3:14 0:15 6:8 5:11 4:12 7:5"
+
+  known = Estimate(answers)
+  edges = TypeSize.all.map(size => known.edge(size))
+  expect edges.map(edge => edge.at_least) == [14, 14, 14, 14, 12, 10, 7, 3]
+  expect edges.map(edge => edge.sheet) == [14, 14, 14, 14, 12, 10, 8, 4]
+  expect edges.map(edge => edge.at_most) == [15, 15, 15, 14, 13, 10, 9, 5]
+  expect TypeSize.all.map(size => information(known, :ten, Probe { size, sheet: 12 }))
+    == [597, 635, 371, 414, 65976, 17942, 64, 0]
 }

@@ -6,5 +6,5 @@ pub fn seed() -> Int { Random.below(1 << 48) }
 
 pub fn letter() -> Letter {
   var rng = random.new(seed())
-  letters.draw(edit rng)
+  letters.draw(:ten, edit rng)
 }

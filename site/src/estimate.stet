@@ -5,6 +5,7 @@
 // for most people, so an answer at one size also says a little about the others.
 import ./carbons { InkedSheet }
 import ./chain
+import ./letters { Choices }
 import ./reading { Answer, Probe }
 import ./sizes { TypeSize }
 
@@ -57,7 +58,7 @@ fn weigh_in(edit weights: [F64], answer: Answer) {
     identical(weights[i], (old weights)[i] * chance_of(answer, limit))
   }
 
-  for i, right in chances_right(answer.probe.sheet) {
+  for i, right in chances_right(answer.probe.sheet, answer.choices) {
     weights[i] *= if answer.is_right() { right } else { 1.0 - right }
   }
 }
@@ -81,17 +82,19 @@ spec fn weight(answers: [Answer], row: Int, limit: F64) -> F64 {
 
 // The chance that a reader with this limit would be right, or wrong, as this answer was.
 spec fn chance_of(answer: Answer, limit: F64) -> F64 {
-  right = reading.chance_with_luck(answer.probe.sheet, limit)
+  right = reading.chance_with_luck(answer.probe.sheet, answer.choices, limit)
   if answer.named == answer.shown { right } else { 1.0 - right }
 }
 
 // The chance of naming a letter from this sheet, for a reader with each of the limits.
-pub fn chances_right(sheet: InkedSheet) -> List<F64> {
+pub fn chances_right(sheet: InkedSheet, choices: Choices) -> List<F64> {
   claim result.size == limits.size
-  claim every i, limit in limits { identical(result[i], reading.chance_with_luck(sheet, limit)) }
+  claim every i, limit in limits {
+    identical(result[i], reading.chance_with_luck(sheet, choices, limit))
+  }
 
   faintness = reading.faintness(sheet)
-  limits.map(limit => reading.chance_right(reading.chance_read(limit - faintness)))
+  limits.map(limit => reading.chance_right(reading.chance_read(limit - faintness), choices))
 }
 
 fn step_weight(size_index: Int, limit_index: Int, next_limit_index: Int) -> F64 {

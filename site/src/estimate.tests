@@ -52,3 +52,13 @@ test "an answer counts by one in ten if it's right, and nine in ten if not, for 
   expect (lucky[row][0] / before[row][0]).is_near(0.1, 1e-9)
   expect (unlucky[row][0] / before[row][0]).is_near(0.9, 1e-9)
 }
+
+test "among four letters it's one in four and three in four, whatever the other answers had" {
+  size = each(TypeSize.all)
+  (earlier, row) = (right(size, 18), Int(size))
+  before = weigh([earlier])
+  lucky = weigh([earlier, right(size, 18, choices: :four)])
+  unlucky = weigh([earlier, wrong(size, 18, choices: :four)])
+  expect (lucky[row][0] / before[row][0]).is_near(0.25, 1e-9)
+  expect (unlucky[row][0] / before[row][0]).is_near(0.75, 1e-9)
+}

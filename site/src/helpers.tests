@@ -2,16 +2,16 @@ import random { Rng }
 import ./carbons { InkedSheet }
 import ./choosing
 import ./estimate { Estimate }
-import ./letters
+import ./letters { Choices }
 import ./reading { Answer, Probe }
 import ./sizes { TypeSize }
 
-pub fn right(size: TypeSize, sheet: InkedSheet) -> Answer {
-  Answer { probe: Probe { size, sheet }, shown: :k, named: :k }
+pub fn right(size: TypeSize, sheet: InkedSheet, choices: Choices = :ten) -> Answer {
+  Answer { probe: Probe { size, sheet }, shown: :h, named: :h, choices }
 }
 
-pub fn wrong(size: TypeSize, sheet: InkedSheet) -> Answer {
-  Answer { probe: Probe { size, sheet }, shown: :k, named: :r }
+pub fn wrong(size: TypeSize, sheet: InkedSheet, choices: Choices = :ten) -> Answer {
+  Answer { probe: Probe { size, sheet }, shown: :h, named: :s, choices }
 }
 
 // The limits of some imaginary readers, from the largest size to the smallest.
@@ -22,11 +22,16 @@ pub const in_sunlight: List<F64> = [1.0, 1.05, 1.0, 0.95, 0.8, 0.6, 0.35, 0.1]
 
 // This reader's sight fades differently from the page's model of it: in a straight line, over a
 // factor of two in contrast. They guess what they can't read.
-pub fn imagine_answer(limits: [F64], probe: Probe, edit rng: Rng) -> Answer {
+pub fn imagine_answer(limits: [F64], probe: Probe, choices: Choices, edit rng: Rng) -> Answer {
   margin = limits[Int(probe.size)] - reading.faintness(probe.sheet)
-  shown = letters.draw(edit rng)
+  shown = letters.draw(choices, edit rng)
   is_read = rng.chance((0.5 + margin / 0.3).clamp(0.0, 0.98))
-  Answer { probe, shown, named: if is_read { shown } else { letters.draw(edit rng) } }
+  Answer {
+    probe,
+    shown,
+    named: if is_read { shown } else { letters.draw(choices, edit rng) },
+    choices,
+  }
 }
 
 // Forty answers that put the edge at each size on the given sheet.
@@ -37,11 +42,14 @@ pub fn answers_with_edges(edges: [InkedSheet]) -> List<Answer> {
   })
 }
 
-// A whole sitting by one of those readers.
-pub fn play(limits: [F64], seed: Int) -> List<Answer> {
+// A whole sitting by one of those readers, who has just four choices for the last `with_four`
+// letters.
+pub fn play(limits: [F64], seed: Int, with_four: Int = 0) -> List<Answer> {
   var rng = random.new(seed), answers = List<Answer>()
-  for _ in 0..40 {
-    answers.push(imagine_answer(limits, choosing.next_probe(Estimate(answers)), edit rng))
+  for turn in 0..40 {
+    choices: Choices = if turn < 40 - with_four { :ten } else { :four }
+    probe = choosing.next_probe(Estimate(answers), choices)
+    answers.push(imagine_answer(limits, probe, choices, edit rng))
   }
 
   answers
@@ -52,7 +60,7 @@ pub fn play(limits: [F64], seed: Int) -> List<Answer> {
 pub fn sitting_that_reads_to(sheets: [Int]) -> List<Answer> {
   var answers = List<Answer>()
   for _ in 0..40 {
-    Probe { size, sheet } = choosing.next_probe(Estimate(answers))
+    Probe { size, sheet } = choosing.next_probe(Estimate(answers), :ten)
     answers.push(if sheet <= sheets[Int(size)] { right(size, sheet) } else { wrong(size, sheet) })
   }
 

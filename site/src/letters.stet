@@ -18,9 +18,27 @@ pub table Letter | capital: Str {
 
 pub Letter is Json
 
+// The letters that a reader picks from. A young child gets just four.
+pub type Choices = ten | four
+
+pub Choices is Json
+
+// These are in the order of their keys.
+pub fn Choices.letters(self) -> List<Letter> {
+  match self {
+    :ten => Letter.all
+    :four => [:h, :o, :s, :v]
+  }
+}
+
 // The letter that a key of the keyboard names, in either case.
 pub fn from_key(key: Str) -> Letter? { Letter.from_name(key.lower_ascii()) }
 
-// Any letter is as likely as any other, even the one that has just been shown. Ruling out repeats
-// would make a guess luckier than the estimate allows for.
-pub fn draw(edit rng: Rng) -> Letter { Letter.all[rng.below(Letter.all.size)] }
+// Any of the choices is as likely as any other, even the one that has just been shown. Ruling out
+// repeats would make a guess luckier than the estimate allows for.
+pub fn draw(choices: Choices, edit rng: Rng) -> Letter {
+  claim choices.letters().has(result)
+
+  offered = choices.letters()
+  offered[rng.below(offered.size)]
+}

@@ -103,7 +103,8 @@ pub fn read_poster(tab: BrowserTab, gets_right: fn(Probe, Int) -> Bool) -> List<
     ((probe, letter), (x, y)) = (pointed_at(tab), pointer_position(tab))
     earlier = attempts.count(attempt => attempt.piece.y == y)
     named = if gets_right(probe, earlier) { letter } else { other_than(letter) }
-    attempts.push(Attempt { piece: Piece { question: Question { probe, letter }, x, y }, named })
+    question = Question { probe, letter, choices: :ten }
+    attempts.push(Attempt { piece: Piece { question, x, y }, named })
     answer(tab, named.name)
   }
 

@@ -41,13 +41,13 @@ fn find_stage() -> Stage {
 
 live probe: Probe? = match @stage {
   :warming_up => warm_up[@warm_ups_done]
-  :naming => choosing.next_probe(@known)
+  :naming => choosing.next_probe(@known, :ten)
   :welcome | :finished => none
 }
 
 // What's on the paper now.
 pub live question: Question? = if @probe is some(probe) and not feed_paper.running {
-  Question { probe, letter: @letter }
+  Question { probe, letter: @letter, choices: :ten }
 } else {
   none
 }

@@ -82,7 +82,8 @@ fn set_line(size: TypeSize, edge: LastLegible, width: Width, edit rng: Rng) -> L
 
   slots = typesetting.slots(size, edge, width)
   pieces = slots.map(slot => {
-    question = Question { probe: Probe { size, sheet: slot.sheet }, letter: letters.draw(edit rng) }
+    probe = Probe { size, sheet: slot.sheet }
+    question = Question { probe, letter: letters.draw(:ten, edit rng), choices: :ten }
     Piece { question, x: slot.x, y: top_of(size) }
   })
 

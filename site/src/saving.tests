@@ -41,7 +41,7 @@ test "whatever is done in two tabs, the saved answers are just the letters that 
   for step in steps {
     tab = tabs[rng.below(2)]
     if tab.is_visible(css("#poster")) { play_with_poster(tab) }
-    named = letters.draw(edit rng)
+    named = letters.draw(:ten, edit rng)
     if step is :type_letter | :tap_letter | :bounce_key {
       expected.push(Answer { probe: probe_on_sheet(tab), shown: letter_on_sheet(tab), named })
     }
