@@ -153,6 +153,6 @@ view MoreRoom() {
 
 fn hear_key(event: KeyEvent) {
   if not asking.is_on { return }
-  letter = keys.hear(event) else return
+  letter = keys.hear(event, asking.choices) else return
   asking.name_letter(letter)
 }

@@ -2,12 +2,15 @@
 import ./confirming
 import ./drawer
 import ./friend
-import ./letters { Letter }
+import ./letters { Choices, Letter }
 import ./player
 import ./screen
 
 pub live is_on = player.stage is :warming_up | :naming or friend.is_reading
 pub live needs_room = @is_on and not screen.has_room()
+
+// The letters that have keys. A friend gets all ten, whatever the player has.
+pub live choices: Choices = friend.asked?.question.choices else player.choices
 
 // Whether a question or the drawer is in front of the page.
 pub fn is_covered() -> Bool { confirming.is_open() or drawer.is_out() }

@@ -2,6 +2,7 @@
 import json
 import test_tabs { BrowserTab, css, open_blank_tab, role, wait }
 import ./helpers { sitting_that_reads_to }
+import ./letters { Choices }
 import ./looking { Glass, answer, letter_on_sheet, other_than, press, probe_on_sheet }
 import ./reading { Answer }
 import ./sitting { Sitting }
@@ -15,10 +16,11 @@ pub fn cy() -> List<Answer> { sitting_that_reads_to([17, 17, 17, 14, 12, 8, 5, 2
 pub fn glasses_off() -> List<Answer> { sitting_that_reads_to([14, 14, 13, 11, 8, 4, 0, 0]) }
 
 // Names of different lengths get different ids.
-pub fn reader(name: Str, answers: [Answer], answered: Int = 40) -> Sitting {
+pub fn reader(name: Str, answers: [Answer], answered: Int = 40, choices: Choices = :ten) -> Sitting {
   var made = Sitting.begin(name.size, name, [])
   for given in answers[..answered] { made.record(given) }
 
+  made.offer(choices)
   made
 }
 

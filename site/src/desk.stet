@@ -39,6 +39,7 @@ pub view Desk() {
       <CarbonSheet question={player.question}/>
       <Keys
         prompt="Type or tap the marked letter."
+        choices={asking.choices}
         last_answer={player.last_answer}
         on.name={asking.name_letter(value)}
       />

@@ -1,10 +1,10 @@
 // The page's source of chance.
 import random
-import ./letters { Letter }
+import ./letters { Choices, Letter }
 
 pub fn seed() -> Int { Random.below(1 << 48) }
 
-pub fn letter() -> Letter {
+pub fn letter(choices: Choices) -> Letter {
   var rng = random.new(seed())
-  letters.draw(:ten, edit rng)
+  letters.draw(choices, edit rng)
 }

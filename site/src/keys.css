@@ -46,6 +46,9 @@
   .letter-keys { --columns: 5; grid-template-columns: repeat(var(--columns), min(50px, 15vw)); }
 }
 
+/* Four keys fit on one row in any upright window. */
+.four .letter-keys { --columns: 4; }
+
 /* These are in pixels, since the letter needs all the rest of the window. */
 :global(:is(.snug, .sideways)) .keys {
   --key: clamp(40px, min(8.2svh, 15vw), 50px);

@@ -31,8 +31,11 @@ pub fn Choices.letters(self) -> List<Letter> {
   }
 }
 
-// The letter that a key of the keyboard names, in either case.
-pub fn from_key(key: Str) -> Letter? { Letter.from_name(key.lower_ascii()) }
+// The letter that a key of the keyboard names, in either case, if it's one of the choices.
+pub fn from_key(key: Str, choices: Choices) -> Letter? {
+  letter = try Letter.from_name(key.lower_ascii())
+  if choices.letters().has(letter) { letter } else { none }
+}
 
 // Any of the choices is as likely as any other, even the one that has just been shown. Ruling out
 // repeats would make a guess luckier than the estimate allows for.

@@ -1,10 +1,14 @@
 test "a key names its letter in either case" {
   letter = each(Letter.all)
-  expect from_key(letter.capital) == letter and from_key(letter.name) == letter
+  expect from_key(letter.capital, :ten) == letter and from_key(letter.name, :ten) == letter
 }
 
 test "other keys name nothing" {
-  expect from_key(each("a", "0", "", " ", "Shift", "Dead")) is none
+  expect from_key(each("a", "0", "", " ", "Shift", "Dead"), each(Choices.all)) is none
+}
+
+test "with four choices, only H, O, S and V name anything" {
+  expect Letter.all.filter_map(letter => from_key(letter.capital, :four)) == [:h, :o, :s, :v]
 }
 
 test "each letter is drawn a tenth of the time, and so is a repeat" {

@@ -66,8 +66,9 @@ pub fn letter_on_sheet(tab: BrowserTab) -> Letter {
   letter_at(tab, "#sheet", probe, (640 - probe.size.height) / 2, (340 - probe.size.height) / 2)
 }
 
+// This is on the keys whether there are ten or four.
 pub fn other_than(letter: Letter) -> Letter {
-  if letter == :o { :z } else { :o }
+  if letter == :o { :v } else { :o }
 }
 
 // Presses a key, and waits for the next letter.

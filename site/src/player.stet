@@ -1,9 +1,10 @@
 // The state of the player's own sitting. The player is whichever reader is open.
+import random
 import ./choosing
 import ./dice
 import ./drawer
 import ./estimate { Estimate }
-import ./letters { Letter }
+import ./letters { Choices, Letter }
 import ./readers { Tag }
 import ./reading { Answer, Probe, Question }
 
@@ -23,10 +24,12 @@ pub type Stage = welcome | warming_up | naming | finished
 
 // Everyone who has sat down in this tab, and how many letters of the warm-up they've named.
 var seated = Map<Tag, Int>()
-var letter = dice.letter()
+// The letter is drawn by this, so that it's one of the choices the moment that they change.
+var seed = dice.seed()
 pub var last_answer: Answer? = none
 
 pub live progress = drawer.open_reader.sitting
+pub live choices: Choices = @progress.choices
 pub live warm_ups_done = @seated.get(drawer.open_tag) else 0
 pub live known = Estimate(@progress.answers)
 pub live stage = find_stage()
@@ -41,13 +44,14 @@ fn find_stage() -> Stage {
 
 live probe: Probe? = match @stage {
   :warming_up => warm_up[@warm_ups_done]
-  :naming => choosing.next_probe(@known, :ten)
+  :naming => choosing.next_probe(@known, @choices)
   :welcome | :finished => none
 }
 
 // What's on the paper now.
 pub live question: Question? = if @probe is some(probe) and not feed_paper.running {
-  Question { probe, letter: @letter, choices: :ten }
+  var rng = random.new(@seed)
+  Question.draw(probe, @choices, edit rng)
 } else {
   none
 }
@@ -88,11 +92,12 @@ pub fn start_over() {
   @last_answer = none
 }
 
-// Each reader starts on clean paper, so that a key that was meant for the last one isn't theirs.
+// Each reader starts on clean paper, so that a key that was meant for the last one isn't theirs. So
+// does each change of the choices, in whichever tab it was made.
 task follow_reader {
   loop {
-    reader = drawer.open_tag
-    await until drawer.open_tag != reader
+    before = (drawer.open_tag, @choices)
+    await until (drawer.open_tag, @choices) != before
     @last_answer = none
     feed_paper()
   }
@@ -102,12 +107,12 @@ task follow_reader {
 task follow_answers {
   restart on @progress.answers
 
-  @letter = dice.letter()
+  @seed = dice.seed()
 }
 
 action feed_paper() {
   restart if running
 
-  @letter = dice.letter()
+  @seed = dice.seed()
   await sleep(feed_time)
 }

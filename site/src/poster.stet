@@ -1,7 +1,6 @@
 // The poster as plain data: a line of letters for each size, fading along the player's curve.
 import random { Rng }
 import ./estimate { Estimate, LastLegible }
-import ./letters
 import ./reading { Probe, Question }
 import ./sizes { TypeSize }
 import ./typesetting { Width, clearance }
@@ -82,8 +81,7 @@ fn set_line(size: TypeSize, edge: LastLegible, width: Width, edit rng: Rng) -> L
 
   slots = typesetting.slots(size, edge, width)
   pieces = slots.map(slot => {
-    probe = Probe { size, sheet: slot.sheet }
-    question = Question { probe, letter: letters.draw(:ten, edit rng), choices: :ten }
+    question = Question.draw(Probe { size, sheet: slot.sheet }, :ten, edit rng)
     Piece { question, x: slot.x, y: top_of(size) }
   })
 

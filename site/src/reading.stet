@@ -1,5 +1,6 @@
 // One letter put to a reader, and how likely they are to name it.
 import json { Json }
+import random { Rng }
 import ./carbons { InkedSheet }
 import ./letters { Choices, Letter }
 import ./sizes { TypeSize }
@@ -18,6 +19,15 @@ claim every answer: Answer { carbons.ink(answer.probe.sheet) != carbons.paper }
 
 pub Probe is Json
 pub Answer is Json
+
+pub fn Question.draw(probe: Probe, choices: Choices, edit rng: Rng) -> Question {
+  claim result.probe == probe and result.choices == choices
+
+  // The letter that's asked for is always one that can be picked.
+  claim choices.letters().has(result.letter)
+
+  Question { probe, letter: letters.draw(choices, edit rng), choices }
+}
 
 pub fn Question.answer(self, named: Letter) -> Answer {
   claim result.probe == @probe and result.shown == @letter and result.named == named

@@ -1,5 +1,6 @@
 // One player's answers. This is what the browser keeps between visits.
 import json { Json }
+import ./letters { Choices }
 import ./reading { Answer }
 
 pub const usual_length = 40
@@ -15,15 +16,18 @@ pub type Sitting {
   pub readonly id: Int = 0,
   // This is what's saved under a number that nobody has.
   pub readonly is_vacant: Bool = false,
+  // What the next letter is picked from. Each answer so far has its own.
+  pub readonly choices: Choices = :ten,
 }
   claim usual_length <= @length <= longest and @answers.size <= @length
   claim every method except [record] { @answers == old @answers }
+  claim every method except [offer] { @choices == old @choices }
   claim every method { @id == old @id and @is_vacant == old @is_vacant }
 
 pub Sitting is Json
 
 pub fn Sitting.new() -> Sitting {
-  claim result.answers.is_empty() and result.length == 40
+  claim result.answers.is_empty() and result.length == 40 and result.choices == :ten
 
   Sitting {}
 }
@@ -39,28 +43,35 @@ pub fn Sitting.begin(id: Int, name: Str, answers: [Answer]) -> Sitting {
   require answers.size < usual_length
 
   claim result.id == id and result.name == name and not result.is_vacant
-  claim result.answers == answers and result.length == 40
+  claim result.answers == answers and result.length == 40 and result.choices == :ten
 
   Sitting { answers, name, id }
 }
 
 pub fn Sitting.restarted(self) -> Sitting {
   claim result.id == @id and result.name == @name and result.is_vacant == @is_vacant
-  claim result.answers.is_empty() and result.length == 40
+  claim result.answers.is_empty() and result.length == 40 and result.choices == @choices
 
   Sitting { ..self, answers: [], length: usual_length }
 }
 
 pub fn Sitting.is_finished(self) -> Bool { @answers.size == @length }
 
-// An answer can come too late, if another tab has just finished the sitting.
+// An answer can come too late, if another tab has just finished the sitting or changed the choices.
 pub fn Sitting.record(edit self, answer: Answer) {
-  claim @answers
-    == if old @answers.size == old @length { old @answers } else { old @answers + [answer] }
+  spec is_late = old @answers.size == old @length or answer.choices != old @choices
+  claim @answers == if is_late { old @answers } else { old @answers + [answer] }
 
   claim @length == old @length
 
-  if not @is_finished() { @answers.push(answer) }
+  if not @is_finished() and answer.choices == @choices { @answers.push(answer) }
+}
+
+pub fn Sitting.offer(edit self, choices: Choices) {
+  claim @choices == choices
+  claim @answers == old @answers and @length == old @length and @name == old @name
+
+  @choices = choices
 }
 
 pub fn Sitting.can_extend(self) -> Bool { @is_finished() and @length + extra_length <= longest }

@@ -19,3 +19,12 @@ test "only a finished sitting is extended, ten letters at a time, up to a hundre
 
   expect sitting.answers.size == 100 and not sitting.can_extend()
 }
+
+test "an answer from among other choices than the sitting's comes too late" {
+  var sitting = Sitting()
+  sitting.record(right(:canon, 3))
+  sitting.offer(:four)
+  sitting.record(right(:canon, 4))
+  sitting.record(right(:canon, 5, choices: :four))
+  expect sitting.answers == [right(:canon, 3), right(:canon, 5, choices: :four)]
+}

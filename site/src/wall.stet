@@ -131,6 +131,7 @@ view FriendKeys() {
     </button>
     <Keys
       prompt="Which letter is above the red arrow?"
+      choices={asking.choices}
       last_answer={friend.last_answer}
       on.name={asking.name_letter(value)}
     />
