@@ -80,6 +80,7 @@ claim never uses Storage.set except [
   player.save_answer,
   player.read_more,
   player.back_to_poster,
+  player.offer,
   player.sign,
   player.start_over,
   drawer.open,

@@ -16,7 +16,12 @@ pub fn cy() -> List<Answer> { sitting_that_reads_to([17, 17, 17, 14, 12, 8, 5, 2
 pub fn glasses_off() -> List<Answer> { sitting_that_reads_to([14, 14, 13, 11, 8, 4, 0, 0]) }
 
 // Names of different lengths get different ids.
-pub fn reader(name: Str, answers: [Answer], answered: Int = 40, choices: Choices = :ten) -> Sitting {
+pub fn reader(
+  name: Str,
+  answers: [Answer],
+  answered: Int = 40,
+  choices: Choices = :ten,
+) -> Sitting {
   var made = Sitting.begin(name.size, name, [])
   for given in answers[..answered] { made.record(given) }
 

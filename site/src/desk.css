@@ -19,9 +19,10 @@
 progress::-webkit-progress-value { background: var(--brass); }
 progress::-moz-progress-bar { background: var(--brass); }
 
-/* The way back is here, and not with the keys, so that it takes no room from the letter. */
+/* The switch and the way back are here, and not with the keys, to take no room from the letter. */
 .beside { flex: 0 1 400px; }
-aside { margin-top: 28px; }
+.beside .row { justify-content: space-between; }
+aside { margin-top: 12px; }
 
 :global(:is(.snug, .sideways)) .progress { margin-bottom: 0; }
 :global(:is(.snug, .sideways)) .progress span { font: 13px/20px var(--typed); }

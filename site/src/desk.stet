@@ -3,6 +3,7 @@ import icons { Icon }
 import ./asking
 import ./chart { Chart }
 import ./drawer
+import ./four_letters { FourLettersSwitch }
 import ./keys { Keys }
 import ./player
 import ./screen
@@ -45,7 +46,11 @@ pub view Desk() {
       />
     </section>
     <div class="beside">
-      <BackToPoster/>
+      <div class="row">
+        // If the switch kept the focus, Space would turn it back instead of guessing.
+        <FourLettersSwitch on.turn={Window.focus("guess")}/>
+        <BackToPoster/>
+      </div>
       <aside class="note light">
         <h2>
           if @answered == 0 { "A first guess at your edge" } else { "Your edge so far" }

@@ -1,15 +1,25 @@
-// A reader who has just four letters to pick from.
+// The switch, and a reader who has just four letters to pick from.
 import json
-import test_tabs { BrowserTab, css, wait }
-import ./cast { all_saved, ann, count, open_with, reader, saved_sitting }
+import test_tabs { BrowserTab, css, open_blank_tab, open_tab, wait }
+import ./cast {
+  add_reader, all_saved, ann, column, compare_with, count, give_name, headline, open_reader,
+  open_with, read_to, reader, saved_sitting,
+}
 import ./choosing
 import ./estimate { Estimate }
 import ./letters { Choices, Letter }
-import ./looking { answer, letter_on_sheet, probe_on_sheet }
+import ./looking {
+  Glass, answer, expect_in_view, letter_on_sheet, open_on_phone, press, probe_on_sheet, read_poster,
+  tap_answer,
+}
 
 with test_tabs
 
 const four: List<Letter> = [:h, :o, :s, :v]
+const anns_sheets: List<Int> = [14, 14, 14, 14, 12, 10, 8, 4]
+const switch = "Four letters only"
+const guess = "Can’t see it? Guess for me"
+const sharpen = "Sharpen it with 10 more letters"
 
 fn keys(tab: BrowserTab) -> Text {
   List.filled_by(tab.count(css(".key")), i => tab.name_of(css(".key:nth-child({i + 1})"))).join("")
@@ -17,6 +27,11 @@ fn keys(tab: BrowserTab) -> Text {
 
 fn expect_four(tab: BrowserTab, shown_count: Str) {
   expect count(tab) == shown_count and keys(tab) == "HOSV" and four.has(letter_on_sheet(tab))
+  expect tab.is_checked(switch)
+}
+
+fn expect_ten(tab: BrowserTab, shown_count: Str) {
+  expect count(tab) == shown_count and keys(tab) == "CDHKNORSVZ" and not tab.is_checked(switch)
 }
 
 fn verdict(tab: BrowserTab) -> Text { tab.texts(css(".verdict"))[0] }
@@ -28,7 +43,7 @@ test "letters and guesses come from all of the four, and each sheet is the most 
     expect_four(tab, "Letter {number} of 40")
     so_far = saved_sitting(tab, 1)?.answers else []
     expect probe_on_sheet(tab) == choosing.next_probe(Estimate(so_far), :four)
-    if number % 2 == 0 { answer(tab, "space") } else { looking.press(tab, guess) }
+    if number % 2 == 0 { answer(tab, "space") } else { press(tab, guess) }
   }
 
   answers = saved_sitting(tab, 1)?.answers else []
@@ -37,8 +52,6 @@ test "letters and guesses come from all of the four, and each sheet is the most 
   expect Set.of(answers[1..].map(given => given.named)) == Set.of(four)
   expect tab.is_visible(css("#poster"))
 }
-
-const guess = "Can’t see it? Guess for me"
 
 test "any other letter is no answer, and gets a hint" {
   tab = open_with([reader("Kit", ann(), answered: 17, choices: :four)])
@@ -59,4 +72,130 @@ test "a tab that hasn't heard that the choices have changed takes no answer, and
   expect saved_sitting(tab, 1) == newer
   expect_four(tab, "Letter 18 of 40")
   expect verdict(tab) == "Type or tap the marked letter."
+}
+
+test "the switch begins off at the welcome, and holds through the warm-up" {
+  set_time_limit(120s)
+  tab = open_with([])
+  expect not tab.is_checked(switch)
+  press(tab, switch)
+  press(tab, "Roll in the paper")
+  answer(tab, "k")
+  expect verdict(tab) == "There’s no K. Pick one of these four."
+  for number in 1..=3 {
+    expect_four(tab, "Warm-up {number} of 3, not scored")
+    shown = letter_on_sheet(tab).capital
+    answer(tab, "space")
+    expect verdict(tab) == "Yes, that was {shown}."
+      or four.any(named => verdict(tab) == "That was {shown}, not {named.capital}.")
+  }
+
+  expect_four(tab, "Letter 1 of 40")
+}
+
+// The page's storage as it was before there was a switch.
+fn open_old_ann() -> BrowserTab {
+  tab = open_blank_tab()
+  tab.resize(1280, 900)
+  saved = json.encode(reader("Ann", ann(), answered: 17)).replace(`,"choices":"ten"`, "")
+  expect not saved.contains("choices")
+  tab.store(:local, "sitting", saved)
+  tab.visit("/")
+  wait(100ms)
+  tab
+}
+
+test "a sitting from before the switch opens with ten, and turning it on and off changes nothing" {
+  set_time_limit(120s)
+  tab = open_old_ann()
+  expect_ten(tab, "Letter 18 of 40")
+  press(tab, switch)
+  expect_four(tab, "Letter 18 of 40")
+  tab.reload()
+  expect_four(tab, "Letter 18 of 40")
+  press(tab, switch)
+  expect_ten(tab, "Letter 18 of 40")
+  expect saved_sitting(tab, 1) == reader("Ann", ann(), answered: 17)
+  read_to(tab, anns_sheets, 23)
+  expect column(tab, 2) == anns_sheets.map(sheet => "{sheet}")
+}
+
+test "the switch belongs to one reader, and outlasts starting over" {
+  set_time_limit(120s)
+  first = reader("Ann", ann(), answered: 17)
+  tab = open_with([first])
+  add_reader(tab, "Kit")
+  press(tab, switch)
+  open_reader(tab, "Ann")
+  expect_ten(tab, "Letter 18 of 40")
+  open_reader(tab, "Kit")
+  expect tab.is_checked(switch)
+  press(tab, "Roll in the paper")
+  expect_four(tab, "Warm-up 1 of 3, not scored")
+  for label in ["Start over", "Throw them away"] { press(tab, label) }
+
+  expect tab.is_visible("Roll in the paper") and tab.is_checked(switch)
+  add_reader(tab, "Lou")
+  expect not tab.is_checked(switch) and saved_sitting(tab, 1) == first
+}
+
+test "the switch is the same in every tab" {
+  (tab, other) = (open_with([reader("Ann", ann(), answered: 17)]), open_tab("/"))
+  press(tab, switch)
+  for each_tab in [tab, other] { expect_four(each_tab, "Letter 18 of 40") }
+
+  answer(other, "k")
+  for each_tab in [tab, other] { expect_four(each_tab, "Letter 18 of 40") }
+}
+
+test "a friend gets ten letters and no switch, and the reader keeps their four" {
+  set_time_limit(180s)
+  tab = open_with([reader("Ann", ann())])
+  before = tab.screen()
+  for label in [sharpen, switch, "Back to the poster"] { press(tab, label) }
+
+  expect tab.screen() == before
+  press(tab, "Let a friend try")
+  expect keys(tab) == "CDHKNORSVZ" and not tab.is_visible(switch)
+  answer(tab, "g")
+  expect verdict(tab) == "There’s no G. Pick one of these ten."
+  attempts = read_poster(tab, (_, _) => true)
+  expect attempts.any(attempt => not four.has(attempt.named))
+  asked = attempts.size
+  expect tab.texts(css("#summary")) == [
+    "Your friend named {asked} of {asked} letters. Luck alone would get {asked / 10}.{asked % 10}.",
+  ]
+  press(tab, "Keep as a reader")
+  give_name(tab, "Bob")
+  expect_ten(tab, "Letter {asked + 1} of 40")
+  expect saved_sitting(tab, 2)?.answers == attempts.map(attempt => attempt.answer())
+  open_reader(tab, "Ann")
+  press(tab, sharpen)
+  expect_four(tab, "Letter 41 of 50")
+}
+
+test "on a phone, the switch brings the letter and keys back into view, and Space then guesses" {
+  glass = each(Glass { width: 320, height: 540 }, Glass { width: 480, height: 304 })
+  tab = open_on_phone(glass, [])
+  for label in ["Roll in the paper", "K"] { tap_answer(tab, label) }
+
+  tab.scroll_by(css(".keys"), 0.0, tab.bounding_box(switch).y - 100.0)
+  wait(1s)
+  expect tab.bounding_box(css("#sheet")).y < 0.0
+  if each(true, false) { tab.tap(switch) } else { tab.tap(css("label", text: switch)) }
+  wait(500ms)
+  expect_four(tab, "Warm-up 2 of 3, not scored")
+  expect_in_view(tab, glass, letters: 4)
+  answer(tab, "space")
+  expect_four(tab, "Warm-up 3 of 3, not scored")
+}
+
+test "a reader who turned the switch halfway gets a poster, and can be compared" {
+  set_time_limit(120s)
+  tab = open_with([reader("Kit", ann(), answered: 17), reader("Di", cast.glasses_off())])
+  press(tab, switch)
+  read_to(tab, anns_sheets, 23)
+  expect column(tab, 2) == anns_sheets.map(sheet => "{sheet}")
+  compare_with(tab, "Di")
+  expect headline(tab) == "Kit saw further at 5 sizes"
 }

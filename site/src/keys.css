@@ -72,3 +72,8 @@
 :global(.sideways) .letter-keys { display: flex; flex-wrap: wrap; justify-content: center; max-width: calc(5 * var(--key) + 32px); }
 :global(.sideways) .key { width: var(--key); }
 :global(.sideways) .space-bar { font-size: 13px; line-height: 16px; white-space: normal; }
+
+/* A narrow column would leave the fourth key by itself. */
+@media (max-width: 540px) {
+  :global(.sideways) .four .letter-keys { max-width: calc(2 * var(--key) + 8px); }
+}

@@ -4,7 +4,8 @@ import ./glyph { Glyph }
 import ./letters { Choices, Letter }
 import ./reading { Answer }
 
-// A letter that isn't one of the choices was just typed. It isn't scored, so the reader is told why.
+// A letter that isn't one of the choices was just typed. It isn't scored, so the reader is told
+// why.
 var stray_letter: Text? = none
 
 // There's no way to pass. Giving up presses a key at random, so that it's right as often as any
@@ -39,7 +40,7 @@ pub view Keys(prompt: Str, choices: Choices, last_answer: Answer?, on.name: Lett
         </button>
       }
     </div>
-    <button class="plain space-bar" autofocus on.click={press(dice.letter(choices))}>
+    <button id="guess" class="plain space-bar" autofocus on.click={press(dice.letter(choices))}>
       "Can’t see it? Guess for me"
     </button>
   </div>

@@ -150,16 +150,16 @@ pub fn open_on_phone(glass: Glass, answers: [Answer]) -> BrowserTab {
   tab
 }
 
-// Fails unless the whole letter, the ten keys and the guess button are on the screen, uncovered.
-pub fn expect_in_view(tab: BrowserTab, glass: Glass) {
+// Fails unless the whole letter, that many keys and the guess button are on the screen, uncovered.
+pub fn expect_in_view(tab: BrowserTab, glass: Glass, letters: Int = 10) {
   keys = tab.bounding_boxes(css(".key, .space-bar"))
-  expect keys.size == 11
+  expect keys.size == letters + 1
   for key in keys {
     expect is_within(key, glass) and key.width >= 36.0 and key.height >= 36.0
   }
 
   // Nothing lies over the keys, from the middle of the first to the middle of the guess button.
-  (first, last) = (keys[0], keys[10])
+  (first, last) = (keys[0], keys[letters])
   (x, y) = (first.x + first.width / 2.0, first.y + first.height / 2.0)
   (width, height) = (last.x + last.width / 2.0 - x, last.y + last.height / 2.0 - y)
   expect_shown(tab, glass, ".keys", BoundingBox { x, y, width, height })

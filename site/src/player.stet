@@ -24,6 +24,7 @@ pub type Stage = welcome | warming_up | naming | finished
 
 // Everyone who has sat down in this tab, and how many letters of the warm-up they've named.
 var seated = Map<Tag, Int>()
+
 // The letter is drawn by this, so that it's one of the choices the moment that they change.
 var seed = dice.seed()
 pub var last_answer: Answer? = none
@@ -83,6 +84,8 @@ pub fn read_more() {
 }
 
 pub fn back_to_poster() { drawer.change_open(it => it.cut_short()) }
+
+pub fn offer(wanted: Choices) { drawer.change_open(it => it.offer(wanted)) }
 
 pub fn sign(name: Text) { drawer.change_open(it => it.name = copy name) }
 

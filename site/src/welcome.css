@@ -12,6 +12,9 @@ h1 { margin: 0; font-size: clamp(1.875rem, 6vw, 3.75rem); line-height: 1.1; }
 .lead { margin: 14px 0 0; font-size: clamp(1.0625rem, 2vw, 1.3125rem); color: var(--dim-chalk); }
 button { min-height: 52px; padding: 0 32px; font: bold 1.125rem var(--typed); }
 
+.for-a-child { margin-top: 12px; }
+.for-a-child p { margin: -6px 0 0; font-size: 0.9375rem; color: var(--dim-chalk); }
+
 /* Lengths in the fan are shares of its width, so that it keeps its shape on any screen. */
 .fan { container-type: inline-size; position: relative; width: 100%; aspect-ratio: 100 / 27; margin: 32px 0 0; }
 

@@ -1,5 +1,6 @@
 // The first screen.
 import ./carbons
+import ./four_letters { FourLettersSwitch }
 import ./glyph { Glyph }
 import ./letters { Letter }
 import ./player
@@ -13,6 +14,10 @@ pub view Welcome() {
     </p>
     <Fan/>
     <button class="brass" autofocus on.click={player.sit_down()}>"Roll in the paper"</button>
+    <div class="for-a-child">
+      <FourLettersSwitch/>
+      <p>"For a young child: just H, O, S and V."</p>
+    </div>
     <ol>
       <li>
         <h2>"Sit as you usually do"</h2>
