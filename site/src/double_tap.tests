@@ -58,3 +58,14 @@ test "a double tap on Stop doesn't also say yes, though that button comes up in 
   tab.tap("Cancel")
   expect tab.has_text(css("#count"), "Letter 2 of")
 }
+
+// The first tap moves the keys, and scrolls them back into view.
+test "a double tap on the switch answers nothing, and doesn't go back to the poster" {
+  (width, height) = each((320, 540), (390, 664), (480, 304))
+  tab = open_on_phone(Glass { width, height }, forty_answers())
+  tap_answer(tab, "Sharpen it with 10 more letters")
+  tab.scroll_by(css(".keys"), 0.0, 120.0)
+  wait(1s)
+  double_tap(tab, tab.bounding_box("Four letters only"))
+  expect tab.texts(css("#count")) == ["Letter 41 of 50"] and tab.count(css(".key")) == 4
+}

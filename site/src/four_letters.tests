@@ -1,5 +1,6 @@
 // The switch, and a reader who has just four letters to pick from.
 import json
+import random
 import test_tabs { BrowserTab, css, open_blank_tab, open_tab, wait }
 import ./cast {
   add_reader, all_saved, ann, column, compare_with, count, give_name, headline, open_reader,
@@ -12,6 +13,7 @@ import ./looking {
   Glass, answer, expect_in_view, letter_on_sheet, open_on_phone, press, probe_on_sheet, read_poster,
   tap_answer,
 }
+import ./reading { Answer }
 
 with test_tabs
 
@@ -198,4 +200,123 @@ test "a reader who turned the switch halfway gets a poster, and can be compared"
   expect column(tab, 2) == anns_sheets.map(sheet => "{sheet}")
   compare_with(tab, "Di")
   expect headline(tab) == "Kit saw further at 5 sizes"
+}
+
+test "each turn clears the paper and the hint in every tab, and draws the letter afresh" {
+  set_time_limit(120s)
+  (tab, other) = (open_with([reader("Ann", ann(), answered: 17)]), open_tab("/"))
+  var drawn = Set<Letter>()
+  for _ in 0..12 {
+    for each_tab in [tab, other] { each_tab.press("g") }
+
+    tab.click(switch)
+    for each_tab in [tab, other] {
+      expect not each_tab.is_visible(css("#sheet-size"))
+      expect verdict(each_tab) == "Type or tap the marked letter."
+      each_tab.press("h")
+    }
+
+    wait(600ms)
+    if tab.is_checked(switch) { drawn.add(letter_on_sheet(other)) }
+  }
+
+  expect count(tab) == "Letter 18 of 40" and drawn.size > 1
+}
+
+test "the keyboard can turn the switch, and that Space isn't also a guess" {
+  tab = open_with([reader("Ann", ann(), answered: 17)])
+  tab.press("tab")
+  expect tab.is_focused(switch)
+  answer(tab, "k")
+  answer(tab, "space")
+  expect_four(tab, "Letter 19 of 40")
+  answer(tab, "space")
+  expect_four(tab, "Letter 20 of 40")
+}
+
+test "a tab that has missed another's saves turns the switch for nobody else, and loses no answer" {
+  (first, second) = (reader("Ann", ann(), answered: 17), reader("Cy", ann(), answered: 5))
+  tab = open_with([first, second])
+  tab.store(:local, "open-reader", "2", is_heard: false)
+  press(tab, switch)
+  expect_ten(tab, "Letter 6 of 40")
+  expect saved_sitting(tab, 1) == first and saved_sitting(tab, 2) == second
+  tab.store(:local, "sitting-2", json.encode(reader("Cy", ann(), answered: 6)), is_heard: false)
+  press(tab, switch)
+  expect saved_sitting(tab, 2) == reader("Cy", ann(), answered: 6, choices: :four)
+}
+
+test "with storage full, the switch still turns, and keeps the answers that couldn't be saved" {
+  tab = open_with([reader("Ann", ann(), answered: 17)])
+  tab.set_storage_full(true)
+  answer(tab, "k")
+  press(tab, switch)
+  answer(tab, "h")
+  expect_four(tab, "Letter 20 of 40, not saved")
+  tab.set_storage_full(false)
+  press(tab, switch)
+  expect_ten(tab, "Letter 20 of 40")
+  expect saved_sitting(tab, 1)?.answers.size == 19
+}
+
+type Step = turn | type_letter | key_then_turn | turn_then_key | open_other | reload
+
+data Person { choices: Choices = :ten, answers: List<Answer> }
+
+fn Person.turn(edit self) {
+  @choices = if @choices == :ten { :four } else { :ten }
+}
+
+// They press this key while looking at this tab.
+fn Person.see_and_name(edit self, tab: BrowserTab, named: Letter) {
+  if @choices == :four and not four.has(named) { return }
+  (probe, shown) = (probe_on_sheet(tab), letter_on_sheet(tab))
+  @answers.push(Answer { probe, shown, named, choices: @choices })
+}
+
+test "whatever is done in two tabs, each answer is saved with the keys that it was picked from" {
+  set_time_limit(180s)
+  var rng = random.new(each(0..3)), open = 0
+  sittings = [reader("Ann", ann(), answered: 17), reader("Cy", ann(), answered: 5)]
+  var people = sittings.map(kept => Person { answers: kept.answers })
+  tabs = [open_with(sittings), open_tab("/")]
+  var steps = Step.all[..] + Step.all[..] + List.filled(6, Step.type_letter)
+  rng.shuffle(edit steps)
+  for step in steps {
+    which = rng.below(2)
+    (tab, other) = (tabs[which], tabs[1 - which])
+    named = [Letter.h, Letter.k, Letter.v][rng.below(3)]
+    if step is :type_letter | :key_then_turn {
+      people[open].see_and_name(tab, named)
+      tab.press(named.name)
+    }
+
+    if step is :turn | :key_then_turn | :turn_then_key {
+      other.click(switch)
+      people[open].turn()
+    }
+
+    // This key was meant for the letter that has just gone.
+    if step == :turn_then_key { tab.press(named.name) }
+    if step == :reload { tab.reload() }
+    if step == :open_other {
+      open = 1 - open
+      open_reader(tab, sittings[open].name)
+    }
+
+    wait(600ms)
+    for i, person in people {
+      saved = saved_sitting(tab, i + 1) else panic("nobody is removed")
+      expect Person { choices: saved.choices, answers: saved.answers } == person
+    }
+
+    shown = "Letter {people[open].answers.size + 1} of 40"
+    for each_tab in tabs {
+      if people[open].choices == :four {
+        expect_four(each_tab, shown)
+      } else {
+        expect_ten(each_tab, shown)
+      }
+    }
+  }
 }

@@ -311,3 +311,23 @@ test "in any window, whatever the reader does, the letter is in view with the ke
     expect is_warned(tab, glass) == (unsaved_answers(tab) > 0)
   }
 }
+
+test "in any window, turning the switch either way leaves the letter in view with the keys" {
+  set_time_limit(180s)
+  tab = begin(each(Reader.newcomer, Reader.sharpening), phone)
+  before = count(tab)
+  var rng = random.new(1)
+  for _ in 0..12 {
+    glass = any_window(edit rng)
+    resize(tab, glass)
+    for letters in [4, 10] {
+      tap_answer(tab, "Four letters only")
+      tab.press("g")
+      wait(100ms)
+      expect_in_view(tab, glass, letters: letters)
+      expect not tab.overflows_horizontally(css("html"))
+    }
+  }
+
+  expect count(tab) == before
+}
