@@ -95,6 +95,9 @@ claim never uses slots.vacate except [drawer.remove]
 claim never uses slots.change except [slots.change_own, slots.vacate, slots.fill]
 claim never uses sitting.Sitting.restarted except [player.start_over]
 
+// Nothing but the switch changes a reader's choices.
+claim never uses sitting.Sitting.offer except [player.offer]
+
 view Page() {
   <main id="top" class="dark {screen.layout.name}" on.keydown={hear_key(event)}>
     <Masthead/>

@@ -25,6 +25,8 @@ pub Choices is Json
 
 // These are in the order of their keys.
 pub fn Choices.letters(self) -> List<Letter> {
+  claim if self == :four { result == [:h, :o, :s, :v] } else { result == Letter.all }
+
   match self {
     :ten => Letter.all
     :four => [:h, :o, :s, :v]
@@ -33,6 +35,8 @@ pub fn Choices.letters(self) -> List<Letter> {
 
 // The letter that a key of the keyboard names, in either case, if it's one of the choices.
 pub fn from_key(key: Str, choices: Choices) -> Letter? {
+  claim if result is some(named) { choices.letters().has(named) }
+
   letter = try Letter.from_name(key.lower_ascii())
   if choices.letters().has(letter) { letter } else { none }
 }

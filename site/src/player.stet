@@ -51,10 +51,18 @@ live probe: Probe? = match @stage {
 
 // What's on the paper now.
 pub live question: Question? = if @probe is some(probe) and not feed_paper.running {
-  var rng = random.new(@seed)
-  Question.draw(probe, @choices, edit rng)
+  ask(probe)
 } else {
   none
+}
+
+fn ask(probe: Probe) -> Question {
+  // The letter is one of those that the open reader picks from, and is scored as one of that many.
+  claim @progress.choices.letters().has(result.letter) and result.choices == @progress.choices
+  claim result.probe == probe
+
+  var rng = random.new(@seed)
+  Question.draw(probe, @choices, edit rng)
 }
 
 pub fn sit_down() {

@@ -22,6 +22,8 @@ pub type Line {
   claim every piece in @pieces {
     piece.question.probe.size == @size and piece.y == top_of(@size)
   }
+  // A poster has all ten letters, whoever it was made for.
+  claim every piece in @pieces { piece.question.choices == :ten }
   // It never gets darker, and its letters are at least ten pixels apart.
   claim every j, later in @pieces {
     every i in 0..j {
