@@ -2,6 +2,7 @@
 import json
 import random
 import test_tabs { BrowserTab, css, open_blank_tab, open_tab, wait }
+import ./carbons
 import ./cast {
   add_reader, all_saved, ann, column, compare_with, count, give_name, headline, open_reader,
   open_with, read_to, reader, saved_sitting,
@@ -221,6 +222,27 @@ test "each turn clears the paper and the hint in every tab, and draws the letter
   }
 
   expect count(tab) == "Letter 18 of 40" and drawn.size > 1
+}
+
+// The second letter of the warm-up is large, so that any ink of it falls on this row.
+fn is_paper_bare(tab: BrowserTab) -> Bool {
+  List
+    .filled_by(56, i => 180 + 5 * i)
+    .all(x => looking.color_at(tab, "#sheet", x, 170) == carbons.paper)
+}
+
+test "a letter that has no key isn't left on the paper, even for a frame" {
+  set_time_limit(120s)
+  tab = open_with([])
+  press(tab, "Roll in the paper")
+  answer(tab, "k")
+  while four.has(letter_on_sheet(tab)) {
+    for _ in 0..2 { press(tab, switch) }
+  }
+
+  expect not is_paper_bare(tab)
+  always(() => tab.count(css(".key")) == 10 or is_paper_bare(tab), () => tab.click(switch))
+  expect keys(tab) == "HOSV"
 }
 
 test "the keyboard can turn the switch, and that Space isn't also a guess" {

@@ -7,6 +7,7 @@ import ./estimate { Estimate }
 import ./letters { Choices, Letter }
 import ./readers { Tag }
 import ./reading { Answer, Probe, Question }
+import ./sitting
 
 // The paper is empty for this long between letters, so that a repeated letter is seen to be a new
 // one, and a key that bounces doesn't answer twice.
@@ -93,7 +94,12 @@ pub fn read_more() {
 
 pub fn back_to_poster() { drawer.change_open(it => it.cut_short()) }
 
-pub fn offer(wanted: Choices) { drawer.change_open(it => it.offer(wanted)) }
+pub fn offer(wanted: Choices) {
+  // Turning the switch is never an answer.
+  claim never uses sitting.Sitting.record
+
+  drawer.change_open(it => it.offer(wanted))
+}
 
 pub fn sign(name: Text) { drawer.change_open(it => it.name = copy name) }
 
