@@ -76,6 +76,12 @@ pub fn Challenge.next_piece(self) -> Piece? {
   proof lines_share_attempts(@poster, @attempts)
   line = try @poster.lines.first_where(line => asked_at(@attempts, line.size) < quota(line))
   proof attempts_use_up_one_piece(line, @attempts)
+
+  // A line that's short of its quota still has a letter to ask for.
+  prove line.pieces.count(piece => was_asked(@attempts, piece)) < line.pieces.size
+  prove any piece in line.pieces { not was_asked(@attempts, piece) }
+  prove identical(@poster.lines[Int(line.size)], line)
+  prove every piece in line.pieces { piece.question.probe.size == line.size }
   most_telling(@known(), line.pieces, @attempts)
 }
 
@@ -92,6 +98,8 @@ spec fn was_asked(attempts: [Attempt], piece: Piece) -> Bool {
 }
 
 fn most_telling(known: Estimate, pieces: [Piece], attempts: [Attempt]) -> Piece? {
+  claim if result is some(chosen) { pieces.has(chosen) }
+
   // The friend is told each letter after naming it, so asking again would be no test at all.
   claim if result is some(chosen) {
     every attempt in attempts { attempt.piece != chosen }
