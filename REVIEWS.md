@@ -30,3 +30,32 @@ A reader who "reads to" a sheet gets every letter from that sheet or a bolder on
 - **An answer can be scored for a letter that wasn't looked at.** Enter twice on "Let a friend try", a tenth of a second apart, guesses the first letter. A key also counts while the reader has scrolled the letter out of the window.
 - **An answer and a turn of the switch in two tabs, in the same millisecond,** kept just one of the two, 20 times out of 20. The tabs agreed afterward. One person could hardly do it.
 - **A large font can hide a friend's arrow.** At 320 by 480 with scroll bars, and the browser's font at 24 pixels, the page also scrolls sideways, and the keys cover the arrow under the Billboard letter. The letter and keys stay whole.
+
+## 2027-01-09, a second look, of 56b96b2
+
+The code is the same as above, and so are the terms. Nothing that's listed above is repeated.
+
+**Tried,** on the built page in Chromium: storage that fills and then has room, with two tabs; coming back by the Back button; the keyboard's focus after each way out of the drawer; Escape pressed fast; an emulated phone, turned during a try and zoomed; one tap too many after a friend's last letter; Hebrew, emoji and input-method names; changing who is compared; the saved picture, pixel for pixel; printing; and dark themes. To find inputs, a separate model of the estimate compared every pair of some 120 kinds of sight, and ran some 9,000 tries. No friend in those won a size wrongly. Everything below was seen on the page, except the counts that are said to be the model's. No proved rule was seen to break.
+
+### Bugs, worst first
+
+**1. A comparison gives a size to a reader who can't read it at all, over one who can.**
+- Input: Ann reads to 16, 16, 16 and nothing smaller. Bob reads to 12, 12, 12, 2 and nothing smaller. Each does a whole sitting, and Bob compares with Ann. Ann misses all six of her Canon letters and all five Paragon ones. Bob names a Canon letter from no. 2.
+- Right: Ann wins the three largest sizes and no more. Bob reads further at Canon, and neither can read Paragon. There's no luck or slip in these answers.
+- Seen: "Ann saw further at 5 sizes". Canon goes to Ann, with "5 (4–6)" against Bob's 2, and so does Paragon, with "3 (2–4)" against none. She was never shown a Canon letter bolder than no. 6, or a Paragon one bolder than no. 4.
+- The sizes do go by README.md's rule, and it's her ranges that are wrong. The first review asked about such edges in a reader's own result, but here they name the wrong winner.
+- It's worst where sight falls off steeply. In the model, with luck and slips, 93 of 200 such pairs gave a size to someone who saw no further there. So did 25 of 200 pairs who both read to 14, 14, 13, 11, 8, 4, none, none, and 6 of 200 who shared ordinary sight.
+
+**2. After one failed save, a tab can stop saving for good, and stop following the other tabs.**
+- Input: two tabs show Ann at "Letter 18 of 40". Fill the site's storage with another key, and answer a letter in the first tab, which says "not saved". Delete that key. Answer one letter in the second tab, which is saved, and close it. Finish the sitting in the first tab, and reload.
+- Right: there's room again, so the first tab catches up and its later answers are saved. Without the second tab's answer, its very next answer is saved and the warning goes.
+- Seen: none of its last 22 answers is saved, and sharpening and going back don't help. The reload gives "Letter 19 of 40". The warning does stay up, but nothing says that an early reload would have cured it.
+- The tabs also disagree on who is open, which README.md rules out. After such a failure for Cy, who is reader 2, have the second tab remove Cy and add Zed. The first still says "Open: Cy", takes answers for Cy, and has no Zed in its drawer. Removing Cy there and adding Kit gives Kit number 2 as well, and Kit is gone at a reload. Zed's answers were never harmed.
+
+### For the owner to decide
+
+- **A reader who can read no. 18 may never be shown it.** Someone who reads to 18, 18, 18, 16, 14, 12, 10, 6 is told "Your last legible carbon is no. 17", and the likely range at the three largest sizes is just "17". It's the same after sharpening to a hundred letters. By then they've named all sixteen letters at those sizes, fifteen of them from no. 17, and have been asked none from no. 18.
+- **Pinching to zoom isn't noticed.** On an emulated phone of 390 by 664, magnified twice, a friend's third letter was cut off, and the arrow and all the keys were out of view. Typed answers still counted, for letters of twice their size, and the page didn't ask for room. README.md says that the letter and keys are always on the screen, and a poster of tiny letters invites a pinch.
+- **A browser's forced dark theme spoils the chart.** With Chromium's automatic dark theme, named letters look like hollow dots and missed ones like solid white dots, the reverse of the legend, and the sizes' names can hardly be read. The paper above and below the letter goes dark too, though the letter keeps its colors.
+- **The browser's Print cuts the poster up.** It gives six pages, one of them blank. The poster is split over two, and loses its right side, with the letters past the curve. The spec only promises it on the screen, and "Save" gives it whole.
+- **The warm-up can be repeated or skipped.** A reload at "Letter 1 of 40" goes back to the welcome, though the warm-up was finished. After "Start over" in a second tab, the tab that did the warm-up goes straight to "Letter 1 of 40".
