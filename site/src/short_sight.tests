@@ -1,0 +1,53 @@
+// What the page says of people who can't read small type.
+import test_tabs { css }
+import ./carbons { InkedSheet }
+import ./cast { column, compare_with, open_with, reader, saved_sitting }
+import ./estimate { Estimate }
+import ./helpers { right, sitting_that_reads_to, wrong }
+import ./poster { Poster }
+import ./reading { Answer }
+import ./sizes { TypeSize }
+
+with test_tabs
+
+test "a reader isn't credited with the sizes that she can't read, and doesn't win them" {
+  set_time_limit(120s)
+  ann = reader("Ann", sitting_that_reads_to([16, 16, 16, 0, 0, 0, 0, 0]))
+  bob = reader("Bob", sitting_that_reads_to([12, 12, 12, 2, 0, 0, 0, 0]))
+  (open, rival) = each((1, "Bob"), (2, "Ann"))
+  tab = open_with([ann, bob], open: open)
+  if open == 1 {
+    expect tab.has_text(css("#summary"), "The smallest legible type is Headline,")
+    expect column(tab, 2)[3..] == List<Text>.filled(5, "none")
+    expect tab.texts(css(".pin text"))[3..] == List<Text>.filled(5, "0")
+  }
+
+  compare_with(tab, rival)
+  winners = column(tab, 6)
+  expect winners[..3] == ["Ann", "Ann", "Ann"] and winners[3] is "Bob" | "neither"
+  expect winners[4..] == List<Text>.filled(4, "neither")
+}
+
+// An earlier build asked these sizes and sheets of someone who reads to 14, 14, 14, 14.
+fn cys_saved_answers() -> List<Answer> {
+  asked: List<(Int, InkedSheet)> = [
+    (7, 5), (5, 9), (0, 11), (7, 1), (6, 4), (2, 11), (4, 10), (6, 2), (5, 6), (3, 10),
+    (0, 12), (5, 5), (4, 8), (0, 13), (3, 11), (1, 13), (4, 8), (3, 12), (0, 14), (1, 14),
+    (3, 13), (2, 14), (5, 4), (4, 7), (5, 3), (4, 6), (0, 15), (5, 2), (4, 5), (5, 1),
+    (4, 4), (3, 13), (4, 4), (4, 3), (3, 14), (3, 14), (1, 15), (4, 3), (4, 2), (3, 14),
+  ]
+  asked.map(((row, sheet)) => {
+    size = TypeSize.all[row]
+    if row < 4 and sheet <= 14 { right(size, sheet) } else { wrong(size, sheet) }
+  })
+}
+
+test "a reader who was saved earlier keeps his answers, and has no edge where he named nothing" {
+  answers = cys_saved_answers()
+  expect answers.count(given => given.probe.size == :paragon) == 11
+  tab = open_with([reader("Cy", answers)])
+  expect tab.count(css("circle.right, circle.missed")) == 40
+  expect tab.has_text(css("#summary"), "The smallest legible type is Canon,")
+  expect Poster(Estimate(answers), 1080, 0).lines[4].caption() == "Paragon, none"
+  expect saved_sitting(tab, 1)?.answers == answers
+}
