@@ -134,6 +134,16 @@ pub fn Estimate.edge(self, size: TypeSize) -> Edge {
   }
 }
 
+// Nobody has an edge in smaller type than any that they named. The poster, the chart, the table and
+// the verdicts all get their edges from here. Before any answer, there's only the starting guess.
+pub proof fn edges_rest_on_named_letters(answers: [Answer], size: TypeSize) {
+  require not answers.is_empty()
+
+  claim Estimate(answers).edge(size).sheet == 0 or any given in answers {
+    given.named == given.shown and given.probe.size.height <= size.height
+  }
+}
+
 // The place of the first share that brings their running total up to this chance.
 fn first_to_reach(shares: [F64], chance: F64) -> Int {
   claim 0 <= result < shares.size and running_total(shares, result + 1) >= chance
