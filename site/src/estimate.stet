@@ -28,14 +28,17 @@ table usual(size: TypeSize) -> (F64, F64) {
 // How far a reader's whole curve may be from the usual one.
 const overall_leeway = 0.5
 
-// For each size, the chance of each of the limits.
-pub type Estimate { chances: List<List<F64>> }
+pub type Estimate {
+  answers: List<Answer>,
+  // For each size, the chance of each of the limits.
+  chances: List<List<F64>>,
+}
 
 pub fn Estimate.new(answers: [Answer]) -> Estimate {
-  // The answers count in no other way than by their weights.
-  claim identical(result.chances, tie_sizes(weigh(answers)))
+  // The answers move the chances in no other way than by their weights.
+  claim identical(result.chances, tie_sizes(weigh(answers))) and result.answers == answers
 
-  Estimate { chances: tie_sizes(weigh(answers)) }
+  Estimate { answers, chances: tie_sizes(weigh(answers)) }
 }
 
 fn tie_sizes(evidence: [List<F64>]) -> List<List<F64>> { chain.chances(evidence, step_weight) }
@@ -121,27 +124,39 @@ pub fn Estimate.edge(self, size: TypeSize) -> Edge {
   // The best guess is never outside its own likely range.
   claim result.at_least <= result.sheet <= result.at_most
 
+  // Nobody has an edge in smaller type than any that they named. Every other size keeps its own.
+  spec has_named = any given in @answers {
+    given.named == given.shown and given.probe.size.height <= size.height
+  }
+
+  claim if has_named or @answers.is_empty() {
+    result.sheet == last_legible(limits[first_to_reach(@chances[Int(size)], 0.5)])
+  } else {
+    result.sheet == 0
+  }
+
   // A greater chance is reached no sooner, and the limits only rise.
   prove every later, limit in limits {
     every earlier in 0..=later { limits[earlier] <= limit }
   }
 
   shares = @chances[Int(size)]
+  at_most = last_legible(limits[first_to_reach(shares, 0.9)])
+
+  // The range still reaches up to the sheets that the misses haven't ruled out.
+  if @is_too_small(size) { return Edge { sheet: 0, at_least: 0, at_most } }
   Edge {
     sheet: last_legible(limits[first_to_reach(shares, 0.5)]),
     at_least: last_legible(limits[first_to_reach(shares, 0.1)]),
-    at_most: last_legible(limits[first_to_reach(shares, 0.9)]),
+    at_most,
   }
 }
 
-// Nobody has an edge in smaller type than any that they named. The poster, the chart, the table and
-// the verdicts all get their edges from here. Before any answer, there's only the starting guess.
-pub proof fn edges_rest_on_named_letters(answers: [Answer], size: TypeSize) {
-  require not answers.is_empty()
-
-  claim Estimate(answers).edge(size).sheet == 0 or any given in answers {
-    given.named == given.shown and given.probe.size.height <= size.height
-  }
+// Whether the reader has named no letter of this size, nor of a smaller one. Before any answer,
+// the starting guess stands.
+fn Estimate.is_too_small(self, size: TypeSize) -> Bool {
+  not @answers.is_empty()
+    and not @answers.any(given => given.is_right() and Int(given.probe.size) >= Int(size))
 }
 
 // The place of the first share that brings their running total up to this chance.

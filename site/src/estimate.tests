@@ -28,7 +28,19 @@ test "one slip on a bold sheet doesn't undo what was read" {
 }
 
 test "an answer at one size moves its neighbors" {
-  expect Estimate(List.filled(5, wrong(:canon, 8))).edge(:headline).sheet < 10
+  answers = List.filled(5, wrong(:canon, 8)) + [right(:headline, 1)]
+  expect 0 < Estimate(answers).edge(:headline).sheet < 10
+}
+
+test "there's an edge down to the smallest type that was named, and none after it" {
+  smallest = each(TypeSize.all)
+  known = Estimate([right(smallest, 10), wrong(:agate, 18)])
+  for size in TypeSize.all {
+    expect (known.edge(size).sheet > 0) == (size.height >= smallest.height)
+
+    // Nothing has shown that the smaller sizes can't be read.
+    expect known.edge(size).at_most > 0
+  }
 }
 
 test "any answers give every size a range that holds its best guess" (answers: List<Answer>) {
