@@ -1,9 +1,10 @@
 // What the page says of people who can't read small type.
-import test_tabs { css }
+import test_tabs { BrowserTab, css }
 import ./carbons { InkedSheet }
-import ./cast { column, compare_with, open_with, reader, saved_sitting }
+import ./cast { column, compare_with, headline, laptop, open_with, reader, saved_sitting }
 import ./estimate { Estimate }
 import ./helpers { right, sitting_that_reads_to, wrong }
+import ./looking { Glass, press, read_poster }
 import ./poster { Poster }
 import ./reading { Answer }
 import ./sizes { TypeSize }
@@ -50,4 +51,44 @@ test "a reader who was saved earlier keeps his answers, and has no edge where he
   expect tab.has_text(css("#summary"), "The smallest legible type is Canon,")
   expect Poster(Estimate(answers), 1080, 0).lines[4].caption() == "Paragon, none"
   expect saved_sitting(tab, 1)?.answers == answers
+}
+
+const short: List<Int> = [14, 13, 11, 8, 4, 0, 0, 0]
+const steep: List<Int> = [14, 14, 12, 8, 2, 0, 0, 0]
+const ordinary: List<Int> = [14, 14, 14, 14, 12, 10, 8, 4]
+const tie = "Too close to call, at every size"
+
+// A player finishes with just the edges that they read to, and then a friend tries their poster.
+fn after_try(glass: Glass, players: [Int], friends: [Int]) -> BrowserTab {
+  tab = open_with([reader("Me", sitting_that_reads_to(players))], glass: glass)
+  expect column(tab, 2) == players.map(sheet => if sheet == 0 { "none" } else { "{sheet}" })
+  press(tab, "Let a friend try")
+  _ = read_poster(tab, (probe, _) => probe.sheet <= friends[Int(probe.size)])
+  tab
+}
+
+// The figures are written as "13 (11–14)".
+fn has_in_range(figures: Str, sheet: Int) -> Bool {
+  (low, high) = (figures.cut('(').1?.strip_suffix(")") else "").cut_text("–")
+  (some(least), some(most)) = (low.to_int(), high?.to_int()) else return false
+  least <= sheet <= most
+}
+
+test "a short-sighted friend who reads a little further loses no size, and has a fair range" {
+  set_time_limit(120s)
+  tab = after_try(laptop, short, [15, 14, 11, 8, 4, 0, 0, 0])
+  expect headline(tab) == tie
+  expect has_in_range(column(tab, 5)[0], 15) and has_in_range(column(tab, 5)[1], 14)
+}
+
+test "a friend with just the player's sight is too close to call, be it short or ordinary" {
+  set_time_limit(120s)
+  (glass, sight) =
+    each((laptop, short), (Glass { width: 390, height: 800 }, steep), (laptop, ordinary))
+  expect headline(after_try(glass, sight, sight)) == tie
+}
+
+test "a friend who misses every letter still loses every size" {
+  set_time_limit(120s)
+  expect headline(after_try(laptop, ordinary, List.filled(8, 0))) == "You saw further at 8 sizes"
 }
