@@ -150,6 +150,11 @@ fn winners(player: Estimate, answers: [Answer]) -> List<Winner> {
     if is_mostly_missed(answers, size) { result[Int(size)] != :friend }
   }
 
+  // They never lose one where they missed nothing within the player's edge.
+  claim every size: TypeSize {
+    if result[Int(size)] == :player { is_short_of(answers, size, player.edge(size)) }
+  }
+
   // Apart from that, a size goes to whoever's likely range is wholly past the other's.
   claim every size: TypeSize {
     (ours, theirs, winner) = (player.edge(size), Estimate(answers).edge(size), result[Int(size)])
@@ -184,6 +189,12 @@ fn is_half_right(answers: [Answer], size: TypeSize) -> Bool {
 spec fn is_mostly_missed(answers: [Answer], size: TypeSize) -> Bool {
   answers.count(given => given.probe.size == size and given.named != given.shown)
     > answers.count(given => given.probe.size == size and given.named == given.shown)
+}
+
+spec fn is_short_of(answers: [Answer], size: TypeSize, edge: Edge) -> Bool {
+  any given in answers {
+    given.probe.size == size and given.named != given.shown and given.probe.sheet <= edge.sheet
+  }
 }
 
 pub fn compare(player: Estimate, friend: [Answer]) -> Text {

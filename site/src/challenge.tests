@@ -1,4 +1,4 @@
-import random
+import random { Rng }
 import ./carbons { InkedSheet }
 import ./helpers { answers_with_edges, imagine_answer }
 import ./typesetting { Width }
@@ -107,4 +107,39 @@ test "at any width, a friend is said to win no more sizes than they got half rig
     won = rest.cut(' ').0.to_int() else panic("a number comes next")
     expect won <= balances.count(balance => balance >= 0)
   }
+}
+
+// The last sheet that's read at each size. From some size on, it falls away faster and faster.
+fn any_short_sight(edit rng: Rng) -> List<Int> {
+  var sheets = List.filled(1 + rng.below(5), 11 + rng.below(6)), fall = 1 + rng.below(4)
+  while sheets.size < TypeSize.all.size {
+    sheets.push(max(0, sheets[sheets.size - 1] - fall))
+    fall += rng.below(3)
+  }
+
+  sheets
+}
+
+test "however sight falls away, a friend who shares it loses nothing, and their ranges hold it" {
+  set_time_limit(180s)
+  var rng = random.new(1), lost = 0, ranges = 0, held = 0
+  for _ in 0..30 {
+    sight = any_short_sight(edit rng)
+    player = Estimate(helpers.sitting_that_reads_to(sight))
+    var turn = Challenge(Poster(player, Width(320 + rng.below(761)), 1))
+    while turn.next_piece()?.question is some(asked) {
+      is_read = asked.probe.sheet <= sight[Int(asked.probe.size)]
+      turn.name_letter(if is_read { asked.letter } else if asked.letter == :o { :z } else { :o })
+    }
+
+    lost += winners(player, turn.answers()).count(winner => winner == :player)
+    for i, shown in turn.edges() {
+      edge = shown else continue
+      ranges += 1
+      if edge.at_least <= sight[i] <= edge.at_most { held += 1 }
+    }
+  }
+
+  expect (lost, held * 10 >= ranges * 9) == (0, true)
+  expect ranges >= 100
 }
