@@ -1,7 +1,7 @@
 // A friend's try at the poster. They go down it a line at a time, and are asked for a few letters
 // of each. Their answers make a curve of their own, by the same rules as the player's.
 import ./choosing
-import ./estimate { Edge, Estimate }
+import ./estimate { Edge, Estimate, LastLegible }
 import ./letters { Letter }
 import ./poster { Line, Piece, Poster }
 import ./reading { Answer }
@@ -158,7 +158,7 @@ fn winners(player: Estimate, answers: [Answer]) -> List<Winner> {
   // Apart from that, a size goes to whoever's likely range is wholly past the other's.
   claim every size: TypeSize {
     (ours, theirs, winner) = (player.edge(size), Estimate(answers).edge(size), result[Int(size)])
-    (winner == :player) == (ours.at_least > theirs.at_most)
+    (winner == :player) == (ours.at_least > theirs.at_most and is_short_of(answers, size, ours))
       and (is_mostly_missed(answers, size)
         or (winner == :friend) == (theirs.at_least > ours.at_most))
   }
@@ -166,11 +166,20 @@ fn winners(player: Estimate, answers: [Answer]) -> List<Winner> {
   friend = Estimate(answers)
   TypeSize.all.map(size => {
     (ours, theirs) = (player.edge(size), friend.edge(size))
-    if theirs.at_most < ours.at_least { return :player }
+
+    // Misses in other sizes can pull a range down, so it takes one here too.
+    if theirs.at_most < ours.at_least and has_missed(answers, size, ours.sheet) { return :player }
 
     // A few misses barely move a range from the starting guess, so the range alone isn't enough.
     if theirs.at_least > ours.at_most and is_half_right(answers, size) { :friend } else { :neither }
   })
+}
+
+// Whether a letter of this size was missed, from this sheet or a bolder one.
+fn has_missed(answers: [Answer], size: TypeSize, sheet: LastLegible) -> Bool {
+  answers.any(
+    given => given.probe.size == size and given.probe.sheet <= sheet and not given.is_right()
+  )
 }
 
 fn is_half_right(answers: [Answer], size: TypeSize) -> Bool {

@@ -1,6 +1,6 @@
 import random { Rng }
 import ./carbons { InkedSheet }
-import ./helpers { answers_with_edges, imagine_answer }
+import ./helpers { answers_with_edges, imagine_answer, wrong }
 import ./typesetting { Width }
 
 const owners_edges: List<InkedSheet> = [13, 14, 14, 13, 12, 11, 8, 4]
@@ -76,6 +76,14 @@ test "the comparison counts the sizes that each of them won" {
     == "Your friend saw further at 1 size"
   expect compare(owner(), answers_with_edges([10, 10, 11, 13, 12, 11, 11, 8]))
     == "Your friend saw further at 2 sizes, and you at 3"
+}
+
+test "the player wins a size by a miss from their edge's sheet, and not from a paler one" {
+  (sheet, winner): (InkedSheet, Winner) = each((12, :player), (13, :player), (14, :neither))
+  elsewhere = TypeSize.all.filter(size => size != :canon)
+  answers = elsewhere.flat_map(size => List.filled(3, wrong(size, 1))) + [wrong(:canon, sheet)]
+  expect Estimate(answers).edge(:canon).at_most < owner().edge(:canon).at_least
+  expect owner().edge(:canon).sheet == 13 and winners(owner(), answers)[3] == winner
 }
 
 test "two readers with the same sight are usually too close to call" {
