@@ -7,8 +7,8 @@ const owners_edges: List<InkedSheet> = [13, 14, 14, 13, 12, 11, 8, 4]
 
 fn owner() -> Estimate { Estimate(answers_with_edges(owners_edges)) }
 
-fn read_as(limits: [F64], seed: Int) -> Challenge {
-  var rng = random.new(seed), turn = Challenge(Poster(owner(), 1080, seed))
+fn read_as(limits: [F64], seed: Int, player: Estimate = owner()) -> Challenge {
+  var rng = random.new(seed), turn = Challenge(Poster(player, 1080, seed))
   while turn.next_piece() is some(piece) {
     is_right = imagine_answer(limits, piece.question.probe, :ten, edit rng).is_right()
     letter = piece.question.letter
@@ -99,6 +99,18 @@ test "two readers with the same sight are usually too close to call" {
   expect ties >= 15
 }
 
+test "so are two with the same short sight, though luck wins them a size more often" {
+  set_time_limit(120s)
+  var ties = 0
+  for seed in 0..40 {
+    player = Estimate(helpers.play(helpers.short_sighted, 100 + seed))
+    answers = read_as(helpers.short_sighted, seed, player: player).answers()
+    if compare(player, answers).starts_with("Too close") { ties += 1 }
+  }
+
+  expect ties >= 28
+}
+
 test "at any width, a friend is said to win no more sizes than they got half right" {
   set_time_limit(120s)
   var rng = random.new(each(0..30))
@@ -148,6 +160,6 @@ test "however sight falls away, a friend who shares it loses nothing, and their 
     }
   }
 
-  expect (lost, held * 10 >= ranges * 9) == (0, true)
-  expect ranges >= 100
+  expect lost == 0
+  expect ranges >= 100 and held * 10 >= ranges * 9
 }

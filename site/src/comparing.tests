@@ -12,21 +12,23 @@ with test_tabs
 const own_result = "Your last legible carbon is no. 14"
 
 test "a reader wins sizes by range alone, and has figures even where they missed every letter" {
-  expect ann().filter(given => given.probe.size == :placard).map(given => given.is_right())
+  answers = helpers.older_ordinary_sitting()
+  expect answers.filter(given => given.probe.size == :placard).map(given => given.is_right())
     == [false, false]
-  tab = open_with([reader("Ann", ann()), reader("Glasses off", glasses_off())], open: 2)
+  tab = open_with([reader("Ann", answers), reader("Glasses off", glasses_off())], open: 2)
   winners = List<Text>.filled(3, "neither") + List<Text>.filled(5, "Ann")
   compare_with(tab, "Ann")
   expect headline(tab) == "Ann saw further at 5 sizes" and column(tab, 6) == winners
   expect tab.texts(css("thead th"))[4..] == ["Ann", "Saw further"]
   expect column(tab, 5)
-    == List<Text>.filled(3, "14 (14–15)") + ["14", "12 (12–13)", "10", "8 (7–9)", "4 (3–5)"]
+    == List<Text>.filled(4, "14 (14–15)") + ["12 (11–13)", "10", "8 (7–9)", "4 (3–5)"]
   open_reader(tab, "Ann")
   compare_with(tab, "Glasses off")
   expect headline(tab) == "Ann saw further at 5 sizes" and column(tab, 6) == winners
   expect column(tab, 2) == ["14", "14", "14", "14", "12", "10", "8", "4"]
   expect column(tab, 5) == [
-    "14 (13–15)", "14 (13–14)", "13 (12–14)", "11 (10–12)", "8 (7–9)", "4 (3–5)", "none", "none",
+    "14 (14–15)", "14 (14–15)", "13 (12–14)", "11 (10–12)", "8 (7–9)", "4 (3–5)", "none (none–1)",
+    "none",
   ]
 }
 

@@ -57,10 +57,10 @@ test "a friend who reads just what the player does, and no small type, is too cl
   set_time_limit(300s)
   tab = hand_over(laptop, only_large_type)
   attempts = read_poster(tab, (probe, _) => reads(only_large_type, probe))
-  expect tab.has_text(css("#summary"), "Your friend named 6 of 22 letters.")
+  expect tab.has_text(css("#summary"), "Your friend named 8 of 22 letters.")
   expect headline(tab) == "Too close to call, at every size"
   expect friend_column(tab)
-    == ["14 (13–15)", "14 (14–15)", "14 (13–15)", "14 (13–14)", "13 (11–14)"]
+    == ["14 (14–15)", "14 (14–15)", "14 (14–15)", "14 (13–15)", "13 (12–14)"]
       + List<Text>.filled(3, "all missed")
   expect_curve_on(tab, [true, true, true, true, true, false, false, false])
   expect attempts[13..].count(attempt => has_cross(tab, attempt)) == 9
@@ -69,7 +69,7 @@ test "a friend who reads just what the player does, and no small type, is too cl
 test "one lucky letter of three doesn't win a size, and two do" {
   set_time_limit(120s)
   (lucky, verdict, at_primer) = each(
-    (1, "Too close to call, at every size", "10 (9–12)"),
+    (1, "Too close to call, at every size", "10 (3–12)"),
     (2, "Your friend saw further at 1 size", "12 (10–13)"),
   )
   tab = hand_over(laptop, only_large_type)
@@ -142,10 +142,10 @@ test "at any width, the whole Friend column shows without scrolling sideways" {
   set_time_limit(120s)
   tab = hand_over(laptop, only_large_type)
   _ = read_poster(tab, (probe, earlier) => {
-    reads(only_large_type, probe) or (probe.size == :agate and earlier == 2)
+    reads(only_large_type, probe) or (probe.size == :pica and earlier == 2)
   })
 
-  expect friend_column(tab)[7] == "none (none–1)"  // Few are longer.
+  expect friend_column(tab)[6] == "none (none–2)"  // Few are longer.
   for width in [280, 320, 360, 389, 390, 520, 521, 700, 1036, 1280] {
     tab.resize(width, 700)
     wait(100ms)

@@ -2,7 +2,8 @@
 //
 // The curve is a limit for each size: the faintness at which half the letters are really read. No
 // formula is assumed for it. Neighboring sizes are only expected to differ by about what they do
-// for most people, so an answer at one size also says a little about the others.
+// for most people, unless sight falls away there, so an answer at one size also says a little about
+// the others.
 import ./carbons { InkedSheet }
 import ./chain
 import ./letters { Choices }
@@ -27,6 +28,11 @@ table usual(size: TypeSize) -> (F64, F64) {
 
 // How far a reader's whole curve may be from the usual one.
 const overall_leeway = 0.5
+
+// Short sight can fall away at any size, by far more than the usual step. These are the weight
+// that's given to such a fall, and how far it may go.
+const fall_share = 0.05
+const fall_leeway = 0.8
 
 pub type Estimate {
   answers: List<Answer>,
@@ -103,7 +109,11 @@ pub fn chances_right(sheet: InkedSheet, choices: Choices) -> List<F64> {
 fn step_weight(size_index: Int, limit_index: Int, next_limit_index: Int) -> F64 {
   (limit, leeway) = usual(TypeSize.all[size_index])
   usual_step = usual(TypeSize.all[size_index + 1]).0 - limit
-  bell(limits[next_limit_index] - limits[limit_index] - usual_step, leeway)
+
+  // The lowest limit stands for all that are worse, so a curve that has reached it can stay there.
+  stray = limits[next_limit_index] - max(limits[limit_index] + usual_step, limits[0])
+  if stray >= 0.0 { return bell(stray, leeway) }
+  (1.0 - fall_share) * bell(stray, leeway) + fall_share * bell(stray, fall_leeway)
 }
 
 // Its tails are longer than a normal curve's, so that answers can overrule the starting guess.

@@ -5,10 +5,14 @@ fn last_sheets(answers: [Answer]) -> List<Int> {
   TypeSize.all.map(size => estimate.edge(size).sheet)
 }
 
-test "with no answers, the curve is the usual one and is very unsure" {
-  expect last_sheets([]) == [14, 14, 14, 14, 13, 11, 9, 5]
+test "with no answers, the curve is a little short of the usual one, and is very unsure" {
+  expect last_sheets([]) == [14, 14, 14, 13, 12, 9, 7, 3]
   edge = Estimate([]).edge(:canon)
   expect edge.at_most - edge.at_least >= 6
+}
+
+test "an ordinary sitting that an earlier build saved still has the edges that it had" {
+  expect last_sheets(helpers.older_ordinary_sitting()) == [14, 14, 14, 14, 12, 10, 8, 4]
 }
 
 test "the edge settles between the sheets that are read and those that aren't" {

@@ -60,14 +60,14 @@ test "on a phone, a friend's curve passes before a large letter that they can't 
   tab.click("Let a friend try")
   wait(100ms)
 
-  // They guess the Billboard letter, so their curve is on that line, but it looks like luck.
-  _ = read_poster(tab, (probe, _) => probe.size == :billboard or probe.sheet <= 4)
+  // They guess the Placard letter, so their curve is on that line, but it looks like luck.
+  _ = read_poster(tab, (probe, _) => probe.size == :placard or probe.sheet <= 4)
 
-  // The Billboard line is one letter from sheet 12, which begins at 16. The red pencil is at 308.
-  theirs = friends_edges(tab)[0].to_int() else 0
-  expect 1 <= theirs < 12
-  expect not has_green_pencil_at(tab, 308, :billboard)
-  expect List.filled_by(16, x => has_green_pencil_at(tab, x, :billboard)).has(true)
+  // The Placard line is one letter from sheet 13, which begins at 68. The red pencil is at 248.
+  theirs = friends_edges(tab)[1].to_int() else 0
+  expect 1 <= theirs < 13
+  expect not has_green_pencil_at(tab, 248, :placard)
+  expect List.filled_by(68, x => has_green_pencil_at(tab, x, :placard)).has(true)
 }
 
 test "a try counts up to the number that it states, and then ends, even with lines of one letter" {

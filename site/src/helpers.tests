@@ -18,6 +18,9 @@ pub fn wrong(size: TypeSize, sheet: InkedSheet, choices: Choices = :ten) -> Answ
 pub const keen: List<F64> = [2.1, 2.15, 2.15, 2.1, 1.95, 1.7, 1.4, 0.95]
 pub const ordinary: List<F64> = [1.7, 1.8, 1.8, 1.7, 1.5, 1.3, 0.9, 0.4]
 pub const without_glasses: List<F64> = [1.8, 1.75, 1.6, 1.3, 0.9, 0.4, -0.2, -0.9]
+
+// This one's edges are 14, 13, 11, 8 and 4, and then none.
+pub const short_sighted: List<F64> = [1.82, 1.65, 1.37, 0.92, 0.38, -0.9, -0.9, -0.9]
 pub const in_sunlight: List<F64> = [1.0, 1.05, 1.0, 0.95, 0.8, 0.6, 0.35, 0.1]
 
 // This reader's sight fades differently from the page's model of it: in a straight line, over a
@@ -60,9 +63,31 @@ pub fn play(limits: [F64], seed: Int, with_four: Int = 0) -> List<Answer> {
 pub fn sitting_that_reads_to(sheets: [Int]) -> List<Answer> {
   var answers = List<Answer>()
   for _ in 0..40 {
-    Probe { size, sheet } = choosing.next_probe(Estimate(answers), :ten)
-    answers.push(if sheet <= sheets[Int(size)] { right(size, sheet) } else { wrong(size, sheet) })
+    answers.push(answer_within(sheets, choosing.next_probe(Estimate(answers), :ten)))
   }
 
   answers
+}
+
+fn answer_within(sheets: [Int], probe: Probe) -> Answer {
+  Probe { size, sheet } = probe
+  if sheet <= sheets[Int(size)] { right(size, sheet) } else { wrong(size, sheet) }
+}
+
+// The answers of such a reader to these letters, where "0:14" is a Billboard one from sheet 14.
+pub fn answers_to(asked: Str, sheets: [Int]) -> List<Answer> {
+  asked.words().list().map(pair => {
+    numbers = pair.split(':').list().map(part => part.to_int() else panic("it's a number"))
+    answer_within(sheets, Probe { size: TypeSize.all[numbers[0]], sheet: InkedSheet(numbers[1]) })
+  })
+}
+
+// A sitting by someone with ordinary sight, as the builds before short sight was allowed for saved
+// it.
+pub fn older_ordinary_sitting() -> List<Answer> {
+  answers_to(
+    "7:5 5:9 0:14 6:8 4:14 7:4 1:15 5:11 2:14 7:5 6:8 3:14 6:9 7:4 4:13 3:14 0:15 0:14 4:13 3:14 "
+      + "5:10 7:4 2:15 5:11 6:8 7:5 4:12 6:9 3:14 1:15 0:14 4:13 7:4 5:10 3:14 0:15 6:8 5:11 4:12 7:5",
+    [14, 14, 14, 14, 12, 10, 8, 4],
+  )
 }

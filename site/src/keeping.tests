@@ -26,7 +26,7 @@ test "a friend who's kept has just their answers, and goes on to forty with no w
   before = all_saved(tab)
   expect not tab.is_visible(keep)
   answers = let_bob_try(tab)
-  expect tab.has_text(css("#summary"), "Your friend named 14 of 22 letters.")
+  expect tab.has_text(css("#summary"), "Your friend named 15 of 22 letters.")
   expect tab.count(css("#curve, .rival polyline")) == 2
   shown = tab.screen()
   press(tab, keep)
@@ -39,7 +39,7 @@ test "a friend who's kept has just their answers, and goes on to forty with no w
   expect saved_sitting(tab, 3)?.answers == answers
   for _ in 0..2 {
     expect count(tab) == "Letter 23 of 40"
-      and probe_on_sheet(tab) == Probe { size: :agate, sheet: 6 }
+      and probe_on_sheet(tab) == Probe { size: :billboard, sheet: 17 }
     tab.reload()
   }
 
@@ -50,7 +50,7 @@ test "a friend who's kept has just their answers, and goes on to forty with no w
   compare_with(tab, "Ann")
   expect headline(tab) == "Too close to call, at every size"
   compare_with(tab, "Cy")
-  expect headline(tab) == "Bob saw further at 3 sizes"
+  expect headline(tab) == "Bob saw further at 3 sizes, and Cy at 1"
 }
 
 test "with eight readers a friend can't be kept, and the page says why, until one is removed" {

@@ -119,10 +119,11 @@ test "on any poster, just the lines of one letter have marks, which touch nothin
   tab = open_on_phone(Glass { width, height: 700 }, answers)
 
   // A friend's curve can pass on either side of the letter, even right through its marks. They
-  // guess the Billboard letters, so that it's on that line however little else they can read.
+  // guess one line's letters, so that it's on that line however little else they can read.
   if seed % 2 == 1 {
+    guessed: TypeSize = if seed % 4 == 1 { :billboard } else { :placard }
     tab.tap("Let a friend try")
-    _ = read_poster(tab, (probe, _) => probe.size == :billboard or probe.sheet <= seed / 2)
+    _ = read_poster(tab, (probe, _) => probe.size == guessed or probe.sheet <= seed / 2)
   }
 
   for line in layout_of(answers, width).lines {

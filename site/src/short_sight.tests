@@ -1,13 +1,10 @@
 // What the page says of people who can't read small type.
 import test_tabs { BrowserTab, css }
-import ./carbons { InkedSheet }
 import ./cast { column, compare_with, headline, laptop, open_with, reader, saved_sitting }
 import ./estimate { Estimate }
-import ./helpers { right, sitting_that_reads_to, wrong }
+import ./helpers { answers_to, sitting_that_reads_to }
 import ./looking { Glass, press, read_poster }
 import ./poster { Poster }
-import ./reading { Answer }
-import ./sizes { TypeSize }
 
 with test_tabs
 
@@ -29,22 +26,12 @@ test "a reader isn't credited with the sizes that she can't read, and doesn't wi
   expect winners[4..] == List<Text>.filled(4, "neither")
 }
 
-// An earlier build asked these sizes and sheets of someone who reads to 14, 14, 14, 14.
-fn cys_saved_answers() -> List<Answer> {
-  asked: List<(Int, InkedSheet)> = [
-    (7, 5), (5, 9), (0, 11), (7, 1), (6, 4), (2, 11), (4, 10), (6, 2), (5, 6), (3, 10),
-    (0, 12), (5, 5), (4, 8), (0, 13), (3, 11), (1, 13), (4, 8), (3, 12), (0, 14), (1, 14),
-    (3, 13), (2, 14), (5, 4), (4, 7), (5, 3), (4, 6), (0, 15), (5, 2), (4, 5), (5, 1),
-    (4, 4), (3, 13), (4, 4), (4, 3), (3, 14), (3, 14), (1, 15), (4, 3), (4, 2), (3, 14),
-  ]
-  asked.map(((row, sheet)) => {
-    size = TypeSize.all[row]
-    if row < 4 and sheet <= 14 { right(size, sheet) } else { wrong(size, sheet) }
-  })
-}
-
 test "a reader who was saved earlier keeps his answers, and has no edge where he named nothing" {
-  answers = cys_saved_answers()
+  answers = answers_to(
+    "7:5 5:9 0:11 7:1 6:4 2:11 4:10 6:2 5:6 3:10 0:12 5:5 4:8 0:13 3:11 1:13 4:8 3:12 0:14 1:14 "
+      + "3:13 2:14 5:4 4:7 5:3 4:6 0:15 5:2 4:5 5:1 4:4 3:13 4:4 4:3 3:14 3:14 1:15 4:3 4:2 3:14",
+    [14, 14, 14, 14, 0, 0, 0, 0],
+  )
   expect answers.count(given => given.probe.size == :paragon) == 11
   tab = open_with([reader("Cy", answers)])
   expect tab.count(css("circle.right, circle.missed")) == 40
