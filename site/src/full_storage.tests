@@ -1,0 +1,59 @@
+// Two tabs, after one of them has failed to save.
+import test_tabs { BrowserTab, css, open_tab }
+import ./cast {
+  add_reader, ann, count, cy, listed, open_reader, open_with, reader, remove_reader, saved_sitting,
+}
+import ./looking { answer }
+
+with test_tabs
+
+fn fail_to_save(tab: BrowserTab, key: Str) {
+  tab.set_storage_full(true)
+  answer(tab, key)
+  tab.set_storage_full(false)
+  expect count(tab).ends_with("not saved") and has_notice(tab)
+}
+
+fn has_notice(tab: BrowserTab) -> Bool { tab.screen().contains("couldn't be saved") }
+
+test "a tab that failed to save catches up with another's answer, and then saves as usual" {
+  set_time_limit(120s)
+  first = open_with([reader("Ann", ann(), answered: 17)])
+  second = open_tab("/")
+  fail_to_save(first, "k")
+  answer(second, "z")
+  expect count(first) == "Letter 19 of 40" and not has_notice(first)
+  for _ in 0..22 { answer(first, "r") }
+
+  first.reload()
+  expect first.is_visible(css("#poster"))
+  expect saved_sitting(first, 1)?.answers[17..].map(given => given.named.capital).join("")
+    == "Z" + "R".repeat(22)
+}
+
+test "a tab that failed to save lets go of a reader whom another has removed" {
+  set_time_limit(120s)
+  first = open_with([reader("Ann", ann()), reader("Cy", cy(), answered: 5)], open: 2)
+  second = open_tab("/")
+  fail_to_save(first, "k")
+  remove_reader(second, "Cy")
+  add_reader(second, "Zed")
+  expect first.texts(css("#open-reader")) == ["Open: Zed"] and not has_notice(first)
+  rows: List<Text> = ["1. Ann: Last legible carbon no. 14", "2. Zed: No letters yet"]
+  expect listed(first) == rows
+  add_reader(first, "Kit")
+  first.reload()
+  expect listed(first) == rows + ["3. Kit: No letters yet"]
+}
+
+test "a tab that failed to save who's open follows the next one that another tab opens" {
+  answers = ann()
+  first = open_with(["Ann", "Bob", "Cy"].map(name => reader(name, answers, answered: 5)))
+  second = open_tab("/")
+  first.set_storage_full(true)
+  open_reader(first, "Bob")
+  first.set_storage_full(false)
+  expect first.texts(css("#open-reader")) == ["Open: Bob"] and has_notice(first)
+  open_reader(second, "Cy")
+  expect first.texts(css("#open-reader")) == ["Open: Cy"] and not has_notice(first)
+}
