@@ -120,3 +120,65 @@ test "whatever is done in two tabs, each reader has just the letters that they n
 
   expect listed(tabs[0]) == listed(tabs[1])
 }
+
+fn saved_people(tab: BrowserTab) -> Map<Int, Person> {
+  var people = Map<Int, Person>()
+  for number in 1..=8 {
+    saved = saved_sitting(tab, number) else continue
+    people[number] = Person { name: saved.name, answers: saved.answers }
+  }
+
+  people
+}
+
+fn copy_person(number: Int, from: Map<Int, Person>, edit to: Map<Int, Person>) {
+  if from.get(number) is some(person) { to[number] = person } else { _ = to.swap_remove(number) }
+}
+
+// Fails unless the drawer has just these people, and gives the number of the one who's open.
+fn expect_listed(tab: BrowserTab, model: Model) -> Int {
+  expect listed(tab) == model.people.keys().sorted().map(number => {
+    answered = model.people[number].answers.size
+    standing = if answered == 0 { "No letters yet" } else { "Letter {answered + 1} of 40" }
+    "{number}. {model.label(number)}: {standing}"
+  })
+
+  open = tab.texts(css(".current .place"))[0].to_int() else panic("it's a number")
+  press(tab, "Close")
+  open
+}
+
+// Each tab has a model of its own here, since it goes on showing what it couldn't save.
+test "whenever there's room a change is saved, and both tabs then show it, whatever failed before" {
+  set_time_limit(300s)
+  var rng = random.new(each(0..4))
+  tabs = [
+    open_with([reader("Ann", ann(), answered: 9), reader("Cy", cy(), answered: 3)], open: 2),
+    open_tab("/"),
+  ]
+  var saved = saved_people(tabs[0])
+  var models = List.filled(2, Model { people: saved, open: 2 })
+  var steps = List.filled(9, Step.name_letter)
+    + [:open_one, :open_one, :add_one, :add_one, :remove_one, :reload]
+  rng.shuffle(edit steps)
+  for step in steps {
+    (which, has_room) = (rng.below(2), rng.chance(0.6))
+    if step == :remove_one and models[which].people.size == 1 { continue }
+    (tab, before) = (tabs[which], copy models[which].people)
+    tab.set_storage_full(not has_room)
+    take_step(step, tab, tabs[1 - which], edit models[which], edit rng)
+    wait(600ms)
+    if step == :reload {
+      models[which].people = saved
+    } else if has_room {
+      for number in 1..=8 {
+        if models[which].people.get(number) == before.get(number) { continue }
+        copy_person(number, models[which].people, edit saved)
+        copy_person(number, saved, edit models[1 - which].people)
+      }
+    }
+
+    expect saved_people(tab) == saved
+    for i, edit model in models { model.open = expect_listed(tabs[i], model) }
+  }
+}
