@@ -7,6 +7,7 @@ import ./challenge
 import ./confirming
 import ./desk { BackToPoster, Desk }
 import ./drawer
+import ./failed_saves { UnsavedNotice }
 import ./friend
 import ./keys
 import ./naming { NameDialog }
@@ -105,6 +106,7 @@ view Page() {
     // Left to themselves, these float at the foot of the window, which is where the keys are.
     <Notices class="notices"/>
     <Notices status class="notices"/>
+    if not drawer.is_out() { <UnsavedNotice/> }
     if not asking.is_on { <toasts.ToastList/> }
     match player.stage {
       _ if asking.needs_room or screen.is_zoomed_too_far() => <MoreRoom/>

@@ -1,18 +1,20 @@
 // The readers that this browser keeps, and which of them is open.
 import storage
 import ./dice
+import ./failed_saves
 import ./readers { Number, Readers, Tag }
 import ./reading { Answer }
 import ./sitting { Sitting }
 import ./slots
 
-live last_opened = storage.slot<Number>("open-reader", 1)
+const open_key = "open-reader"
+live last_opened = storage.slot<Number>(open_key, 1, shows_notice: false)
 
-pub live everyone = Readers(slots.all.map(slot => slot.saved))
-pub live open_reader = @everyone.open(@last_opened.value)
+pub live everyone = Readers(slots.all)
+pub live open_reader = @everyone.open(failed_saves.newest(@last_opened, open_key, 1))
 pub live open_tag = @open_reader.tag()
 pub live open_label = @everyone.label(@open_reader)
-pub live is_unsaved = slots.all[@open_reader.number - 1].has_failed
+pub live is_unsaved = slots.is_unsaved(@open_reader.number)
 pub live is_full = @everyone.free_number() is none
 
 var is_pulled_out = false
@@ -45,7 +47,7 @@ fn take_in(newcomer: Sitting) {
 
 fn show(tag: Tag) {
   if @everyone.find(tag) is none { return }
-  @last_opened.set(tag.number)
+  failed_saves.save(@last_opened, open_key, tag.number)
   push_in()
 }
 
@@ -71,4 +73,4 @@ fn prepare_to_save() {
   if is_bare() { slots.fill(1, Sitting()) }
 }
 
-fn is_bare() -> Bool { slots.all.all(slot => slot.saved.is_vacant) }
+fn is_bare() -> Bool { slots.all.all(saved => saved.is_vacant) }

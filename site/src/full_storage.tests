@@ -1,9 +1,11 @@
 // Two tabs, after one of them has failed to save.
-import test_tabs { BrowserTab, css, open_tab }
+import json
+import test_tabs { BrowserTab, css, open_tab, wait }
 import ./cast {
-  add_reader, ann, count, cy, listed, open_reader, open_with, reader, remove_reader, saved_sitting,
+  add_reader, ann, bob, count, cy, listed, open_reader, open_with, reader, remove_reader,
+  saved_sitting,
 }
-import ./looking { answer }
+import ./looking { answer, press }
 
 with test_tabs
 
@@ -56,4 +58,52 @@ test "a tab that failed to save who's open follows the next one that another tab
   expect first.texts(css("#open-reader")) == ["Open: Bob"] and has_notice(first)
   open_reader(second, "Cy")
   expect first.texts(css("#open-reader")) == ["Open: Cy"] and not has_notice(first)
+  open_reader(first, "Bob")
+  expect second.texts(css("#open-reader")) == ["Open: Bob"]
+}
+
+test "a tab that hasn't heard of the other's save catches up at its next answer, and saves that" {
+  tab = open_with([reader("Ann", ann(), answered: 17)])
+  fail_to_save(tab, "k")
+  tab.store(:local, "sitting", json.encode(reader("Ann", ann(), answered: 20)), is_heard: false)
+  answer(tab, "r")
+  expect count(tab) == "Letter 22 of 40" and not has_notice(tab)
+  expect saved_sitting(tab, 1)?.answers[..20] == ann()[..20]
+  expect saved_sitting(tab, 1)?.answers[20].named == :r
+}
+
+test "catching up needs no room, and the dropped answer stays dropped" {
+  before = reader("Ann", ann(), answered: 17)
+  tab = open_with([before])
+  fail_to_save(tab, "k")
+  tab.set_storage_full(true)
+  for saved in [reader("Ann", ann(), answered: 17, choices: :four), before] {
+    tab.store(:local, "sitting", json.encode(saved))
+    wait(1s)
+    expect count(tab) == "Letter 18 of 40" and not has_notice(tab)
+  }
+
+  fail_to_save(tab, "z")
+  answer(tab, "r")
+  expect saved_sitting(tab, 1)?.answers[17..].map(given => given.named.capital).join("") == "ZR"
+}
+
+test "another tab's save for someone else costs no unsaved answer" {
+  tab = open_with([reader("Ann", ann(), answered: 17), reader("Bob", bob(), answered: 3)])
+  fail_to_save(tab, "k")
+  remove_reader(open_tab("/"), "Bob")
+  expect count(tab) == "Letter 19 of 40, not saved" and has_notice(tab)
+  answer(tab, "r")
+  expect saved_sitting(tab, 1)?.answers.size == 19
+}
+
+test "the notice shows in the drawer too, and once dismissed, waits for a new failure" {
+  tab = open_with([reader("Ann", ann(), answered: 17), reader("Bob", bob(), answered: 3)])
+  fail_to_save(tab, "k")
+  press(tab, "Dismiss")
+  tab.set_storage_full(true)
+  answer(tab, "space")
+  expect count(tab) == "Letter 20 of 40, not saved" and not has_notice(tab)
+  remove_reader(tab, "Bob")
+  expect tab.is_visible(css(".roster .notices", showing: "couldn't be saved"))
 }

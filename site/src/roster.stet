@@ -3,6 +3,7 @@ import icons { Icon }
 import widgets/dialog
 import ./confirming
 import ./drawer
+import ./failed_saves { UnsavedNotice }
 import ./findings
 import ./naming { WhyNoRoom }
 import ./readers { Reader }
@@ -13,6 +14,7 @@ pub view Roster() {
       <h2>"Readers"</h2>
       <button class="ghost small" on.click={drawer.push_in()}>"Close"</button>
     </header>
+    <UnsavedNotice/>
     <ul tabindex="-1">
       for reader in drawer.everyone.all { <Row reader={reader}/> }
     </ul>
