@@ -1,0 +1,67 @@
+// A pinch magnifies the page for as long as the fingers stay down.
+import test_tabs { BrowserTab, css, wait }
+import ./cast { all_saved, ann, count }
+import ./looking {
+  Glass, answer, expect_in_view, letter_on_sheet, open_on_phone, pointed_at, probe_on_sheet,
+  tap_answer,
+}
+
+with test_tabs
+
+const phone = Glass { width: 390, height: 664 }
+
+// This about doubles the page's size.
+fn pinch(tab: BrowserTab) {
+  y = 300.0 - tab.bounding_box(css("main")).y
+  tab.finger_down(css("main"), 145.0, y, finger: 1)
+  tab.finger_down(css("main"), 245.0, y, finger: 2)
+  tab.finger_move(css("main"), 30.0, y, finger: 1)
+  wait(1s)
+}
+
+fn let_go(tab: BrowserTab) {
+  for finger in [1, 2] { tab.finger_up(finger: finger) }
+
+  wait(1s)
+}
+
+// Fails unless the page asks to be zoomed back out, and takes no answer until it is.
+fn pinch_and_type(tab: BrowserTab) {
+  (before, saved) = (count(tab), all_saved(tab))
+  pinch(tab)
+  for key in ["c", "space"] { answer(tab, key) }
+
+  expect tab.screen().contains("Zoom back out") and all_saved(tab) == saved
+  let_go(tab)
+  expect count(tab) == before and all_saved(tab) == saved
+  expect_in_view(tab, phone)
+}
+
+test "a friend's try waits out a pinch, and goes on from the same letter" {
+  tab = open_on_phone(phone, ann())
+  tap_answer(tab, "Let a friend try")
+  for _ in 0..2 { answer(tab, "k") }
+
+  asked = pointed_at(tab)
+  pinch_and_type(tab)
+  expect count(tab).starts_with("Letter 3 of") and pointed_at(tab) == asked
+  answer(tab, "c")
+  expect count(tab).starts_with("Letter 4 of")
+}
+
+test "so does a sitting" {
+  tab = open_on_phone(phone, ann()[..17])
+  (probe, letter) = (probe_on_sheet(tab), letter_on_sheet(tab))
+  pinch_and_type(tab)
+  expect count(tab) == "Letter 18 of 40"
+  expect probe_on_sheet(tab) == probe and letter_on_sheet(tab) == letter
+  answer(tab, "c")
+  expect count(tab) == "Letter 19 of 40"
+}
+
+test "a poster that nobody is trying can be pinched" {
+  tab = open_on_phone(phone, ann())
+  shown = tab.screen()
+  pinch(tab)
+  expect tab.screen() == shown
+}
