@@ -1,6 +1,6 @@
 #!/usr/bin/env python3
 """Looks at what Chromium really puts on the screen. A page test can only read the canvas."""
-import contextlib, fcntl, functools, http.server, json, os, shutil, subprocess, sys
+import contextlib, fcntl, functools, http.server, json, os, random, shutil, subprocess, sys
 import tempfile, threading, time
 
 CHROMIUM = os.environ.get("CHROME_PATH") or os.environ.get("CHROME") or shutil.which("chromium")
@@ -36,6 +36,22 @@ ARROW_COLOR = """() => getComputedStyle(document.querySelector("#pointer"), "::a
 PICTURE_COLORS = """() => [...document.querySelectorAll(`[role=img], [role=img] *, figure, figure *`)]
   .flatMap(part => [null, "::before", "::after"].map(pseudo => getComputedStyle(part, pseudo)))
   .map(style => [style.color, style.backgroundColor, style.borderColor])"""
+
+# Whether there's a match, and all of them are wholly in the part of the page that a pinch leaves showing.
+IS_SHOWING = """selector => {
+  const {offsetLeft, offsetTop, width, height} = visualViewport
+  const boxes = [...document.querySelectorAll(selector)].map(part => part.getBoundingClientRect())
+  return boxes.length > 0 && boxes.every(box =>
+    box.left >= offsetLeft - 1 && box.right <= offsetLeft + width + 1
+      && box.top >= offsetTop - 1 && box.bottom <= offsetTop + height + 1)
+}"""
+
+# How high a line of the request is on the glass.
+REQUEST_LINE = """() => {
+  const words = document.createRange()
+  words.selectNodeContents(document.querySelector("#request"))
+  return words.getClientRects()[0].height * visualViewport.scale
+}"""
 
 
 class Tab:
@@ -79,6 +95,22 @@ class Tab:
         features = {"forced-colors": "active", "prefers-color-scheme": theme} if theme else {}
         self.call("Emulation.setEmulatedMedia",
                   features=[{"name": name, "value": value} for name, value in features.items()])
+
+    def become_phone(self, width, height):
+        self.call("Emulation.setDeviceMetricsOverride", width=width, height=height,
+                  deviceScaleFactor=2, mobile=True)
+        self.call("Emulation.setTouchEmulationEnabled", enabled=True)
+
+    def magnify(self, scale):
+        self.call("Emulation.setPageScaleFactor", pageScaleFactor=scale)
+        self.run("async () => { for (const _ of [1, 2, 3]) await new Promise(requestAnimationFrame) }")
+
+    def type_c(self):
+        for kind in ["keyDown", "keyUp"]:
+            self.call("Input.dispatchKeyEvent", type=kind, key="c", code="KeyC")
+
+    def count(self):
+        return self.run("() => document.querySelector('#count')?.textContent")
 
     def wait_for(self, selector):
         expect(f"{selector} appears", lambda: self.run("s => !!document.querySelector(s)", selector))
@@ -178,6 +210,33 @@ def pictures_keep_their_colors_in_high_contrast():
         compare("a friend's screen")
 
 
+def any_pinch_past_a_twentieth_brings_a_request_and_no_answer(width, height, has_friend):
+    rng = random.Random(width + has_friend)
+    asked = "#pointer, .key, .space-bar" if has_friend else "#crop, .key, .space-bar"
+    with open_tab(1) as tab:
+        tab.become_phone(width, height)
+        tab.return_with(40 if has_friend else 17)
+        if has_friend:
+            tab.let_a_friend_try()
+        for scale in [1.06, 2, rng.uniform(1.1, 2), rng.uniform(2, 5)]:
+            where = f"at {scale:.2f} in {width} by {height}"
+            before = tab.count()
+            tab.magnify(scale)
+            for _ in range(3):
+                expect(f"the request can be read, {where}", lambda:
+                       tab.run(IS_SHOWING, ".more-room > *") and tab.run(REQUEST_LINE) >= 16)
+                tab.type_c()
+                tab.call("Input.synthesizeScrollGesture", x=width / scale / 2, y=height / scale / 2,
+                         xDistance=rng.randint(-200, 200), yDistance=rng.randint(-200, 200),
+                         speed=4000, gestureSourceType="touch")
+            tab.magnify(1)
+            expect(f"the same letter is back in view, {where}",
+                   lambda: tab.count() == before and tab.run(IS_SHOWING, asked))
+        tab.magnify(1.05)
+        tab.type_c()
+        expect("a slighter pinch takes an answer", lambda: tab.count() not in [None, before])
+
+
 if not CHROMIUM:
     with open(os.environ["SKIP_FILE"], "w") as reason:
         reason.write("Chromium wasn't found")
@@ -186,6 +245,10 @@ if not CHROMIUM:
 # A plain screen, one zoomed out to 67%, a laptop at 125% that's zoomed to 90%, and a common phone.
 for ratio in [1, 2 / 3, 1.125, 2.625]:
     letters_reach_the_screen_whole(ratio)
+
+for window in [(390, 664), (667, 331)]:
+    for has_friend in [False, True]:
+        any_pinch_past_a_twentieth_brings_a_request_and_no_answer(*window, has_friend)
 
 pictures_keep_their_colors_in_high_contrast()
 the_arrow_is_red_in_high_contrast()
