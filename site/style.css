@@ -76,6 +76,7 @@ main.sideways:has(.dock) { padding-right: calc(var(--keys-width) + 12px); }
 .more-room { display: grid; justify-items: center; gap: 8px; text-align: center; }
 .more-room p { max-width: 30rem; margin: 0; }
 .more-room.enlarged { zoom: 3; }
+.pinched { position: fixed; width: 100%; padding: 16px; background: var(--desk); translate: -50% -50%; }
 #request { font: bold 1rem/1.3 var(--typed); color: var(--brass); }
 
 button.brass { border-color: var(--brass); background: var(--brass); color: #20190a; font-weight: bold; }

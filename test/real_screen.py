@@ -228,7 +228,7 @@ def any_pinch_past_a_twentieth_brings_a_request_and_no_answer(width, height, has
                 tab.type_c()
                 tab.call("Input.synthesizeScrollGesture", x=width / scale / 2, y=height / scale / 2,
                          xDistance=rng.randint(-200, 200), yDistance=rng.randint(-200, 200),
-                         speed=4000, gestureSourceType="touch")
+                         speed=4000, gestureSourceType="mouse")
             tab.magnify(1)
             expect(f"the same letter is back in view, {where}",
                    lambda: tab.count() == before and tab.run(IS_SHOWING, asked))

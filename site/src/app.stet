@@ -52,6 +52,10 @@ claim before friend.name_letter(_) { screen.has_room() returned true }
 claim before player.name_letter(_) { screen.is_zoomed_too_far() returned false }
 claim before friend.name_letter(_) { screen.is_zoomed_too_far() returned false }
 
+// Nor while a pinch has magnified it.
+claim before player.name_letter(_) { screen.is_magnified() returned false }
+claim before friend.name_letter(_) { screen.is_magnified() returned false }
+
 // Nor while a question is open.
 claim before player.name_letter(_) { confirming.is_open() returned false }
 claim before friend.name_letter(_) { confirming.is_open() returned false }
@@ -109,6 +113,7 @@ view Page() {
     if not drawer.is_out() { <UnsavedNotice/> }
     if not asking.is_on { <toasts.ToastList/> }
     match player.stage {
+      _ if asking.needs_zooming_out => <PinchedRequest/>
       _ if asking.needs_room or screen.is_zoomed_too_far() => <MoreRoom/>
       :welcome => <Welcome key={drawer.open_tag}/>
       :warming_up | :naming => <Desk key={drawer.open_tag}/>
@@ -140,10 +145,24 @@ view Masthead() {
   }
 }
 
+// Any part of the window may be showing, so the request follows it, and keeps its usual size.
+view PinchedRequest() {
+  <div
+    class="pinched"
+    style.left="{screen.pinch.x}px"
+    style.top="{screen.pinch.y}px"
+    style.scale="{1.0 / screen.pinch.scale}"
+  >
+    <MoreRoom/>
+  </div>
+}
+
 view MoreRoom() {
   <div class="more-room" class.enlarged={screen.is_zoomed_too_far()}>
     <p id="request" role="alert" on.mount={Window.scroll_into_view("request")}>
-      if screen.is_zoomed_too_far() {
+      if asking.needs_zooming_out {
+        "Zoom back out, to see the letter at its true size."
+      } else if screen.is_zoomed_too_far() {
         "Zoom in, to make room for the smallest letters."
       } else {
         "Turn your phone upright or enlarge the window, to make room for the letters."

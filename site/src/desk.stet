@@ -16,7 +16,7 @@ pub view Desk() {
   // closes.
   task keep_in_view {
     run while not asking.is_covered()
-    restart on player.question, screen.window_size
+    restart on player.question, screen.window_size, screen.pinch.scale
 
     await next_draw()
     Window.scroll_into_view("typewriter")

@@ -60,7 +60,7 @@ pub view PinnedPoster(title: Text) {
 
   task keep_in_view {
     run while friend.is_reading and not asking.is_covered()
-    restart on friend.asked, friend.is_pausing, screen.window_size
+    restart on friend.asked, friend.is_pausing, screen.window_size, screen.pinch.scale
 
     await next_draw()
     show_pointer()
