@@ -41,3 +41,16 @@ test "a reader isn't mistaken for the last one who had their number" {
   expect everyone.find(Tag { number: 2, id: 101 })?.sitting.name == "Bob"
   expect everyone.find(Tag { number: 2, id: 7 }) is none
 }
+
+test "a name that another reader is shown under gets its number too, until all differ" {
+  expect labels(["Ann", "Ann", "Ann (2)", "Ann (2) (3)"])
+    == ["Ann (1)", "Ann (2)", "Ann (2) (3)", "Ann (2) (3) (4)"]
+  expect labels(["Ann (4) (2)", "Ann (4)", "Ann", "Ann"])
+    == ["Ann (4) (2) (1)", "Ann (4) (2)", "Ann (3)", "Ann (4)"]
+  expect labels([none, "Ann", "Ann (2)", "Ann (2) (3)"]) == ["Ann", "Ann (2)", "Ann (2) (3)"]
+}
+
+test "names match if they differ only in runs of spaces, or in how an accent is encoded" {
+  expect labels(["A B", "A  B", "Zo\u{eb}", "Zoe\u{308}", "Zoe", "AB", "A\u{a0}B  (2)"])
+    == ["A B (1)", "A B (2)", "Zo\u{eb} (3)", "Zo\u{eb} (4)", "Zoe", "AB", "A B (2) (7)"]
+}

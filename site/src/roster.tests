@@ -202,3 +202,14 @@ test "answers that couldn't be saved are still there after a look at another rea
   answer(tab, "k")
   expect saved_sitting(tab, 2)?.answers.size == 31
 }
+
+test "readers whose names would look the same are told apart, for as long as they would" {
+  names = ["Ann", "Ann", "Ann (2)", "Ann (2) (3)", "A B", "A  B", "Zo\u{eb}", "Zoe\u{308}"]
+  tab = open_with(names.map(name => reader(name, [], answered: 0)))
+  rest: List<Text> = ["A B (5)", "A B (6)", "Zo\u{eb} (7)", "Zo\u{eb} (8)"]
+  press(tab, "Readers")
+  expect tab.texts(css(".who strong"))
+    == ["Ann (1)", "Ann (2)", "Ann (2) (3)", "Ann (2) (3) (4)"] + rest
+  cast.remove_reader(tab, "Ann (1)")
+  expect tab.texts(css(".who strong")) == ["Ann", "Ann (2)", "Ann (2) (3)"] + rest
+}
