@@ -84,6 +84,13 @@ pub fn Readers.label(self, reader: Reader) -> Text {
   if is_shared { "{name} ({reader.number})" } else { name }
 }
 
+// No two readers are shown under the same name.
+pub proof fn labels_differ(everyone: Readers, one: Reader, other: Reader) {
+  require everyone.all.has(one) and everyone.all.has(other) and one.number != other.number
+
+  claim everyone.label(one) != everyone.label(other)
+}
+
 fn Reader.plain_name(self) -> Text {
   if @sitting.name.is_blank() { "Reader {@number}" } else { unicode.trim(@sitting.name) }
 }

@@ -1,3 +1,5 @@
+import random
+
 fn drawer_of(names: [Str?]) -> Readers {
   Readers(List.filled_by(most, i => {
     some(some(name)) = names.get(i) else return Sitting.vacant()
@@ -53,4 +55,26 @@ test "a name that another reader is shown under gets its number too, until all d
 test "names match if they differ only in runs of spaces, or in how an accent is encoded" {
   expect labels(["A B", "A  B", "Zo\u{eb}", "Zoe\u{308}", "Zoe", "AB", "A\u{a0}B  (2)"])
     == ["A B (1)", "A B (2)", "Zo\u{eb} (3)", "Zo\u{eb} (4)", "Zoe", "AB", "A B (2) (7)"]
+}
+
+// What's left of a name on the screen.
+fn look_of(name: Str) -> Text { name.replace("e\u{308}", "\u{eb}").words().list().join(" ") }
+
+test "in any drawer all look different, and a number is only added to a name that's taken" {
+  var rng = random.new(each(0..300))
+  names = List.filled_by(1 + rng.below(8), _ => {
+    var name: Text = ["Zo\u{eb}", "Zoe\u{308}", "A B", " A  B", "Reader 2"][rng.below(5)]
+    for _ in 0..rng.below(3) {
+      name.add("{" ".repeat(1 + rng.below(2))}({1 + rng.below(4)})")
+    }
+
+    name
+  })
+
+  (own, shown) = (names.map(look_of), labels(names.map(name => some(name[..]))).map(look_of))
+  expect Set.of(shown).size == names.size
+  for i, name in own {
+    is_taken = own.count(other => other == name) > 1 or (shown[..i] + shown[i + 1..]).has(name)
+    expect shown[i] == if is_taken { "{name} ({i + 1})" } else { name }
+  }
 }
