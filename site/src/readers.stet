@@ -79,9 +79,7 @@ pub fn Readers.free_number(self) -> Number? {
 
 // What the page calls a reader, everywhere but in the poster's title.
 pub fn Readers.label(self, reader: Reader) -> Text {
-  name = reader.plain_name()
-  is_shared = @all.any(other => other.number != reader.number and other.plain_name() == name)
-  if is_shared { "{name} ({reader.number})" } else { name }
+  if @needs_number(reader) { reader.numbered_name() } else { reader.plain_name() }
 }
 
 // No two readers are shown under the same name.
@@ -91,9 +89,29 @@ pub proof fn labels_differ(everyone: Readers, one: Reader, other: Reader) {
   claim everyone.label(one) != everyone.label(other)
 }
 
-fn Reader.plain_name(self) -> Text {
-  if @sitting.name.is_blank() { "Reader {@number}" } else { unicode.trim(@sitting.name) }
+// Whether someone else has this reader's name, or is shown under it. Each step of the recursion
+// goes to a shorter name.
+fn Readers.needs_number(self, reader: Reader) -> Bool {
+  // A proof can't look inside a recursion, so this says what it needs.
+  claim result or every other in @all {
+    shown = if @needs_number(other) { other.numbered_name() } else { other.plain_name() }
+    other.number == reader.number or shown != reader.plain_name()
+  }
+
+  name = reader.plain_name()
+  @all.any(other => {
+    other.number != reader.number
+      and (other.plain_name() == name or (other.numbered_name() == name and @needs_number(other)))
+  })
 }
+
+// Names that differ only in their spaces, or in how an accent is encoded, come out the same.
+fn Reader.plain_name(self) -> Text {
+  if @sitting.name.is_blank() { return "Reader {@number}" }
+  unicode.nfc(unicode.words(@sitting.name).join(" "))
+}
+
+fn Reader.numbered_name(self) -> Text { "{@plain_name()} ({@number})" }
 
 // Changes what's saved under a number, but only if it's still this reader's.
 pub fn change_own(edit saved: Sitting, tag: Tag, make_change: pure fn(edit Sitting)) {
