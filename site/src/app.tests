@@ -1,6 +1,9 @@
 import test_tabs { css, open_blank_tab, open_tab, wait }
-import ./helpers { answers_with_edges, right }
-import ./looking { answer, letter_on_sheet, other_than, probe_on_sheet, return_with }
+import ./testing/browser_storage { return_with }
+import ./testing/page_words { probe_on_sheet }
+import ./testing/pixels { letter_on_sheet }
+import ./testing/samples { answers_with_edges, right }
+import ./testing/user_steps { answer, other_than }
 
 with test_tabs
 

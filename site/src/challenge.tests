@@ -1,6 +1,9 @@
 import random { Rng }
 import ./carbons { InkedSheet }
-import ./helpers { answers_with_edges, imagine_answer, wrong }
+import ./testing/samples { answers_with_edges, sitting_that_reads_to, wrong }
+import ./testing/simulated_readers {
+  imagine_answer, in_sunlight, keen, ordinary, play, short_sighted,
+}
 import ./typesetting { Width }
 
 const owners_edges: List<InkedSheet> = [13, 14, 14, 13, 12, 11, 8, 4]
@@ -36,7 +39,7 @@ test "any poster is read from the top, through every line, with no letter asked 
 // The claim about this goes through `worth` and `known`, so it would share a slip in either.
 test "each letter is the most telling that's left on its line, given the friend's own answers" {
   set_time_limit(120s)
-  turn = read_as(each(helpers.keen, helpers.in_sunlight), 1)
+  turn = read_as(each(keen, in_sunlight), 1)
   var answers = List<Answer>(), left = turn.poster.lines.flat_map(line => copy line.pieces)
   for attempt in turn.attempts {
     (known, asked) = (Estimate(answers), attempt.piece.question)
@@ -49,7 +52,7 @@ test "each letter is the most telling that's left on its line, given the friend'
 }
 
 test "a letter that's named after the end changes nothing" {
-  var turn = read_as(helpers.keen, 1)
+  var turn = read_as(keen, 1)
   turn.name_letter(:k)
   expect turn.attempts.size == 2 + 2 + 6 * 3  // The two largest lines are short.
 }
@@ -66,8 +69,8 @@ test "the score counts right answers, and what luck would bring" {
 
 test "a keener friend comes out ahead, and one in the sun comes out behind" {
   seed = each(0..5)
-  expect compare(owner(), read_as(helpers.keen, seed).answers()).starts_with("Your friend saw")
-  expect compare(owner(), read_as(helpers.in_sunlight, seed).answers()).starts_with("You saw")
+  expect compare(owner(), read_as(keen, seed).answers()).starts_with("Your friend saw")
+  expect compare(owner(), read_as(in_sunlight, seed).answers()).starts_with("You saw")
 }
 
 test "the comparison counts the sizes that each of them won" {
@@ -90,10 +93,8 @@ test "two readers with the same sight are usually too close to call" {
   set_time_limit(120s)
   var ties = 0
   for seed in 0..20 {
-    player = Estimate(helpers.play(helpers.ordinary, 100 + seed))
-    if compare(player, read_as(helpers.ordinary, seed).answers()).starts_with("Too close") {
-      ties += 1
-    }
+    player = Estimate(play(ordinary, 100 + seed))
+    if compare(player, read_as(ordinary, seed).answers()).starts_with("Too close") { ties += 1 }
   }
 
   expect ties >= 15
@@ -103,8 +104,8 @@ test "so are two with the same short sight, though luck wins them a size more of
   set_time_limit(120s)
   var ties = 0
   for seed in 0..40 {
-    player = Estimate(helpers.play(helpers.short_sighted, 100 + seed))
-    answers = read_as(helpers.short_sighted, seed, player: player).answers()
+    player = Estimate(play(short_sighted, 100 + seed))
+    answers = read_as(short_sighted, seed, player: player).answers()
     if compare(player, answers).starts_with("Too close") { ties += 1 }
   }
 
@@ -114,7 +115,7 @@ test "so are two with the same short sight, though luck wins them a size more of
 test "at any width, a friend is said to win no more sizes than they got half right" {
   set_time_limit(120s)
   var rng = random.new(each(0..30))
-  player = Estimate(helpers.sitting_that_reads_to(TypeSize.all.map(_ => rng.below(8))))
+  player = Estimate(sitting_that_reads_to(TypeSize.all.map(_ => rng.below(8))))
   var turn = Challenge(Poster(player, Width(320 + rng.below(761)), 1))
   var balances = TypeSize.all.map(_ => 0)
   while turn.next_piece() is some(piece) {
@@ -145,7 +146,7 @@ test "however sight falls away, a friend who shares it loses nothing, and their 
   var rng = random.new(1), lost = 0, ranges = 0, held = 0
   for _ in 0..30 {
     sight = any_short_sight(edit rng)
-    player = Estimate(helpers.sitting_that_reads_to(sight))
+    player = Estimate(sitting_that_reads_to(sight))
     var turn = Challenge(Poster(player, Width(320 + rng.below(761)), 1))
     while turn.next_piece()?.question is some(asked) {
       is_read = asked.probe.sheet <= sight[Int(asked.probe.size)]

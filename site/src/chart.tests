@@ -1,7 +1,8 @@
 import test_tabs { BrowserTab, css }
-import ./cast { ann, compare_with, cy, open_reader, open_with, reader }
-import ./helpers { answers_with_edges, right, wrong }
-import ./looking { answer, letter_on_sheet, press, read_poster, return_with }
+import ./testing/browser_storage { open_with, return_with }
+import ./testing/pixels { letter_on_sheet }
+import ./testing/samples { ann, answers_with_edges, cy, reader, right, wrong }
+import ./testing/user_steps { answer, compare_with, open_reader, press, read_poster }
 
 with test_tabs
 

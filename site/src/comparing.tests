@@ -1,18 +1,18 @@
 import json
 import test_tabs { BrowserTab, css, open_tab, role }
-import ./cast {
-  all_saved, ann, bob, column, compare_with, cy, glasses_off, headline, open_reader, open_with,
-  reader, remove_reader,
+import ./testing/browser_storage { all_saved, open_with }
+import ./testing/page_words { column, headline }
+import ./testing/samples {
+  ann, answers_with_edges, bob, cy, glasses_off, older_ordinary_sitting, reader,
 }
-import ./helpers { answers_with_edges }
-import ./looking { press, read_poster }
+import ./testing/user_steps { compare_with, open_reader, press, read_poster, remove_reader }
 
 with test_tabs
 
 const own_result = "Your last legible carbon is no. 14"
 
 test "a reader wins sizes by range alone, and has figures even where they missed every letter" {
-  answers = helpers.older_ordinary_sitting()
+  answers = older_ordinary_sitting()
   expect answers.filter(given => given.probe.size == :placard).map(given => given.is_right())
     == [false, false]
   tab = open_with([reader("Ann", answers), reader("Glasses off", glasses_off())], open: 2)

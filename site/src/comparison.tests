@@ -3,11 +3,14 @@ import random
 import test_tabs { BrowserTab, css, wait }
 import ./challenge { Attempt }
 import ./estimate { Estimate }
-import ./helpers { sitting_that_reads_to }
-import ./looking { Glass, has_green, is_green, open_on_phone, read_poster }
 import ./poster
 import ./reading { Probe }
 import ./sizes { TypeSize }
+import ./testing/browser_storage { open_on_phone }
+import ./testing/pixels { has_green, is_green }
+import ./testing/samples { sitting_that_reads_to }
+import ./testing/user_steps { read_poster }
+import ./testing/windows { Glass }
 
 with test_tabs
 

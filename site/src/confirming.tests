@@ -1,7 +1,10 @@
 // One press never throws away a friend's answers.
 import test_tabs { BrowserTab, becomes_true, css, open_tab, wait }
-import ./helpers { sitting_that_reads_to }
-import ./looking { Glass, answer, expect_in_view, open_on_phone, pointed_at, press, read_poster }
+import ./testing/browser_storage { open_on_phone }
+import ./testing/pixels { pointed_at }
+import ./testing/samples { sitting_that_reads_to }
+import ./testing/user_steps { answer, press, read_poster, save_poster }
+import ./testing/windows { Glass, expect_in_view }
 
 with test_tabs
 
@@ -51,7 +54,7 @@ test "Sharpen it asks while a friend's result is showing" {
   tab = hand_over()
   _ = read_poster(tab, (probe, _) => probe.sheet <= 15)
   (shown, saved) = (tab.screen(), tab.stored(:local, "sitting"))
-  looking.save_poster(tab)
+  save_poster(tab)
   wait(1m)
   press(tab, sharpen_it)
   expect is_asking(tab)
@@ -59,7 +62,7 @@ test "Sharpen it asks while a friend's result is showing" {
   expect tab.screen() == shown and tab.stored(:local, "sitting") == saved
 
   // The poster still has the friend's curve, to the last pixel.
-  looking.save_poster(tab)
+  save_poster(tab)
   expect tab.downloads()[1].body == tab.downloads()[0].body
   press(tab, sharpen_it)
   press(tab, "Throw them away")

@@ -3,10 +3,12 @@ import test_tabs { BrowserTab, css, open_tab, wait }
 import ./carbons
 import ./choosing
 import ./estimate { Estimate }
-import ./looking { answer, color_at, letter_on_sheet, other_than, probe_on_sheet }
 import ./reading { Answer }
 import ./sitting { Sitting }
 import ./stencil { Stencil }
+import ./testing/page_words { probe_on_sheet }
+import ./testing/pixels { color_at, letter_on_sheet }
+import ./testing/user_steps { answer, other_than }
 
 with test_tabs
 

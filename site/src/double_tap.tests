@@ -2,9 +2,11 @@
 // finger. "Stop" can bring up "Throw them away" in the same way. The page relies on Stet to drop a
 // second tap there.
 import test_tabs { BoundingBox, BrowserTab, css, wait }
-import ./helpers { answers_with_edges }
-import ./looking { Glass, answer, open_on_phone, tap_answer }
 import ./reading { Answer }
+import ./testing/browser_storage { open_on_phone }
+import ./testing/samples { answers_with_edges }
+import ./testing/user_steps { answer, tap_answer }
+import ./testing/windows { Glass }
 
 with test_tabs
 

@@ -1,11 +1,11 @@
 // What the browser keeps for each reader, set beside a plain model of the drawer.
 import random { Rng }
 import test_tabs { BrowserTab, css, open_tab, wait }
-import ./cast {
-  add_reader, ann, bob, count, cy, listed, open_reader, open_with, reader, remove_reader,
-  saved_sitting,
-}
-import ./looking { answer, letter_on_sheet, press, probe_on_sheet }
+import ./testing/browser_storage { open_with, saved_sitting }
+import ./testing/page_words { count, probe_on_sheet }
+import ./testing/pixels { letter_on_sheet }
+import ./testing/samples { ann, bob, cy, reader }
+import ./testing/user_steps { add_reader, answer, listed, open_reader, press, remove_reader }
 
 with test_tabs
 

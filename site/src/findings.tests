@@ -1,4 +1,4 @@
-import ./helpers { right, wrong }
+import ./testing/samples { right, wrong }
 
 test "someone who read nothing is told so" {
   known = Estimate(TypeSize.all.flat_map(size => List.filled(5, wrong(size, 1))))

@@ -3,18 +3,18 @@ import json
 import random
 import test_tabs { BrowserTab, css, open_blank_tab, open_tab, wait }
 import ./carbons
-import ./cast {
-  add_reader, all_saved, ann, column, compare_with, count, give_name, headline, open_reader,
-  open_with, read_to, reader, saved_sitting,
-}
 import ./choosing
 import ./estimate { Estimate }
 import ./letters { Choices, Letter }
-import ./looking {
-  Glass, answer, expect_in_view, letter_on_sheet, open_on_phone, press, probe_on_sheet, read_poster,
-  tap_answer,
-}
 import ./reading { Answer }
+import ./testing/browser_storage { all_saved, open_on_phone, open_with, saved_sitting }
+import ./testing/page_words { column, count, headline, probe_on_sheet }
+import ./testing/pixels { color_at, letter_on_sheet }
+import ./testing/samples { ann, glasses_off, reader }
+import ./testing/user_steps {
+  add_reader, answer, compare_with, give_name, open_reader, press, read_poster, read_to, tap_answer,
+}
+import ./testing/windows { Glass, expect_in_view }
 
 with test_tabs
 
@@ -195,7 +195,7 @@ test "on a phone, the switch brings the letter and keys back into view, and Spac
 
 test "a reader who turned the switch halfway gets a poster, and can be compared" {
   set_time_limit(120s)
-  tab = open_with([reader("Kit", ann(), answered: 17), reader("Di", cast.glasses_off())])
+  tab = open_with([reader("Kit", ann(), answered: 17), reader("Di", glasses_off())])
   press(tab, switch)
   read_to(tab, anns_sheets, 23)
   expect column(tab, 2) == anns_sheets.map(sheet => "{sheet}")
@@ -226,9 +226,7 @@ test "each turn clears the paper and the hint in every tab, and draws the letter
 
 // The second letter of the warm-up is large, so that any ink of it falls on this row.
 fn is_paper_bare(tab: BrowserTab) -> Bool {
-  List
-    .filled_by(56, i => 180 + 5 * i)
-    .all(x => looking.color_at(tab, "#sheet", x, 170) == carbons.paper)
+  List.filled_by(56, i => 180 + 5 * i).all(x => color_at(tab, "#sheet", x, 170) == carbons.paper)
 }
 
 test "a letter that has no key isn't left on the paper, even for a frame" {

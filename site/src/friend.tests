@@ -1,12 +1,12 @@
 import test_tabs { BrowserTab, css, open_tab, wait }
 import ./carbons { InkedSheet }
 import ./estimate { Estimate }
-import ./helpers { answers_with_edges }
-import ./looking {
-  answer, color_at, letter_at, other_than, pointed_at, pointer_position, read_poster, return_with,
-}
 import ./reading { Answer, Probe }
 import ./sizes { TypeSize }
+import ./testing/browser_storage { return_with }
+import ./testing/pixels { color_at, letter_at, pointed_at, pointer_position }
+import ./testing/samples { answers_with_edges }
+import ./testing/user_steps { answer, other_than, read_poster }
 
 with test_tabs
 

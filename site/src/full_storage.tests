@@ -1,11 +1,10 @@
 // Two tabs, after one of them has failed to save.
 import json
 import test_tabs { BrowserTab, css, open_tab, wait }
-import ./cast {
-  add_reader, ann, bob, count, cy, listed, open_reader, open_with, reader, remove_reader,
-  saved_sitting,
-}
-import ./looking { answer, press }
+import ./testing/browser_storage { open_with, saved_sitting }
+import ./testing/page_words { count }
+import ./testing/samples { ann, bob, cy, reader }
+import ./testing/user_steps { add_reader, answer, listed, open_reader, press, remove_reader }
 
 with test_tabs
 

@@ -2,12 +2,14 @@
 import json
 import random { Rng }
 import test_tabs { BrowserTab, css, role, wait }
-import ./helpers { answers_with_edges }
-import ./looking {
-  Glass, answer, expect_in_view, letter_on_sheet, open_on_phone, probe_on_sheet, tap_answer,
-}
 import ./reading { Answer }
 import ./sitting { Sitting }
+import ./testing/browser_storage { open_on_phone }
+import ./testing/page_words { probe_on_sheet }
+import ./testing/pixels { letter_on_sheet }
+import ./testing/samples { answers_with_edges }
+import ./testing/user_steps { answer, save_poster, tap_answer }
+import ./testing/windows { Glass, expect_in_view, is_within }
 
 with test_tabs
 
@@ -78,7 +80,7 @@ test "on a small phone, each of a friend's letters is in view with its arrow and
 
 test "the toast for a saved poster doesn't cover the keys" {
   tab = open_on_phone(small_phone, forty_answers())
-  looking.save_poster(tab)
+  save_poster(tab)
   expect tab.has_text(css("main"), "souvenir")
   tap_answer(tab, each("Sharpen it with 10 more letters", "Let a friend try"))
   expect not tab.has_text(css("main"), "souvenir")
@@ -103,7 +105,7 @@ test "a small phone shows that answers aren't being saved, without scrolling" {
 // Whether anything that's in the window speaks of answers not being saved.
 fn is_warned(tab: BrowserTab, glass: Glass) -> Bool {
   [css(".notices", showing: "couldn't be saved"), css("#count", showing: "not saved")].any(
-    words => tab.is_visible(words) and looking.is_within(tab.bounding_box(words), glass)
+    words => tab.is_visible(words) and is_within(tab.bounding_box(words), glass)
   )
 }
 
@@ -141,7 +143,7 @@ fn begin(reader: Reader, glass: Glass) -> BrowserTab {
   }
 
   tab = open_on_phone(glass, forty_answers()[..answered])
-  if answered == 40 { looking.save_poster(tab) }
+  if answered == 40 { save_poster(tab) }
   if button is some(label) { tap_answer(tab, label) }
   tab
 }
@@ -155,7 +157,7 @@ fn expect_waiting(tab: BrowserTab, glass: Glass) {
 
   request = css(`.more-room [role="alert"]`)
   expect tab.texts(request) == [more_room]
-  expect looking.is_within(tab.bounding_box(request), glass)
+  expect is_within(tab.bounding_box(request), glass)
   expect not tab.is_visible(css(".key, .space-bar"))
   expect tab.stored(:local, "sitting") == saved
 }

@@ -1,11 +1,12 @@
 // Keeping a friend as a reader.
 import test_tabs { BrowserTab, css, open_tab }
-import ./cast {
-  all_saved, ann, bob, column, compare_with, count, cy, eight_readers, give_name, headline, listed,
-  open_reader, open_with, read_to, reader, remove_reader, saved_sitting,
-}
-import ./looking { answer, press, probe_on_sheet, read_poster }
 import ./reading { Answer, Probe }
+import ./testing/browser_storage { all_saved, open_with, saved_sitting }
+import ./testing/page_words { column, count, headline, probe_on_sheet }
+import ./testing/samples { ann, bob, cy, eight_readers, reader }
+import ./testing/user_steps {
+  answer, compare_with, give_name, listed, open_reader, press, read_poster, read_to, remove_reader,
+}
 
 with test_tabs
 

@@ -1,9 +1,10 @@
 // The drawer at its fullest, with the longest names, in the smallest windows.
 import test_tabs { BrowserTab, css, wait }
-import ./cast {
-  ann, compare_with, cy, glasses_off, headline, open_reader, open_with, reader, remove_reader,
-}
-import ./looking { Glass, expect_in_view, press }
+import ./testing/browser_storage { open_with }
+import ./testing/page_words { headline }
+import ./testing/samples { ann, cy, glasses_off, reader }
+import ./testing/user_steps { compare_with, open_reader, press, remove_reader }
+import ./testing/windows { Glass, expect_in_view }
 
 with test_tabs
 

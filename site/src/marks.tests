@@ -3,11 +3,14 @@ import random { Rng }
 import test_tabs { BrowserTab, css, wait }
 import ./carbons { InkedSheet }
 import ./estimate { Estimate }
-import ./helpers { answers_with_edges, right, wrong }
-import ./looking { Glass, color_at, letter_at, open_on_phone, read_poster }
 import ./poster { Piece, Poster }
 import ./reading { Answer }
 import ./sizes { TypeSize }
+import ./testing/browser_storage { open_on_phone }
+import ./testing/pixels { color_at, letter_at }
+import ./testing/samples { answers_with_edges, right, wrong }
+import ./testing/user_steps { read_poster }
+import ./testing/windows { Glass }
 import ./typesetting { Width }
 
 with test_tabs

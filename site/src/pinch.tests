@@ -1,10 +1,11 @@
 // A pinch magnifies the page for as long as the fingers stay down.
 import test_tabs { BrowserTab, css, wait }
-import ./cast { all_saved, ann, count }
-import ./looking {
-  Glass, answer, expect_in_view, letter_on_sheet, open_on_phone, pointed_at, probe_on_sheet,
-  tap_answer,
-}
+import ./testing/browser_storage { all_saved, open_on_phone }
+import ./testing/page_words { count, probe_on_sheet }
+import ./testing/pixels { letter_on_sheet, pointed_at }
+import ./testing/samples { ann }
+import ./testing/user_steps { answer, tap_answer }
+import ./testing/windows { Glass, expect_in_view }
 
 with test_tabs
 

@@ -1,4 +1,4 @@
-import ./helpers { answers_with_edges }
+import ./testing/samples { answers_with_edges }
 
 fn sample(seed: Int) -> Poster {
   Poster(Estimate(answers_with_edges([12, 13, 13, 12, 11, 9, 7, 4])), 1080, seed)

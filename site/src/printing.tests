@@ -2,10 +2,13 @@
 import json
 import test_tabs { BrowserTab, css, wait }
 import ./carbons { Color }
-import ./cast { ann, compare_with, cy, open_with, reader }
 import ./estimate { Estimate }
-import ./looking { Glass, color_at, is_green, press, save_poster }
 import ./sizes { TypeSize }
+import ./testing/browser_storage { open_with }
+import ./testing/pixels { color_at, is_green }
+import ./testing/samples { ann, cy, reader }
+import ./testing/user_steps { compare_with, press, save_poster }
+import ./testing/windows { Glass }
 
 with test_tabs
 

@@ -1,11 +1,10 @@
 // Removing readers, and the numbers that they leave free.
 import json
 import test_tabs { css, open_tab }
-import ./cast {
-  add_reader, all_saved, ann, bob, count, cy, eight_readers, key_of, listed, open_with, reader,
-  remove_reader, saved_sitting,
-}
-import ./looking { answer, press }
+import ./testing/browser_storage { all_saved, key_of, open_with, saved_sitting }
+import ./testing/page_words { count }
+import ./testing/samples { ann, bob, cy, eight_readers, reader }
+import ./testing/user_steps { add_reader, answer, listed, press, remove_reader }
 
 with test_tabs
 

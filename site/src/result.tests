@@ -1,11 +1,13 @@
 import test_tabs { BrowserTab, css, wait }
 import ./carbons { Color, InkedSheet }
 import ./estimate { Estimate }
-import ./helpers { answers_with_edges }
-import ./looking { answer, color_at, letter_at, return_with }
+import ./poster
 import ./reading { Probe }
 import ./sizes { TypeSize }
-import ./poster
+import ./testing/browser_storage { return_with }
+import ./testing/pixels { color_at, letter_at }
+import ./testing/samples { answers_with_edges }
+import ./testing/user_steps { answer, save_poster }
 
 with test_tabs
 
@@ -84,7 +86,7 @@ test "the poster is saved as a PNG with one pixel for each of the screen's" {
   tab = finished()
   tab.resize(1280, 800, pixel_ratio: 2.0)
   wait(1s)
-  looking.save_poster(tab)
+  save_poster(tab)
   picture = tab.downloads()[0]
   expect picture.name == "last-legible-carbon.png" and picture.body[1..].starts_with("PNG")
   expect picture.body.be32(16) == 2160

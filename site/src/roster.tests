@@ -1,13 +1,14 @@
 // Listing, opening and adding readers.
 import json
 import test_tabs { BrowserTab, css, open_blank_tab, open_tab, wait }
-import ./cast {
-  add_reader, all_saved, ann, bob, column, compare_with, count, give_name, headline, listed,
-  open_reader, open_with, read_to, reader, saved_sitting,
-}
-import ./helpers { wrong }
-import ./looking { answer, pointed_at, press }
 import ./reading { Answer }
+import ./testing/browser_storage { all_saved, open_with, saved_sitting }
+import ./testing/page_words { column, count, headline }
+import ./testing/pixels { pointed_at }
+import ./testing/samples { ann, bob, reader, wrong }
+import ./testing/user_steps {
+  add_reader, answer, compare_with, give_name, listed, open_reader, press, read_to, remove_reader,
+}
 
 with test_tabs
 
@@ -210,6 +211,6 @@ test "readers whose names would look the same are told apart, for as long as the
   press(tab, "Readers")
   expect tab.texts(css(".who strong"))
     == ["Ann (1)", "Ann (2)", "Ann (2) (3)", "Ann (2) (3) (4)"] + rest
-  cast.remove_reader(tab, "Ann (1)")
+  remove_reader(tab, "Ann (1)")
   expect tab.texts(css(".who strong")) == ["Ann", "Ann (2)", "Ann (2) (3)"] + rest
 }

@@ -2,11 +2,14 @@
 import json
 import random
 import test_tabs { BrowserTab, css, open_tab, wait }
-import ./helpers { answers_with_edges }
 import ./letters
-import ./looking { answer, letter_on_sheet, probe_on_sheet, return_with }
 import ./reading { Answer }
 import ./sitting { Sitting }
+import ./testing/browser_storage { return_with }
+import ./testing/page_words { probe_on_sheet }
+import ./testing/pixels { letter_on_sheet }
+import ./testing/samples { answers_with_edges }
+import ./testing/user_steps { answer }
 
 with test_tabs
 

@@ -4,12 +4,14 @@ import random
 import test_tabs { BrowserTab, css, open_blank_tab, open_tab, wait }
 import ./estimate { Estimate }
 import ./findings
-import ./helpers { sitting_that_reads_to, right }
-import ./looking {
-  Glass, answer, expect_in_view, letter_on_sheet, open_on_phone, press, probe_on_sheet, read_poster,
-}
 import ./reading { Answer }
 import ./sitting { Sitting }
+import ./testing/browser_storage { open_on_phone }
+import ./testing/page_words { probe_on_sheet }
+import ./testing/pixels { letter_on_sheet }
+import ./testing/samples { right, sitting_that_reads_to }
+import ./testing/user_steps { answer, press, read_poster }
+import ./testing/windows { Glass, expect_in_view }
 
 with test_tabs
 

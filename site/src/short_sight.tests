@@ -1,10 +1,12 @@
 // What the page says of people who can't read small type.
 import test_tabs { BrowserTab, css }
-import ./cast { column, compare_with, headline, laptop, open_with, reader, saved_sitting }
 import ./estimate { Estimate }
-import ./helpers { answers_to, sitting_that_reads_to }
-import ./looking { Glass, press, read_poster }
 import ./poster { Poster }
+import ./testing/browser_storage { open_with, saved_sitting }
+import ./testing/page_words { column, headline }
+import ./testing/samples { answers_to, reader, sitting_that_reads_to }
+import ./testing/user_steps { compare_with, press, read_poster }
+import ./testing/windows { Glass, laptop }
 
 with test_tabs
 

@@ -1,4 +1,4 @@
-import ./helpers { right }
+import ./testing/samples { right }
 
 fn finish(edit sitting: Sitting) {
   for _ in 0..200 { sitting.record(right(:canon, 3)) }

@@ -1,9 +1,11 @@
 // Each reader's sitting is kept apart from the rest.
 import json
 import test_tabs { css, wait }
-import ./cast { all_saved, ann, bob, count, cy, key_of, open_with, reader, saved_sitting }
-import ./looking { answer, press }
 import ./sitting { Sitting }
+import ./testing/browser_storage { all_saved, key_of, open_with, saved_sitting }
+import ./testing/page_words { count }
+import ./testing/samples { ann, bob, cy, reader }
+import ./testing/user_steps { answer, press }
 
 with test_tabs
 

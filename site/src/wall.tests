@@ -1,6 +1,8 @@
 import test_tabs { BrowserTab, css, wait }
-import ./helpers { answers_with_edges }
-import ./looking { Glass, expect_in_view, open_on_phone }
+import ./testing/browser_storage { open_on_phone }
+import ./testing/samples { answers_with_edges }
+import ./testing/user_steps { answer }
+import ./testing/windows { Glass, expect_in_view }
 
 with test_tabs
 
@@ -50,7 +52,7 @@ test "printing doesn't hide a friend's letter when the poster comes back from a 
   set_time_limit(120s)
   tab = open_poster()
   tab.tap("Let a friend try")
-  for _ in 0..12 { looking.answer(tab, "k") }
+  for _ in 0..12 { answer(tab, "k") }
 
   tab.resize(844, 260)
   wait(100ms)

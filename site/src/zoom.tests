@@ -3,12 +3,13 @@
 import random
 import test_tabs { BrowserTab, css, wait }
 import ./estimate { Estimate }
-import ./helpers { answers_with_edges }
 import ./letters { Letter }
-import ./looking { answer, return_with }
 import ./poster { Piece, Poster }
 import ./reading { Answer }
 import ./stencil { Stencil }
+import ./testing/browser_storage { return_with }
+import ./testing/samples { answers_with_edges }
+import ./testing/user_steps { answer }
 
 with test_tabs
 
