@@ -1,9 +1,9 @@
 import test_tabs { css, open_blank_tab, open_tab, wait }
 import ./testing/browser_storage { return_with }
-import ./testing/page_words { probe_on_sheet }
+import ./testing/page_words { column, count, headline, probe_on_sheet }
 import ./testing/pixels { letter_on_sheet }
-import ./testing/samples { answers_with_edges, right }
-import ./testing/user_steps { answer, other_than }
+import ./testing/samples { other_than, right, sample_answers }
+import ./testing/user_steps { answer }
 
 with test_tabs
 
@@ -19,11 +19,11 @@ test "the warm-up isn't scored" {
   tab.click("Roll in the paper")
   wait(1s)
   for number in 1..=3 {
-    expect tab.texts(css("#count")) == ["Warm-up {number} of 3, not scored"]
+    expect count(tab) == "Warm-up {number} of 3, not scored"
     answer(tab, letter_on_sheet(tab).name)
   }
 
-  expect tab.texts(css("#count")) == ["Letter 1 of 40"]
+  expect count(tab) == "Letter 1 of 40"
   expect tab.stored(:local, "sitting") is none
 }
 
@@ -37,8 +37,8 @@ test "a whole sitting finds the edge of someone who reads as far as the tenth sh
     answer(tab, if probe_on_sheet(tab).sheet <= 10 { letter.name } else { other_than(letter).name })
   }
 
-  expect tab.texts(css(".outcome h2")) == ["Your last legible carbon is no. 10"]
-  expect tab.texts(css("tbody tr > :nth-child(2)")) == List.filled(8, "10")
+  expect headline(tab) == "Your last legible carbon is no. 10"
+  expect column(tab, 2) == List.filled(8, "10")
 }
 
 test "starting over asks first, and keys aren't answers while it's asking" {
@@ -46,7 +46,7 @@ test "starting over asks first, and keys aren't answers while it's asking" {
   tab.click("Start over")
   answer(tab, "k")
   tab.click("Cancel")
-  expect tab.texts(css("#count")) == ["Letter 2 of 40"]
+  expect count(tab) == "Letter 2 of 40"
   tab.click("Start over")
   tab.click("Throw them away")
   tab.reload()
@@ -58,18 +58,18 @@ test "Space still guesses after thinking better of starting over" {
   tab.click("Start over")
   tab.click("Cancel")
   answer(tab, "space")
-  expect tab.texts(css("#count")) == ["Letter 3 of 40"]
+  expect count(tab) == "Letter 3 of 40"
 }
 
 test "starting over during a friend's try gives the keys back to the player" {
-  tab = return_with(answers_with_edges([12, 13, 13, 12, 11, 9, 7, 4]))
+  tab = return_with(sample_answers())
   tab.click("Let a friend try")
   tab.click("Start over")
   tab.click("Throw them away")
   tab.click("Roll in the paper")
   wait(1s)
   answer(tab, "k")
-  expect tab.texts(css("#count")) == ["Warm-up 2 of 3, not scored"]
+  expect count(tab) == "Warm-up 2 of 3, not scored"
 }
 
 test "saved answers that include a blank sheet aren't scored" {
@@ -77,14 +77,14 @@ test "saved answers that include a blank sheet aren't scored" {
   saved = `{"answers":[{"probe":{"size":"canon","sheet":18},"shown":"k","named":"k"}]}`
   tab.store(:local, "sitting", saved)
   tab.visit("/")
-  expect tab.texts(css("#count")) == ["Letter 2 of 40"]
+  expect count(tab) == "Letter 2 of 40"
   tab.store(:local, "sitting", saved.replace("18", "19"))
   tab.reload()
   expect tab.is_visible("Roll in the paper")
 }
 
 test "every screen fits a small phone" {
-  answers = answers_with_edges([12, 13, 13, 12, 11, 9, 7, 4])
+  answers = sample_answers()
   tab = return_with(answers[..each(0, 10, 40)])
   tab.resize(320, 640)
   wait(2s)
@@ -93,7 +93,7 @@ test "every screen fits a small phone" {
 
 test "random clicks, keys and reloads never break the page" {
   set_time_limit(180s)
-  answers = answers_with_edges([12, 13, 13, 12, 11, 9, 7, 4])
+  answers = sample_answers()
   tab = return_with(answers[..each(0, 38, 40)])
   tab.run_random_steps(40)
   expect tab.is_visible("The Last Legible Carbon")

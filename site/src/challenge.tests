@@ -1,8 +1,8 @@
 import random { Rng }
 import ./carbons { InkedSheet }
-import ./testing/samples { answers_with_edges, sitting_that_reads_to, wrong }
+import ./testing/samples { answers_with_edges, other_than, reads, sitting_that_reads_to, wrong }
 import ./testing/simulated_readers {
-  imagine_answer, in_sunlight, keen, ordinary, play, short_sighted,
+  imagine_answer, in_sunlight_limits, keen_limits, ordinary_limits, play, short_sighted_limits,
 }
 import ./typesetting { Width }
 
@@ -15,7 +15,7 @@ fn read_as(limits: [F64], seed: Int, player: Estimate = owner()) -> Challenge {
   while turn.next_piece() is some(piece) {
     is_right = imagine_answer(limits, piece.question.probe, :ten, edit rng).is_right()
     letter = piece.question.letter
-    turn.name_letter(if is_right { letter } else if letter == :o { :z } else { :o })
+    turn.name_letter(if is_right { letter } else { other_than(letter) })
   }
 
   turn
@@ -39,7 +39,7 @@ test "any poster is read from the top, through every line, with no letter asked 
 // The claim about this goes through `worth` and `known`, so it would share a slip in either.
 test "each letter is the most telling that's left on its line, given the friend's own answers" {
   set_time_limit(120s)
-  turn = read_as(each(keen, in_sunlight), 1)
+  turn = read_as(each(keen_limits, in_sunlight_limits), 1)
   var answers = List<Answer>(), left = turn.poster.lines.flat_map(line => copy line.pieces)
   for attempt in turn.attempts {
     (known, asked) = (Estimate(answers), attempt.piece.question)
@@ -52,7 +52,7 @@ test "each letter is the most telling that's left on its line, given the friend'
 }
 
 test "a letter that's named after the end changes nothing" {
-  var turn = read_as(keen, 1)
+  var turn = read_as(keen_limits, 1)
   turn.name_letter(:k)
   expect turn.attempts.size == 2 + 2 + 6 * 3  // The two largest lines are short.
 }
@@ -61,7 +61,7 @@ test "the score counts right answers, and what luck would bring" {
   var turn = Challenge(Poster(owner(), 1080, 1))
   for i in 0..7 {
     letter = turn.next_piece()?.question.letter else panic("there are more than 7")
-    turn.name_letter(if i < 5 { letter } else if letter == :o { :z } else { :o })
+    turn.name_letter(if i < 5 { letter } else { other_than(letter) })
   }
 
   expect turn.score() == "Your friend named 5 of 7 letters. Luck alone would get 0.7."
@@ -69,8 +69,8 @@ test "the score counts right answers, and what luck would bring" {
 
 test "a keener friend comes out ahead, and one in the sun comes out behind" {
   seed = each(0..5)
-  expect compare(owner(), read_as(keen, seed).answers()).starts_with("Your friend saw")
-  expect compare(owner(), read_as(in_sunlight, seed).answers()).starts_with("You saw")
+  expect compare(owner(), read_as(keen_limits, seed).answers()).starts_with("Your friend saw")
+  expect compare(owner(), read_as(in_sunlight_limits, seed).answers()).starts_with("You saw")
 }
 
 test "the comparison counts the sizes that each of them won" {
@@ -93,8 +93,10 @@ test "two readers with the same sight are usually too close to call" {
   set_time_limit(120s)
   var ties = 0
   for seed in 0..20 {
-    player = Estimate(play(ordinary, 100 + seed))
-    if compare(player, read_as(ordinary, seed).answers()).starts_with("Too close") { ties += 1 }
+    player = Estimate(play(ordinary_limits, 100 + seed))
+    if compare(player, read_as(ordinary_limits, seed).answers()).starts_with("Too close") {
+      ties += 1
+    }
   }
 
   expect ties >= 15
@@ -104,8 +106,8 @@ test "so are two with the same short sight, though luck wins them a size more of
   set_time_limit(120s)
   var ties = 0
   for seed in 0..40 {
-    player = Estimate(play(short_sighted, 100 + seed))
-    answers = read_as(short_sighted, seed, player: player).answers()
+    player = Estimate(play(short_sighted_limits, 100 + seed))
+    answers = read_as(short_sighted_limits, seed, player: player).answers()
     if compare(player, answers).starts_with("Too close") { ties += 1 }
   }
 
@@ -120,7 +122,7 @@ test "at any width, a friend is said to win no more sizes than they got half rig
   var balances = TypeSize.all.map(_ => 0)
   while turn.next_piece() is some(piece) {
     (letter, is_right) = (piece.question.letter, rng.chance(0.3))
-    turn.name_letter(if is_right { letter } else if letter == :o { :z } else { :o })
+    turn.name_letter(if is_right { letter } else { other_than(letter) })
     balances[Int(piece.question.probe.size)] += if is_right { 1 } else { -1 }
   }
 
@@ -149,8 +151,8 @@ test "however sight falls away, a friend who shares it loses nothing, and their 
     player = Estimate(sitting_that_reads_to(sight))
     var turn = Challenge(Poster(player, Width(320 + rng.below(761)), 1))
     while turn.next_piece()?.question is some(asked) {
-      is_read = asked.probe.sheet <= sight[Int(asked.probe.size)]
-      turn.name_letter(if is_read { asked.letter } else if asked.letter == :o { :z } else { :o })
+      is_read = reads(sight, asked.probe)
+      turn.name_letter(if is_read { asked.letter } else { other_than(asked.letter) })
     }
 
     lost += winners(player, turn.answers()).count(winner => winner == :player)

@@ -1,13 +1,13 @@
 import test_tabs { BrowserTab, css }
 import ./testing/browser_storage { open_with, return_with }
 import ./testing/pixels { letter_on_sheet }
-import ./testing/samples { ann, answers_with_edges, cy, reader, right, wrong }
+import ./testing/samples { ann, cy, reader, right, sample_answers, wrong }
 import ./testing/user_steps { answer, compare_with, open_reader, press, read_poster }
 
 with test_tabs
 
 test "the curve and its numbers are those that the answers imply" {
-  tab = return_with(answers_with_edges([12, 13, 13, 12, 11, 9, 7, 4])[..39])
+  tab = return_with(sample_answers()[..39])
   expect tab.texts(css(".pin text")) == ["12", "13", "13", "12", "11", "9", "7", "4"]
   expect tab.attribute(css("#curve"), "points")
     == "246,55 260,97 260,139 246,181 232,223 204,265 176,307 134,349"

@@ -1,8 +1,9 @@
 import ./findings
 import ./reading { Answer }
-import ./testing/samples { right, sitting_that_reads_to, wrong }
+import ./testing/samples { ann, ordinary_sight, right, wrong }
 import ./testing/simulated_readers {
-  in_sunlight, keen, ordinary, play, short_sighted, without_glasses,
+  in_sunlight_limits, keen_limits, ordinary_limits, play, short_sighted_limits,
+  without_glasses_limits,
 }
 
 fn true_edge(limit: F64) -> Int {
@@ -41,7 +42,9 @@ test "information is the doubt that an answer removes, on average" {
 
 test "forty letters find a reader's curve to about a sheet, from ten choices, four or a mix" {
   set_time_limit(120s)
-  limits = each(keen, ordinary, without_glasses, short_sighted, in_sunlight)
+  limits = each(
+    keen_limits, ordinary_limits, without_glasses_limits, short_sighted_limits, in_sunlight_limits,
+  )
   with_four = each(0, 20, 40)
   var sheets_off = 0, in_range = 0
   for seed in 0..10 {
@@ -76,7 +79,7 @@ test "someone who reads everything reaches the last inked sheet" {
 
 // These figures were worked out by a separate model of the estimate.
 test "a reader with ordinary sight and ten letters gets just these sheets and figures" {
-  answers = sitting_that_reads_to([14, 14, 14, 14, 12, 10, 8, 4])
+  answers = ann()
   expect answers.map(given => "{Int(given.probe.size)}:{given.probe.sheet}").join(" ")
     == "7:2 7:6 4:12 0:15 6:8 5:11 2:14 7:4 3:14 6:9 1:15 7:5 4:13 0:14 5:10 7:4 3:14 6:8 4:13 3:14 "
       + "2:15 0:14 7:5 6:8 5:11 4:12 7:4 0:15 6:9 3:14 4:13 5:10 1:15 0:14 3:14 7:5 2:15 6:8 1:14 7:4"
@@ -84,7 +87,7 @@ test "a reader with ordinary sight and ten letters gets just these sheets and fi
   known = Estimate(answers)
   edges = TypeSize.all.map(size => known.edge(size))
   expect edges.map(edge => edge.at_least) == [14, 14, 14, 14, 11, 10, 7, 3]
-  expect edges.map(edge => edge.sheet) == [14, 14, 14, 14, 12, 10, 8, 4]
+  expect edges.map(edge => edge.sheet) == ordinary_sight
   expect edges.map(edge => edge.at_most) == [15, 15, 15, 15, 13, 11, 9, 5]
   expect TypeSize.all.map(size => information(known, :ten, Probe { size, sheet: 12 }))
     == [394, 451, 402, 394, 82443, 29433, 96, 0]

@@ -1,15 +1,13 @@
 import json
 import test_tabs { BrowserTab, css, open_tab, role }
 import ./testing/browser_storage { all_saved, open_with }
-import ./testing/page_words { column, headline }
+import ./testing/page_words { anns_result, as_figures, column, friends_loss, headline, sharpen_it }
 import ./testing/samples {
-  ann, answers_with_edges, bob, cy, glasses_off, older_ordinary_sitting, reader,
+  ann, answers_with_edges, bob, cy, glasses_off, older_ordinary_sitting, ordinary_sight, reader,
 }
 import ./testing/user_steps { compare_with, open_reader, press, read_poster, remove_reader }
 
 with test_tabs
-
-const own_result = "Your last legible carbon is no. 14"
 
 test "a reader wins sizes by range alone, and has figures even where they missed every letter" {
   answers = older_ordinary_sitting()
@@ -25,7 +23,7 @@ test "a reader wins sizes by range alone, and has figures even where they missed
   open_reader(tab, "Ann")
   compare_with(tab, "Glasses off")
   expect headline(tab) == "Ann saw further at 5 sizes" and column(tab, 6) == winners
-  expect column(tab, 2) == ["14", "14", "14", "14", "12", "10", "8", "4"]
+  expect column(tab, 2) == as_figures(ordinary_sight)
   expect column(tab, 5) == [
     "14 (14–15)", "14 (14–15)", "13 (12–14)", "11 (10–12)", "8 (7–9)", "4 (3–5)", "none (none–1)",
     "none",
@@ -33,14 +31,14 @@ test "a reader wins sizes by range alone, and has figures even where they missed
 }
 
 test "the open reader comes first in the headline, and both tables name the same winners" {
-  (open, rival, verdict) = each(
+  (open, rival, outcome) = each(
     (1, "Cy", "Ann saw further at 2 sizes, and Cy at 3"),
     (2, "Ann", "Cy saw further at 3 sizes, and Ann at 2"),
   )
   tab = open_with([reader("Ann", ann()), reader("Cy", cy())], open: open)
   (own, saved) = (tab.screen(), all_saved(tab))
   compare_with(tab, rival)
-  expect headline(tab) == verdict and all_saved(tab) == saved
+  expect headline(tab) == outcome and all_saved(tab) == saved
   expect column(tab, 6) == ["Cy", "Cy", "Cy", "neither", "neither", "Ann", "Ann", "neither"]
   tab.reload()
   expect tab.screen() == own
@@ -81,9 +79,7 @@ test "a comparison that has ended doesn't come back" {
     :let_friend_try => for label in ["Let a friend try", "Stop"] { press(tab, label) }
     :sharpen => {
       second = open_tab("/")
-      for label in ["Sharpen it with 10 more letters", "Back to the poster"] {
-        press(second, label)
-      }
+      for label in [sharpen_it, "Back to the poster"] { press(second, label) }
     }
     :remove_other => remove_reader(open_tab("/"), "Cy")
     :remove_open => remove_reader(tab, "Ann")
@@ -100,7 +96,7 @@ test "it ends if the other reader is no longer finished, and outlasts a third's 
   press(tab, "Back to Ann")
   expect headline(tab) == "Ann saw further at 2 sizes, and Cy at 3"
   tab.store(:local, "sitting-3", json.encode(reader("Cy", cy(), answered: 0)))
-  expect headline(tab) == own_result
+  expect headline(tab) == anns_result
 }
 
 test "comparing asks first while a friend's result is showing" {
@@ -110,12 +106,12 @@ test "comparing asks first while a friend's result is showing" {
   _ = read_poster(tab, (_, _) => true)
   shown = tab.screen()
   compare_with(tab, "Cy")
-  expect tab.is_visible("Your friend’s answers will be thrown away.")
+  expect tab.is_visible(friends_loss)
   press(tab, "Cancel")
   expect tab.screen() == shown
   compare_with(tab, "Cy")
   press(tab, "Throw them away")
   expect headline(tab) == "Ann saw further at 2 sizes, and Cy at 3"
   press(tab, "Close the comparison")
-  expect headline(tab) == own_result
+  expect headline(tab) == anns_result
 }

@@ -7,21 +7,16 @@ import ./poster
 import ./reading { Probe }
 import ./sizes { TypeSize }
 import ./testing/browser_storage { open_on_phone }
+import ./testing/page_words { as_figure, column, headline }
 import ./testing/pixels { has_green, is_green }
-import ./testing/samples { sitting_that_reads_to }
+import ./testing/samples { ordinary_sight, reads, sitting_that_reads_to }
 import ./testing/user_steps { read_poster }
-import ./testing/windows { Glass }
+import ./testing/windows { Glass, laptop, phone }
 
 with test_tabs
 
-const laptop = Glass { width: 1280, height: 900 }
-const phone = Glass { width: 390, height: 664 }
-
 // The last sheet that a reader gets right at each size, from Billboard down.
 const only_large_type: List<Int> = [14, 14, 14, 14, 14, 0, 0, 0]
-const every_size: List<Int> = [14, 14, 14, 14, 12, 10, 8, 4]
-
-fn reads(sheets: [Int], probe: Probe) -> Bool { probe.sheet <= sheets[Int(probe.size)] }
 
 fn hand_over(glass: Glass, players_sheets: [Int]) -> BrowserTab {
   tab = open_on_phone(glass, sitting_that_reads_to(players_sheets))
@@ -29,10 +24,6 @@ fn hand_over(glass: Glass, players_sheets: [Int]) -> BrowserTab {
   wait(100ms)
   tab
 }
-
-fn headline(tab: BrowserTab) -> Text { tab.texts(css(".outcome h2"))[0] }
-
-fn friend_column(tab: BrowserTab) -> List<Text> { tab.texts(css("tbody tr > :nth-child(5)")) }
 
 // Fails unless the green curve crosses just these lines, and just the gaps between two of them. The
 // rows are far enough apart to meet a dash, and clear of the ticks and crosses.
@@ -62,7 +53,7 @@ test "a friend who reads just what the player does, and no small type, is too cl
   attempts = read_poster(tab, (probe, _) => reads(only_large_type, probe))
   expect tab.has_text(css("#summary"), "Your friend named 8 of 22 letters.")
   expect headline(tab) == "Too close to call, at every size"
-  expect friend_column(tab)
+  expect column(tab, 5)
     == ["14 (14–15)", "14 (14–15)", "14 (14–15)", "14 (13–15)", "13 (12–14)"]
       + List<Text>.filled(3, "all missed")
   expect_curve_on(tab, [true, true, true, true, true, false, false, false])
@@ -71,7 +62,7 @@ test "a friend who reads just what the player does, and no small type, is too cl
 
 test "one lucky letter of three doesn't win a size, and two do" {
   set_time_limit(120s)
-  (lucky, verdict, at_primer) = each(
+  (lucky, outcome, at_primer) = each(
     (1, "Too close to call, at every size", "10 (3–12)"),
     (2, "Your friend saw further at 1 size", "12 (10–13)"),
   )
@@ -80,40 +71,36 @@ test "one lucky letter of three doesn't win a size, and two do" {
     reads(only_large_type, probe) or (probe.size == :primer and earlier < lucky)
   })
 
-  expect headline(tab) == verdict
-  expect friend_column(tab)[5..7] == [at_primer, "all missed"]
+  expect headline(tab) == outcome
+  expect column(tab, 5)[5..7] == [at_primer, "all missed"]
 }
 
 test "a friend who misses every letter loses every size, and has no curve" {
   set_time_limit(300s)
-  tab = hand_over(phone, every_size)
+  tab = hand_over(phone, ordinary_sight)
   attempts = read_poster(tab, (_, _) => false)
   expect headline(tab) == "You saw further at 8 sizes"
   expect attempts.size == 17 and attempts.all(attempt => has_cross(tab, attempt))
   expect_curve_on(tab, List.filled(8, false))
-  expect friend_column(tab) == List<Text>.filled(8, "all missed")
+  expect column(tab, 5) == List<Text>.filled(8, "all missed")
 }
 
 test "a friend who names every letter wins every size" {
   set_time_limit(120s)
-  tab = hand_over(phone, every_size)
+  tab = hand_over(phone, ordinary_sight)
   expect read_poster(tab, (_, _) => true).size == 17
   expect headline(tab) == "Your friend saw further at 8 sizes"
-  column = friend_column(tab)
-  expect column[..2] == ["18 (17–18)", "18"] and column[7] == "17"
+  figures = column(tab, 5)
+  expect figures[..2] == ["18 (17–18)", "18"] and figures[7] == "17"
 }
 
 test "a friend who misses just the one Billboard letter is too close to call" {
   set_time_limit(300s)
-  tab = hand_over(phone, every_size)
-  _ = read_poster(tab, (probe, _) => reads(every_size, probe) and probe.size != :billboard)
+  tab = hand_over(phone, ordinary_sight)
+  _ = read_poster(tab, (probe, _) => reads(ordinary_sight, probe) and probe.size != :billboard)
   expect headline(tab) == "Too close to call, at every size"
   expect_curve_on(tab, [false, true, true, true, true, true, true, true])
-  expect friend_column(tab)[..2] == ["all missed", "14 (13–15)"]
-}
-
-fn name_of(sheet: Int) -> Text {
-  if sheet == 0 { "none" } else { "{sheet}" }
+  expect column(tab, 5)[..2] == ["all missed", "14 (13–15)"]
 }
 
 test "on any poster, a friend has an edge and a curve at just the sizes where they named a letter" {
@@ -128,16 +115,16 @@ test "on any poster, a friend has an edge and a curve at just the sizes where th
   has_named =
     TypeSize.all.map(size => answers.any(given => given.probe.size == size and given.is_right()))
   expect_curve_on(tab, has_named)
-  (known, column) = (Estimate(answers), friend_column(tab))
+  (known, figures) = (Estimate(answers), column(tab, 5))
   for i, size in TypeSize.all {
     edge = known.edge(size)
     range = if edge.at_least == edge.at_most {
       ""
     } else {
-      " ({name_of(edge.at_least)}–{edge.at_most})"
+      " ({as_figure(edge.at_least)}–{edge.at_most})"
     }
 
-    expect column[i] == if has_named[i] { "{name_of(edge.sheet)}{range}" } else { "all missed" }
+    expect figures[i] == if has_named[i] { "{as_figure(edge.sheet)}{range}" } else { "all missed" }
   }
 }
 
@@ -148,7 +135,7 @@ test "at any width, the whole Friend column shows without scrolling sideways" {
     reads(only_large_type, probe) or (probe.size == :pica and earlier == 2)
   })
 
-  expect friend_column(tab)[6] == "none (none–2)"  // Few are longer.
+  expect column(tab, 5)[6] == "none (none–2)"  // Few are longer.
   for width in [280, 320, 360, 389, 390, 520, 521, 700, 1036, 1280] {
     tab.resize(width, 700)
     wait(100ms)

@@ -1,34 +1,27 @@
 // One press never throws away a friend's answers.
 import test_tabs { BrowserTab, becomes_true, css, open_tab, wait }
 import ./testing/browser_storage { open_on_phone }
+import ./testing/page_words { anns_result, count, sharpen_it }
 import ./testing/pixels { pointed_at }
-import ./testing/samples { sitting_that_reads_to }
+import ./testing/samples { ann }
 import ./testing/user_steps { answer, press, read_poster, save_poster }
-import ./testing/windows { Glass, expect_in_view }
+import ./testing/windows { expect_in_view, phone }
 
 with test_tabs
 
-const phone = Glass { width: 390, height: 664 }
-const sharpen_it = "Sharpen it with 10 more letters"
-const own_result = "Your last legible carbon is no. 14"
-
 fn hand_over() -> BrowserTab {
-  tab = open_on_phone(phone, sitting_that_reads_to([14, 14, 14, 14, 12, 10, 8, 4]))
+  tab = open_on_phone(phone, ann())
   press(tab, "Let a friend try")
   tab
 }
 
-fn is_asking(tab: BrowserTab) -> Bool {
-  tab.is_visible(css("dialog", showing: "Your friend’s answers will be thrown away."))
-}
-
-fn count(tab: BrowserTab) -> Text { tab.texts(css("#count"))[0] }
+fn is_asking(tab: BrowserTab) -> Bool { tab.is_visible(css("dialog", showing: friends_loss)) }
 
 test "Stop ends a try at once if no letter has been answered" {
   tab = hand_over()
   expect count(tab) == "Letter 1 of 17"
   press(tab, "Stop")
-  expect not is_asking(tab) and tab.is_visible(own_result)
+  expect not is_asking(tab) and tab.is_visible(anns_result)
 }
 
 test "Stop asks once a friend has answered, and takes no answer meanwhile" {
@@ -46,7 +39,7 @@ test "Stop asks once a friend has answered, and takes no answer meanwhile" {
   expect_in_view(tab, phone)
   press(tab, "Stop")
   press(tab, "Throw them away")
-  expect tab.is_visible(own_result)
+  expect tab.is_visible(anns_result)
 }
 
 test "Sharpen it asks while a friend's result is showing" {
@@ -102,7 +95,7 @@ test "Stop also asks while the page is asking for more room, or to zoom in" {
   set_time_limit(120s)
   tab = after_one_answer()
   (width, height, ratio) = each((844, 260, 1.0), (240, 240, 1.0), (1280, 800, 0.33))
-  for (reply, outcome) in [("Cancel", "Letter 2 of 17"), ("Throw them away", own_result)] {
+  for (reply, outcome) in [("Cancel", "Letter 2 of 17"), ("Throw them away", anns_result)] {
     tab.resize(width, height, pixel_ratio: ratio)
     expect becomes_true(1s, () => tab.is_visible(css(".more-room")))
     press(tab, "Stop")

@@ -1,14 +1,14 @@
-import json
 import test_tabs { BrowserTab, css, open_tab, wait }
 import ./carbons
 import ./choosing
 import ./estimate { Estimate }
 import ./reading { Answer }
-import ./sitting { Sitting }
 import ./stencil { Stencil }
-import ./testing/page_words { probe_on_sheet }
+import ./testing/browser_storage { saved_answers }
+import ./testing/page_words { count, probe_on_sheet, verdict }
 import ./testing/pixels { color_at, letter_on_sheet }
-import ./testing/user_steps { answer, other_than }
+import ./testing/samples { other_than }
+import ./testing/user_steps { answer }
 
 with test_tabs
 
@@ -21,17 +21,14 @@ fn sit_down() -> BrowserTab {
   tab
 }
 
-fn count(tab: BrowserTab) -> Text { tab.texts(css("#count"))[0] }
-
 test "the letter that's drawn is the one that's scored, by key or by click" {
   tab = sit_down()
   first = letter_on_sheet(tab)
   answer(tab, first.name)
-  expect tab.texts(css(".verdict")) == ["Yes, that was {first.capital}."]
+  expect verdict(tab) == "Yes, that was {first.capital}."
   second = letter_on_sheet(tab)
   tab.click(other_than(second).capital)
-  expect tab.texts(css(".verdict"))
-    == ["That was {second.capital}, not {other_than(second).capital}."]
+  expect verdict(tab) == "That was {second.capital}, not {other_than(second).capital}."
   expect count(tab) == "Letter 3 of 40"
 }
 
@@ -98,10 +95,10 @@ test "two tabs add to the same sitting, and a reload keeps it" {
 test "a letter that isn't one of the ten gets a hint, until the next answer" {
   tab = sit_down()
   tab.press("g")
-  expect tab.texts(css(".verdict")) == ["There’s no G. Pick one of these ten."]
+  expect verdict(tab) == "There’s no G. Pick one of these ten."
   letter = letter_on_sheet(tab)
   if each(true, false) { tab.press(letter.name) } else { tab.click(letter.capital) }
-  expect tab.texts(css(".verdict")) == ["Yes, that was {letter.capital}."]
+  expect verdict(tab) == "Yes, that was {letter.capital}."
 }
 
 test "on any screen, the tiniest letter is copied to the canvas pixel for pixel" {
@@ -124,7 +121,7 @@ test "the letters vary, and guessing for the player is right only by luck" {
   tab = sit_down()
   for _ in 0..40 { answer(tab, "space") }
 
-  answers = json.decode<Sitting>(tab.stored(:local, "sitting") else "").answers
+  answers = saved_answers(tab)
   expect Set.of(answers.map(given => given.shown)).size >= 8
   expect Set.of(answers.map(given => given.named)).size >= 8
   expect 1 <= answers.count(given => given.is_right()) <= 9

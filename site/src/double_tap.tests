@@ -4,13 +4,12 @@
 import test_tabs { BoundingBox, BrowserTab, css, wait }
 import ./reading { Answer }
 import ./testing/browser_storage { open_on_phone }
-import ./testing/samples { answers_with_edges }
+import ./testing/page_words { count, sharpen_it }
+import ./testing/samples { sample_answers }
 import ./testing/user_steps { answer, tap_answer }
 import ./testing/windows { Glass }
 
 with test_tabs
-
-fn forty_answers() -> List<Answer> { answers_with_edges([12, 13, 13, 12, 11, 9, 7, 4]) }
 
 // Taps the middle of this part of the window, whatever is there.
 fn tap_place(tab: BrowserTab, place: BoundingBox) {
@@ -31,27 +30,26 @@ fn double_tap(tab: BrowserTab, place: BoundingBox) {
 // A friend names every letter but the last.
 fn read_to_last_letter(tab: BrowserTab) {
   tap_answer(tab, "Let a friend try")
-  count = tab.texts(css("#count"))[0]
-  length = count.strip_prefix("Letter 1 of ")?.to_int() else panic("the try states its length")
+  length = count(tab).strip_prefix("Letter 1 of ")?.to_int() else panic("the try states its length")
   for _ in 1..length { answer(tab, "k") }
 }
 
 test "a double tap on the player's last letter leaves the poster up" {
-  tab = open_on_phone(Glass { width: 320, height: 480 }, forty_answers()[..39])
+  tab = open_on_phone(Glass { width: 320, height: 480 }, sample_answers()[..39])
   double_tap(tab, tab.bounding_box("K"))
   expect tab.is_visible(css("#poster"))
 }
 
 test "a double tap on a friend's last letter keeps their result" {
   set_time_limit(120s)
-  tab = open_on_phone(Glass { width: 667, height: 331 }, forty_answers())
+  tab = open_on_phone(Glass { width: 667, height: 331 }, sample_answers())
   read_to_last_letter(tab)
   double_tap(tab, tab.bounding_box("R"))
   expect tab.is_visible("Let another friend try") and not tab.is_visible(css("dialog"))
 }
 
 test "a double tap on Stop doesn't also say yes, though that button comes up in its place" {
-  tab = open_on_phone(Glass { width: 320, height: 540 }, forty_answers())
+  tab = open_on_phone(Glass { width: 320, height: 540 }, sample_answers())
   tap_answer(tab, "Let a friend try")
   answer(tab, "k")
   place = BoundingBox { ..tab.bounding_box("Stop"), width: 6.0 }
@@ -64,10 +62,10 @@ test "a double tap on Stop doesn't also say yes, though that button comes up in 
 // The first tap moves the keys, and scrolls them back into view.
 test "a double tap on the switch answers nothing, and doesn't go back to the poster" {
   (width, height) = each((320, 540), (390, 664), (480, 304))
-  tab = open_on_phone(Glass { width, height }, forty_answers())
-  tap_answer(tab, "Sharpen it with 10 more letters")
+  tab = open_on_phone(Glass { width, height }, sample_answers())
+  tap_answer(tab, sharpen_it)
   tab.scroll_by(css(".keys"), 0.0, 120.0)
   wait(1s)
   double_tap(tab, tab.bounding_box("Four letters only"))
-  expect tab.texts(css("#count")) == ["Letter 41 of 50"] and tab.count(css(".key")) == 4
+  expect count(tab) == "Letter 41 of 50" and tab.count(css(".key")) == 4
 }

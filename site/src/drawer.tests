@@ -2,7 +2,7 @@
 import random { Rng }
 import test_tabs { BrowserTab, css, open_tab, wait }
 import ./testing/browser_storage { open_with, saved_sitting }
-import ./testing/page_words { count, probe_on_sheet }
+import ./testing/page_words { count, probe_on_sheet, sharpen_it }
 import ./testing/pixels { letter_on_sheet }
 import ./testing/samples { ann, bob, cy, reader }
 import ./testing/user_steps { add_reader, answer, listed, open_reader, press, remove_reader }
@@ -35,7 +35,7 @@ fn Model.remove(edit self, number: Int) {
 
 // Presses whatever it takes to be asked for a letter that's scored.
 fn get_to_letter(tab: BrowserTab) {
-  for label in ["Roll in the paper", "Sharpen it with 10 more letters"] {
+  for label in ["Roll in the paper", sharpen_it] {
     if tab.is_visible(label) { press(tab, label) }
   }
 

@@ -1,4 +1,4 @@
-import ./testing/samples { older_ordinary_sitting, right, wrong }
+import ./testing/samples { older_ordinary_sitting, ordinary_sight, right, wrong }
 
 fn last_sheets(answers: [Answer]) -> List<Int> {
   estimate = Estimate(answers)
@@ -12,7 +12,7 @@ test "with no answers, the curve is a little short of the usual one, and is very
 }
 
 test "an ordinary sitting that an earlier build saved still has the edges that it had" {
-  expect last_sheets(older_ordinary_sitting()) == [14, 14, 14, 14, 12, 10, 8, 4]
+  expect last_sheets(older_ordinary_sitting()) == ordinary_sight
 }
 
 test "the edge settles between the sheets that are read and those that aren't" {

@@ -7,10 +7,14 @@ import ./choosing
 import ./estimate { Estimate }
 import ./letters { Choices, Letter }
 import ./reading { Answer }
-import ./testing/browser_storage { all_saved, open_on_phone, open_with, saved_sitting }
-import ./testing/page_words { column, count, headline, probe_on_sheet }
+import ./testing/browser_storage {
+  all_saved, open_on_phone, open_with, saved_answers, saved_sitting,
+}
+import ./testing/page_words {
+  as_figures, column, count, headline, probe_on_sheet, sharpen_it, verdict,
+}
 import ./testing/pixels { color_at, letter_on_sheet }
-import ./testing/samples { ann, glasses_off, reader }
+import ./testing/samples { ann, glasses_off, ordinary_sight, reader }
 import ./testing/user_steps {
   add_reader, answer, compare_with, give_name, open_reader, press, read_poster, read_to, tap_answer,
 }
@@ -19,10 +23,8 @@ import ./testing/windows { Glass, expect_in_view }
 with test_tabs
 
 const four: List<Letter> = [:h, :o, :s, :v]
-const anns_sheets: List<Int> = [14, 14, 14, 14, 12, 10, 8, 4]
 const switch = "Four letters only"
 const guess = "Can’t see it? Guess for me"
-const sharpen = "Sharpen it with 10 more letters"
 
 fn keys(tab: BrowserTab) -> Text {
   List.filled_by(tab.count(css(".key")), i => tab.name_of(css(".key:nth-child({i + 1})"))).join("")
@@ -37,19 +39,17 @@ fn expect_ten(tab: BrowserTab, shown_count: Str) {
   expect count(tab) == shown_count and keys(tab) == "CDHKNORSVZ" and not tab.is_checked(switch)
 }
 
-fn verdict(tab: BrowserTab) -> Text { tab.texts(css(".verdict"))[0] }
-
 test "letters and guesses come from all of the four, and each sheet is the most telling for four" {
   set_time_limit(120s)
   tab = open_with([reader("Kit", ann(), answered: 1, choices: :four)])
   for number in 2..=40 {
     expect_four(tab, "Letter {number} of 40")
-    so_far = saved_sitting(tab, 1)?.answers else []
+    so_far = saved_answers(tab)
     expect probe_on_sheet(tab) == choosing.next_probe(Estimate(so_far), :four)
     if number % 2 == 0 { answer(tab, "space") } else { press(tab, guess) }
   }
 
-  answers = saved_sitting(tab, 1)?.answers else []
+  answers = saved_answers(tab)
   expect answers.map(given => given.choices) == [Choices.ten] + List.filled(39, Choices.four)
   expect Set.of(answers[1..].map(given => given.shown)) == Set.of(four)
   expect Set.of(answers[1..].map(given => given.named)) == Set.of(four)
@@ -119,8 +119,8 @@ test "a sitting from before the switch opens with ten, and turning it on and off
   press(tab, switch)
   expect_ten(tab, "Letter 18 of 40")
   expect saved_sitting(tab, 1) == reader("Ann", ann(), answered: 17)
-  read_to(tab, anns_sheets, 23)
-  expect column(tab, 2) == anns_sheets.map(sheet => "{sheet}")
+  read_to(tab, ordinary_sight, 23)
+  expect column(tab, 2) == as_figures(ordinary_sight)
 }
 
 test "the switch belongs to one reader, and outlasts starting over" {
@@ -155,7 +155,7 @@ test "a friend gets ten letters and no switch, and the reader keeps their four" 
   set_time_limit(180s)
   tab = open_with([reader("Ann", ann())])
   before = tab.screen()
-  for label in [sharpen, switch, "Back to the poster"] { press(tab, label) }
+  for label in [sharpen_it, switch, "Back to the poster"] { press(tab, label) }
 
   expect tab.screen() == before
   press(tab, "Let a friend try")
@@ -173,7 +173,7 @@ test "a friend gets ten letters and no switch, and the reader keeps their four" 
   expect_ten(tab, "Letter {asked + 1} of 40")
   expect saved_sitting(tab, 2)?.answers == attempts.map(attempt => attempt.answer())
   open_reader(tab, "Ann")
-  press(tab, sharpen)
+  press(tab, sharpen_it)
   expect_four(tab, "Letter 41 of 50")
 }
 
@@ -197,8 +197,8 @@ test "a reader who turned the switch halfway gets a poster, and can be compared"
   set_time_limit(120s)
   tab = open_with([reader("Kit", ann(), answered: 17), reader("Di", glasses_off())])
   press(tab, switch)
-  read_to(tab, anns_sheets, 23)
-  expect column(tab, 2) == anns_sheets.map(sheet => "{sheet}")
+  read_to(tab, ordinary_sight, 23)
+  expect column(tab, 2) == as_figures(ordinary_sight)
   compare_with(tab, "Di")
   expect headline(tab) == "Kit saw further at 5 sizes"
 }
@@ -276,7 +276,7 @@ test "with storage full, the switch still turns, and keeps the answers that coul
   tab.set_storage_full(false)
   press(tab, switch)
   expect_ten(tab, "Letter 20 of 40")
-  expect saved_sitting(tab, 1)?.answers.size == 19
+  expect saved_answers(tab).size == 19
 }
 
 type Step = turn | type_letter | key_then_turn | turn_then_key | open_other | reload

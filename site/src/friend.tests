@@ -4,16 +4,15 @@ import ./estimate { Estimate }
 import ./reading { Answer, Probe }
 import ./sizes { TypeSize }
 import ./testing/browser_storage { return_with }
+import ./testing/page_words { as_figures, column, count, headline }
 import ./testing/pixels { color_at, letter_at, pointed_at, pointer_position }
-import ./testing/samples { answers_with_edges }
-import ./testing/user_steps { answer, other_than, read_poster }
+import ./testing/samples { answers_with_edges, other_than, sample_answers, sample_edges }
+import ./testing/user_steps { answer, read_poster }
 
 with test_tabs
 
-const edges: List<InkedSheet> = [12, 13, 13, 12, 11, 9, 7, 4]
-
 fn hand_over() -> BrowserTab {
-  tab = return_with(answers_with_edges(edges))
+  tab = return_with(sample_answers())
   tab.click("Let a friend try")
   wait(100ms)
   tab
@@ -26,7 +25,7 @@ fn read_up_to(tab: BrowserTab, last_sheet: Int) -> List<Answer> {
 
 // The Friend column, without its likely ranges.
 fn friends_edges(tab: BrowserTab) -> List<Text> {
-  tab.texts(css("tbody tr > :nth-child(5)")).map(figures => copy figures.cut_text(" (").0)
+  column(tab, 5).map(figures => copy figures.cut_text(" (").0)
 }
 
 fn has_green_pencil_at(tab: BrowserTab, x: Int, size: TypeSize) -> Bool {
@@ -37,25 +36,25 @@ fn has_green_pencil_at(tab: BrowserTab, x: Int, size: TypeSize) -> Bool {
 test "a friend who reads further gets their score, a curve and a column of the table" {
   set_time_limit(120s)
   tab = hand_over()
-  expect tab.texts(css("#count")) == ["Letter 1 of 22"]
+  expect count(tab) == "Letter 1 of 22"
   answers = read_up_to(tab, 15)
   right = answers.count(given => given.named == given.shown)
   theirs = TypeSize.all.map(size => Estimate(answers).edge(size).sheet)
   expect tab.texts(css("#summary"))
     == ["Your friend named {right} of 22 letters. Luck alone would get 2.2."]
-  expect tab.texts(css(".outcome h2"))[0].starts_with("Your friend saw further at ")
-  expect tab.texts(css("tbody tr > :nth-child(2)")) == edges.map(sheet => "{sheet}")
-  expect friends_edges(tab) == theirs.map(sheet => "{sheet}")
+  expect headline(tab).starts_with("Your friend saw further at ")
+  expect column(tab, 2) == as_figures(sample_edges)
+  expect friends_edges(tab) == as_figures(theirs)
 
   // Their curve passes five pixels after the last Canon letter that they can read.
-  line = poster.Poster(Estimate(answers_with_edges(edges)), 1080, 0).lines[3]
+  line = poster.Poster(Estimate(sample_answers()), 1080, 0).lines[3]
   last = line.pieces.last_where(piece => piece.question.probe.sheet <= theirs[3]) else panic("none")
   expect has_green_pencil_at(tab, last.x + 56 + 5, :canon)
 }
 
 test "on a phone, a friend's curve passes before a large letter that they can't read" {
   set_time_limit(120s)
-  tab = return_with(answers_with_edges(edges))
+  tab = return_with(sample_answers())
   tab.resize(390, 800)
   tab.click("Let a friend try")
   wait(100ms)
@@ -73,12 +72,12 @@ test "on a phone, a friend's curve passes before a large letter that they can't 
 test "a try counts up to the number that it states, and then ends, even with lines of one letter" {
   set_time_limit(120s)
   (width, length) = each((1280, 2 + 2 + 6 * 3), (320, 1 + 1 + 1 + 2 + 4 * 3))
-  tab = return_with(answers_with_edges(edges))
+  tab = return_with(sample_answers())
   tab.resize(width, 800)
   saved = tab.stored(:local, "sitting")
   tab.click("Let a friend try")
   for number in 1..=length {
-    expect tab.texts(css("#count")) == ["Letter {number} of {length}"]
+    expect count(tab) == "Letter {number} of {length}"
     answer(tab, "k")
   }
 
@@ -109,9 +108,9 @@ test "the red pencil is gone while a friend reads, and Stop brings it back" {
   tab.click("Stop")
   tab.click("Throw them away")
   expect color_at(tab, "#poster", 45 + 990 * 12 / 20, 290).green < 100
-  expect tab.texts(css(".outcome h2")) == ["Your last legible carbon is no. 13"]
+  expect headline(tab) == "Your last legible carbon is no. 13"
   tab.click("Let a friend try")
-  expect tab.texts(css("#count")) == ["Letter 1 of 22"]
+  expect count(tab) == "Letter 1 of 22"
 }
 
 test "a key that bounces answers once, and never for the player" {
@@ -119,14 +118,14 @@ test "a key that bounces answers once, and never for the player" {
   saved = tab.stored(:local, "sitting")
   tab.press("k")
   tab.press("k")
-  expect tab.texts(css("#count")) == ["Letter 2 of 22"]
+  expect count(tab) == "Letter 2 of 22"
   expect tab.stored(:local, "sitting") == saved
 }
 
 test "the letter is always in view and clear of the keys" {
   set_time_limit(120s)
   (width, height) = each((1280, 720), (375, 667))
-  tab = return_with(answers_with_edges(edges))
+  tab = return_with(sample_answers())
   tab.resize(width, height)
   tab.click("Let a friend try")
   wait(100ms)
@@ -151,7 +150,7 @@ test "a try ends if another tab changes the player's answers" {
   tab = hand_over()
   _ = return_with(answers_with_edges([9, 9, 9, 9, 8, 7, 5, 2]))
   wait(1s)
-  expect tab.texts(css(".outcome h2")) == ["Your last legible carbon is no. 9"]
+  expect headline(tab) == "Your last legible carbon is no. 9"
 }
 
 test "signing the poster in another tab doesn't end a friend's try" {
@@ -159,7 +158,7 @@ test "signing the poster in another tab doesn't end a friend's try" {
   open_tab("/").type("Your name, for the poster", "Ada")
   wait(1s)
   expect tab.name_of(css("#poster")).starts_with("Along the edge of Ada’s sight")
-  expect tab.texts(css("#count")) == ["Letter 1 of 22"]
+  expect count(tab) == "Letter 1 of 22"
 }
 
 test "each friend gets new letters" {

@@ -1,7 +1,7 @@
 // Two tabs, after one of them has failed to save.
 import json
 import test_tabs { BrowserTab, css, open_tab, wait }
-import ./testing/browser_storage { open_with, saved_sitting }
+import ./testing/browser_storage { open_with, saved_answers }
 import ./testing/page_words { count }
 import ./testing/samples { ann, bob, cy, reader }
 import ./testing/user_steps { add_reader, answer, listed, open_reader, press, remove_reader }
@@ -28,7 +28,7 @@ test "a tab that failed to save catches up with another's answer, and then saves
 
   first.reload()
   expect first.is_visible(css("#poster"))
-  expect saved_sitting(first, 1)?.answers[17..].map(given => given.named.capital).join("")
+  expect saved_answers(first)[17..].map(given => given.named.capital).join("")
     == "Z" + "R".repeat(22)
 }
 
@@ -67,8 +67,8 @@ test "a tab that hasn't heard of the other's save catches up at its next answer,
   tab.store(:local, "sitting", json.encode(reader("Ann", ann(), answered: 20)), is_heard: false)
   answer(tab, "r")
   expect count(tab) == "Letter 22 of 40" and not has_notice(tab)
-  expect saved_sitting(tab, 1)?.answers[..20] == ann()[..20]
-  expect saved_sitting(tab, 1)?.answers[20].named == :r
+  expect saved_answers(tab)[..20] == ann()[..20]
+  expect saved_answers(tab)[20].named == :r
 }
 
 test "catching up needs no room, and the dropped answer stays dropped" {
@@ -84,7 +84,7 @@ test "catching up needs no room, and the dropped answer stays dropped" {
 
   fail_to_save(tab, "z")
   answer(tab, "r")
-  expect saved_sitting(tab, 1)?.answers[17..].map(given => given.named.capital).join("") == "ZR"
+  expect saved_answers(tab)[17..].map(given => given.named.capital).join("") == "ZR"
 }
 
 test "another tab's save for someone else costs no unsaved answer" {
@@ -93,7 +93,7 @@ test "another tab's save for someone else costs no unsaved answer" {
   remove_reader(open_tab("/"), "Bob")
   expect count(tab) == "Letter 19 of 40, not saved" and has_notice(tab)
   answer(tab, "r")
-  expect saved_sitting(tab, 1)?.answers.size == 19
+  expect saved_answers(tab).size == 19
 }
 
 test "the notice shows in the drawer too, and once dismissed, waits for a new failure" {

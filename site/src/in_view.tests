@@ -5,19 +5,15 @@ import test_tabs { BrowserTab, css, role, wait }
 import ./reading { Answer }
 import ./sitting { Sitting }
 import ./testing/browser_storage { open_on_phone }
-import ./testing/page_words { probe_on_sheet }
+import ./testing/page_words { count, probe_on_sheet, sharpen_it }
 import ./testing/pixels { letter_on_sheet }
-import ./testing/samples { answers_with_edges }
+import ./testing/samples { sample_answers }
 import ./testing/user_steps { answer, save_poster, tap_answer }
-import ./testing/windows { Glass, expect_in_view, is_within }
+import ./testing/windows { Glass, expect_in_view, is_within, phone }
 
 with test_tabs
 
 const small_phone = Glass { width: 375, height: 553 }
-
-fn forty_answers() -> List<Answer> { answers_with_edges([12, 13, 13, 12, 11, 9, 7, 4]) }
-
-fn count(tab: BrowserTab) -> Text { tab.texts(css("#count"))[0] }
 
 test "on a small phone, all 43 letters are in view with the keys" {
   set_time_limit(180s)
@@ -37,7 +33,7 @@ test "on a small phone, all 43 letters are in view with the keys" {
 
 test "the letter is in view after a reload, wherever the page was scrolled to" {
   glass = Glass { width: 360, height: 612 }
-  tab = open_on_phone(glass, forty_answers()[..1])
+  tab = open_on_phone(glass, sample_answers()[..1])
   tab.scroll_by(css(".keys"), 0.0, each(0.0, 2000.0))
   wait(1s)
   tab.reload()
@@ -48,14 +44,14 @@ test "the letter is in view after a reload, wherever the page was scrolled to" {
 
 test "the letter is in view after sharpening" {
   glass = Glass { width: 360, height: 612 }
-  tab = open_on_phone(glass, forty_answers())
-  tap_answer(tab, "Sharpen it with 10 more letters")
+  tab = open_on_phone(glass, sample_answers())
+  tap_answer(tab, sharpen_it)
   expect count(tab) == "Letter 41 of 50"
   expect_in_view(tab, glass)
 }
 
 test "the next letter is in view after scrolling away and answering" {
-  tab = open_on_phone(small_phone, forty_answers()[..1])
+  tab = open_on_phone(small_phone, sample_answers()[..1])
   tab.scroll_by(css(".keys"), 0.0, tab.bounding_box(css(".keys")).y)
   wait(1s)
   expect tab.bounding_box(css("#sheet")).y + 310.0 < 0.0
@@ -67,7 +63,7 @@ test "the next letter is in view after scrolling away and answering" {
 test "on a small phone, each of a friend's letters is in view with its arrow and the keys" {
   set_time_limit(120s)
   glass = each(Glass { width: 320, height: 540 }, small_phone)
-  tab = open_on_phone(glass, forty_answers())
+  tab = open_on_phone(glass, sample_answers())
   tap_answer(tab, "Let a friend try")
   expect tab.bounding_box(css("#pointer")).height == 280.0
   while tab.is_visible(css("#pointer")) {
@@ -79,15 +75,15 @@ test "on a small phone, each of a friend's letters is in view with its arrow and
 }
 
 test "the toast for a saved poster doesn't cover the keys" {
-  tab = open_on_phone(small_phone, forty_answers())
+  tab = open_on_phone(small_phone, sample_answers())
   save_poster(tab)
   expect tab.has_text(css("main"), "souvenir")
-  tap_answer(tab, each("Sharpen it with 10 more letters", "Let a friend try"))
+  tap_answer(tab, each(sharpen_it, "Let a friend try"))
   expect not tab.has_text(css("main"), "souvenir")
 }
 
 test "the notice that answers can't be saved doesn't cover the keys" {
-  tab = open_on_phone(small_phone, forty_answers()[..1])
+  tab = open_on_phone(small_phone, sample_answers()[..1])
   tab.set_storage_full(true)
   tap_answer(tab, "K")
   expect tab.has_text(role(:alert), "couldn't be saved")
@@ -95,7 +91,7 @@ test "the notice that answers can't be saved doesn't cover the keys" {
 }
 
 test "a small phone shows that answers aren't being saved, without scrolling" {
-  tab = open_on_phone(small_phone, forty_answers()[..1])
+  tab = open_on_phone(small_phone, sample_answers()[..1])
   tab.set_storage_full(true)
   tap_answer(tab, "K")
   expect is_warned(tab, small_phone)
@@ -138,11 +134,11 @@ fn begin(reader: Reader, glass: Glass) -> BrowserTab {
   (answered, button) = match reader {
     :newcomer => (0, some("Roll in the paper"))
     :returning => (1, none)
-    :sharpening => (40, some("Sharpen it with 10 more letters"))
+    :sharpening => (40, some(sharpen_it))
     :friend => (40, some("Let a friend try"))
   }
 
-  tab = open_on_phone(glass, forty_answers()[..answered])
+  tab = open_on_phone(glass, sample_answers()[..answered])
   if answered == 40 { save_poster(tab) }
   if button is some(label) { tap_answer(tab, label) }
   tab
@@ -167,11 +163,10 @@ fn resize(tab: BrowserTab, glass: Glass) {
   wait(100ms)
 }
 
-const phone = Glass { width: 390, height: 664 }
 const too_low = Glass { width: 844, height: 260 }
 
 test "the player's letter waits for more room, and is then the same one" {
-  tab = open_on_phone(phone, forty_answers()[..4])
+  tab = open_on_phone(phone, sample_answers()[..4])
   (probe, letter) = (probe_on_sheet(tab), letter_on_sheet(tab))
   resize(tab, too_low)
   expect_waiting(tab, too_low)

@@ -2,8 +2,8 @@
 import test_tabs { BrowserTab, css, open_tab }
 import ./reading { Answer, Probe }
 import ./testing/browser_storage { all_saved, open_with, saved_sitting }
-import ./testing/page_words { column, count, headline, probe_on_sheet }
-import ./testing/samples { ann, bob, cy, eight_readers, reader }
+import ./testing/page_words { as_figures, column, count, drawer_is_full, headline, probe_on_sheet }
+import ./testing/samples { ann, bob, bobs_sight, cy, eight_readers, reader, reads }
 import ./testing/user_steps {
   answer, compare_with, give_name, listed, open_reader, press, read_poster, read_to, remove_reader,
 }
@@ -11,13 +11,11 @@ import ./testing/user_steps {
 with test_tabs
 
 const keep = "Keep as a reader"
-const bobs_sheets: List<Int> = [15, 15, 15, 15, 13, 11, 9, 5]
 
 fn let_bob_try(tab: BrowserTab) -> List<Answer> {
   press(tab, "Let a friend try")
   expect not tab.is_visible(keep)
-  read_poster(tab, (probe, _) => probe.sheet <= bobs_sheets[Int(probe.size)])
-    .map(attempt => attempt.answer())
+  read_poster(tab, (probe, _) => reads(bobs_sight, probe)).map(attempt => attempt.answer())
 }
 
 test "a friend who's kept has just their answers, and goes on to forty with no warm-up" {
@@ -44,8 +42,8 @@ test "a friend who's kept has just their answers, and goes on to forty with no w
     tab.reload()
   }
 
-  read_to(tab, bobs_sheets, 18)
-  expect column(tab, 2) == bobs_sheets.map(sheet => "{sheet}")
+  read_to(tab, bobs_sight, 18)
+  expect column(tab, 2) == as_figures(bobs_sight)
   expect tab.name_of(css("#poster")).starts_with("Along the edge of Bob’s sight")
   expect saved_sitting(tab, 1) == first
   compare_with(tab, "Ann")
@@ -57,10 +55,9 @@ test "a friend who's kept has just their answers, and goes on to forty with no w
 test "with eight readers a friend can't be kept, and the page says why, until one is removed" {
   set_time_limit(120s)
   tab = open_with(eight_readers())
-  why_not = "The drawer is full, with eight readers. Remove one to add another."
-  expect not tab.is_visible(why_not)
+  expect not tab.is_visible(drawer_is_full)
   answers = let_bob_try(tab)
-  expect tab.is_disabled(keep) and tab.is_visible(why_not)
+  expect tab.is_disabled(keep) and tab.is_visible(drawer_is_full)
   remove_reader(tab, "Di")
   press(tab, "Close")
   press(tab, keep)

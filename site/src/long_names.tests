@@ -9,7 +9,7 @@ import ./testing/windows { Glass, expect_in_view }
 with test_tabs
 
 const ws = "WWWWWWWWWWWWWWWWWWWW"
-const small_phone = Glass { width: 320, height: 540 }
+const narrow_window = Glass { width: 320, height: 540 }
 
 // The first three are finished.
 fn full_drawer(glass: Glass) -> BrowserTab {
@@ -27,7 +27,7 @@ fn expect_no_wider(tab: BrowserTab, glass: Glass, selector: Str) {
 
 test "the drawer, its question and the list to compare with need no scrolling sideways" {
   set_time_limit(120s)
-  glass = each(small_phone, Glass { width: 280, height: 480 })
+  glass = each(narrow_window, Glass { width: 280, height: 480 })
   tab = full_drawer(glass)
   press(tab, "Compare with")
   expect_no_wider(tab, glass, "[role=menu], [role=menuitem]")
@@ -40,7 +40,7 @@ test "the drawer, its question and the list to compare with need no scrolling si
 
 test "at any width, all of a comparison shows without scrolling sideways" {
   set_time_limit(120s)
-  tab = full_drawer(small_phone)
+  tab = full_drawer(narrow_window)
   compare_with(tab, "{ws} (2)")
   expect headline(tab) == "{ws} (1) saw further at 2 sizes, and {ws} (2) at 3"
   if each(false, true) { compare_with(tab, "{ws} (3)") }
@@ -56,7 +56,7 @@ test "at any width, all of a comparison shows without scrolling sideways" {
 
 test "on leaving the drawer, the letter and the keys are in view" {
   set_time_limit(120s)
-  glass = each(small_phone, Glass { width: 280, height: 480 }, Glass { width: 480, height: 304 })
+  glass = each(narrow_window, Glass { width: 280, height: 480 }, Glass { width: 480, height: 304 })
   tab = full_drawer(glass)
   open_reader(tab, "{ws} (8)")
   expect_in_view(tab, glass)

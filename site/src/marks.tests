@@ -10,7 +10,7 @@ import ./testing/browser_storage { open_on_phone }
 import ./testing/pixels { color_at, letter_at }
 import ./testing/samples { answers_with_edges, right, wrong }
 import ./testing/user_steps { read_poster }
-import ./testing/windows { Glass }
+import ./testing/windows { Glass, phone }
 import ./typesetting { Width }
 
 with test_tabs
@@ -56,7 +56,7 @@ test "on a phone, the two lines of one letter have marks, and say so" {
   sheet = layout_of(keen_answers(), 390)
   expect sheet.lines[..4].map(line => Int(line.edge)) == [13, 14, 14, 13]
   expect sheet.lines[..3].map(line => line.pieces.size) == [1, 1, 2]
-  tab = open_on_phone(Glass { width: 390, height: 664 }, keen_answers())
+  tab = open_on_phone(phone, keen_answers())
   for line in sheet.lines[..2] {
     piece = line.pieces[0]
     expect piece.question.probe.sheet == line.edge
@@ -75,7 +75,7 @@ test "on a phone, the two lines of one letter have marks, and say so" {
 
 test "the marks go away while a friend reads" {
   piece = layout_of(keen_answers(), 390).lines[0].pieces[0]
-  tab = open_on_phone(Glass { width: 390, height: 664 }, keen_answers())
+  tab = open_on_phone(phone, keen_answers())
   tab.tap("Let a friend try")
   expect count_marks(tab, piece) == 0
   tab.tap("Stop")

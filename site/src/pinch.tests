@@ -5,11 +5,9 @@ import ./testing/page_words { count, probe_on_sheet }
 import ./testing/pixels { letter_on_sheet, pointed_at }
 import ./testing/samples { ann }
 import ./testing/user_steps { answer, tap_answer }
-import ./testing/windows { Glass, expect_in_view }
+import ./testing/windows { expect_in_view, phone }
 
 with test_tabs
-
-const phone = Glass { width: 390, height: 664 }
 
 // This about doubles the page's size.
 fn pinch(tab: BrowserTab) {

@@ -1,11 +1,9 @@
-import ./testing/samples { answers_with_edges }
+import ./testing/samples { sample_answers, sample_edges }
 
-fn sample(seed: Int) -> Poster {
-  Poster(Estimate(answers_with_edges([12, 13, 13, 12, 11, 9, 7, 4])), 1080, seed)
-}
+fn sample(seed: Int) -> Poster { Poster(Estimate(sample_answers()), 1080, seed) }
 
 test "each line has the player's own edge at its size" {
-  expect sample(1).lines.map(line => Int(line.edge)) == [12, 13, 13, 12, 11, 9, 7, 4]
+  expect sample(1).lines.map(line => line.edge) == sample_edges
 }
 
 test "the lines run down from the largest, 44 pixels apart" {

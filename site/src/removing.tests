@@ -2,24 +2,22 @@
 import json
 import test_tabs { css, open_tab }
 import ./testing/browser_storage { all_saved, key_of, open_with, saved_sitting }
-import ./testing/page_words { count }
+import ./testing/page_words { count, drawer_is_full }
 import ./testing/samples { ann, bob, cy, eight_readers, reader }
 import ./testing/user_steps { add_reader, answer, listed, press, remove_reader }
 
 with test_tabs
-
-const why_not = "The drawer is full, with eight readers. Remove one to add another."
 
 test "a full drawer takes nobody until someone is removed, and the next gets their number" {
   set_time_limit(120s)
   sittings = eight_readers()
   tab = open_with(sittings)
   (rows, before) = (listed(tab), all_saved(tab))
-  expect rows.size == 8 and tab.is_disabled("New reader") and tab.is_visible(why_not)
+  expect rows.size == 8 and tab.is_disabled("New reader") and tab.is_visible(drawer_is_full)
   remove_reader(tab, "Cy", reply: "Cancel")
   expect listed(tab) == rows and all_saved(tab) == before
   remove_reader(tab, "Cy")
-  expect listed(tab) == rows[..2] + rows[3..] and not tab.is_visible(why_not)
+  expect listed(tab) == rows[..2] + rows[3..] and not tab.is_visible(drawer_is_full)
   add_reader(tab, "Ann ")
   press(tab, "Roll in the paper")
   for _ in 0..3 + 2 { answer(tab, "k") }
@@ -81,7 +79,7 @@ test "if another tab takes the last place while a name is typed, the page says s
   press(tab, "Readers")
   press(tab, "New reader")
   add_reader(open_tab("/"), "Hal")
-  expect tab.has_text(css("form"), why_not) and tab.is_disabled("Add reader")
+  expect tab.has_text(css("form"), drawer_is_full) and tab.is_disabled("Add reader")
 }
 
 test "only removing the open reader ends a friend's try, and the question says so" {

@@ -5,18 +5,17 @@ import ./poster
 import ./reading { Probe }
 import ./sizes { TypeSize }
 import ./testing/browser_storage { return_with }
+import ./testing/page_words { column, count, headline, sharpen_it }
 import ./testing/pixels { color_at, letter_at }
-import ./testing/samples { answers_with_edges }
+import ./testing/samples { sample_answers, sample_edges }
 import ./testing/user_steps { answer, save_poster }
 
 with test_tabs
 
-const edges: List<InkedSheet> = [12, 13, 13, 12, 11, 9, 7, 4]
-
-fn finished() -> BrowserTab { return_with(answers_with_edges(edges)) }
+fn finished() -> BrowserTab { return_with(sample_answers()) }
 
 test "the fortieth answer prints the poster" {
-  tab = return_with(answers_with_edges(edges)[..39])
+  tab = return_with(sample_answers()[..39])
   expect not tab.is_visible(css("#poster"))
   answer(tab, "k")
   expect tab.is_visible(css("#poster")) and not tab.is_visible(css("#sheet"))
@@ -25,11 +24,13 @@ test "the fortieth answer prints the poster" {
 test "the letter just before the red pencil is from the last legible sheet, at every size" {
   tab = finished()
   for i, size in TypeSize.all {
+    edge = sample_edges[i]
+
     // The lines have 990 pixels between margins of 45, for twenty sheets.
-    crossing = 45 + 990 * edges[i] / 20
+    crossing = 45 + 990 * edge / 20
     top = poster.top_of(size)
-    _ = letter_at(tab, "#poster", Probe { size, sheet: edges[i] }, crossing - 12 - size.height, top)
-    _ = letter_at(tab, "#poster", Probe { size, sheet: edges[i] + 1 }, crossing + 12, top)
+    _ = letter_at(tab, "#poster", Probe { size, sheet: edge }, crossing - 12 - size.height, top)
+    _ = letter_at(tab, "#poster", Probe { size, sheet: edge + 1 }, crossing + 12, top)
     _ = letter_at(tab, "#poster", Probe { size, sheet: 1 }, 45, top)
     expect color_at(tab, "#poster", crossing, top + size.height / 2).green < 100
   }
@@ -44,29 +45,24 @@ test "on a phone the poster is set again to fit, and its letters keep their size
   _ = letter_at(tab, "#poster", Probe { size: :billboard, sheet: 12 }, 15, 150)
 }
 
-fn column(tab: BrowserTab, number: Int) -> List<Text> {
-  tab.texts(css("tbody tr > :nth-child({number})"))
-}
-
 test "the words and the table give the same edges as the poster" {
   tab = finished()
-  expect tab.texts(css(".outcome h2")) == ["Your last legible carbon is no. 13"]
+  expect headline(tab) == "Your last legible carbon is no. 13"
   expect tab.texts(css("#summary")) == [
     "Its ink is 2.7% darker than the paper. The smallest legible type is Agate, as far as no. 4.",
   ]
   expect column(tab, 1)[..2] == ["Billboard, 280px", "Placard, 168px"]
   expect column(tab, 2) == ["12", "13", "13", "12", "11", "9", "7", "4"]
-  expect column(tab, 3)
-    == findings.by_size(Estimate(answers_with_edges(edges))).map(row => row.range)
+  expect column(tab, 3) == findings.by_size(Estimate(sample_answers())).map(row => row.range)
   expect column(tab, 4) == ["3.8%", "2.7%", "2.7%", "3.8%", "4.9%", "10%", "20%", "49%"]
   expect tab.has_text(css("main"), "This is a curiosity, and not an eye test.")
 }
 
 test "ten more letters are added to the first forty" {
   tab = finished()
-  tab.click("Sharpen it with 10 more letters")
+  tab.click(sharpen_it)
   wait(1s)
-  expect tab.texts(css("#count")) == ["Letter 41 of 50"]
+  expect count(tab) == "Letter 41 of 50"
   for _ in 0..10 { answer(tab, "k") }
 
   expect tab.is_visible(css("#poster"))

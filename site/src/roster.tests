@@ -3,9 +3,9 @@ import json
 import test_tabs { BrowserTab, css, open_blank_tab, open_tab, wait }
 import ./reading { Answer }
 import ./testing/browser_storage { all_saved, open_with, saved_sitting }
-import ./testing/page_words { column, count, headline }
+import ./testing/page_words { as_figures, column, count, friends_loss, headline }
 import ./testing/pixels { pointed_at }
-import ./testing/samples { ann, bob, reader, wrong }
+import ./testing/samples { ann, bob, glasses_off_sight, ordinary_sight, reader, wrong }
 import ./testing/user_steps {
   add_reader, answer, compare_with, give_name, listed, open_reader, press, read_to, remove_reader,
 }
@@ -24,7 +24,7 @@ fn open_old(answers: [Answer], length: Int, name: Str) -> BrowserTab {
 test "a finished sitting from before the drawer is reader 1, just as it was" {
   tab = open_old(ann(), 40, "Ann")
   expect tab.name_of(css("#poster")).starts_with("Along the edge of Ann’s sight")
-  expect column(tab, 2) == ["14", "14", "14", "14", "12", "10", "8", "4"]
+  expect column(tab, 2) == as_figures(ordinary_sight)
   expect not tab.is_visible("Compare with")
   expect listed(tab) == ["1. Ann: Last legible carbon no. 14"]
 }
@@ -48,8 +48,7 @@ test "a new reader starts at the welcome, and each goes on from where they were"
   expect tab.texts(css("#open-reader")) == ["Open: Glasses off"]
   press(tab, "Roll in the paper")
   expect count(tab) == "Warm-up 1 of 3, not scored"
-  sheets = [14, 14, 13, 11, 8, 4, 0, 0]
-  read_to(tab, sheets, 3 + 10)
+  read_to(tab, glasses_off_sight, 3 + 10)
   expect listed(tab) == ["1. Ann: Last legible carbon no. 14", "2. Glasses off: Letter 11 of 40"]
   open_reader(tab, "Ann")
   expect tab.texts(css("tbody tr")) == figures and not tab.is_visible("Compare with")
@@ -57,7 +56,7 @@ test "a new reader starts at the welcome, and each goes on from where they were"
   expect tab.texts(css("tbody tr")) == figures
   open_reader(tab, "Glasses off")
   expect count(tab) == "Letter 11 of 40"
-  read_to(tab, sheets, 30)
+  read_to(tab, glasses_off_sight, 30)
   compare_with(tab, "Ann")
   expect headline(tab) == "Ann saw further at 5 sizes"
 }
@@ -125,8 +124,6 @@ test "two tabs show the same reader, and a key in the other adds no answer" {
     expect shown.name_of(css("#poster")).starts_with("Along the edge of Ann’s sight")
   }
 }
-
-const friends_loss = "Your friend’s answers will be thrown away."
 
 test "opening another reader asks first, if a friend has answers to lose" {
   set_time_limit(120s)

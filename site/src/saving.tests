@@ -5,19 +5,15 @@ import test_tabs { BrowserTab, css, open_tab, wait }
 import ./letters
 import ./reading { Answer }
 import ./sitting { Sitting }
-import ./testing/browser_storage { return_with }
-import ./testing/page_words { probe_on_sheet }
+import ./testing/browser_storage { return_with, saved_answers }
+import ./testing/page_words { probe_on_sheet, sharpen_it }
 import ./testing/pixels { letter_on_sheet }
-import ./testing/samples { answers_with_edges }
+import ./testing/samples { sample_answers }
 import ./testing/user_steps { answer }
 
 with test_tabs
 
 type Step = type_letter | tap_letter | bounce_key | stray_key | reload | cancel_starting_over
-
-fn saved_answers(tab: BrowserTab) -> List<Answer> {
-  json.decode<Sitting>(tab.stored(:local, "sitting") else "").answers
-}
 
 // None of this is an answer of the player's. It ends by asking for more letters.
 fn play_with_poster(tab: BrowserTab) {
@@ -28,7 +24,7 @@ fn play_with_poster(tab: BrowserTab) {
   tab.click("Z")
   tab.click("Stop")
   tab.click("Throw them away")
-  tab.click("Sharpen it with 10 more letters")
+  tab.click(sharpen_it)
   tab.press("k")
   wait(1s)
 }
@@ -36,7 +32,7 @@ fn play_with_poster(tab: BrowserTab) {
 test "whatever is done in two tabs, the saved answers are just the letters that were named" {
   set_time_limit(180s)
   var rng = random.new(each(0..3))
-  var expected = answers_with_edges([12, 13, 13, 12, 11, 9, 7, 4])
+  var expected = sample_answers()
   expected.truncate(36 + rng.below(4))
   tabs = [return_with(expected), open_tab("/")]
   var steps = Step.all[..] + Step.all[..]

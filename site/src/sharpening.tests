@@ -6,31 +6,21 @@ import ./estimate { Estimate }
 import ./findings
 import ./reading { Answer }
 import ./sitting { Sitting }
-import ./testing/browser_storage { open_on_phone }
-import ./testing/page_words { probe_on_sheet }
+import ./testing/browser_storage { open_on_phone, saved_answers }
+import ./testing/page_words { count, headline, probe_on_sheet, sharpen_it }
 import ./testing/pixels { letter_on_sheet }
-import ./testing/samples { right, sitting_that_reads_to }
+import ./testing/samples { ann, right }
 import ./testing/user_steps { answer, press, read_poster }
-import ./testing/windows { Glass, expect_in_view }
+import ./testing/windows { Glass, expect_in_view, phone }
 
 with test_tabs
 
-const phone = Glass { width: 390, height: 664 }
-const sharpen = "Sharpen it with 10 more letters"
 const go_back = "Back to the poster"
-
-fn forty_answers() -> List<Answer> { sitting_that_reads_to([14, 14, 14, 14, 12, 10, 8, 4]) }
-
-fn count(tab: BrowserTab) -> Text { tab.texts(css("#count"))[0] }
-
-fn saved_answers(tab: BrowserTab) -> List<Answer> {
-  json.decode<Sitting>(tab.stored(:local, "sitting") else "").answers
-}
 
 fn expect_result_of(tab: BrowserTab, answers: [Answer]) {
   known = Estimate(answers)
   expect tab.is_visible(css("#poster")) and not tab.is_visible(go_back)
-  expect tab.texts(css(".outcome h2")) == [findings.headline(known)]
+  expect headline(tab) == findings.headline(known)
   expect tab.texts(css("tbody tr"))
     == findings.by_size(known).map(row => "{row.size} {row.sheet} {row.range} {row.contrast}")
   expect tab.count(css("circle.right, circle.missed")) == answers.size
@@ -38,22 +28,22 @@ fn expect_result_of(tab: BrowserTab, answers: [Answer]) {
 
 test "going back at once shows the player's own result as it was, without the friend's" {
   set_time_limit(120s)
-  tab = open_on_phone(phone, forty_answers())
+  tab = open_on_phone(phone, ann())
   before = tab.screen()
   press(tab, "Let a friend try")
   _ = read_poster(tab, (_, _) => true)
-  press(tab, sharpen)
+  press(tab, sharpen_it)
   press(tab, "Throw them away")
   expect count(tab) == "Letter 41 of 50"
   press(tab, go_back)
-  expect tab.screen() == before and saved_answers(tab) == forty_answers()
+  expect tab.screen() == before and saved_answers(tab) == ann()
 }
 
 test "going back keeps the answers so far, in every tab, and sharpening adds ten to those" {
   set_time_limit(120s)
-  tab = open_on_phone(phone, forty_answers())
+  tab = open_on_phone(phone, ann())
   other = open_tab("/")
-  press(tab, sharpen)
+  press(tab, sharpen_it)
   for _ in 0..3 { answer(tab, "k") }
 
   answers = saved_answers(tab)
@@ -63,7 +53,7 @@ test "going back keeps the answers so far, in every tab, and sharpening adds ten
   expect_result_of(other, answers)
   tab.reload()
   expect_result_of(tab, answers)
-  press(tab, sharpen)
+  press(tab, sharpen_it)
   expect count(tab) == "Letter 44 of 53"
 }
 
@@ -83,35 +73,35 @@ test "there's no way back during the warm-up or the first forty letters" {
   press(tab, "Roll in the paper")
   expect count(tab).starts_with("Warm-up 1") and not tab.is_visible(go_back)
   length = each(40, 50)
-  later = open_saved(phone, forty_answers()[..39], length)
+  later = open_saved(phone, ann()[..39], length)
   expect count(later) == "Letter 40 of {length}" and not later.is_visible(go_back)
 }
 
 test "a sitting that was saved partway can go back, and is sharpened only up to a hundred" {
   set_time_limit(120s)
   (answered, is_offered) = each((90, true), (91, false), (93, false), (99, false))
-  answers = forty_answers() + List.filled(answered - 40, right(:pica, 10))
+  answers = ann() + List.filled(answered - 40, right(:pica, 10))
   glass = Glass { width: 320, height: 540 }
   tab = open_saved(glass, answers, 100)
   expect count(tab) == "Letter {answered + 1} of 100"
   expect_in_view(tab, glass)
   press(tab, go_back)
   expect_result_of(tab, answers)
-  expect saved_answers(tab) == answers and tab.is_visible(sharpen) == is_offered
+  expect saved_answers(tab) == answers and tab.is_visible(sharpen_it) == is_offered
 }
 
 type Step = name_letter | reload | back | back_from_small_window
 
 test "whatever is done in two tabs, the poster for every answer so far is one press away" {
   set_time_limit(180s)
-  var rng = random.new(each(0..3)), expected = forty_answers()
+  var rng = random.new(each(0..3)), expected = ann()
   tabs = [open_on_phone(phone, expected), open_tab("/")]
   var steps = Step.all[..] + Step.all[..] + List.filled(8, Step.name_letter)
   rng.shuffle(edit steps)
   for step in steps {
     tab = tabs[rng.below(2)]
-    if tab.is_visible(sharpen) {
-      press(tab, sharpen)
+    if tab.is_visible(sharpen_it) {
+      press(tab, sharpen_it)
       expect count(tab) == "Letter {expected.size + 1} of {expected.size + 10}"
     }
 
@@ -140,8 +130,8 @@ test "whatever is done in two tabs, the poster for every answer so far is one pr
 }
 
 test "going back keeps the answers that couldn't be saved, and saves them if it can" {
-  tab = open_on_phone(phone, forty_answers())
-  press(tab, sharpen)
+  tab = open_on_phone(phone, ann())
+  press(tab, sharpen_it)
   tab.set_storage_full(true)
   for _ in 0..2 { answer(tab, "k") }
 
@@ -154,7 +144,7 @@ test "going back keeps the answers that couldn't be saved, and saves them if it 
 }
 
 test "going back keeps an answer from another tab that this one hasn't heard of" {
-  tab = open_saved(phone, forty_answers(), 50)
+  tab = open_saved(phone, ann(), 50)
   var newer = json.decode<Sitting>(tab.stored(:local, "sitting") else "")
   newer.record(right(:pica, 10))
   tab.store(:local, "sitting", json.encode(newer), is_heard: false)

@@ -2,9 +2,9 @@
 import test_tabs { BrowserTab, css }
 import ./estimate { Estimate }
 import ./poster { Poster }
-import ./testing/browser_storage { open_with, saved_sitting }
-import ./testing/page_words { column, headline }
-import ./testing/samples { answers_to, reader, sitting_that_reads_to }
+import ./testing/browser_storage { open_with, saved_answers }
+import ./testing/page_words { as_figures, column, headline }
+import ./testing/samples { answers_to, ordinary_sight, reader, reads, sitting_that_reads_to }
 import ./testing/user_steps { compare_with, press, read_poster }
 import ./testing/windows { Glass, laptop }
 
@@ -39,20 +39,19 @@ test "a reader who was saved earlier keeps his answers, and has no edge where he
   expect tab.count(css("circle.right, circle.missed")) == 40
   expect tab.has_text(css("#summary"), "The smallest legible type is Canon,")
   expect Poster(Estimate(answers), 1080, 0).lines[4].caption() == "Paragon, none"
-  expect saved_sitting(tab, 1)?.answers == answers
+  expect saved_answers(tab) == answers
 }
 
 const short: List<Int> = [14, 13, 11, 8, 4, 0, 0, 0]
 const steep: List<Int> = [14, 14, 12, 8, 2, 0, 0, 0]
-const ordinary: List<Int> = [14, 14, 14, 14, 12, 10, 8, 4]
 const tie = "Too close to call, at every size"
 
 // A player finishes with just the edges that they read to, and then a friend tries their poster.
 fn after_try(glass: Glass, players: [Int], friends: [Int]) -> BrowserTab {
   tab = open_with([reader("Me", sitting_that_reads_to(players))], glass: glass)
-  expect column(tab, 2) == players.map(sheet => if sheet == 0 { "none" } else { "{sheet}" })
+  expect column(tab, 2) == as_figures(players)
   press(tab, "Let a friend try")
-  _ = read_poster(tab, (probe, _) => probe.sheet <= friends[Int(probe.size)])
+  _ = read_poster(tab, (probe, _) => reads(friends, probe))
   tab
 }
 
@@ -73,11 +72,12 @@ test "a short-sighted friend who reads a little further loses no size, and has a
 test "a friend with just the player's sight is too close to call, be it short or ordinary" {
   set_time_limit(120s)
   (glass, sight) =
-    each((laptop, short), (Glass { width: 390, height: 800 }, steep), (laptop, ordinary))
+    each((laptop, short), (Glass { width: 390, height: 800 }, steep), (laptop, ordinary_sight))
   expect headline(after_try(glass, sight, sight)) == tie
 }
 
 test "a friend who misses every letter still loses every size" {
   set_time_limit(120s)
-  expect headline(after_try(laptop, ordinary, List.filled(8, 0))) == "You saw further at 8 sizes"
+  expect headline(after_try(laptop, ordinary_sight, List.filled(8, 0)))
+    == "You saw further at 8 sizes"
 }

@@ -3,7 +3,7 @@ import json
 import test_tabs { css, wait }
 import ./sitting { Sitting }
 import ./testing/browser_storage { all_saved, key_of, open_with, saved_sitting }
-import ./testing/page_words { count }
+import ./testing/page_words { count, sharpen_it, verdict }
 import ./testing/samples { ann, bob, cy, reader }
 import ./testing/user_steps { answer, press }
 
@@ -27,7 +27,7 @@ test "signing, sharpening, going back and starting over leave the others alone" 
   (first, third) = (reader("Ann", ann()), reader("Cy", cy()))
   tab = open_with([first, reader("", bob()), third], open: 2)
   tab.type("Your name, for the poster", "Bob")
-  press(tab, "Sharpen it with 10 more letters")
+  press(tab, sharpen_it)
   answer(tab, "k")
   press(tab, "Back to the poster")
   expect saved_sitting(tab, 2)?.answers.size == 41
@@ -44,7 +44,7 @@ test "a tab that hasn't heard of another reader being opened takes no answer, an
   before = all_saved(tab)
   answer(tab, "k")
   expect all_saved(tab) == before and count(tab) == "Letter 6 of 40"
-  expect tab.texts(css(".verdict")) == ["Type or tap the marked letter."]
+  expect verdict(tab) == "Type or tap the marked letter."
 }
 
 test "a tab that hasn't heard of a reader's removal doesn't answer for them, or their successor" {

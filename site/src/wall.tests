@@ -1,17 +1,13 @@
 import test_tabs { BrowserTab, css, wait }
 import ./testing/browser_storage { open_on_phone }
-import ./testing/samples { answers_with_edges }
+import ./testing/samples { sample_answers }
 import ./testing/user_steps { answer }
-import ./testing/windows { Glass, expect_in_view }
+import ./testing/windows { expect_in_view, phone }
 
 with test_tabs
 
-const phone = Glass { width: 390, height: 664 }
-
 // The poster has been printing for a tenth of a second.
-fn open_poster() -> BrowserTab {
-  open_on_phone(phone, answers_with_edges([12, 13, 13, 12, 11, 9, 7, 4]))
-}
+fn open_poster() -> BrowserTab { open_on_phone(phone, sample_answers()) }
 
 fn is_printing(tab: BrowserTab) -> Bool { tab.is_visible(css(".unprinted")) }
 

@@ -8,12 +8,10 @@ import ./poster { Piece, Poster }
 import ./reading { Answer }
 import ./stencil { Stencil }
 import ./testing/browser_storage { return_with }
-import ./testing/samples { answers_with_edges }
+import ./testing/samples { sample_answers }
 import ./testing/user_steps { answer }
 
 with test_tabs
-
-fn forty_answers() -> List<Answer> { answers_with_edges([12, 13, 13, 12, 11, 9, 7, 4]) }
 
 fn zoom(tab: BrowserTab, ratio: F64) {
   tab.resize(1280, 800, pixel_ratio: ratio)
@@ -35,16 +33,16 @@ fn is_whole(tab: BrowserTab, piece: Piece, ratio: F64) -> Bool {
 test "zoomed out to half, the tiniest letters of the poster are still whole" {
   set_time_limit(120s)
   ratio = F64(F32(each(0.9, 0.67, 0.5)))  // Chromium keeps it as an F32.
-  tab = return_with(forty_answers())
+  tab = return_with(sample_answers())
   zoom(tab, ratio)
-  line = Poster(Estimate(forty_answers()), 1080, 0).lines[7]
+  line = Poster(Estimate(sample_answers()), 1080, 0).lines[7]
   for piece in line.pieces[..4] { expect is_whole(tab, piece, ratio) }
 }
 
 test "any further out, the page shows no letters and takes no answer until it's zoomed back in" {
   set_time_limit(120s)
   (answered, has_friend) = each((4, false), (40, false), (40, true))
-  tab = return_with(forty_answers()[..answered])
+  tab = return_with(sample_answers()[..answered])
   if has_friend { tab.click("Let a friend try") }
   (before, saved) = (tab.screen(), tab.stored(:local, "sitting"))
   zoom(tab, each(0.48, 0.33, 0.25))
@@ -69,7 +67,7 @@ fn expect_unstretched(tab: BrowserTab, ratio: F64) {
 test "on any screen and in any window, a canvas has one pixel for each of the screen's" {
   set_time_limit(120s)
   (answered, has_friend) = each((4, false), (40, false), (40, true))
-  tab = return_with(forty_answers()[..answered])
+  tab = return_with(sample_answers()[..answered])
   if has_friend { tab.click("Let a friend try") }
   var rng = random.new(answered)
   for _ in 0..20 {

@@ -51,6 +51,11 @@ pub fn saved_sitting(tab: BrowserTab, number: Int) -> Sitting? {
   if saved.is_vacant { none } else { saved }
 }
 
+// Those of reader 1.
+pub fn saved_answers(tab: BrowserTab) -> List<Answer> {
+  saved_sitting(tab, 1)?.answers else panic("reader 1 has been saved")
+}
+
 // All that the browser keeps.
 pub fn all_saved(tab: BrowserTab) -> List<(Text, Text?)> {
   tab.stored_keys(:local).map(key => (key, tab.stored(:local, key)))

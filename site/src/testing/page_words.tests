@@ -4,13 +4,35 @@ import ../carbons { InkedSheet }
 import ../reading { Probe }
 import ../sizes { TypeSize }
 
-pub fn count(tab: BrowserTab) -> Text { tab.texts(css("#count"))[0] }
+pub const sharpen_it = "Sharpen it with 10 more letters"
+pub const anns_result = "Your last legible carbon is no. 14"
+pub const friends_loss = "Your friend’s answers will be thrown away."
+pub const drawer_is_full = "The drawer is full, with eight readers. Remove one to add another."
 
-pub fn headline(tab: BrowserTab) -> Text { tab.texts(css(".outcome h2"))[0] }
+fn only_text(tab: BrowserTab, selector: Str) -> Text {
+  texts = tab.texts(css(selector))
+  expect texts.size == 1
+  texts[0]
+}
 
+pub fn count(tab: BrowserTab) -> Text { only_text(tab, "#count") }
+
+pub fn headline(tab: BrowserTab) -> Text { only_text(tab, ".outcome h2") }
+
+// What's said above the keys, such as whether the last letter was right.
+pub fn verdict(tab: BrowserTab) -> Text { only_text(tab, ".verdict") }
+
+// The cells of the result's table, whose columns are numbered from 1.
 pub fn column(tab: BrowserTab, number: Int) -> List<Text> {
   tab.texts(css("tbody tr > :nth-child({number})"))
 }
+
+// How the table writes a sheet.
+pub fn as_figure(sheet: Int) -> Text {
+  if sheet == 0 { "none" } else { "{sheet}" }
+}
+
+pub fn as_figures(sheets: [Int]) -> List<Text> { sheets.map(as_figure) }
 
 // The size and the sheet that the paper's heading names.
 pub fn probe_on_sheet(tab: BrowserTab) -> Probe {

@@ -2,7 +2,7 @@
 import ../carbons { InkedSheet }
 import ../choosing
 import ../estimate { Estimate }
-import ../letters { Choices }
+import ../letters { Choices, Letter }
 import ../reading { Answer, Probe }
 import ../sitting { Sitting }
 import ../sizes { TypeSize }
@@ -15,6 +15,11 @@ pub fn wrong(size: TypeSize, sheet: InkedSheet, choices: Choices = :ten) -> Answ
   Answer { probe: Probe { size, sheet }, shown: :h, named: :s, choices }
 }
 
+// This is on the keys whether there are ten or four.
+pub fn other_than(letter: Letter) -> Letter {
+  if letter == :o { :v } else { :o }
+}
+
 // Forty answers that put the edge at each size on the given sheet.
 pub fn answers_with_edges(edges: [InkedSheet]) -> List<Answer> {
   TypeSize.all.flat_map(size => {
@@ -23,27 +28,39 @@ pub fn answers_with_edges(edges: [InkedSheet]) -> List<Answer> {
   })
 }
 
-// The forty answers of someone who gets every letter right as far as these sheets, from the largest
-// size down, and every paler one wrong.
-pub fn sitting_that_reads_to(sheets: [Int]) -> List<Answer> {
+pub const sample_edges: List<InkedSheet> = [12, 13, 13, 12, 11, 9, 7, 4]
+
+// These are quick to make. Ann's take longer, since they answer what the page would really ask.
+pub fn sample_answers() -> List<Answer> { answers_with_edges(sample_edges) }
+
+// A sight has the last sheet that someone reads at each size, from Billboard down. They get every
+// letter right as far as that, and every paler one wrong.
+pub const ordinary_sight: List<Int> = [14, 14, 14, 14, 12, 10, 8, 4]
+pub const bobs_sight: List<Int> = [15, 15, 15, 15, 13, 11, 9, 5]
+pub const glasses_off_sight: List<Int> = [14, 14, 13, 11, 8, 4, 0, 0]
+
+pub fn reads(sight: [Int], probe: Probe) -> Bool { probe.sheet <= sight[Int(probe.size)] }
+
+// The forty answers of someone with this sight.
+pub fn sitting_that_reads_to(sight: [Int]) -> List<Answer> {
   var answers = List<Answer>()
   for _ in 0..40 {
-    answers.push(answer_within(sheets, choosing.next_probe(Estimate(answers), :ten)))
+    answers.push(answer_within(sight, choosing.next_probe(Estimate(answers), :ten)))
   }
 
   answers
 }
 
-fn answer_within(sheets: [Int], probe: Probe) -> Answer {
+fn answer_within(sight: [Int], probe: Probe) -> Answer {
   Probe { size, sheet } = probe
-  if sheet <= sheets[Int(size)] { right(size, sheet) } else { wrong(size, sheet) }
+  if reads(sight, probe) { right(size, sheet) } else { wrong(size, sheet) }
 }
 
 // The answers of such a reader to these letters, where "0:14" is a Billboard one from sheet 14.
-pub fn answers_to(asked: Str, sheets: [Int]) -> List<Answer> {
+pub fn answers_to(asked: Str, sight: [Int]) -> List<Answer> {
   asked.words().list().map(pair => {
     numbers = pair.split(':').list().map(part => part.to_int() else panic("it's a number"))
-    answer_within(sheets, Probe { size: TypeSize.all[numbers[0]], sheet: InkedSheet(numbers[1]) })
+    answer_within(sight, Probe { size: TypeSize.all[numbers[0]], sheet: InkedSheet(numbers[1]) })
   })
 }
 
@@ -53,15 +70,14 @@ pub fn older_ordinary_sitting() -> List<Answer> {
   answers_to(
     "7:5 5:9 0:14 6:8 4:14 7:4 1:15 5:11 2:14 7:5 6:8 3:14 6:9 7:4 4:13 3:14 0:15 0:14 4:13 3:14 "
       + "5:10 7:4 2:15 5:11 6:8 7:5 4:12 6:9 3:14 1:15 0:14 4:13 7:4 5:10 3:14 0:15 6:8 5:11 4:12 7:5",
-    [14, 14, 14, 14, 12, 10, 8, 4],
+    ordinary_sight,
   )
 }
 
-// The answers of someone who reads as far as these sheets, from Billboard down.
-pub fn ann() -> List<Answer> { sitting_that_reads_to([14, 14, 14, 14, 12, 10, 8, 4]) }
-pub fn bob() -> List<Answer> { sitting_that_reads_to([15, 15, 15, 15, 13, 11, 9, 5]) }
+pub fn ann() -> List<Answer> { sitting_that_reads_to(ordinary_sight) }
+pub fn bob() -> List<Answer> { sitting_that_reads_to(bobs_sight) }
 pub fn cy() -> List<Answer> { sitting_that_reads_to([17, 17, 17, 14, 12, 8, 5, 2]) }
-pub fn glasses_off() -> List<Answer> { sitting_that_reads_to([14, 14, 13, 11, 8, 4, 0, 0]) }
+pub fn glasses_off() -> List<Answer> { sitting_that_reads_to(glasses_off_sight) }
 
 // Names of different lengths get different ids.
 pub fn reader(

@@ -6,13 +6,13 @@ import ../letters { Choices }
 import ../reading { Answer, Probe }
 
 // The limits of some imaginary readers, from the largest size to the smallest.
-pub const keen: List<F64> = [2.1, 2.15, 2.15, 2.1, 1.95, 1.7, 1.4, 0.95]
-pub const ordinary: List<F64> = [1.7, 1.8, 1.8, 1.7, 1.5, 1.3, 0.9, 0.4]
-pub const without_glasses: List<F64> = [1.8, 1.75, 1.6, 1.3, 0.9, 0.4, -0.2, -0.9]
+pub const keen_limits: List<F64> = [2.1, 2.15, 2.15, 2.1, 1.95, 1.7, 1.4, 0.95]
+pub const ordinary_limits: List<F64> = [1.7, 1.8, 1.8, 1.7, 1.5, 1.3, 0.9, 0.4]
+pub const without_glasses_limits: List<F64> = [1.8, 1.75, 1.6, 1.3, 0.9, 0.4, -0.2, -0.9]
 
 // This one's edges are 14, 13, 11, 8 and 4, and then none.
-pub const short_sighted: List<F64> = [1.82, 1.65, 1.37, 0.92, 0.38, -0.9, -0.9, -0.9]
-pub const in_sunlight: List<F64> = [1.0, 1.05, 1.0, 0.95, 0.8, 0.6, 0.35, 0.1]
+pub const short_sighted_limits: List<F64> = [1.82, 1.65, 1.37, 0.92, 0.38, -0.9, -0.9, -0.9]
+pub const in_sunlight_limits: List<F64> = [1.0, 1.05, 1.0, 0.95, 0.8, 0.6, 0.35, 0.1]
 
 // This reader's sight fades differently from the page's model of it: in a straight line, over a
 // factor of two in contrast. They guess what they can't read.

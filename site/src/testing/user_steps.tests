@@ -1,12 +1,12 @@
 // What a person does on the page.
 import test_tabs { BrowserTab, css, role, wait }
 import ../challenge { Attempt }
-import ../letters { Letter }
 import ../player
 import ../poster { Piece }
 import ../reading { Probe, Question }
 import ./page_words { probe_on_sheet }
 import ./pixels { letter_on_sheet, pointed_at, pointer_position }
+import ./samples { other_than, reads }
 
 // Presses a key, and waits for the next letter.
 pub fn answer(tab: BrowserTab, key: Str) {
@@ -26,19 +26,11 @@ pub fn press(tab: BrowserTab, label: Str) {
   wait(600ms)
 }
 
-// This is on the keys whether there are ten or four.
-pub fn other_than(letter: Letter) -> Letter {
-  if letter == :o { :v } else { :o }
-}
-
-// Names this many letters, and is right just as far as these sheets.
-pub fn read_to(tab: BrowserTab, sheets: [Int], letters: Int) {
+// Names this many letters, and is right just as far as this sight goes.
+pub fn read_to(tab: BrowserTab, sight: [Int], letters: Int) {
   for _ in 0..letters {
     (probe, letter) = (probe_on_sheet(tab), letter_on_sheet(tab))
-    answer(
-      tab,
-      (if probe.sheet <= sheets[Int(probe.size)] { letter } else { other_than(letter) }).name,
-    )
+    answer(tab, (if reads(sight, probe) { letter } else { other_than(letter) }).name)
   }
 }
 

@@ -4,6 +4,7 @@ import test_tabs { BoundingBox, BrowserTab, css }
 pub data Glass { width: Int, height: Int }
 
 pub const laptop = Glass { width: 1280, height: 900 }
+pub const phone = Glass { width: 390, height: 664 }
 
 // Fails unless the whole letter, that many keys and the guess button are on the screen, uncovered.
 pub fn expect_in_view(tab: BrowserTab, glass: Glass, letters: Int = 10) {
