@@ -1,8 +1,8 @@
 import test_tabs { css, open_blank_tab, open_tab, wait }
-import ./testing/browser_storage { return_with }
+import ./testing/browser_storage { open_with, open_with_text }
 import ./testing/page_words { column, count, headline, probe_on_sheet }
 import ./testing/pixels { letter_on_sheet }
-import ./testing/samples { other_than, right, sample_answers }
+import ./testing/samples { other_than, right, sample_answers, unsigned }
 import ./testing/user_steps { answer }
 
 with test_tabs
@@ -42,7 +42,7 @@ test "a whole sitting finds the edge of someone who reads as far as the tenth sh
 }
 
 test "starting over asks first, and keys aren't answers while it's asking" {
-  tab = return_with([right(:canon, 10)])
+  tab = open_with([unsigned([right(:canon, 10)])])
   tab.click("Start over")
   answer(tab, "k")
   tab.click("Cancel")
@@ -54,7 +54,7 @@ test "starting over asks first, and keys aren't answers while it's asking" {
 }
 
 test "Space still guesses after thinking better of starting over" {
-  tab = return_with([right(:canon, 10)])
+  tab = open_with([unsigned([right(:canon, 10)])])
   tab.click("Start over")
   tab.click("Cancel")
   answer(tab, "space")
@@ -62,7 +62,7 @@ test "Space still guesses after thinking better of starting over" {
 }
 
 test "starting over during a friend's try gives the keys back to the player" {
-  tab = return_with(sample_answers())
+  tab = open_with([unsigned(sample_answers())])
   tab.click("Let a friend try")
   tab.click("Start over")
   tab.click("Throw them away")
@@ -73,10 +73,8 @@ test "starting over during a friend's try gives the keys back to the player" {
 }
 
 test "saved answers that include a blank sheet aren't scored" {
-  tab = open_blank_tab()
   saved = `{"answers":[{"probe":{"size":"canon","sheet":18},"shown":"k","named":"k"}]}`
-  tab.store(:local, "sitting", saved)
-  tab.visit("/")
+  tab = open_with_text([saved])
   expect count(tab) == "Letter 2 of 40"
   tab.store(:local, "sitting", saved.replace("18", "19"))
   tab.reload()
@@ -85,7 +83,7 @@ test "saved answers that include a blank sheet aren't scored" {
 
 test "every screen fits a small phone" {
   answers = sample_answers()
-  tab = return_with(answers[..each(0, 10, 40)])
+  tab = open_with([unsigned(answers[..each(0, 10, 40)])])
   tab.resize(320, 640)
   wait(2s)
   expect not tab.overflows_horizontally(css("html"))
@@ -94,7 +92,7 @@ test "every screen fits a small phone" {
 test "random clicks, keys and reloads never break the page" {
   set_time_limit(180s)
   answers = sample_answers()
-  tab = return_with(answers[..each(0, 38, 40)])
+  tab = open_with([unsigned(answers[..each(0, 38, 40)])])
   tab.run_random_steps(40)
   expect tab.is_visible("The Last Legible Carbon")
 }

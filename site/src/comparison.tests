@@ -6,24 +6,16 @@ import ./estimate { Estimate }
 import ./poster
 import ./reading { Probe }
 import ./sizes { TypeSize }
-import ./testing/browser_storage { open_on_phone }
 import ./testing/page_words { as_figure, column, headline }
 import ./testing/pixels { has_green, is_green }
-import ./testing/samples { ordinary_sight, reads, sitting_that_reads_to }
-import ./testing/user_steps { read_poster }
-import ./testing/windows { Glass, laptop, phone }
+import ./testing/samples { ann, ordinary_sight, reads, sitting_that_reads_to }
+import ./testing/user_steps { hand_over, read_poster }
+import ./testing/windows { phone, touch_screen }
 
 with test_tabs
 
-// The last sheet that a reader gets right at each size, from Billboard down.
+const tablet = touch_screen(1280, 900)
 const only_large_type: List<Int> = [14, 14, 14, 14, 14, 0, 0, 0]
-
-fn hand_over(glass: Glass, players_sheets: [Int]) -> BrowserTab {
-  tab = open_on_phone(glass, sitting_that_reads_to(players_sheets))
-  tab.click("Let a friend try")
-  wait(100ms)
-  tab
-}
 
 // Fails unless the green curve crosses just these lines, and just the gaps between two of them. The
 // rows are far enough apart to meet a dash, and clear of the ticks and crosses.
@@ -49,7 +41,7 @@ fn has_cross(tab: BrowserTab, attempt: Attempt) -> Bool {
 
 test "a friend who reads just what the player does, and no small type, is too close to call" {
   set_time_limit(300s)
-  tab = hand_over(laptop, only_large_type)
+  tab = hand_over(sitting_that_reads_to(only_large_type), glass: tablet)
   attempts = read_poster(tab, (probe, _) => reads(only_large_type, probe))
   expect tab.has_text(css("#summary"), "Your friend named 8 of 22 letters.")
   expect headline(tab) == "Too close to call, at every size"
@@ -66,7 +58,7 @@ test "one lucky letter of three doesn't win a size, and two do" {
     (1, "Too close to call, at every size", "10 (3–12)"),
     (2, "Your friend saw further at 1 size", "12 (10–13)"),
   )
-  tab = hand_over(laptop, only_large_type)
+  tab = hand_over(sitting_that_reads_to(only_large_type), glass: tablet)
   _ = read_poster(tab, (probe, earlier) => {
     reads(only_large_type, probe) or (probe.size == :primer and earlier < lucky)
   })
@@ -77,7 +69,7 @@ test "one lucky letter of three doesn't win a size, and two do" {
 
 test "a friend who misses every letter loses every size, and has no curve" {
   set_time_limit(300s)
-  tab = hand_over(phone, ordinary_sight)
+  tab = hand_over(ann(), glass: phone)
   attempts = read_poster(tab, (_, _) => false)
   expect headline(tab) == "You saw further at 8 sizes"
   expect attempts.size == 17 and attempts.all(attempt => has_cross(tab, attempt))
@@ -87,7 +79,7 @@ test "a friend who misses every letter loses every size, and has no curve" {
 
 test "a friend who names every letter wins every size" {
   set_time_limit(120s)
-  tab = hand_over(phone, ordinary_sight)
+  tab = hand_over(ann(), glass: phone)
   expect read_poster(tab, (_, _) => true).size == 17
   expect headline(tab) == "Your friend saw further at 8 sizes"
   figures = column(tab, 5)
@@ -96,7 +88,7 @@ test "a friend who names every letter wins every size" {
 
 test "a friend who misses just the one Billboard letter is too close to call" {
   set_time_limit(300s)
-  tab = hand_over(phone, ordinary_sight)
+  tab = hand_over(ann(), glass: phone)
   _ = read_poster(tab, (probe, _) => reads(ordinary_sight, probe) and probe.size != :billboard)
   expect headline(tab) == "Too close to call, at every size"
   expect_curve_on(tab, [false, true, true, true, true, true, true, true])
@@ -107,8 +99,9 @@ test "on any poster, a friend has an edge and a curve at just the sizes where th
   set_time_limit(300s)
   seed = each(0..8)
   var rng = random.new(seed)
-  glass = Glass { width: 280 + 6 * seed * seed, height: 700 }
-  tab = hand_over(glass, TypeSize.all.map(_ => max(0, rng.below(24) - 6)))
+  glass = touch_screen(280 + 6 * seed * seed, 700)
+  sight = TypeSize.all.map(_ => max(0, rng.below(24) - 6))
+  tab = hand_over(sitting_that_reads_to(sight), glass: glass)
   is_right = TypeSize.all.map(_ => List.filled_by(3, _ => rng.chance(0.35)))
   answers = read_poster(tab, (probe, earlier) => is_right[Int(probe.size)][earlier])
     .map(attempt => attempt.answer())
@@ -130,7 +123,7 @@ test "on any poster, a friend has an edge and a curve at just the sizes where th
 
 test "at any width, the whole Friend column shows without scrolling sideways" {
   set_time_limit(120s)
-  tab = hand_over(laptop, only_large_type)
+  tab = hand_over(sitting_that_reads_to(only_large_type), glass: tablet)
   _ = read_poster(tab, (probe, earlier) => {
     reads(only_large_type, probe) or (probe.size == :pica and earlier == 2)
   })

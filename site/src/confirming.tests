@@ -1,24 +1,17 @@
 // One press never throws away a friend's answers.
 import test_tabs { BrowserTab, becomes_true, css, open_tab, wait }
-import ./testing/browser_storage { open_on_phone }
 import ./testing/page_words { anns_result, count, sharpen_it }
 import ./testing/pixels { pointed_at }
 import ./testing/samples { ann }
-import ./testing/user_steps { answer, press, read_poster, save_poster }
+import ./testing/user_steps { answer, hand_over, press, read_poster, save_poster }
 import ./testing/windows { expect_in_view, phone }
 
 with test_tabs
 
-fn hand_over() -> BrowserTab {
-  tab = open_on_phone(phone, ann())
-  press(tab, "Let a friend try")
-  tab
-}
-
 fn is_asking(tab: BrowserTab) -> Bool { tab.is_visible(css("dialog", showing: friends_loss)) }
 
 test "Stop ends a try at once if no letter has been answered" {
-  tab = hand_over()
+  tab = hand_over(ann(), glass: phone)
   expect count(tab) == "Letter 1 of 17"
   press(tab, "Stop")
   expect not is_asking(tab) and tab.is_visible(anns_result)
@@ -26,7 +19,7 @@ test "Stop ends a try at once if no letter has been answered" {
 
 test "Stop asks once a friend has answered, and takes no answer meanwhile" {
   set_time_limit(120s)
-  tab = hand_over()
+  tab = hand_over(ann(), glass: phone)
   for _ in 0..12 { answer(tab, "k") }
 
   before = (pointed_at(tab), tab.bounding_box(css("#pointer")))
@@ -44,7 +37,7 @@ test "Stop asks once a friend has answered, and takes no answer meanwhile" {
 
 test "Sharpen it asks while a friend's result is showing" {
   set_time_limit(120s)
-  tab = hand_over()
+  tab = hand_over(ann(), glass: phone)
   _ = read_poster(tab, (probe, _) => probe.sheet <= 15)
   (shown, saved) = (tab.screen(), tab.stored(:local, "sitting"))
   save_poster(tab)
@@ -66,7 +59,7 @@ test "Sharpen it asks while a friend's result is showing" {
 }
 
 fn after_one_answer() -> BrowserTab {
-  tab = hand_over()
+  tab = hand_over(ann(), glass: phone)
   answer(tab, "k")
   tab
 }
@@ -109,7 +102,7 @@ test "Stop also asks while the page is asking for more room, or to zoom in" {
 
 test "Let another friend try doesn't ask, and nor does Sharpen it once the result is gone" {
   set_time_limit(120s)
-  tab = hand_over()
+  tab = hand_over(ann(), glass: phone)
   _ = read_poster(tab, (_, _) => true)
   press(tab, "Let another friend try")
   expect not is_asking(tab) and count(tab) == "Letter 1 of 17"

@@ -3,11 +3,11 @@
 // second tap there.
 import test_tabs { BoundingBox, BrowserTab, css, wait }
 import ./reading { Answer }
-import ./testing/browser_storage { open_on_phone }
+import ./testing/browser_storage { open_with }
 import ./testing/page_words { count, sharpen_it }
-import ./testing/samples { sample_answers }
+import ./testing/samples { sample_answers, unsigned }
 import ./testing/user_steps { answer, tap_answer }
-import ./testing/windows { Glass }
+import ./testing/windows { touch_screen }
 
 with test_tabs
 
@@ -35,21 +35,21 @@ fn read_to_last_letter(tab: BrowserTab) {
 }
 
 test "a double tap on the player's last letter leaves the poster up" {
-  tab = open_on_phone(Glass { width: 320, height: 480 }, sample_answers()[..39])
+  tab = open_with([unsigned(sample_answers()[..39])], glass: touch_screen(320, 480))
   double_tap(tab, tab.bounding_box("K"))
   expect tab.is_visible(css("#poster"))
 }
 
 test "a double tap on a friend's last letter keeps their result" {
   set_time_limit(120s)
-  tab = open_on_phone(Glass { width: 667, height: 331 }, sample_answers())
+  tab = open_with([unsigned(sample_answers())], glass: touch_screen(667, 331))
   read_to_last_letter(tab)
   double_tap(tab, tab.bounding_box("R"))
   expect tab.is_visible("Let another friend try") and not tab.is_visible(css("dialog"))
 }
 
 test "a double tap on Stop doesn't also say yes, though that button comes up in its place" {
-  tab = open_on_phone(Glass { width: 320, height: 540 }, sample_answers())
+  tab = open_with([unsigned(sample_answers())], glass: touch_screen(320, 540))
   tap_answer(tab, "Let a friend try")
   answer(tab, "k")
   place = BoundingBox { ..tab.bounding_box("Stop"), width: 6.0 }
@@ -62,7 +62,7 @@ test "a double tap on Stop doesn't also say yes, though that button comes up in 
 // The first tap moves the keys, and scrolls them back into view.
 test "a double tap on the switch answers nothing, and doesn't go back to the poster" {
   (width, height) = each((320, 540), (390, 664), (480, 304))
-  tab = open_on_phone(Glass { width, height }, sample_answers())
+  tab = open_with([unsigned(sample_answers())], glass: touch_screen(width, height))
   tap_answer(tab, sharpen_it)
   tab.scroll_by(css(".keys"), 0.0, 120.0)
   wait(1s)

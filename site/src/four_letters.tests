@@ -8,17 +8,17 @@ import ./estimate { Estimate }
 import ./letters { Choices, Letter }
 import ./reading { Answer }
 import ./testing/browser_storage {
-  all_saved, open_on_phone, open_with, saved_answers, saved_sitting,
+  all_saved, open_with, open_with_text, saved_answers, saved_sitting,
 }
 import ./testing/page_words {
   as_figures, column, count, headline, probe_on_sheet, sharpen_it, verdict,
 }
 import ./testing/pixels { color_at, letter_on_sheet }
-import ./testing/samples { ann, glasses_off, ordinary_sight, reader }
+import ./testing/samples { ann, glasses_off, ordinary_sight, reader, unsigned }
 import ./testing/user_steps {
   add_reader, answer, compare_with, give_name, open_reader, press, read_poster, read_to, tap_answer,
 }
-import ./testing/windows { Glass, expect_in_view }
+import ./testing/windows { expect_in_view, touch_screen }
 
 with test_tabs
 
@@ -96,21 +96,11 @@ test "the switch begins off at the welcome, and holds through the warm-up" {
   expect_four(tab, "Letter 1 of 40")
 }
 
-// The page's storage as it was before there was a switch.
-fn open_old_ann() -> BrowserTab {
-  tab = open_blank_tab()
-  tab.resize(1280, 900)
-  saved = json.encode(reader("Ann", ann(), answered: 17)).replace(`,"choices":"ten"`, "")
-  expect not saved.contains("choices")
-  tab.store(:local, "sitting", saved)
-  tab.visit("/")
-  wait(100ms)
-  tab
-}
-
 test "a sitting from before the switch opens with ten, and turning it on and off changes nothing" {
   set_time_limit(120s)
-  tab = open_old_ann()
+  older = json.encode(reader("Ann", ann(), answered: 17)).replace(`,"choices":"ten"`, "")
+  expect not older.contains("choices")
+  tab = open_with_text([older])
   expect_ten(tab, "Letter 18 of 40")
   press(tab, switch)
   expect_four(tab, "Letter 18 of 40")
@@ -178,8 +168,8 @@ test "a friend gets ten letters and no switch, and the reader keeps their four" 
 }
 
 test "on a phone, the switch brings the letter and keys back into view, and Space then guesses" {
-  glass = each(Glass { width: 320, height: 540 }, Glass { width: 480, height: 304 })
-  tab = open_on_phone(glass, [])
+  glass = each(touch_screen(320, 540), touch_screen(480, 304))
+  tab = open_with([unsigned([])], glass: glass)
   for label in ["Roll in the paper", "K"] { tap_answer(tab, label) }
 
   tab.scroll_by(css(".keys"), 0.0, tab.bounding_box(switch).y - 100.0)

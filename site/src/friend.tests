@@ -3,20 +3,13 @@ import ./carbons { InkedSheet }
 import ./estimate { Estimate }
 import ./reading { Answer, Probe }
 import ./sizes { TypeSize }
-import ./testing/browser_storage { return_with }
+import ./testing/browser_storage { open_with }
 import ./testing/page_words { as_figures, column, count, headline }
 import ./testing/pixels { color_at, letter_at, pointed_at, pointer_position }
-import ./testing/samples { answers_with_edges, other_than, sample_answers, sample_edges }
-import ./testing/user_steps { answer, read_poster }
+import ./testing/samples { answers_with_edges, other_than, sample_answers, sample_edges, unsigned }
+import ./testing/user_steps { answer, hand_over, read_poster }
 
 with test_tabs
-
-fn hand_over() -> BrowserTab {
-  tab = return_with(sample_answers())
-  tab.click("Let a friend try")
-  wait(100ms)
-  tab
-}
 
 // Plays as a friend who reads every sheet up to this one, and no others.
 fn read_up_to(tab: BrowserTab, last_sheet: Int) -> List<Answer> {
@@ -35,7 +28,7 @@ fn has_green_pencil_at(tab: BrowserTab, x: Int, size: TypeSize) -> Bool {
 
 test "a friend who reads further gets their score, a curve and a column of the table" {
   set_time_limit(120s)
-  tab = hand_over()
+  tab = hand_over(sample_answers())
   expect count(tab) == "Letter 1 of 22"
   answers = read_up_to(tab, 15)
   right = answers.count(given => given.named == given.shown)
@@ -54,7 +47,7 @@ test "a friend who reads further gets their score, a curve and a column of the t
 
 test "on a phone, a friend's curve passes before a large letter that they can't read" {
   set_time_limit(120s)
-  tab = return_with(sample_answers())
+  tab = open_with([unsigned(sample_answers())])
   tab.resize(390, 800)
   tab.click("Let a friend try")
   wait(100ms)
@@ -72,7 +65,7 @@ test "on a phone, a friend's curve passes before a large letter that they can't 
 test "a try counts up to the number that it states, and then ends, even with lines of one letter" {
   set_time_limit(120s)
   (width, length) = each((1280, 2 + 2 + 6 * 3), (320, 1 + 1 + 1 + 2 + 4 * 3))
-  tab = return_with(sample_answers())
+  tab = open_with([unsigned(sample_answers())])
   tab.resize(width, 800)
   saved = tab.stored(:local, "sitting")
   tab.click("Let a friend try")
@@ -89,7 +82,7 @@ test "a try counts up to the number that it states, and then ends, even with lin
 
 test "each letter that a friend was asked gets a tick or a cross" {
   set_time_limit(120s)
-  tab = hand_over()
+  tab = hand_over(sample_answers())
   (x, y) = pointer_position(tab)
   is_right = each(true, false)
   letter = pointed_at(tab).1
@@ -102,7 +95,7 @@ test "each letter that a friend was asked gets a tick or a cross" {
 }
 
 test "the red pencil is gone while a friend reads, and Stop brings it back" {
-  tab = hand_over()
+  tab = hand_over(sample_answers())
   expect color_at(tab, "#poster", 45 + 990 * 12 / 20, 290) == carbons.paper
   answer(tab, "k")
   tab.click("Stop")
@@ -114,7 +107,7 @@ test "the red pencil is gone while a friend reads, and Stop brings it back" {
 }
 
 test "a key that bounces answers once, and never for the player" {
-  tab = hand_over()
+  tab = hand_over(sample_answers())
   saved = tab.stored(:local, "sitting")
   tab.press("k")
   tab.press("k")
@@ -125,7 +118,7 @@ test "a key that bounces answers once, and never for the player" {
 test "the letter is always in view and clear of the keys" {
   set_time_limit(120s)
   (width, height) = each((1280, 720), (375, 667))
-  tab = return_with(sample_answers())
+  tab = open_with([unsigned(sample_answers())])
   tab.resize(width, height)
   tab.click("Let a friend try")
   wait(100ms)
@@ -139,7 +132,7 @@ test "the letter is always in view and clear of the keys" {
 }
 
 test "turning the phone doesn't move the letters under a friend" {
-  tab = hand_over()
+  tab = hand_over(sample_answers())
   before = pointed_at(tab)
   tab.resize(700, 800)
   wait(1s)
@@ -147,14 +140,14 @@ test "turning the phone doesn't move the letters under a friend" {
 }
 
 test "a try ends if another tab changes the player's answers" {
-  tab = hand_over()
-  _ = return_with(answers_with_edges([9, 9, 9, 9, 8, 7, 5, 2]))
+  tab = hand_over(sample_answers())
+  _ = open_with([unsigned(answers_with_edges([9, 9, 9, 9, 8, 7, 5, 2]))])
   wait(1s)
   expect headline(tab) == "Your last legible carbon is no. 9"
 }
 
 test "signing the poster in another tab doesn't end a friend's try" {
-  tab = hand_over()
+  tab = hand_over(sample_answers())
   open_tab("/").type("Your name, for the poster", "Ada")
   wait(1s)
   expect tab.name_of(css("#poster")).starts_with("Along the edge of Ada’s sight")
@@ -162,7 +155,7 @@ test "signing the poster in another tab doesn't end a friend's try" {
 }
 
 test "each friend gets new letters" {
-  tab = hand_over()
+  tab = hand_over(sample_answers())
   first = first_letters(tab)
   tab.click("Stop")
   tab.click("Let a friend try")

@@ -4,22 +4,22 @@ import random { Rng }
 import test_tabs { BrowserTab, css, role, wait }
 import ./reading { Answer }
 import ./sitting { Sitting }
-import ./testing/browser_storage { open_on_phone }
+import ./testing/browser_storage { open_with }
 import ./testing/page_words { count, probe_on_sheet, sharpen_it }
 import ./testing/pixels { letter_on_sheet }
-import ./testing/samples { sample_answers }
+import ./testing/samples { sample_answers, unsigned }
 import ./testing/user_steps { answer, save_poster, tap_answer }
-import ./testing/windows { Glass, expect_in_view, is_within, phone }
+import ./testing/windows { Glass, expect_in_view, is_within, phone, resize, touch_screen }
 
 with test_tabs
 
-const small_phone = Glass { width: 375, height: 553 }
+const small_phone = touch_screen(375, 553)
 
 test "on a small phone, all 43 letters are in view with the keys" {
   set_time_limit(180s)
   (width, height) = each((375, 553), (320, 540), (375, 629))
-  glass = Glass { width, height }
-  tab = open_on_phone(glass, [])
+  glass = touch_screen(width, height)
+  tab = open_with([unsigned([])], glass: glass)
   tab.tap("Roll in the paper")
   wait(1s)
   for turn in 0..43 {
@@ -32,8 +32,8 @@ test "on a small phone, all 43 letters are in view with the keys" {
 }
 
 test "the letter is in view after a reload, wherever the page was scrolled to" {
-  glass = Glass { width: 360, height: 612 }
-  tab = open_on_phone(glass, sample_answers()[..1])
+  glass = touch_screen(360, 612)
+  tab = open_with([unsigned(sample_answers()[..1])], glass: glass)
   tab.scroll_by(css(".keys"), 0.0, each(0.0, 2000.0))
   wait(1s)
   tab.reload()
@@ -43,15 +43,15 @@ test "the letter is in view after a reload, wherever the page was scrolled to" {
 }
 
 test "the letter is in view after sharpening" {
-  glass = Glass { width: 360, height: 612 }
-  tab = open_on_phone(glass, sample_answers())
+  glass = touch_screen(360, 612)
+  tab = open_with([unsigned(sample_answers())], glass: glass)
   tap_answer(tab, sharpen_it)
   expect count(tab) == "Letter 41 of 50"
   expect_in_view(tab, glass)
 }
 
 test "the next letter is in view after scrolling away and answering" {
-  tab = open_on_phone(small_phone, sample_answers()[..1])
+  tab = open_with([unsigned(sample_answers()[..1])], glass: small_phone)
   tab.scroll_by(css(".keys"), 0.0, tab.bounding_box(css(".keys")).y)
   wait(1s)
   expect tab.bounding_box(css("#sheet")).y + 310.0 < 0.0
@@ -62,8 +62,8 @@ test "the next letter is in view after scrolling away and answering" {
 
 test "on a small phone, each of a friend's letters is in view with its arrow and the keys" {
   set_time_limit(120s)
-  glass = each(Glass { width: 320, height: 540 }, small_phone)
-  tab = open_on_phone(glass, sample_answers())
+  glass = each(touch_screen(320, 540), small_phone)
+  tab = open_with([unsigned(sample_answers())], glass: glass)
   tap_answer(tab, "Let a friend try")
   expect tab.bounding_box(css("#pointer")).height == 280.0
   while tab.is_visible(css("#pointer")) {
@@ -75,7 +75,7 @@ test "on a small phone, each of a friend's letters is in view with its arrow and
 }
 
 test "the toast for a saved poster doesn't cover the keys" {
-  tab = open_on_phone(small_phone, sample_answers())
+  tab = open_with([unsigned(sample_answers())], glass: small_phone)
   save_poster(tab)
   expect tab.has_text(css("main"), "souvenir")
   tap_answer(tab, each(sharpen_it, "Let a friend try"))
@@ -83,7 +83,7 @@ test "the toast for a saved poster doesn't cover the keys" {
 }
 
 test "the notice that answers can't be saved doesn't cover the keys" {
-  tab = open_on_phone(small_phone, sample_answers()[..1])
+  tab = open_with([unsigned(sample_answers()[..1])], glass: small_phone)
   tab.set_storage_full(true)
   tap_answer(tab, "K")
   expect tab.has_text(role(:alert), "couldn't be saved")
@@ -91,7 +91,7 @@ test "the notice that answers can't be saved doesn't cover the keys" {
 }
 
 test "a small phone shows that answers aren't being saved, without scrolling" {
-  tab = open_on_phone(small_phone, sample_answers()[..1])
+  tab = open_with([unsigned(sample_answers()[..1])], glass: small_phone)
   tab.set_storage_full(true)
   tap_answer(tab, "K")
   expect is_warned(tab, small_phone)
@@ -127,7 +127,7 @@ fn is_large_enough(glass: Glass) -> Bool {
 fn any_window(edit rng: Rng) -> Glass {
   (width, height) = [(280, 480), (320, 540), (480, 304)][rng.below(3)]
   (across, down) = (rng.below(33), rng.below(20))
-  Glass { width: width + across * across, height: height + down * down }
+  touch_screen(width + across * across, height + down * down)
 }
 
 fn begin(reader: Reader, glass: Glass) -> BrowserTab {
@@ -138,7 +138,7 @@ fn begin(reader: Reader, glass: Glass) -> BrowserTab {
     :friend => (40, some("Let a friend try"))
   }
 
-  tab = open_on_phone(glass, sample_answers()[..answered])
+  tab = open_with([unsigned(sample_answers()[..answered])], glass: glass)
   if answered == 40 { save_poster(tab) }
   if button is some(label) { tap_answer(tab, label) }
   tab
@@ -158,15 +158,10 @@ fn expect_waiting(tab: BrowserTab, glass: Glass) {
   expect tab.stored(:local, "sitting") == saved
 }
 
-fn resize(tab: BrowserTab, glass: Glass) {
-  tab.resize(glass.width, glass.height)
-  wait(100ms)
-}
-
-const too_low = Glass { width: 844, height: 260 }
+const too_low = touch_screen(844, 260)
 
 test "the player's letter waits for more room, and is then the same one" {
-  tab = open_on_phone(phone, sample_answers()[..4])
+  tab = open_with([unsigned(sample_answers()[..4])], glass: phone)
   (probe, letter) = (probe_on_sheet(tab), letter_on_sheet(tab))
   resize(tab, too_low)
   expect_waiting(tab, too_low)
@@ -194,7 +189,7 @@ test "a friend's try waits for more room, and goes on from the same letter" {
 
 test "on a phone that's on its side, every letter is in view with the keys" {
   set_time_limit(120s)
-  glass = Glass { width: 844, height: 340 }
+  glass = touch_screen(844, 340)
   tab = begin(each(Reader.sharpening, Reader.friend), glass)
   while tab.is_visible(css(".keys")) {
     expect_in_view(tab, glass)
@@ -209,7 +204,7 @@ test "the largest letter has the same pixels in every layout" {
   tap_answer(tab, "K")
   letter = letter_on_sheet(tab)
   for (width, height) in [(280, 480), (320, 540), (480, 304), (1280, 800)] {
-    resize(tab, Glass { width, height })
+    resize(tab, touch_screen(width, height))
     expect probe_on_sheet(tab).size == :billboard and letter_on_sheet(tab) == letter
   }
 }
@@ -223,12 +218,12 @@ test "a friend can stop while the page is asking for more room" {
 
 test "on each side of every limit, either the largest letter fits or the page waits" {
   set_time_limit(180s)
-  first = each(phone, Glass { width: 1280, height: 800 })
+  first = each(phone, touch_screen(1280, 800))
   tab = begin(each(Reader.newcomer, Reader.friend), first)
   before = count(tab)
   for width in [279, 280, 361, 479, 480, 680, 681, 1400] {
     for height in [303, 304, 479, 480, 639, 640] {
-      glass = Glass { width, height }
+      glass = touch_screen(width, height)
       resize(tab, glass)
       if is_large_enough(glass) { expect_in_view(tab, glass) } else { expect_waiting(tab, glass) }
       expect not tab.overflows_horizontally(css("html"))
@@ -277,7 +272,7 @@ test "in any window, whatever the reader does, the letter is in view with the ke
       }
       :shrink_and_restore => {
         before = count(tab)
-        small = Glass { width: 200 + rng.below(280), height: 200 + rng.below(280) }
+        small = touch_screen(200 + rng.below(280), 200 + rng.below(280))
         resize(tab, small)
         expect_waiting(tab, small)
         resize(tab, glass)

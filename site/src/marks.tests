@@ -6,11 +6,11 @@ import ./estimate { Estimate }
 import ./poster { Piece, Poster }
 import ./reading { Answer }
 import ./sizes { TypeSize }
-import ./testing/browser_storage { open_on_phone }
+import ./testing/browser_storage { open_with }
 import ./testing/pixels { color_at, letter_at }
-import ./testing/samples { answers_with_edges, right, wrong }
+import ./testing/samples { answers_with_edges, right, unsigned, wrong }
 import ./testing/user_steps { read_poster }
-import ./testing/windows { Glass, phone }
+import ./testing/windows { phone, touch_screen }
 import ./typesetting { Width }
 
 with test_tabs
@@ -56,7 +56,7 @@ test "on a phone, the two lines of one letter have marks, and say so" {
   sheet = layout_of(keen_answers(), 390)
   expect sheet.lines[..4].map(line => Int(line.edge)) == [13, 14, 14, 13]
   expect sheet.lines[..3].map(line => line.pieces.size) == [1, 1, 2]
-  tab = open_on_phone(phone, keen_answers())
+  tab = open_with([unsigned(keen_answers())], glass: phone)
   for line in sheet.lines[..2] {
     piece = line.pieces[0]
     expect piece.question.probe.sheet == line.edge
@@ -75,7 +75,7 @@ test "on a phone, the two lines of one letter have marks, and say so" {
 
 test "the marks go away while a friend reads" {
   piece = layout_of(keen_answers(), 390).lines[0].pieces[0]
-  tab = open_on_phone(phone, keen_answers())
+  tab = open_with([unsigned(keen_answers())], glass: phone)
   tab.tap("Let a friend try")
   expect count_marks(tab, piece) == 0
   tab.tap("Stop")
@@ -85,7 +85,7 @@ test "the marks go away while a friend reads" {
 test "a wide poster has no marks, and its captions are plain" {
   sheet = layout_of(keen_answers(), 1080)
   expect sheet.lines[0].pieces.size == 3
-  tab = open_on_phone(Glass { width: 1080, height: 800 }, keen_answers())
+  tab = open_with([unsigned(keen_answers())], glass: touch_screen(1080, 800))
   for line in sheet.lines {
     expect line.caption() == "{line.size.label}, to no. {line.edge}"
     expect count_marks(tab, line.pieces[0]) == 0
@@ -119,7 +119,7 @@ test "on any poster, just the lines of one letter have marks, which touch nothin
   seed = each(0..12)
   var rng = random.new(seed)
   (answers, width) = (any_answers(edit rng), Width(320 + 3 * seed * seed))
-  tab = open_on_phone(Glass { width, height: 700 }, answers)
+  tab = open_with([unsigned(answers)], glass: touch_screen(width, 700))
 
   // A friend's curve can pass on either side of the letter, even right through its marks. They
   // guess one line's letters, so that it's on that line however little else they can read.

@@ -1,9 +1,9 @@
 // A pinch magnifies the page for as long as the fingers stay down.
 import test_tabs { BrowserTab, css, wait }
-import ./testing/browser_storage { all_saved, open_on_phone }
+import ./testing/browser_storage { all_saved, open_with }
 import ./testing/page_words { count, probe_on_sheet }
 import ./testing/pixels { letter_on_sheet, pointed_at }
-import ./testing/samples { ann }
+import ./testing/samples { ann, unsigned }
 import ./testing/user_steps { answer, tap_answer }
 import ./testing/windows { expect_in_view, phone }
 
@@ -37,7 +37,7 @@ fn pinch_and_type(tab: BrowserTab) {
 }
 
 test "a friend's try waits out a pinch, and goes on from the same letter" {
-  tab = open_on_phone(phone, ann())
+  tab = open_with([unsigned(ann())], glass: phone)
   tap_answer(tab, "Let a friend try")
   for _ in 0..2 { answer(tab, "k") }
 
@@ -49,7 +49,7 @@ test "a friend's try waits out a pinch, and goes on from the same letter" {
 }
 
 test "so does a sitting" {
-  tab = open_on_phone(phone, ann()[..17])
+  tab = open_with([unsigned(ann()[..17])], glass: phone)
   (probe, letter) = (probe_on_sheet(tab), letter_on_sheet(tab))
   pinch_and_type(tab)
   expect count(tab) == "Letter 18 of 40"
@@ -59,7 +59,7 @@ test "so does a sitting" {
 }
 
 test "a poster that nobody is trying can be pinched" {
-  tab = open_on_phone(phone, ann())
+  tab = open_with([unsigned(ann())], glass: phone)
   shown = tab.screen()
   pinch(tab)
   expect tab.screen() == shown

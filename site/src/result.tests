@@ -4,18 +4,18 @@ import ./estimate { Estimate }
 import ./poster
 import ./reading { Probe }
 import ./sizes { TypeSize }
-import ./testing/browser_storage { return_with }
+import ./testing/browser_storage { open_with }
 import ./testing/page_words { column, count, headline, sharpen_it }
 import ./testing/pixels { color_at, letter_at }
-import ./testing/samples { sample_answers, sample_edges }
+import ./testing/samples { sample_answers, sample_edges, unsigned }
 import ./testing/user_steps { answer, save_poster }
 
 with test_tabs
 
-fn finished() -> BrowserTab { return_with(sample_answers()) }
+fn finished() -> BrowserTab { open_with([unsigned(sample_answers())]) }
 
 test "the fortieth answer prints the poster" {
-  tab = return_with(sample_answers()[..39])
+  tab = open_with([unsigned(sample_answers()[..39])])
   expect not tab.is_visible(css("#poster"))
   answer(tab, "k")
   expect tab.is_visible(css("#poster")) and not tab.is_visible(css("#sheet"))

@@ -1,8 +1,6 @@
 // Listing, opening and adding readers.
-import json
 import test_tabs { BrowserTab, css, open_blank_tab, open_tab, wait }
-import ./reading { Answer }
-import ./testing/browser_storage { all_saved, open_with, saved_sitting }
+import ./testing/browser_storage { all_saved, older_text, open_with, open_with_text, saved_sitting }
 import ./testing/page_words { as_figures, column, count, friends_loss, headline }
 import ./testing/pixels { pointed_at }
 import ./testing/samples { ann, bob, glasses_off_sight, ordinary_sight, reader, wrong }
@@ -12,17 +10,8 @@ import ./testing/user_steps {
 
 with test_tabs
 
-// The page's storage as it was before there was a drawer.
-fn open_old(answers: [Answer], length: Int, name: Str) -> BrowserTab {
-  tab = open_blank_tab()
-  saved = "\{\"answers\":{json.encode(copy answers)},\"length\":{length},\"name\":\"{name}\"}"
-  tab.store(:local, "sitting", saved)
-  tab.visit("/")
-  tab
-}
-
 test "a finished sitting from before the drawer is reader 1, just as it was" {
-  tab = open_old(ann(), 40, "Ann")
+  tab = open_with_text([older_text(ann(), 40, name: "Ann")])
   expect tab.name_of(css("#poster")).starts_with("Along the edge of Ann’s sight")
   expect column(tab, 2) == as_figures(ordinary_sight)
   expect not tab.is_visible("Compare with")
@@ -31,7 +20,7 @@ test "a finished sitting from before the drawer is reader 1, just as it was" {
 
 test "an unfinished one opens at its letter, and is listed by its number if it's unsigned" {
   (answered, length, shown) = each((17, 40, "Letter 18 of 40"), (43, 53, "Letter 44 of 53"))
-  tab = open_old((ann() + ann())[..answered], length, "")
+  tab = open_with_text([older_text((ann() + ann())[..answered], length)])
   expect count(tab) == shown and listed(tab) == ["1. Reader 1: {shown}"]
 }
 

@@ -5,10 +5,10 @@ import test_tabs { BrowserTab, css, open_tab, wait }
 import ./letters
 import ./reading { Answer }
 import ./sitting { Sitting }
-import ./testing/browser_storage { return_with, saved_answers }
+import ./testing/browser_storage { open_with, saved_answers }
 import ./testing/page_words { probe_on_sheet, sharpen_it }
 import ./testing/pixels { letter_on_sheet }
-import ./testing/samples { sample_answers }
+import ./testing/samples { sample_answers, unsigned }
 import ./testing/user_steps { answer }
 
 with test_tabs
@@ -34,7 +34,7 @@ test "whatever is done in two tabs, the saved answers are just the letters that 
   var rng = random.new(each(0..3))
   var expected = sample_answers()
   expected.truncate(36 + rng.below(4))
-  tabs = [return_with(expected), open_tab("/")]
+  tabs = [open_with([unsigned(expected)]), open_tab("/")]
   var steps = Step.all[..] + Step.all[..]
   rng.shuffle(edit steps)
   for step in steps {

@@ -6,10 +6,10 @@ import ./estimate { Estimate }
 import ./findings
 import ./reading { Answer }
 import ./sitting { Sitting }
-import ./testing/browser_storage { open_on_phone, saved_answers }
+import ./testing/browser_storage { older_text, open_with, open_with_text, saved_answers }
 import ./testing/page_words { count, headline, probe_on_sheet, sharpen_it }
 import ./testing/pixels { letter_on_sheet }
-import ./testing/samples { ann, right }
+import ./testing/samples { ann, right, unsigned }
 import ./testing/user_steps { answer, press, read_poster }
 import ./testing/windows { Glass, expect_in_view, phone }
 
@@ -28,7 +28,7 @@ fn expect_result_of(tab: BrowserTab, answers: [Answer]) {
 
 test "going back at once shows the player's own result as it was, without the friend's" {
   set_time_limit(120s)
-  tab = open_on_phone(phone, ann())
+  tab = open_with([unsigned(ann())], glass: phone)
   before = tab.screen()
   press(tab, "Let a friend try")
   _ = read_poster(tab, (_, _) => true)
@@ -41,7 +41,7 @@ test "going back at once shows the player's own result as it was, without the fr
 
 test "going back keeps the answers so far, in every tab, and sharpening adds ten to those" {
   set_time_limit(120s)
-  tab = open_on_phone(phone, ann())
+  tab = open_with([unsigned(ann())], glass: phone)
   other = open_tab("/")
   press(tab, sharpen_it)
   for _ in 0..3 { answer(tab, "k") }
@@ -57,23 +57,12 @@ test "going back keeps the answers so far, in every tab, and sharpening adds ten
   expect count(tab) == "Letter 44 of 53"
 }
 
-// The page's storage as it was before there was a way back.
-fn open_saved(glass: Glass, answers: [Answer], length: Int) -> BrowserTab {
-  tab = open_blank_tab()
-  tab.resize(glass.width, glass.height)
-  saved = "\{\"answers\":{json.encode(copy answers)},\"length\":{length},\"name\":\"\"}"
-  tab.store(:local, "sitting", saved)
-  tab.visit("/")
-  wait(100ms)
-  tab
-}
-
 test "there's no way back during the warm-up or the first forty letters" {
-  tab = open_on_phone(phone, [])
+  tab = open_with([unsigned([])], glass: phone)
   press(tab, "Roll in the paper")
   expect count(tab).starts_with("Warm-up 1") and not tab.is_visible(go_back)
   length = each(40, 50)
-  later = open_saved(phone, ann()[..39], length)
+  later = open_with_text([older_text(ann()[..39], length)], glass: phone)
   expect count(later) == "Letter 40 of {length}" and not later.is_visible(go_back)
 }
 
@@ -82,7 +71,7 @@ test "a sitting that was saved partway can go back, and is sharpened only up to 
   (answered, is_offered) = each((90, true), (91, false), (93, false), (99, false))
   answers = ann() + List.filled(answered - 40, right(:pica, 10))
   glass = Glass { width: 320, height: 540 }
-  tab = open_saved(glass, answers, 100)
+  tab = open_with_text([older_text(answers, 100)], glass: glass)
   expect count(tab) == "Letter {answered + 1} of 100"
   expect_in_view(tab, glass)
   press(tab, go_back)
@@ -95,7 +84,7 @@ type Step = name_letter | reload | back | back_from_small_window
 test "whatever is done in two tabs, the poster for every answer so far is one press away" {
   set_time_limit(180s)
   var rng = random.new(each(0..3)), expected = ann()
-  tabs = [open_on_phone(phone, expected), open_tab("/")]
+  tabs = [open_with([unsigned(expected)], glass: phone), open_tab("/")]
   var steps = Step.all[..] + Step.all[..] + List.filled(8, Step.name_letter)
   rng.shuffle(edit steps)
   for step in steps {
@@ -130,7 +119,7 @@ test "whatever is done in two tabs, the poster for every answer so far is one pr
 }
 
 test "going back keeps the answers that couldn't be saved, and saves them if it can" {
-  tab = open_on_phone(phone, ann())
+  tab = open_with([unsigned(ann())], glass: phone)
   press(tab, sharpen_it)
   tab.set_storage_full(true)
   for _ in 0..2 { answer(tab, "k") }
@@ -144,7 +133,7 @@ test "going back keeps the answers that couldn't be saved, and saves them if it 
 }
 
 test "going back keeps an answer from another tab that this one hasn't heard of" {
-  tab = open_saved(phone, ann(), 50)
+  tab = open_with_text([older_text(ann(), 50)], glass: phone)
   var newer = json.decode<Sitting>(tab.stored(:local, "sitting") else "")
   newer.record(right(:pica, 10))
   tab.store(:local, "sitting", json.encode(newer), is_heard: false)

@@ -1,13 +1,13 @@
 import test_tabs { BrowserTab, css, wait }
-import ./testing/browser_storage { open_on_phone }
-import ./testing/samples { sample_answers }
+import ./testing/browser_storage { open_with }
+import ./testing/samples { sample_answers, unsigned }
 import ./testing/user_steps { answer }
 import ./testing/windows { expect_in_view, phone }
 
 with test_tabs
 
 // The poster has been printing for a tenth of a second.
-fn open_poster() -> BrowserTab { open_on_phone(phone, sample_answers()) }
+fn open_poster() -> BrowserTab { open_with([unsigned(sample_answers())], glass: phone) }
 
 fn is_printing(tab: BrowserTab) -> Bool { tab.is_visible(css(".unprinted")) }
 

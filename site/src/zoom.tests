@@ -7,8 +7,8 @@ import ./letters { Letter }
 import ./poster { Piece, Poster }
 import ./reading { Answer }
 import ./stencil { Stencil }
-import ./testing/browser_storage { return_with }
-import ./testing/samples { sample_answers }
+import ./testing/browser_storage { open_with }
+import ./testing/samples { sample_answers, unsigned }
 import ./testing/user_steps { answer }
 
 with test_tabs
@@ -33,7 +33,7 @@ fn is_whole(tab: BrowserTab, piece: Piece, ratio: F64) -> Bool {
 test "zoomed out to half, the tiniest letters of the poster are still whole" {
   set_time_limit(120s)
   ratio = F64(F32(each(0.9, 0.67, 0.5)))  // Chromium keeps it as an F32.
-  tab = return_with(sample_answers())
+  tab = open_with([unsigned(sample_answers())])
   zoom(tab, ratio)
   line = Poster(Estimate(sample_answers()), 1080, 0).lines[7]
   for piece in line.pieces[..4] { expect is_whole(tab, piece, ratio) }
@@ -42,7 +42,7 @@ test "zoomed out to half, the tiniest letters of the poster are still whole" {
 test "any further out, the page shows no letters and takes no answer until it's zoomed back in" {
   set_time_limit(120s)
   (answered, has_friend) = each((4, false), (40, false), (40, true))
-  tab = return_with(sample_answers()[..answered])
+  tab = open_with([unsigned(sample_answers()[..answered])])
   if has_friend { tab.click("Let a friend try") }
   (before, saved) = (tab.screen(), tab.stored(:local, "sitting"))
   zoom(tab, each(0.48, 0.33, 0.25))
@@ -67,7 +67,7 @@ fn expect_unstretched(tab: BrowserTab, ratio: F64) {
 test "on any screen and in any window, a canvas has one pixel for each of the screen's" {
   set_time_limit(120s)
   (answered, has_friend) = each((4, false), (40, false), (40, true))
-  tab = return_with(sample_answers()[..answered])
+  tab = open_with([unsigned(sample_answers()[..answered])])
   if has_friend { tab.click("Let a friend try") }
   var rng = random.new(answered)
   for _ in 0..20 {

@@ -9,41 +9,27 @@ pub fn key_of(number: Int) -> Text {
   if number == 1 { "sitting" } else { "sitting-{number}" }
 }
 
-// Opens the page with these readers in the drawer, numbered from 1.
-pub fn open_with(sittings: [Sitting], open: Int = 1, glass: Glass = laptop) -> BrowserTab {
-  tab = open_blank_tab()
-  tab.resize(glass.width, glass.height)
-  for i, saved in sittings { tab.store(:local, key_of(i + 1), json.encode(saved)) }
+// Opens the page with these readers in the drawer, numbered from 1. `open` is who was opened last.
+pub fn open_with(sittings: [Sitting], open: Int? = none, glass: Glass = laptop) -> BrowserTab {
+  open_with_text(sittings.map(saved => json.encode(saved)), open: open, glass: glass)
+}
 
-  tab.store(:local, "open-reader", "{open}")
+// The same, for sittings that this build wouldn't have written.
+pub fn open_with_text(sittings: [Text], open: Int? = none, glass: Glass = laptop) -> BrowserTab {
+  tab = open_blank_tab()
+  if glass.has_touch { tab.add_touch_screen() }
+  tab.resize(glass.width, glass.height)
+  for i, saved in sittings { tab.store(:local, key_of(i + 1), saved) }
+
+  if open is some(number) { tab.store(:local, "open-reader", "{number}") }
   tab.visit("/")
   wait(100ms)
   tab
 }
 
-// Opens the page as someone who has already given these answers.
-pub fn return_with(answers: [Answer]) -> BrowserTab {
-  tab = open_blank_tab()
-  save_and_visit(tab, answers)
-  tab
-}
-
-// Opens the page in a window of this size, on a touch screen, with these answers already given.
-pub fn open_on_phone(glass: Glass, answers: [Answer]) -> BrowserTab {
-  tab = open_blank_tab()
-  tab.add_touch_screen()
-  tab.resize(glass.width, glass.height)
-  save_and_visit(tab, answers)
-  wait(100ms)
-  tab
-}
-
-fn save_and_visit(tab: BrowserTab, answers: [Answer]) {
-  var saved = Sitting()
-  for given in answers { saved.record(given) }
-
-  tab.store(:local, "sitting", json.encode(saved))
-  tab.visit("/")
+// A sitting as it was saved before there was a drawer.
+pub fn older_text(answers: [Answer], length: Int, name: Str = "") -> Text {
+  "\{\"answers\":{json.encode(copy answers)},\"length\":{length},\"name\":\"{name}\"}"
 }
 
 pub fn saved_sitting(tab: BrowserTab, number: Int) -> Sitting? {

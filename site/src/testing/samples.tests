@@ -93,6 +93,8 @@ pub fn reader(
   made
 }
 
+pub fn unsigned(answers: [Answer]) -> Sitting { reader("", answers, answered: answers.size) }
+
 // Ann, and seven others who have each got a little further than the last.
 pub fn eight_readers() -> List<Sitting> {
   answers = ann()

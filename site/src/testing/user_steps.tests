@@ -3,10 +3,12 @@ import test_tabs { BrowserTab, css, role, wait }
 import ../challenge { Attempt }
 import ../player
 import ../poster { Piece }
-import ../reading { Probe, Question }
+import ../reading { Answer, Probe, Question }
+import ./browser_storage { open_with }
 import ./page_words { probe_on_sheet }
 import ./pixels { letter_on_sheet, pointed_at, pointer_position }
-import ./samples { other_than, reads }
+import ./samples { other_than, reads, unsigned }
+import ./windows { Glass, laptop }
 
 // Presses a key, and waits for the next letter.
 pub fn answer(tab: BrowserTab, key: Str) {
@@ -32,6 +34,13 @@ pub fn read_to(tab: BrowserTab, sight: [Int], letters: Int) {
     (probe, letter) = (probe_on_sheet(tab), letter_on_sheet(tab))
     answer(tab, (if reads(sight, probe) { letter } else { other_than(letter) }).name)
   }
+}
+
+// Opens the poster for these answers, and hands the screen to a friend.
+pub fn hand_over(answers: [Answer], glass: Glass = laptop) -> BrowserTab {
+  tab = open_with([unsigned(answers)], glass: glass)
+  press(tab, "Let a friend try")
+  tab
 }
 
 // Plays the rest of a friend's try. `gets_right` is also told how many letters of that line came

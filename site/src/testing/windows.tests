@@ -1,10 +1,17 @@
 // Windows to open the page in, and what's in view in one.
-import test_tabs { BoundingBox, BrowserTab, css }
+import test_tabs { BoundingBox, BrowserTab, css, wait }
 
-pub data Glass { width: Int, height: Int }
+pub data Glass { width: Int, height: Int, has_touch: Bool = false }
+
+pub fn touch_screen(width: Int, height: Int) -> Glass { Glass { width, height, has_touch: true } }
 
 pub const laptop = Glass { width: 1280, height: 900 }
-pub const phone = Glass { width: 390, height: 664 }
+pub const phone = touch_screen(390, 664)
+
+pub fn resize(tab: BrowserTab, glass: Glass) {
+  tab.resize(glass.width, glass.height)
+  wait(100ms)
+}
 
 // Fails unless the whole letter, that many keys and the guess button are on the screen, uncovered.
 pub fn expect_in_view(tab: BrowserTab, glass: Glass, letters: Int = 10) {
