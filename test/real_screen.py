@@ -53,6 +53,13 @@ REQUEST_LINE = """() => {
   return words.getClientRects()[0].height * visualViewport.scale
 }"""
 
+# The middle of an element, from the corner of the part of the page that's showing.
+MIDDLE = """selector => {
+  const box = document.querySelector(selector).getBoundingClientRect()
+  return [box.x + box.width / 2 - visualViewport.offsetLeft,
+          box.y + box.height / 2 - visualViewport.offsetTop]
+}"""
+
 
 class Tab:
     """Chromium's one tab, which is driven through its debugging pipe."""
@@ -237,6 +244,19 @@ def any_pinch_past_a_twentieth_brings_a_request_and_no_answer(width, height, has
         expect("a slighter pinch takes an answer", lambda: tab.count() not in [None, before])
 
 
+def the_way_back_to_the_poster_can_be_clicked_during_a_pinch():
+    with open_tab(1) as tab:
+        tab.become_phone(390, 664)
+        tab.return_with(40)
+        tab.run("() => document.querySelector('.actions > .outlined').click()")  # Sharpen it.
+        tab.wait_for("#count")
+        tab.magnify(2)
+        tab.wait_for(".pinched button")
+        x, y = tab.run(MIDDLE, ".pinched button")
+        tab.call("Input.synthesizeTapGesture", x=x, y=y, gestureSourceType="mouse")
+        tab.wait_for("#poster")
+
+
 if not CHROMIUM:
     with open(os.environ["SKIP_FILE"], "w") as reason:
         reason.write("Chromium wasn't found")
@@ -250,5 +270,6 @@ for window in [(390, 664), (667, 331)]:
     for has_friend in [False, True]:
         any_pinch_past_a_twentieth_brings_a_request_and_no_answer(*window, has_friend)
 
+the_way_back_to_the_poster_can_be_clicked_during_a_pinch()
 pictures_keep_their_colors_in_high_contrast()
 the_arrow_is_red_in_high_contrast()

@@ -1,9 +1,12 @@
 import json
 import test_tabs { BrowserTab, css, open_tab, role }
+import ./sizes { TypeSize }
 import ./testing/browser_storage { all_saved, open_with }
 import ./testing/page_words { anns_result, as_figures, column, friends_loss, headline, sharpen_it }
+import ./testing/pixels { has_dash_at }
 import ./testing/samples {
   ann, answers_with_edges, bob, cy, glasses_off, older_ordinary_sitting, ordinary_sight, reader,
+  sitting_that_reads_to,
 }
 import ./testing/user_steps { compare_with, open_reader, press, read_poster, remove_reader }
 
@@ -61,6 +64,39 @@ test "readers of one name are told apart, everywhere but in the poster's title" 
   // Signing doesn't end the comparison.
   tab.type("Your name, for the poster", "Di")
   expect headline(tab) == "Ann saw further at 1 size"
+}
+
+// Di missed all forty of her letters.
+fn compare_ann_with_di() -> BrowserTab {
+  tab = open_with([reader("Ann", ann()), reader("Di", sitting_that_reads_to(List.filled(8, 0)))])
+  compare_with(tab, "Di")
+  tab
+}
+
+test "a reader who missed every letter has no edge, but still has a curve, down the left" {
+  set_time_limit(120s)
+  tab = compare_ann_with_di()
+  expect headline(tab) == "Ann saw further at 8 sizes"
+  expect column(tab, 5) == List<Text>.filled(8, "none")
+  expect tab.attribute(css(".rival polyline"), "points")
+    == "78,55 78,97 78,139 78,181 78,223 78,265 78,307 78,349"
+
+  // The poster's lines begin at 45, and a curve keeps five pixels clear of a letter.
+  for size in TypeSize.all { expect has_dash_at(tab, 40, size) }
+
+  expect tab.texts(css(".legend-curve")) == ["Ann", "Di"]
+  expect tab.texts(css(".report h2")) == ["Ann’s answers", "Ann’s figures, beside Di’s"]
+}
+
+test "a friend who misses every letter straight after that is shown by a friend's rules" {
+  set_time_limit(120s)
+  tab = compare_ann_with_di()
+  press(tab, "Let a friend try")
+  _ = read_poster(tab, (_, _) => false)
+  expect headline(tab) == "You saw further at 8 sizes"
+  expect tab.count(css("thead th")) == 5 and column(tab, 5) == List<Text>.filled(8, "all missed")
+  expect tab.count(css(".rival")) == 0
+  expect tab.texts(css(".report h2")) == ["Your answers", "Size by size"]
 }
 
 fn three_readers() -> BrowserTab {

@@ -2,7 +2,7 @@ import test_tabs { BrowserTab, css, open_tab, wait }
 import ./carbons
 import ./choosing
 import ./estimate { Estimate }
-import ./reading { Answer }
+import ./reading { Answer, Probe }
 import ./stencil { Stencil }
 import ./testing/browser_storage { saved_answers }
 import ./testing/page_words { count, probe_on_sheet, verdict }
@@ -42,6 +42,22 @@ test "each sheet is the most telling one, given the answers before it" {
     answers.push(Answer { probe, shown, named })
     answer(tab, named.name)
   }
+}
+
+test "the chart is a first guess until the first answer, and then has only what was named" {
+  tab = sit_down()
+  expect_chart(tab, "A first guess at your edge", [14, 14, 14, 13, 12, 9, 7, 3])
+  expect probe_on_sheet(tab) == Probe { size: :agate, sheet: 2 }
+  answer(tab, other_than(letter_on_sheet(tab)).name)
+  expect_chart(tab, "Your edge so far", List.filled(8, 0))
+  expect probe_on_sheet(tab) == Probe { size: :paragon, sheet: 9 }
+  answer(tab, letter_on_sheet(tab).name)
+  expect_chart(tab, "Your edge so far", [14, 14, 13, 12, 10, 0, 0, 0])
+}
+
+fn expect_chart(tab: BrowserTab, heading: Str, edges: [Int]) {
+  expect tab.texts(css(".note h2")) == [heading]
+  expect tab.texts(css(".pin text")) == edges.map(sheet => "{sheet}")
 }
 
 test "a key isn't scored while the paper is empty" {

@@ -1,7 +1,7 @@
 // Two tabs, after one of them has failed to save.
 import json
 import test_tabs { BrowserTab, css, open_tab, wait }
-import ./testing/browser_storage { open_with, saved_answers }
+import ./testing/browser_storage { open_with, saved_answers, saved_sitting }
 import ./testing/page_words { count }
 import ./testing/samples { ann, bob, cy, reader }
 import ./testing/user_steps { add_reader, answer, listed, open_reader, press, remove_reader }
@@ -30,6 +30,21 @@ test "a tab that failed to save catches up with another's answer, and then saves
   expect first.is_visible(css("#poster"))
   expect saved_answers(first)[17..].map(given => given.named.capital).join("")
     == "Z" + "R".repeat(22)
+}
+
+test "it does so whatever the reader's number, and the other seven are left as they were" {
+  set_time_limit(120s)
+  (open, before) = (each(1..=8), reader("", ann(), answered: 17))
+  (first, second) = (open_with(List.filled(8, before), open: open), open_tab("/"))
+  fail_to_save(first, "k")
+  answer(second, "z")
+  expect count(first) == "Letter 19 of 40" and not has_notice(first)
+  answer(first, "r")
+  first.reload()
+  expect count(first) == "Letter 20 of 40"
+  for number in 1..=8 {
+    expect (saved_sitting(first, number) == before) == (number != open)
+  }
 }
 
 test "a tab that failed to save lets go of a reader whom another has removed" {

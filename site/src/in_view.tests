@@ -5,11 +5,11 @@ import test_tabs { BrowserTab, css, role, wait }
 import ./reading { Answer }
 import ./sitting { Sitting }
 import ./testing/browser_storage { open_with }
-import ./testing/page_words { count, probe_on_sheet, sharpen_it }
+import ./testing/page_words { count, probe_on_sheet, sharpen_it, to_make_room }
 import ./testing/pixels { letter_on_sheet }
 import ./testing/samples { sample_answers, unsigned }
 import ./testing/user_steps { answer, save_poster, tap_answer }
-import ./testing/windows { Glass, expect_in_view, is_within, phone, resize, touch_screen }
+import ./testing/windows { Glass, expect_in_view, is_within, phone, resize, too_low, touch_screen }
 
 with test_tabs
 
@@ -144,21 +144,17 @@ fn begin(reader: Reader, glass: Glass) -> BrowserTab {
   tab
 }
 
-const more_room = "Turn your phone upright or enlarge the window, to make room for the letters."
-
 // Fails unless the page asks for more room, and takes no answer.
 fn expect_waiting(tab: BrowserTab, glass: Glass) {
   saved = tab.stored(:local, "sitting")
   for key in ["k", "space", "enter"] { answer(tab, key) }
 
-  request = css(`.more-room [role="alert"]`)
-  expect tab.texts(request) == [more_room]
-  expect is_within(tab.bounding_box(request), glass)
+  alert = css(`.more-room [role="alert"]`)
+  expect tab.texts(alert) == [to_make_room]
+  expect is_within(tab.bounding_box(alert), glass)
   expect not tab.is_visible(css(".key, .space-bar"))
   expect tab.stored(:local, "sitting") == saved
 }
-
-const too_low = touch_screen(844, 260)
 
 test "the player's letter waits for more room, and is then the same one" {
   tab = open_with([unsigned(sample_answers()[..4])], glass: phone)
@@ -213,7 +209,7 @@ test "a friend can stop while the page is asking for more room" {
   tab = begin(:friend, too_low)
   expect_waiting(tab, too_low)
   tab.tap("Stop")
-  expect tab.is_visible("Let a friend try") and not tab.is_visible(more_room)
+  expect tab.is_visible("Let a friend try") and not tab.is_visible(to_make_room)
 }
 
 test "on each side of every limit, either the largest letter fits or the page waits" {

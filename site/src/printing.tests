@@ -5,18 +5,12 @@ import ./carbons { Color }
 import ./estimate { Estimate }
 import ./sizes { TypeSize }
 import ./testing/browser_storage { open_with }
-import ./testing/pixels { color_at, is_green }
+import ./testing/pixels { color_at, has_dash_at, is_green }
 import ./testing/samples { ann, cy, reader }
 import ./testing/user_steps { compare_with, press, save_poster }
 import ./testing/windows { Glass }
 
 with test_tabs
-
-// These are far enough apart that one of them meets a dash.
-fn has_dash_at(tab: BrowserTab, x: Int, size: TypeSize) -> Bool {
-  middle = poster.top_of(size) + size.height / 2
-  [-3, 0, 3].any(down => [-2, 0, 2].any(across => is_green(tab, x + across, middle + down)))
-}
 
 test "the other's curve crosses each line at their edge, with no ticks or crosses" {
   set_time_limit(120s)

@@ -69,6 +69,14 @@ test "a short-sighted friend who reads a little further loses no size, and has a
   expect has_in_range(column(tab, 5)[0], 15) and has_in_range(column(tab, 5)[1], 14)
 }
 
+test "a screen reader is given both curves, without the sizes that the friend all missed" {
+  set_time_limit(120s)
+  tab = after_try(laptop, short, [15, 14, 11, 8, 4, 0, 0, 0])
+  expect tab.name_of(css(".chart svg"))
+    == "The last legible carbon at each size: Billboard 14, Placard 13, Headline 11, Canon 8, "
+      + "Paragon 4, Primer 0, Pica 0, Agate 0. Friend: Billboard 17, Placard 17, Canon 7, Paragon 4"
+}
+
 test "a friend with just the player's sight is too close to call, be it short or ordinary" {
   set_time_limit(120s)
   (glass, sight) =

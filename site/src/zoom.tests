@@ -8,7 +8,8 @@ import ./poster { Piece, Poster }
 import ./reading { Answer }
 import ./stencil { Stencil }
 import ./testing/browser_storage { open_with }
-import ./testing/samples { sample_answers, unsigned }
+import ./testing/page_words { request, to_make_room, to_zoom_in }
+import ./testing/samples { ann, sample_answers, unsigned }
 import ./testing/user_steps { answer }
 
 with test_tabs
@@ -48,11 +49,22 @@ test "any further out, the page shows no letters and takes no answer until it's 
   zoom(tab, each(0.48, 0.33, 0.25))
   for key in ["k", "space"] { answer(tab, key) }
 
-  expect tab.texts(css("#request")) == ["Zoom in, to make room for the smallest letters."]
+  expect request(tab) == to_zoom_in
   expect not tab.is_visible(css("canvas"))
   zoom(tab, 0.5)
   expect tab.is_visible(css("canvas"))
   expect tab.screen() == before and tab.stored(:local, "sitting") == saved
+}
+
+test "the request to zoom in also covers the welcome, and comes before the one for room" {
+  answered = each(0, 17)
+  tab = open_with([unsigned(ann()[..answered])])
+  tab.resize(844, 260, pixel_ratio: 0.33)
+  wait(100ms)
+  expect request(tab) == to_zoom_in and not tab.is_visible("Roll in the paper")
+  tab.resize(800, 250, pixel_ratio: 1.0)
+  wait(100ms)
+  expect request(tab) == if answered == 0 { none } else { some(to_make_room) }
 }
 
 // A browser stretches a canvas to fit its box, by dropping or doubling rows and columns.

@@ -9,6 +9,12 @@ pub const anns_result = "Your last legible carbon is no. 14"
 pub const friends_loss = "Your friend’s answers will be thrown away."
 pub const drawer_is_full = "The drawer is full, with eight readers. Remove one to add another."
 
+pub const to_undo_pinch = "Zoom back out, to see the letter at its true size."
+pub const to_zoom_in = "Zoom in, to make room for the smallest letters."
+
+pub const to_make_room =
+  "Turn your phone upright or enlarge the window, to make room for the letters."
+
 fn only_text(tab: BrowserTab, selector: Str) -> Text {
   texts = tab.texts(css(selector))
   expect texts.size == 1
@@ -18,6 +24,9 @@ fn only_text(tab: BrowserTab, selector: Str) -> Text {
 pub fn count(tab: BrowserTab) -> Text { only_text(tab, "#count") }
 
 pub fn headline(tab: BrowserTab) -> Text { only_text(tab, ".outcome h2") }
+
+// What the page is asking for before it goes on, if anything.
+pub fn request(tab: BrowserTab) -> Text? { tab.texts(css("#request")).first() }
 
 // What's said above the keys, such as whether the last letter was right.
 pub fn verdict(tab: BrowserTab) -> Text { only_text(tab, ".verdict") }

@@ -2,7 +2,9 @@
 import test_tabs { BrowserTab, css }
 import ../carbons { Color }
 import ../letters { Letter }
+import ../poster
 import ../reading { Probe }
+import ../sizes { TypeSize }
 import ../stencil { Side, Stencil }
 import ./page_words { probe_named, probe_on_sheet }
 
@@ -21,6 +23,12 @@ pub fn is_green(tab: BrowserTab, x: Int, y: Int) -> Bool {
 pub fn has_green(tab: BrowserTab, top: Int, rows: [Int]) -> Bool {
   width = tab.bounding_box(css("#poster")).width.to_int_clamped()
   rows.any(row => List.filled_by(width / 2, i => 2 * i).any(x => is_green(tab, x, top + row)))
+}
+
+// Whether a green curve crosses this line here. The pixels are far enough apart to meet a dash.
+pub fn has_dash_at(tab: BrowserTab, x: Int, size: TypeSize) -> Bool {
+  middle = poster.top_of(size) + size.height / 2
+  [-3, 0, 3].any(down => [-2, 0, 2].any(across => is_green(tab, x + across, middle + down)))
 }
 
 // Finds the letter by looking at pixels that tell the ten apart. It fails unless they have exactly

@@ -7,6 +7,7 @@ pub fn touch_screen(width: Int, height: Int) -> Glass { Glass { width, height, h
 
 pub const laptop = Glass { width: 1280, height: 900 }
 pub const phone = touch_screen(390, 664)
+pub const too_low = touch_screen(844, 260)
 
 pub fn resize(tab: BrowserTab, glass: Glass) {
   tab.resize(glass.width, glass.height)
