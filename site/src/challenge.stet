@@ -1,7 +1,7 @@
 // A friend's try at the poster. They go down it a line at a time, and are asked for a few letters
 // of each. Their answers make a curve of their own, by the same rules as the player's.
 import ./choosing
-import ./estimate { Edge, Estimate, LastLegible }
+import ./estimate { Edge, Estimate }
 import ./letters { Letter }
 import ./poster { Line, Piece, Poster }
 import ./reading { Answer }
@@ -130,91 +130,6 @@ pub fn Challenge.name_letter(edit self, named: Letter) {
 
   piece = @next_piece() else return
   @attempts.push(Attempt { piece, named })
-}
-
-pub fn Challenge.score(self) -> Text {
-  right = @attempts.count(attempt => attempt.answer().is_right())
-  by_luck = F64(@attempts.size) * reading.chance_right(0.0, :ten)
-  "Your friend named {right} of {@attempts.size} letters. Luck alone would get {by_luck.to_fixed(1)}."
-}
-
-type Winner = player | friend | neither
-
-// Who saw further at each size, given the friend's answers. Neither curve is exact, so a size is
-// too close to call if the two likely ranges overlap there.
-fn winners(player: Estimate, answers: [Answer]) -> List<Winner> {
-  claim result.size == TypeSize.all.size
-
-  // A friend never wins a size at which they missed more letters than they got right.
-  claim every size: TypeSize {
-    if is_mostly_missed(answers, size) { result[Int(size)] != :friend }
-  }
-
-  // They never lose one where they missed nothing within the player's edge.
-  claim every size: TypeSize {
-    if result[Int(size)] == :player { is_short_of(answers, size, player.edge(size)) }
-  }
-
-  // Apart from that, a size goes to whoever's likely range is wholly past the other's.
-  claim every size: TypeSize {
-    (ours, theirs, winner) = (player.edge(size), Estimate(answers).edge(size), result[Int(size)])
-    (winner == :player) == (ours.at_least > theirs.at_most and is_short_of(answers, size, ours))
-      and (is_mostly_missed(answers, size)
-        or (winner == :friend) == (theirs.at_least > ours.at_most))
-  }
-
-  friend = Estimate(answers)
-  TypeSize.all.map(size => {
-    (ours, theirs) = (player.edge(size), friend.edge(size))
-
-    // Misses in other sizes can pull a range down, so it takes one here too.
-    if theirs.at_most < ours.at_least and has_missed(answers, size, ours.sheet) { return :player }
-
-    // A few misses barely move a range from the starting guess, so the range alone isn't enough.
-    if theirs.at_least > ours.at_most and is_half_right(answers, size) { :friend } else { :neither }
-  })
-}
-
-// Whether a letter of this size was missed, from this sheet or a bolder one.
-fn has_missed(answers: [Answer], size: TypeSize, sheet: LastLegible) -> Bool {
-  answers.any(
-    given => given.probe.size == size and given.probe.sheet <= sheet and not given.is_right()
-  )
-}
-
-fn is_half_right(answers: [Answer], size: TypeSize) -> Bool {
-  claim result == not is_mostly_missed(answers, size)
-
-  var lead = 0
-  for given in answers {
-    if given.probe.size == size {
-      lead += if given.is_right() { 1 } else { -1 }
-    }
-  }
-
-  lead >= 0
-}
-
-spec fn is_mostly_missed(answers: [Answer], size: TypeSize) -> Bool {
-  answers.count(given => given.probe.size == size and given.named != given.shown)
-    > answers.count(given => given.probe.size == size and given.named == given.shown)
-}
-
-spec fn is_short_of(answers: [Answer], size: TypeSize, edge: Edge) -> Bool {
-  any given in answers {
-    given.probe.size == size and given.named != given.shown and given.probe.sheet <= edge.sheet
-  }
-}
-
-pub fn compare(player: Estimate, friend: [Answer]) -> Text {
-  by_size = winners(player, friend)
-  (ahead, behind) = (by_size.count(it => it == :friend), by_size.count(it => it == :player))
-  match (ahead, behind) {
-    (0, 0) => "Too close to call, at every size"
-    (_, 0) => "Your friend saw further at {ahead.with_noun("size", "sizes")}"
-    (0, _) => "You saw further at {behind.with_noun("size", "sizes")}"
-    else => "Your friend saw further at {ahead.with_noun("size", "sizes")}, and you at {behind}"
-  }
 }
 
 // Each attempt counts toward just one line.

@@ -1,8 +1,11 @@
 // The result in words and figures.
 import fields
 import ./carbons
+import ./challenge { Challenge }
 import ./estimate { Edge, Estimate, LastLegible }
+import ./judging { Winner }
 import ./matchup { Matchup }
+import ./reading
 import ./sitting { Sitting }
 import ./sizes { TypeSize }
 
@@ -53,6 +56,39 @@ fn percent(sheet: carbons.InkedSheet) -> Text {
   "{amount.to_fixed(if amount < 10.0 { 1 } else { 0 })}%"
 }
 
+pub fn score(turn: Challenge) -> Text {
+  right = turn.attempts.count(attempt => attempt.answer().is_right())
+  asked = turn.attempts.size
+  by_luck = F64(asked) * reading.chance_right(0.0, :ten)
+  "Your friend named {right} of {asked} letters. Luck alone would get {by_luck.to_fixed(1)}."
+}
+
+pub fn try_headline(winners: [Winner]) -> Text {
+  you = if winners.has(:rival) { "you" } else { "You" }
+  who_saw_further(tally("Your friend", :rival, winners), tally(you, :player, winners))
+}
+
+pub fn comparison_headline(winners: [Winner], players_label: Str, rivals_label: Str) -> Text {
+  who_saw_further(tally(players_label, :player, winners), tally(rivals_label, :rival, winners))
+}
+
+data Tally { name: Text, won: Int }
+
+fn tally(name: Str, side: Winner, winners: [Winner]) -> Tally {
+  Tally { name, won: winners.count(winner => winner == side) }
+}
+
+fn who_saw_further(first: Tally, second: Tally) -> Text {
+  match (first.won, second.won) {
+    (0, 0) => "Too close to call, at every size"
+    (_, 0) => first.saw_further()
+    (0, _) => second.saw_further()
+    else => "{first.saw_further()}, and {second.name} at {second.won}"
+  }
+}
+
+fn Tally.saw_further(self) -> Text { "{@name} saw further at {@won.with_noun("size", "sizes")}" }
+
 // One row of the table of results. In a comparison, `friend` has the other reader's figures.
 pub data Finding {
   size: Text,
@@ -81,7 +117,8 @@ pub fn by_size(known: Estimate, friend: List<Edge?>? = none) -> List<Finding> {
 
 pub fn side_by_side(pair: Matchup) -> List<Finding> {
   rows = by_size(pair.open.known, friend: pair.other.edges())
-  TypeSize.all.map(size => Finding { ..rows[Int(size)], winner: pair.name_of(pair.winner(size)) })
+  winners = pair.winners()
+  List.filled_by(rows.size, i => Finding { ..rows[i], winner: pair.name_of(winners[i]) })
 }
 
 fn friends_figures(shown: Edge?) -> Text {

@@ -1,4 +1,5 @@
-import ./testing/samples { right, wrong }
+import ./poster { Poster }
+import ./testing/samples { other_than, owner, right, wrong }
 
 test "someone who read nothing is told so" {
   known = Estimate(TypeSize.all.flat_map(size => List.filled(5, wrong(size, 1))))
@@ -26,4 +27,14 @@ test "a size at which nothing was read isn't called the smallest that was" {
 test "a range names both of its ends" {
   expect range_of(Edge { sheet: 2, at_least: 0, at_most: 3 }) == "none–3"
   expect range_of(Edge { sheet: 12, at_least: 11, at_most: 14 }) == "11–14"
+}
+
+test "the score counts right answers, and what luck would bring" {
+  var turn = Challenge(Poster(owner(), 1080, 1))
+  for i in 0..7 {
+    letter = turn.next_piece()?.question.letter else panic("there are more than 7")
+    turn.name_letter(if i < 5 { letter } else { other_than(letter) })
+  }
+
+  expect score(turn) == "Your friend named 5 of 7 letters. Luck alone would get 0.7."
 }

@@ -6,7 +6,7 @@ import ./testing/page_words {
 }
 import ./testing/pixels { letter_on_sheet, pointed_at }
 import ./testing/samples { ann, reader, unsigned }
-import ./testing/user_steps { answer, press, tap_answer }
+import ./testing/user_steps { answer, tap_answer }
 import ./testing/windows { expect_in_view, phone, resize, too_low }
 
 with test_tabs

@@ -7,6 +7,7 @@ import ./confirming
 import ./drawer
 import ./findings
 import ./friend
+import ./judging
 import ./matchup { Matchup }
 import ./naming { WhyNoRoom }
 import ./player
@@ -102,8 +103,8 @@ view OwnOutcome() {
 }
 
 view Comparison(turn: Challenge) {
-  <Headline text={challenge.compare(player.known, turn.answers())}/>
-  <p id="summary">{turn.score()}</p>
+  <Headline text={findings.try_headline(judging.against_friend(player.known, turn.answers()))}/>
+  <p id="summary">{findings.score(turn)}</p>
   <p>
     "Your edge is in red pencil."
     if turn.has_curve() {
@@ -113,7 +114,7 @@ view Comparison(turn: Challenge) {
 }
 
 view TwoReaders(pair: Matchup) {
-  <Headline text={pair.headline()}/>
+  <Headline text={findings.comparison_headline(pair.winners(), pair.open.label, pair.other.label)}/>
   <p id="summary">
     "A size goes to whoever’s likely range is wholly past the other’s. That’s only fair if both had "
     "the same screen, zoom and distance."

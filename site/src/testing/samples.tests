@@ -33,6 +33,11 @@ pub const sample_edges: List<InkedSheet> = [12, 13, 13, 12, 11, 9, 7, 4]
 // These are quick to make. Ann's take longer, since they answer what the page would really ask.
 pub fn sample_answers() -> List<Answer> { answers_with_edges(sample_edges) }
 
+// The player whose poster a simulated friend tries.
+pub const owners_edges: List<InkedSheet> = [13, 14, 14, 13, 12, 11, 8, 4]
+
+pub fn owner() -> Estimate { Estimate(answers_with_edges(owners_edges)) }
+
 // A sight has the last sheet that someone reads at each size, from Billboard down. They get every
 // letter right as far as that, and every paler one wrong.
 pub const ordinary_sight: List<Int> = [14, 14, 14, 14, 12, 10, 8, 4]

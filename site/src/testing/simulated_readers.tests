@@ -1,9 +1,12 @@
 // Readers who have luck and make slips.
 import random { Rng }
+import ../challenge { Challenge }
 import ../choosing
 import ../estimate { Estimate }
 import ../letters { Choices }
+import ../poster { Poster }
 import ../reading { Answer, Probe }
+import ./samples { other_than, owner }
 
 // The limits of some imaginary readers, from the largest size to the smallest.
 pub const keen_limits: List<F64> = [2.1, 2.15, 2.15, 2.1, 1.95, 1.7, 1.4, 0.95]
@@ -39,4 +42,16 @@ pub fn play(limits: [F64], seed: Int, with_four: Int = 0) -> List<Answer> {
   }
 
   answers
+}
+
+// A whole try at this player's poster, by one of those readers.
+pub fn read_as(limits: [F64], seed: Int, player: Estimate = owner()) -> Challenge {
+  var rng = random.new(seed), turn = Challenge(Poster(player, 1080, seed))
+  while turn.next_piece() is some(piece) {
+    is_right = imagine_answer(limits, piece.question.probe, :ten, edit rng).is_right()
+    letter = piece.question.letter
+    turn.name_letter(if is_right { letter } else { other_than(letter) })
+  }
+
+  turn
 }
