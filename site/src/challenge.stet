@@ -1,7 +1,7 @@
 // A friend's try at the poster. They go down it a line at a time, and are asked for a few letters
 // of each. Their answers make a curve of their own, by the same rules as the player's.
 import ./choosing
-import ./estimate { Edge, Estimate }
+import ./estimate { Estimate }
 import ./letters { Letter }
 import ./poster { Line, Piece, Poster }
 import ./reading { Answer }
@@ -40,25 +40,7 @@ fn quota(line: Line) -> Int {
 
 pub fn Challenge.answers(self) -> List<Answer> { @attempts.map(attempt => attempt.answer()) }
 
-fn Challenge.known(self) -> Estimate { Estimate(@answers()) }
-
-// The friend's edge at each size, to show. Where they named no letter there's none, since it would
-// come from the starting guess and the other sizes.
-pub fn Challenge.edges(self) -> List<Edge?> {
-  claim result.size == TypeSize.all.size
-  claim every size: TypeSize {
-    has_named = any attempt in @attempts {
-      attempt.piece.question.probe.size == size and attempt.named == attempt.piece.question.letter
-    }
-
-    result[Int(size)] == if has_named { some(@known().edge(size)) } else { none }
-  }
-
-  known = @known()
-  TypeSize.all.map(size => if has_right(@attempts, size) { some(known.edge(size)) } else { none })
-}
-
-pub fn Challenge.has_curve(self) -> Bool { @edges().any(edge => edge is not none) }
+pub fn Challenge.known(self) -> Estimate { Estimate(@answers()) }
 
 // The letter to name now, or none once the last line is done.
 pub fn Challenge.next_piece(self) -> Piece? {
@@ -87,10 +69,6 @@ pub fn Challenge.next_piece(self) -> Piece? {
 
 fn asked_at(attempts: [Attempt], size: TypeSize) -> Int {
   attempts.count(attempt => attempt.piece.question.probe.size == size)
-}
-
-fn has_right(attempts: [Attempt], size: TypeSize) -> Bool {
-  attempts.any(attempt => attempt.piece.question.probe.size == size and attempt.answer().is_right())
 }
 
 spec fn was_asked(attempts: [Attempt], piece: Piece) -> Bool {

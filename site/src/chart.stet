@@ -2,6 +2,7 @@
 import ./carbons
 import ./estimate { Edge, Estimate }
 import ./reading { Answer }
+import ./rivals { Rival }
 import ./sizes { TypeSize }
 
 const left = 78
@@ -20,15 +21,11 @@ fn middle_of(size: TypeSize) -> Int { top + row_height * Int(size) + row_height 
 // A curve's edge at one size.
 data Stop { key size: TypeSize, edge: Edge }
 
-// Someone whose curve is drawn beside the player's. A friend has no edge where they missed every
-// letter.
-pub data Rival { label: Text, edges: List<Edge?> }
-
-// The parts of their curve, which breaks off at each size that has no edge.
-fn Rival.stretches(self) -> List<List<Stop>> {
+// The parts of a rival's curve, which breaks off at each size that has no edge.
+fn stretches(rival: Rival) -> List<List<Stop>> {
   var found = List<List<Stop>>(), stretch = List<Stop>()
   for size in TypeSize.all {
-    if @edges[Int(size)] is some(edge) {
+    if rival.edges[Int(size)] is some(edge) {
       stretch.push(Stop { size, edge })
     } else {
       found.push(replace(edit stretch, []))
@@ -58,20 +55,21 @@ fn in_words(stops: [Stop]) -> Text {
 fn description(own: [Stop], rival: Rival?) -> Text {
   ours = "The last legible carbon at each size: {in_words(own)}"
   other = rival else return ours
-  "{ours}. {other.label}: {other.stretches().map(stops => in_words(stops)).join(", ")}"
+  "{ours}. {other.label}: {stretches(other).map(stops => in_words(stops)).join(", ")}"
 }
 
 // `label` says whose curve the red one is, if there's a rival's beside it.
 pub view Chart(known: Estimate, answers: List<Answer>, label: Text = "You", rival: Rival? = none) {
   live own = TypeSize.all.map(size => Stop { size, edge: known.edge(size) })
+  live drawn_rival = if rival?.has_curve() == true { rival } else { none }
 
   <figure class="chart">
-    <svg viewBox="0 0 {width} {height}" role="img" aria-label={description(@own, rival)}>
+    <svg viewBox="0 0 {width} {height}" role="img" aria-label={description(@own, @drawn_rival)}>
       <Stack/>
       <polygon id="band" points={band(@own)}/>
       <polyline id="curve" points={curve(@own)}/>
-      if rival is some(other) {
-        for i, stops in other.stretches() key i { <RivalStretch stops={stops}/> }
+      if @drawn_rival is some(other) {
+        for i, stops in stretches(other) key i { <RivalStretch stops={stops}/> }
       }
       for size in TypeSize.all {
         <Tally size={size} answers={answers.filter(answer => answer.probe.size == size)}/>
@@ -81,7 +79,7 @@ pub view Chart(known: Estimate, answers: List<Answer>, label: Text = "You", riva
     <figcaption>
       <span class="legend-right">"named"</span>
       <span class="legend-missed">"missed"</span>
-      if rival is some(other) {
+      if @drawn_rival is some(other) {
         <p>
           <span class="legend-curve">{label}</span><span class="legend-band">"likely range"</span>
         </p>

@@ -2,9 +2,9 @@
 import ./drawer
 import ./estimate { Estimate }
 import ./friend
-import ./matchup { Matchup, Side }
 import ./player
 import ./readers { Reader, Tag }
+import ./rivals { Rival }
 
 data Pair { open: Tag, other: Tag }
 
@@ -22,13 +22,11 @@ fn find_other() -> Reader? {
   @candidates.first_where(reader => reader.tag() == pair.other)
 }
 
+// This is kept apart from their label, which can change with each key of a signature.
 live others_estimate = @other.map(reader => Estimate(reader.sitting.answers))
 
-pub live pairing: Matchup? = if (@other, @others_estimate) is (some(reader), some(known)) {
-  Matchup {
-    open: Side { label: drawer.open_label, known: player.known },
-    other: Side { label: drawer.everyone.label(reader), known },
-  }
+pub live rival: Rival? = if (@other, @others_estimate) is (some(reader), some(known)) {
+  Rival.reader(player.known, drawer.everyone.label(reader), known)
 } else {
   none
 }

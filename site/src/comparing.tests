@@ -34,13 +34,13 @@ test "a reader wins sizes by range alone, and has figures even where they missed
 }
 
 test "the open reader comes first in the headline, and both tables name the same winners" {
-  (open, rival, outcome) = each(
+  (open, compared, outcome) = each(
     (1, "Cy", "Ann saw further at 2 sizes, and Cy at 3"),
     (2, "Ann", "Cy saw further at 3 sizes, and Ann at 2"),
   )
   tab = open_with([reader("Ann", ann()), reader("Cy", cy())], open: open)
   (own, saved) = (tab.screen(), all_saved(tab))
-  compare_with(tab, rival)
+  compare_with(tab, compared)
   expect headline(tab) == outcome and all_saved(tab) == saved
   expect column(tab, 6) == ["Cy", "Cy", "Cy", "neither", "neither", "Ann", "Ann", "neither"]
   tab.reload()

@@ -4,8 +4,8 @@ import ./carbons
 import ./challenge { Challenge }
 import ./estimate { Edge, Estimate, LastLegible }
 import ./judging { Winner }
-import ./matchup { Matchup }
 import ./reading
+import ./rivals { Rival }
 import ./sitting { Sitting }
 import ./sizes { TypeSize }
 
@@ -89,20 +89,19 @@ fn who_saw_further(first: Tally, second: Tally) -> Text {
 
 fn Tally.saw_further(self) -> Text { "{@name} saw further at {@won.with_noun("size", "sizes")}" }
 
-// One row of the table of results. In a comparison, `friend` has the other reader's figures.
+// One row of the table of results. The last two fields are blank unless there's a rival.
 pub data Finding {
   size: Text,
   sheet: Text,
   range: Text,
   contrast: Text,
-  friend: Text,
+  rival: Text = "",
   winner: Text = "",
 }
 
 pub Finding is fields.Fields
 
-// A friend has no edge at a size where they missed every letter.
-pub fn by_size(known: Estimate, friend: List<Edge?>? = none) -> List<Finding> {
+pub fn by_size(known: Estimate) -> List<Finding> {
   TypeSize.all.map(size => {
     edge = known.edge(size)
     Finding {
@@ -110,18 +109,25 @@ pub fn by_size(known: Estimate, friend: List<Edge?>? = none) -> List<Finding> {
       sheet: sheet_name(edge.sheet),
       range: range_of(edge),
       contrast: if edge.sheet == 0 { "–" } else { percent(edge.sheet) },
-      friend: if friend is some(theirs) { friends_figures(theirs[Int(size)]) } else { "" },
     }
   })
 }
 
-pub fn side_by_side(pair: Matchup) -> List<Finding> {
-  rows = by_size(pair.open.known, friend: pair.other.edges())
-  winners = pair.winners()
-  List.filled_by(rows.size, i => Finding { ..rows[i], winner: pair.name_of(winners[i]) })
+pub fn side_by_side(known: Estimate, players_label: Str, rival: Rival) -> List<Finding> {
+  var rows = by_size(known)
+  for i, edit row in rows {
+    row.rival = rivals_figures(rival.edges[i])
+    row.winner = match rival.winners[i] {
+      :player => players_label
+      :rival => rival.label
+      :neither => "neither"
+    }
+  }
+
+  rows
 }
 
-fn friends_figures(shown: Edge?) -> Text {
+fn rivals_figures(shown: Edge?) -> Text {
   edge = shown else return "all missed"
   if edge.at_least == edge.at_most { return sheet_name(edge.sheet) }
   "{sheet_name(edge.sheet)} ({range_of(edge)})"

@@ -6,7 +6,7 @@ test "someone who read nothing is told so" {
   expect headline(known) == "No carbon came out legible"
   expect summary(known).starts_with("Luck could explain")
   expect by_size(known)[3]
-    == Finding { size: "Canon, 56px", sheet: "none", range: "none", contrast: "–", friend: "" }
+    == Finding { size: "Canon, 56px", sheet: "none", range: "none", contrast: "–" }
 }
 
 test "someone who read everything is told that the screen gave out first" {

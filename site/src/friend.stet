@@ -6,6 +6,7 @@ import ./letters { Letter }
 import ./player
 import ./poster { Poster }
 import ./reading { Answer }
+import ./rivals { Rival }
 import ./screen
 
 var seed = dice.seed()
@@ -18,6 +19,7 @@ pub live asked = @turn?.next_piece()
 pub live is_reading = @asked is not none
 pub live is_pausing = pause.running
 pub live finished_turn: Challenge? = if @is_reading { none } else { @turn }
+pub live rival: Rival? = @finished_turn.map(turn => Rival.friend(player.known, turn))
 pub live last_answer: Answer? = @turn?.attempts.last()?.answer()
 
 pub live count = if @turn is some(turn) {

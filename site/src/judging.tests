@@ -3,6 +3,7 @@ import ./carbons { InkedSheet }
 import ./challenge { Challenge }
 import ./findings
 import ./poster { Poster }
+import ./rivals { Rival }
 import ./testing/samples {
   answers_with_edges, other_than, owner, owners_edges, reads, sitting_that_reads_to, wrong,
 }
@@ -103,8 +104,9 @@ test "however sight falls away, a friend who shares it loses nothing, and their 
       turn.name_letter(if is_read { asked.letter } else { other_than(asked.letter) })
     }
 
-    lost += against_friend(player, turn.answers()).count(winner => winner == :player)
-    for i, shown in turn.edges() {
+    friend = Rival.friend(player, turn)
+    lost += friend.winners.count(winner => winner == :player)
+    for i, shown in friend.edges {
       edge = shown else continue
       ranges += 1
       if edge.at_least <= sight[i] <= edge.at_most { held += 1 }

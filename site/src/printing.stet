@@ -1,12 +1,12 @@
 // Paints the poster.
 import browser
 import ./carbons
-import ./challenge { Challenge }
-import ./estimate { Edge, LastLegible }
+import ./estimate { LastLegible }
 import ./frame
 import ./pencil
 import ./poster { Line, Poster }
 import ./press { Press }
+import ./rivals { Rival }
 import ./typesetting
 
 const typed = `"Courier Prime", "Liberation Mono", "Courier New", Courier, monospace`
@@ -33,19 +33,16 @@ fn pencil_curve(pen: CanvasRenderingContext2D, sheet: Poster, edges: [LastLegibl
   })
 }
 
-pub fn pencil_friend(pen: CanvasRenderingContext2D, turn: Challenge) {
+pub fn pencil_rival(pen: CanvasRenderingContext2D, sheet: Poster, rival: Rival) {
   pen.stroke_style = green_pencil
-  for attempt in turn.attempts { pencil.mark(pen, attempt.piece, attempt.answer().is_right()) }
+  for attempt in rival.attempts() { pencil.mark(pen, attempt.piece, attempt.answer().is_right()) }
 
-  if turn.has_curve() { pencil_other(pen, turn.poster, "a friend", turn.edges()) }
-}
+  if not rival.has_curve() { return }
 
-// Someone else's curve is dashed, so that the player's shows through where they agree.
-pub fn pencil_other(pen: CanvasRenderingContext2D, sheet: Poster, name: Str, edges: [Edge?]) {
-  pen.stroke_style = green_pencil
+  // The curve is dashed, so that the player's shows through where they agree.
   pen.set_line_dash([9.0, 7.0])
-  pencil_curve(pen, sheet, edges.map(edge => edge?.sheet))
-  write_key(pen, sheet, "- - - {name}’s edge")
+  pencil_curve(pen, sheet, rival.edges.map(edge => edge?.sheet))
+  write_key(pen, sheet, "- - - {rival.name_on_poster()}’s edge")
 }
 
 // This goes between the title and the first caption, and is squeezed if it's wider than they are.

@@ -7,26 +7,26 @@ section { flex: 1 1 380px; min-width: 0; }
   font: 0.875rem var(--typed);
 }
 
-/* A friend's column is wide, and the table is squeezed so that it needn't be scrolled to. */
-.with-friend :global(:is(th, td)) { padding-inline: 6px; white-space: normal; }
+/* A rival's column is wide, and the table is squeezed so that it needn't be scrolled to. */
+.with-rival :global(:is(th, td)) { padding-inline: 6px; white-space: normal; }
 .figures :global(td:not(:first-child, :nth-child(n + 5))), .unbroken { white-space: nowrap; }
 
 /* A name may be one long word. */
-h2, .compared :global(:is(th:nth-child(5), td:nth-child(6))) { overflow-wrap: anywhere; }
+h2, .with-winners :global(:is(th:nth-child(5), td:nth-child(6))) { overflow-wrap: anywhere; }
 
 @media (min-width: 641px) {
-  .compared :global(:is(th, td):nth-child(6)) { min-width: calc(7ch + 22px); padding-inline-start: 16px; }
+  .with-winners :global(:is(th, td):nth-child(6)) { min-width: calc(7ch + 22px); padding-inline-start: 16px; }
 }
 
 /* A phone has no room for a sixth column, so each size's winner goes under its figures. */
 @media (max-width: 640px) {
-  .compared :global(table) { display: grid; grid-template-columns: repeat(5, minmax(min-content, auto)); }
-  .compared :global(:is(thead, tbody, tr)) { display: grid; grid-column: 1 / -1; grid-template-columns: subgrid; }
-  .compared :global(:is(th, td)) { height: auto; max-width: none; align-content: center; }
-  .compared :global(td) { padding-block: 6px 0; border-bottom: 0; }
-  .compared :global(th:nth-child(6)) { position: absolute; clip-path: inset(50%); }
-  .compared :global(td:nth-child(6)) { grid-column: 1 / -1; padding-block: 2px 6px; border-bottom: 1px solid #d8d0ba; color: var(--carbon); }
-  .compared :global(td:nth-child(6))::before { content: "Saw further: "; }
+  .with-winners :global(table) { display: grid; grid-template-columns: repeat(5, minmax(min-content, auto)); }
+  .with-winners :global(:is(thead, tbody, tr)) { display: grid; grid-column: 1 / -1; grid-template-columns: subgrid; }
+  .with-winners :global(:is(th, td)) { height: auto; max-width: none; align-content: center; }
+  .with-winners :global(td) { padding-block: 6px 0; border-bottom: 0; }
+  .with-winners :global(th:nth-child(6)) { position: absolute; clip-path: inset(50%); }
+  .with-winners :global(td:nth-child(6)) { grid-column: 1 / -1; padding-block: 2px 6px; border-bottom: 1px solid #d8d0ba; color: var(--carbon); }
+  .with-winners :global(td:nth-child(6))::before { content: "Saw further: "; }
 }
 
 @media (max-width: 520px) {
@@ -35,7 +35,7 @@ h2, .compared :global(:is(th:nth-child(5), td:nth-child(6))) { overflow-wrap: an
 }
 
 @media (max-width: 389px) {
-  .with-friend { margin-inline: -12px; padding-inline: 4px; }
-  .with-friend :global(.data-table) { margin-inline: 0; padding-inline: 0; }
-  .with-friend :global(:is(th, td)) { padding-inline: 2px; font-size: min(0.75rem, 3.7vw); }
+  .with-rival { margin-inline: -12px; padding-inline: 4px; }
+  .with-rival :global(.data-table) { margin-inline: 0; padding-inline: 0; }
+  .with-rival :global(:is(th, td)) { padding-inline: 2px; font-size: min(0.75rem, 3.7vw); }
 }

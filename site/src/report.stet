@@ -1,66 +1,79 @@
 // The figures behind the poster, and what to make of them.
 import extra/data_table
-import ./chart { Chart, Rival }
-import ./comparing
+import ./chart { Chart }
+import ./drawer
 import ./findings
-import ./friend
 import ./player
+import ./rivals { Rival }
 
-pub view Report() {
-  live theirs = friend.finished_turn?.edges()
-  live own_columns = [
+data Wording {
+  player: Text = "You",
+  chart: Text = "Your answers",
+  figures: Text = "Size by size",
+  names_winners: Bool = false,
+}
+
+// Only a comparison of two readers goes by their names.
+fn wording_for(rival: Rival?) -> Wording {
+  some(Rival { kind: :reader, label, .. }) = rival else return Wording {}
+  Wording {
+    player: drawer.open_label,
+    chart: "{drawer.open_label}’s answers",
+    figures: "{drawer.open_label}’s figures, beside {label}’s",
+    names_winners: true,
+  }
+}
+
+fn columns_for(rival: Rival?, wording: Wording) -> List<data_table.Column> {
+  var columns: List<data_table.Column> = [
     data_table.column("size", "Type size", sortable: false),
-    data_table.column("sheet", "Last legible", sortable: false, numeric: true),
-    data_table.column("range", "Likely range", sortable: false, numeric: true),
-    data_table.column("contrast", "Contrast", sortable: false, numeric: true),
+    figures_column("sheet", "Last legible"),
+    figures_column("range", "Likely range"),
+    figures_column("contrast", "Contrast"),
   ]
-  live added_columns: List<data_table.Column> = if comparing.pairing is some(pair) {
-    [
-      data_table.column("friend", pair.other.label, sortable: false, numeric: true),
-      data_table.column("winner", "Saw further", sortable: false),
-    ]
-  } else if @theirs is not none {
-    [data_table.column("friend", "Friend", sortable: false, numeric: true)]
-  } else {
-    []
+
+  if rival is some(other) { columns.push(figures_column("rival", other.label)) }
+  if wording.names_winners {
+    columns.push(data_table.column("winner", "Saw further", sortable: false))
   }
 
-  live figures = if comparing.pairing is some(pair) {
-    findings.side_by_side(pair)
+  columns
+}
+
+fn figures_column(field: Str, heading: Str) -> data_table.Column {
+  data_table.column(field, heading, sortable: false, numeric: true)
+}
+
+pub view Report(rival: Rival?) {
+  live wording = wording_for(rival)
+  live figures = if rival is some(other) {
+    findings.side_by_side(player.known, @wording.player, other)
   } else {
-    findings.by_size(player.known, friend: @theirs)
+    findings.by_size(player.known)
   }
 
-  live rows = data_table.table(@figures, row => row.size, @own_columns[..] + @added_columns)
+  live rows = data_table.table(@figures, row => row.size, columns_for(rival, @wording))
 
   <div class="report">
     <section class="note light">
-      <h2>
-        if comparing.pairing is some(pair) { "{pair.open.label}’s answers" } else { "Your answers" }
-      </h2>
+      <h2>{@wording.chart}</h2>
       <Chart
         known={player.known}
         answers={player.progress.answers}
-        label={comparing.pairing?.open.label else "You"}
-        rival={rival()}
+        label={@wording.player}
+        rival={rival}
       />
     </section>
     <section
       class="note light figures"
-      class.with-friend={not @added_columns.is_empty()}
-      class.compared={comparing.pairing is not none}
+      class.with-rival={rival is not none}
+      class.with-winners={@wording.names_winners}
     >
-      <h2>
-        if comparing.pairing is some(pair) {
-          "{pair.open.label}’s figures, beside {pair.other.label}’s"
-        } else {
-          "Size by size"
-        }
-      </h2>
+      <h2>{@wording.figures}</h2>
       <data_table.Table table={@rows} label="The last legible carbon at each size" cards={false}>
         view cell(finding, field) {
           text = @rows.cell_text(finding, field)
-          if field == "friend" { <UnbrokenWords text={text}/> } else { {text} }
+          if field == "rival" { <UnbrokenWords text={text}/> } else { {text} }
         }
       </data_table.Table>
       <p>
@@ -71,15 +84,6 @@ pub view Report() {
       </p>
     </section>
   </div>
-}
-
-fn rival() -> Rival? {
-  if comparing.pairing is some(pair) {
-    return Rival { label: pair.other.label, edges: pair.other.edges() }
-  }
-
-  turn = try friend.finished_turn
-  if turn.has_curve() { Rival { label: "Friend", edges: turn.edges() } } else { none }
 }
 
 // A narrow column may wrap between these words, but not at the dash of a range.

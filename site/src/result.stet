@@ -7,25 +7,28 @@ import ./confirming
 import ./drawer
 import ./findings
 import ./friend
-import ./judging
-import ./matchup { Matchup }
 import ./naming { WhyNoRoom }
 import ./player
 import ./poster
 import ./report { Report }
+import ./rivals { Rival }
 import ./sitting
 import ./wall { PinnedPoster }
 
 pub view Result() {
+  // There's never both, since a try and a comparison each end the other.
+  live rival: Rival? = friend.rival else comparing.rival
+
   <div class="outcome">
     if friend.is_reading {
       <h2>"Your turn, friend"</h2>
       <p>"Sit where they sat. Name each letter that the arrow points to, and guess if you must."</p>
     } else {
-      if friend.finished_turn is some(turn) {
-        <Comparison turn={turn}/>
-      } else if comparing.pairing is some(pair) {
-        <TwoReaders pair={pair}/>
+      if @rival is some(other) {
+        match other.kind {
+          :friend(turn) => <TryOutcome rival={other} turn={turn}/>
+          :reader => <ComparisonOutcome rival={other}/>
+        }
       } else {
         <OwnOutcome/>
       }
@@ -33,8 +36,8 @@ pub view Result() {
       if friend.finished_turn is not none { <WhyNoRoom/> }
     }
   </div>
-  <PinnedPoster title={poster.title(player.progress.name)}/>
-  if not friend.is_reading { <Report/> }
+  <PinnedPoster title={poster.title(player.progress.name)} rival={@rival}/>
+  if not friend.is_reading { <Report rival={@rival}/> }
 }
 
 view Actions() {
@@ -50,7 +53,7 @@ view Actions() {
       </button>
     }
     if not comparing.candidates.is_empty() { <CompareWith/> }
-    if comparing.pairing is not none {
+    if comparing.rival is not none {
       <button class="outlined" on.click={comparing.close()}>
         <Icon name={icons.x}/>
         "Close the comparison"
@@ -102,24 +105,24 @@ view OwnOutcome() {
   </p>
 }
 
-view Comparison(turn: Challenge) {
-  <Headline text={findings.try_headline(judging.against_friend(player.known, turn.answers()))}/>
+view TryOutcome(rival: Rival, turn: Challenge) {
+  <Headline text={findings.try_headline(rival.winners)}/>
   <p id="summary">{findings.score(turn)}</p>
   <p>
     "Your edge is in red pencil."
-    if turn.has_curve() {
+    if rival.has_curve() {
       " Theirs is dashed in green, and is rougher, from fewer letters."
     }
   </p>
 }
 
-view TwoReaders(pair: Matchup) {
-  <Headline text={findings.comparison_headline(pair.winners(), pair.open.label, pair.other.label)}/>
+view ComparisonOutcome(rival: Rival) {
+  <Headline text={findings.comparison_headline(rival.winners, drawer.open_label, rival.label)}/>
   <p id="summary">
     "A size goes to whoever’s likely range is wholly past the other’s. That’s only fair if both had "
     "the same screen, zoom and distance."
   </p>
-  <p>"{pair.open.label}’s edge is in red pencil, and {pair.other.label}’s is dashed in green."</p>
+  <p>"{drawer.open_label}’s edge is in red pencil, and {rival.label}’s is dashed in green."</p>
 }
 
 // The keys have just gone, so this takes the focus. A stray Space then presses nothing.

@@ -3,23 +3,22 @@ import browser
 import page
 import widgets/toasts
 import ./asking
-import ./comparing
 import ./confirming
 import ./friend
 import ./keys { Keys }
 import ./poster { Piece }
 import ./press
 import ./printing
+import ./rivals { Rival }
 import ./room
 import ./screen
 
 // The poster comes off the typewriter in this many strips.
 const strips = 24
 
-pub view PinnedPoster(title: Text) {
+pub view PinnedPoster(title: Text, rival: Rival?) {
   var strips_left = strips
-  live other = comparing.pairing?.other
-  live beside = if @other is some(other) { ", with {other.label}’s dashed beside it" } else { "" }
+  live remark = rival?.remark_on_poster() else ""
 
   // This isn't left to CSS, since a test can't look at the page partway through a CSS animation.
   task roll_out {
@@ -30,8 +29,7 @@ pub view PinnedPoster(title: Text) {
   }
 
   task paint {
-    restart on friend.shown_poster, friend.is_reading, friend.finished_turn, screen.pixel_ratio
-    restart on @other
+    restart on friend.shown_poster, friend.is_reading, rival, screen.pixel_ratio
 
     await next_draw()
     sheet = friend.shown_poster
@@ -41,11 +39,7 @@ pub view PinnedPoster(title: Text) {
 
     // A bright line beside the faintest letters would make them harder for the friend to see.
     if not friend.is_reading { printing.pencil_edge(loaded.pen, sheet) }
-    if friend.finished_turn is some(turn) { printing.pencil_friend(loaded.pen, turn) }
-    if @other is some(other) {
-      printing.pencil_other(loaded.pen, sheet, other.label, other.edges())
-    }
-
+    if rival is some(other) { printing.pencil_rival(loaded.pen, sheet, other) }
     printing.write_words(loaded.pen, sheet, title)
   }
 
@@ -71,7 +65,7 @@ pub view PinnedPoster(title: Text) {
       <canvas
         id="poster"
         role="img"
-        aria-label="{title}: a poster of letters that fade out along a curve{@beside}"
+        aria-label="{title}: a poster of letters that fade out along a curve{@remark}"
         style.width="{press.shown_length(friend.shown_poster.width, screen.pixel_ratio)}px"
         style.height="{press.shown_length(poster.height, screen.pixel_ratio)}px"
       ></canvas>
