@@ -7,7 +7,6 @@ import ./challenge
 import ./confirming
 import ./desk { BackToPoster, Desk }
 import ./drawer
-import ./failed_saves { UnsavedNotice }
 import ./friend
 import ./keys
 import ./naming { NameDialog }
@@ -18,6 +17,7 @@ import ./roster { Roster }
 import ./screen
 import ./sitting
 import ./slots
+import ./unsaved_notice { UnsavedNotice }
 import ./welcome { Welcome }
 
 // A reader's answers are never thrown away without asking.

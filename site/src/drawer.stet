@@ -1,17 +1,12 @@
 // The readers that this browser keeps, and which of them is open.
-import storage
 import ./dice
-import ./failed_saves
-import ./readers { Number, Readers, Tag }
+import ./readers { Readers, Tag }
 import ./reading { Answer }
 import ./sitting { Sitting }
 import ./slots
 
-const open_key = "open-reader"
-live last_opened = storage.slot<Number>(open_key, 1, shows_notice: false)
-
 pub live everyone = Readers(slots.all)
-pub live open_reader = @everyone.open(failed_saves.newest(@last_opened, open_key, 1))
+pub live open_reader = @everyone.open(slots.last_opened)
 pub live open_tag = @open_reader.tag()
 pub live open_label = @everyone.label(@open_reader)
 pub live is_unsaved = slots.is_unsaved(@open_reader.number)
@@ -47,7 +42,7 @@ fn take_in(newcomer: Sitting) {
 
 fn show(tag: Tag) {
   if @everyone.find(tag) is none { return }
-  failed_saves.save(@last_opened, open_key, tag.number)
+  slots.mark_open(tag.number)
   push_in()
 }
 
@@ -65,9 +60,8 @@ pub fn change_open(make_change: pure fn(edit Sitting)) {
 }
 
 fn prepare_to_save() {
-  // A tab that was frozen, or is a moment behind, hasn't heard what the others did.
+  // Who's open, and which numbers are free, depend on what the other tabs have done.
   slots.read_again()
-  @last_opened.read_again()
 
   // The reader that an empty drawer shows hasn't been saved until now.
   if is_bare() { slots.fill(1, Sitting()) }

@@ -3,10 +3,10 @@ import icons { Icon }
 import widgets/dialog
 import ./confirming
 import ./drawer
-import ./failed_saves { UnsavedNotice }
 import ./findings
 import ./naming { WhyNoRoom }
 import ./readers { Reader }
+import ./unsaved_notice { UnsavedNotice }
 
 pub view Roster() {
   <dialog.Sheet side={:right} class="roster light" aria-label="Readers" on.close={drawer.push_in()}>

@@ -1,74 +1,94 @@
-// Where the browser keeps each reader's sitting.
+// All that the browser keeps: each reader's sitting, and who was opened last.
 //
 // Each number has a slot of its own. A browser has no lock on its storage, so if they shared one, a
 // save for one reader could undo another tab's save for another. One that's damaged also costs only
-// its own reader. Slots can't be put in a list, which is why each is named here.
+// its own reader.
+//
+// Each slot is named here, since slots can't be put in a list. One can't be asked for its key
+// either, so that goes beside it. The keys are plain constants because Stet only keeps a saved key
+// from being renamed if it isn't computed, or passed in through a helper.
 import storage
 import ./failed_saves
 import ./readers { Number, Tag }
 import ./sitting { Sitting }
 
-// The first has the key that the only sitting had, before there was a drawer.
-live slot_1 = storage.slot("sitting", Sitting.vacant(), shows_notice: false)
-live slot_2 = storage.slot("sitting-2", Sitting.vacant(), shows_notice: false)
-live slot_3 = storage.slot("sitting-3", Sitting.vacant(), shows_notice: false)
-live slot_4 = storage.slot("sitting-4", Sitting.vacant(), shows_notice: false)
-live slot_5 = storage.slot("sitting-5", Sitting.vacant(), shows_notice: false)
-live slot_6 = storage.slot("sitting-6", Sitting.vacant(), shows_notice: false)
-live slot_7 = storage.slot("sitting-7", Sitting.vacant(), shows_notice: false)
-live slot_8 = storage.slot("sitting-8", Sitting.vacant(), shows_notice: false)
+// The first is the key that the only sitting had, before there was a drawer.
+const key_1 = "sitting"
+const key_2 = "sitting-2"
+const key_3 = "sitting-3"
+const key_4 = "sitting-4"
+const key_5 = "sitting-5"
+const key_6 = "sitting-6"
+const key_7 = "sitting-7"
+const key_8 = "sitting-8"
+const open_key = "open-reader"
 
-fn storage_key(number: Number) -> Text {
-  if number == 1 { "sitting" } else { "sitting-{number}" }
-}
+const vacant = Sitting.vacant()
+const first_number: Number = 1
 
-pub fn is_unsaved(number: Number) -> Bool { failed_saves.is_unsaved(storage_key(number)) }
+live slot_1 = storage.slot(key_1, vacant, shows_notice: false)
+live slot_2 = storage.slot(key_2, vacant, shows_notice: false)
+live slot_3 = storage.slot(key_3, vacant, shows_notice: false)
+live slot_4 = storage.slot(key_4, vacant, shows_notice: false)
+live slot_5 = storage.slot(key_5, vacant, shows_notice: false)
+live slot_6 = storage.slot(key_6, vacant, shows_notice: false)
+live slot_7 = storage.slot(key_7, vacant, shows_notice: false)
+live slot_8 = storage.slot(key_8, vacant, shows_notice: false)
+live open_slot = storage.slot(open_key, first_number, shows_notice: false)
 
-// These are in order of number.
-pub live all: List<Sitting> = [
-  look_at(@slot_1, 1),
-  look_at(@slot_2, 2),
-  look_at(@slot_3, 3),
-  look_at(@slot_4, 4),
-  look_at(@slot_5, 5),
-  look_at(@slot_6, 6),
-  look_at(@slot_7, 7),
-  look_at(@slot_8, 8),
+live by_number = [
+  failed_saves.contents(@slot_1, key_1),
+  failed_saves.contents(@slot_2, key_2),
+  failed_saves.contents(@slot_3, key_3),
+  failed_saves.contents(@slot_4, key_4),
+  failed_saves.contents(@slot_5, key_5),
+  failed_saves.contents(@slot_6, key_6),
+  failed_saves.contents(@slot_7, key_7),
+  failed_saves.contents(@slot_8, key_8),
 ]
 
-fn look_at(slot: storage.slot<Sitting>, number: Number) -> Sitting {
-  failed_saves.newest(slot, storage_key(number), Sitting.vacant())
-}
+// These are in order of number.
+pub live all: List<Sitting> = @by_number.map(contents => contents.newest else vacant)
+pub live last_opened = failed_saves.contents(@open_slot, open_key).newest else first_number
+
+pub fn is_unsaved(number: Number) -> Bool { @by_number[number - 1].is_unsaved }
+
+pub fn mark_open(number: Number) { failed_saves.change(@open_slot, open_key, _ => number) }
 
 pub fn change_own(tag: Tag, make_change: pure fn(edit Sitting)) {
   change(tag.number, it => readers.change_own(edit it, tag, make_change))
 }
 
 pub fn vacate(tag: Tag) {
-  change(tag.number, it => readers.change_own(edit it, tag, own => own = Sitting.vacant()))
+  change(tag.number, it => readers.change_own(edit it, tag, own => own = vacant))
 }
 
 pub fn fill(number: Number, newcomer: Sitting) {
   change(number, it => readers.fill(edit it, newcomer))
 }
 
-// This changes what the tab last saw, so call `read_again` first.
 fn change(number: Number, make_change: pure fn(edit Sitting)) {
-  var changed = copy @all[number - 1]
-  make_change(edit changed)
-  key = storage_key(number)
   match number {
-    1 => failed_saves.save(@slot_1, key, changed)
-    2 => failed_saves.save(@slot_2, key, changed)
-    3 => failed_saves.save(@slot_3, key, changed)
-    4 => failed_saves.save(@slot_4, key, changed)
-    5 => failed_saves.save(@slot_5, key, changed)
-    6 => failed_saves.save(@slot_6, key, changed)
-    7 => failed_saves.save(@slot_7, key, changed)
-    8 => failed_saves.save(@slot_8, key, changed)
+    1 => change_slot(@slot_1, key_1, make_change)
+    2 => change_slot(@slot_2, key_2, make_change)
+    3 => change_slot(@slot_3, key_3, make_change)
+    4 => change_slot(@slot_4, key_4, make_change)
+    5 => change_slot(@slot_5, key_5, make_change)
+    6 => change_slot(@slot_6, key_6, make_change)
+    7 => change_slot(@slot_7, key_7, make_change)
+    8 => change_slot(@slot_8, key_8, make_change)
   }
 }
 
+fn change_slot(slot: storage.slot<Sitting>, key: Str, make_change: pure fn(edit Sitting)) {
+  failed_saves.change(slot, key, newest => {
+    var changed = newest else vacant
+    make_change(edit changed)
+    changed
+  })
+}
+
+// Brings `all` and `last_opened` up to date, in a tab that was frozen or is a moment behind.
 pub fn read_again() {
   failed_saves.read_again()
   @slot_1.read_again()
@@ -79,4 +99,5 @@ pub fn read_again() {
   @slot_6.read_again()
   @slot_7.read_again()
   @slot_8.read_again()
+  @open_slot.read_again()
 }
