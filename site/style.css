@@ -73,12 +73,6 @@ main.sideways:has(.dock) { padding-right: calc(var(--keys-width) + 12px); }
 
 .notices { max-width: 1080px; margin: 0 auto 8px; }
 
-.more-room { display: grid; justify-items: center; gap: 8px; text-align: center; }
-.more-room p { max-width: 30rem; margin: 0; }
-.more-room.enlarged { zoom: 3; }
-.pinched { position: fixed; width: 100%; padding: 16px; background: var(--desk); translate: -50% -50%; }
-#request { font: bold 1rem/1.3 var(--typed); color: var(--brass); }
-
 button.brass { border-color: var(--brass); background: var(--brass); color: #20190a; font-weight: bold; }
 button.brass:hover { background: #f3d695; }
 button.outlined { border: 1px solid rgb(255 255 255 / 0.35); background: none; color: var(--chalk); }

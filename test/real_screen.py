@@ -231,7 +231,7 @@ def any_pinch_past_a_twentieth_brings_a_request_and_no_answer(width, height, has
             tab.magnify(scale)
             for _ in range(3):
                 expect(f"the request can be read, {where}", lambda:
-                       tab.run(IS_SHOWING, ".more-room > *") and tab.run(REQUEST_LINE) >= 16)
+                       tab.run(IS_SHOWING, ".request-card > *") and tab.run(REQUEST_LINE) >= 16)
                 tab.type_c()
                 tab.call("Input.synthesizeScrollGesture", x=width / scale / 2, y=height / scale / 2,
                          xDistance=rng.randint(-200, 200), yDistance=rng.randint(-200, 200),

@@ -5,7 +5,7 @@ import widgets/toasts
 import ./asking
 import ./challenge
 import ./confirming
-import ./desk { BackToPoster, Desk }
+import ./desk { Desk }
 import ./drawer
 import ./friend
 import ./keys
@@ -18,6 +18,7 @@ import ./screen
 import ./sitting
 import ./slots
 import ./unsaved_notice { UnsavedNotice }
+import ./waiting { Waiting }
 import ./welcome { Welcome }
 
 // A reader's answers are never thrown away without asking.
@@ -49,12 +50,12 @@ claim before player.name_letter(_) { screen.has_room() returned true }
 claim before friend.name_letter(_) { screen.has_room() returned true }
 
 // Nor is one taken while the page is zoomed out too far for its letters.
-claim before player.name_letter(_) { screen.is_zoomed_too_far() returned false }
-claim before friend.name_letter(_) { screen.is_zoomed_too_far() returned false }
+claim before player.name_letter(_) { screen.is_zoomed_out_too_far() returned false }
+claim before friend.name_letter(_) { screen.is_zoomed_out_too_far() returned false }
 
 // Nor while a pinch has magnified it.
-claim before player.name_letter(_) { screen.is_magnified() returned false }
-claim before friend.name_letter(_) { screen.is_magnified() returned false }
+claim before player.name_letter(_) { screen.is_pinched() returned false }
+claim before friend.name_letter(_) { screen.is_pinched() returned false }
 
 // Nor while a question is open.
 claim before player.name_letter(_) { confirming.is_open() returned false }
@@ -112,12 +113,14 @@ view Page() {
     <Notices status class="notices"/>
     if not drawer.is_out() { <UnsavedNotice/> }
     if not asking.is_on { <toasts.ToastList/> }
-    match player.stage {
-      _ if asking.needs_zooming_out => <PinchedRequest/>
-      _ if asking.needs_room or screen.is_zoomed_too_far() => <MoreRoom/>
-      :welcome => <Welcome key={drawer.open_tag}/>
-      :warming_up | :naming => <Desk key={drawer.open_tag}/>
-      :finished => <Result key={drawer.open_tag}/>
+    if asking.request is some(request) {
+      <Waiting request={request}/>
+    } else {
+      match player.stage {
+        :welcome => <Welcome key={drawer.open_tag}/>
+        :warming_up | :naming => <Desk key={drawer.open_tag}/>
+        :finished => <Result key={drawer.open_tag}/>
+      }
     }
     if drawer.is_out() { <Roster/> }
     <NameDialog/>
@@ -143,37 +146,6 @@ view Masthead() {
   if drawer.everyone.all.size > 1 {
     <p id="open-reader">"Open: " <strong>{drawer.open_label}</strong></p>
   }
-}
-
-// Any part of the window may be showing, so the request follows it, and keeps its usual size.
-view PinchedRequest() {
-  <div
-    class="pinched"
-    style.left="{screen.pinch.x}px"
-    style.top="{screen.pinch.y}px"
-    style.scale="{1.0 / screen.pinch.scale}"
-  >
-    <MoreRoom/>
-  </div>
-}
-
-view MoreRoom() {
-  <div class="more-room" class.enlarged={screen.is_zoomed_too_far()}>
-    <p id="request" role="alert" on.mount={Window.scroll_into_view("request")}>
-      if asking.needs_zooming_out {
-        "Zoom back out, to see the letter at its true size."
-      } else if screen.is_zoomed_too_far() {
-        "Zoom in, to make room for the smallest letters."
-      } else {
-        "Turn your phone upright or enlarge the window, to make room for the letters."
-      }
-    </p>
-    <p>"You’ll go on from the same place."</p>
-    if friend.is_reading {
-      <button class="outlined" on.click={confirming.stop_friend()}>"Stop"</button>
-    }
-    <BackToPoster/>
-  </div>
 }
 
 fn hear_key(event: KeyEvent) {

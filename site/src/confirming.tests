@@ -90,7 +90,7 @@ test "Stop also asks while the page is asking for more room, or to zoom in" {
   (width, height, ratio) = each((844, 260, 1.0), (240, 240, 1.0), (1280, 800, 0.33))
   for (reply, outcome) in [("Cancel", "Letter 2 of 17"), ("Throw them away", anns_result)] {
     tab.resize(width, height, pixel_ratio: ratio)
-    expect becomes_true(1s, () => tab.is_visible(css(".more-room")))
+    expect becomes_true(1s, () => tab.is_visible(css(".request-card")))
     press(tab, "Stop")
     expect is_asking(tab)
     press(tab, reply)

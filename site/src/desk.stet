@@ -6,21 +6,12 @@ import ./drawer
 import ./four_letters { FourLettersSwitch }
 import ./keys { Keys }
 import ./player
-import ./screen
 import ./sheet { CarbonSheet }
 
 pub view Desk() {
   live answered = player.progress.answers.size
-
-  // Reaching a question or the drawer may have scrolled the keys away, so this also runs when one
-  // closes.
-  task keep_in_view {
-    run while not asking.is_covered()
-    restart on player.question, screen.window_size, screen.pinch.scale
-
-    await next_draw()
-    Window.scroll_into_view("typewriter")
-  }
+  live in_view =
+    asking.keep_in_view(player.question, on.scroll: Window.scroll_into_view("typewriter"))
 
   <div class="desk">
     <section id="typewriter" aria-label="Name the letter">

@@ -149,7 +149,7 @@ fn expect_waiting(tab: BrowserTab, glass: Glass) {
   saved = tab.stored(:local, "sitting")
   for key in ["k", "space", "enter"] { answer(tab, key) }
 
-  alert = css(`.more-room [role="alert"]`)
+  alert = css(`.request-card [role="alert"]`)
   expect tab.texts(alert) == [to_make_room]
   expect is_within(tab.bounding_box(alert), glass)
   expect not tab.is_visible(css(".key, .space-bar"))

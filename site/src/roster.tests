@@ -170,7 +170,7 @@ test "the drawer can be reached while the page is asking for more room, or to zo
   (width, height, ratio) = each((844, 260, 1.0), (240, 240, 1.0), (1280, 800, 0.33))
   tab.resize(width, height, pixel_ratio: ratio)
   wait(100ms)
-  expect tab.is_visible(css(".more-room"))
+  expect tab.is_visible(css(".request-card"))
   open_reader(tab, "Bob")
   expect tab.texts(css("#open-reader")) == ["Open: Bob"]
 }

@@ -25,9 +25,9 @@ pub fn has_room() -> Bool {
 
 // A letter takes at least seven of the screen's pixels, so below half size the tiniest would run
 // into each other. The limit is just under that, since a browser's ratio isn't exact.
-pub fn is_zoomed_too_far() -> Bool { @pixel_ratio < 0.49 }
+pub fn is_zoomed_out_too_far() -> Bool { @pixel_ratio < 0.49 }
 
-pub fn is_magnified() -> Bool {
+pub fn is_pinched() -> Bool {
   claim result == (@pinch.scale > 1.05)
 
   @pinch.scale > 1.05

@@ -19,6 +19,7 @@ const strips = 24
 pub view PinnedPoster(title: Text, rival: Rival?) {
   var strips_left = strips
   live remark = rival?.remark_on_poster() else ""
+  live in_view = asking.keep_in_view((friend.asked, friend.is_pausing), on.scroll: show_pointer())
 
   // This isn't left to CSS, since a test can't look at the page partway through a CSS animation.
   task roll_out {
@@ -50,14 +51,6 @@ pub view PinnedPoster(title: Text, rival: Rival?) {
     await next_draw()
     pen = press.pen_of(document.element("canvas#poster"))
     printing.write_title(pen, friend.shown_poster, title)
-  }
-
-  task keep_in_view {
-    run while friend.is_reading and not asking.is_covered()
-    restart on friend.asked, friend.is_pausing, screen.window_size, screen.pinch.scale
-
-    await next_draw()
-    show_pointer()
   }
 
   <div class="wall">
