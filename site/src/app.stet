@@ -3,7 +3,6 @@ import notices { Notices }
 import widgets/dialog
 import widgets/toasts
 import ./asking
-import ./challenge
 import ./confirming
 import ./desk { Desk }
 import ./drawer
@@ -17,6 +16,7 @@ import ./roster { Roster }
 import ./screen
 import ./sitting
 import ./slots
+import ./tries
 import ./unsaved_notice { UnsavedNotice }
 import ./waiting { Waiting }
 import ./welcome { Welcome }
@@ -30,7 +30,7 @@ claim before friend.stop() {
   dialog.confirm returned true or friend.has_answers() returned false
 }
 
-claim before player.read_more() {
+claim before player.sharpen() {
   dialog.confirm returned true or friend.has_answers() returned false
 }
 
@@ -66,7 +66,7 @@ claim before player.name_letter(_) { drawer.is_out() returned false }
 claim before friend.name_letter(_) { drawer.is_out() returned false }
 
 // A friend's answer has no way in but the one that those claims watch.
-claim never uses challenge.Challenge.name_letter except [friend.name_letter]
+claim never uses tries.FriendsTry.name_letter except [friend.name_letter]
 
 // Only naming a letter adds to the saved answers, and nothing else is saved but the readers.
 claim never uses sitting.Sitting.record except [player.save_answer]
@@ -79,12 +79,12 @@ claim before player.save_answer(given) {
 
 // A new reader has no answers, unless they're those of a friend's try, just as they were given.
 claim before sitting.Sitting.begin(_, _, answers) {
-  answers.is_empty() or any challenge.Challenge.answers returned tried { tried == answers }
+  answers.is_empty() or any tries.FriendsTry.answers returned tried { tried == answers }
 }
 
 claim never uses Storage.set except [
   player.save_answer,
-  player.read_more,
+  player.sharpen,
   player.back_to_poster,
   player.offer,
   player.sign,

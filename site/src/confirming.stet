@@ -36,7 +36,7 @@ pub action stop_friend() {
 pub action sharpen() {
   skip if running
 
-  if not friend.has_answers() or await ask("Sharpen it?", friends_loss) { player.read_more() }
+  if not friend.has_answers() or await ask("Sharpen it?", friends_loss) { player.sharpen() }
 }
 
 pub action compare(other: Tag) {
@@ -64,8 +64,7 @@ pub action add_reader() {
 pub action keep_friend() {
   skip if running
 
-  turn = friend.finished_turn else return
-  answers = turn.answers()
+  answers = friend.finished_try?.answers() else return
   if await naming.ask("Keep as a reader") is some(name) { drawer.keep_friend(name, answers) }
 }
 

@@ -9,7 +9,7 @@ import ./player
 import ./sheet { CarbonSheet }
 
 pub view Desk() {
-  live answered = player.progress.answers.size
+  live answered = player.sitting.answers.size
   live in_view =
     asking.keep_in_view(player.question, on.scroll: Window.scroll_into_view("typewriter"))
 
@@ -20,13 +20,13 @@ pub view Desk() {
           if player.stage == :warming_up {
             "Warm-up {player.warm_ups_done + 1} of {player.warm_up.size}, not scored"
           } else {
-            "Letter {@answered + 1} of {player.progress.length}"
+            "Letter {@answered + 1} of {player.sitting.length}"
 
             // The full notice is at the top of the page, which a low window has scrolled away.
             if drawer.is_unsaved { <strong>", not saved"</strong> }
           }
         </span>
-        <progress aria-label="Progress" value={@answered} max={player.progress.length}></progress>
+        <progress aria-label="Progress" value={@answered} max={player.sitting.length}></progress>
       </div>
       <CarbonSheet question={player.question}/>
       <Keys
@@ -46,7 +46,7 @@ pub view Desk() {
         <h2>
           if @answered == 0 { "A first guess at your edge" } else { "Your edge so far" }
         </h2>
-        <Chart known={player.known} answers={player.progress.answers}/>
+        <Chart known={player.known} answers={player.sitting.answers}/>
         <p>
           "Each letter is picked where your answer will tell the most, so expect to miss a lot of "
           "them. Go with your hunch."
@@ -57,7 +57,7 @@ pub view Desk() {
 }
 
 pub view BackToPoster() {
-  if player.progress.is_sharpening() {
+  if player.sitting.is_sharpening() {
     <button class="outlined" on.click={player.back_to_poster()}>
       <Icon name={icons.arrow_left}/>
       "Back to the poster"

@@ -35,10 +35,10 @@ test "the letter that's drawn is the one that's scored, by key or by click" {
 test "each sheet is the most telling one, given the answers before it" {
   tab = sit_down()
   var answers = List<Answer>()
-  for turn in 0..8 {
+  for i in 0..8 {
     (probe, shown) = (probe_on_sheet(tab), letter_on_sheet(tab))
     expect probe == choosing.next_probe(Estimate(answers), :ten)
-    named = if turn % 3 == 0 { other_than(shown) } else { shown }
+    named = if i % 3 == 0 { other_than(shown) } else { shown }
     answers.push(Answer { probe, shown, named })
     answer(tab, named.name)
   }

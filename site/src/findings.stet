@@ -1,13 +1,13 @@
 // The result in words and figures.
 import fields
 import ./carbons
-import ./challenge { Challenge }
 import ./estimate { Edge, Estimate, LastLegible }
 import ./judging { Winner }
 import ./reading
 import ./rivals { Rival }
 import ./sitting { Sitting }
 import ./sizes { TypeSize }
+import ./tries { FriendsTry }
 
 // The palest sheet that's legible at any size.
 pub fn best_sheet(known: Estimate) -> LastLegible {
@@ -20,13 +20,13 @@ pub fn headline(known: Estimate) -> Text {
 }
 
 // A reader's last legible carbon, or how far they've got.
-pub fn standing(progress: Sitting) -> Text {
-  if progress.answers.is_empty() { return "No letters yet" }
-  if not progress.is_finished() {
-    return "Letter {progress.answers.size + 1} of {progress.length}"
+pub fn standing(sitting: Sitting) -> Text {
+  if sitting.answers.is_empty() { return "No letters yet" }
+  if not sitting.is_finished() {
+    return "Letter {sitting.answers.size + 1} of {sitting.length}"
   }
 
-  best = best_sheet(Estimate(progress.answers))
+  best = best_sheet(Estimate(sitting.answers))
   if best == 0 { "No legible carbon" } else { "Last legible carbon no. {best}" }
 }
 
@@ -56,9 +56,9 @@ fn percent(sheet: carbons.InkedSheet) -> Text {
   "{amount.to_fixed(if amount < 10.0 { 1 } else { 0 })}%"
 }
 
-pub fn score(turn: Challenge) -> Text {
-  right = turn.attempts.count(attempt => attempt.answer().is_right())
-  asked = turn.attempts.size
+pub fn score(friends_try: FriendsTry) -> Text {
+  right = friends_try.attempts.count(attempt => attempt.answer().is_right())
+  asked = friends_try.attempts.size
   by_luck = F64(asked) * reading.chance_right(0.0, :ten)
   "Your friend named {right} of {asked} letters. Luck alone would get {by_luck.to_fixed(1)}."
 }

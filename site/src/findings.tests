@@ -30,11 +30,11 @@ test "a range names both of its ends" {
 }
 
 test "the score counts right answers, and what luck would bring" {
-  var turn = Challenge(Poster(owner(), 1080, 1))
+  var friends_try = FriendsTry(Poster(owner(), 1080, 1))
   for i in 0..7 {
-    letter = turn.next_piece()?.question.letter else panic("there are more than 7")
-    turn.name_letter(if i < 5 { letter } else { other_than(letter) })
+    letter = friends_try.next_piece()?.question.letter else panic("there are more than 7")
+    friends_try.name_letter(if i < 5 { letter } else { other_than(letter) })
   }
 
-  expect score(turn) == "Your friend named 5 of 7 letters. Luck alone would get 0.7."
+  expect score(friends_try) == "Your friend named 5 of 7 letters. Luck alone would get 0.7."
 }

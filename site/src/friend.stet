@@ -1,5 +1,4 @@
 // The state of the poster, and of a friend's try at it.
-import ./challenge { Challenge }
 import ./dice
 import ./drawer
 import ./letters { Letter }
@@ -8,22 +7,23 @@ import ./poster { Poster }
 import ./reading { Answer }
 import ./rivals { Rival }
 import ./screen
+import ./tries { FriendsTry }
 
 var seed = dice.seed()
-var turn: Challenge? = none
+var current_try: FriendsTry? = none
 
 // A friend's poster keeps its layout when the window changes, since their answers belong to it.
-pub live shown_poster = @turn?.poster else Poster(player.known, screen.poster_width, @seed)
+pub live shown_poster = @current_try?.poster else Poster(player.known, screen.poster_width, @seed)
 
-pub live asked = @turn?.next_piece()
+pub live asked = @current_try?.next_piece()
 pub live is_reading = @asked is not none
 pub live is_pausing = pause.running
-pub live finished_turn: Challenge? = if @is_reading { none } else { @turn }
-pub live rival: Rival? = @finished_turn.map(turn => Rival.friend(player.known, turn))
-pub live last_answer: Answer? = @turn?.attempts.last()?.answer()
+pub live finished_try: FriendsTry? = if @is_reading { none } else { @current_try }
+pub live rival: Rival? = @finished_try.map(friends_try => Rival.friend(player.known, friends_try))
+pub live last_answer: Answer? = @current_try?.attempts.last()?.answer()
 
-pub live count = if @turn is some(turn) {
-  "Letter {turn.attempts.size + 1} of {turn.length()}"
+pub live count = if @current_try is some(friends_try) {
+  "Letter {friends_try.attempts.size + 1} of {friends_try.length()}"
 } else {
   ""
 }
@@ -31,21 +31,21 @@ pub live count = if @turn is some(turn) {
 // Each friend gets new letters, since they may have watched someone else read the old ones.
 pub fn begin() {
   @seed = dice.seed()
-  @turn = Challenge(Poster(player.known, screen.poster_width, @seed))
+  @current_try = FriendsTry(Poster(player.known, screen.poster_width, @seed))
 }
 
 // Whether there's anything to lose, be it a try that's under way or its result.
 pub fn has_answers() -> Bool {
-  claim result == (@turn is some(turn) and turn.attempts.size > 0)
+  claim result == (@current_try is some(friends_try) and friends_try.attempts.size > 0)
 
   @last_answer is not none
 }
 
-pub fn stop() { @turn = none }
+pub fn stop() { @current_try = none }
 
 pub fn name_letter(named: Letter) {
   if @is_pausing { return }
-  if edit @turn is some(turn) { turn.name_letter(named) }
+  if edit @current_try is some(friends_try) { friends_try.name_letter(named) }
   pause()
 }
 
@@ -57,7 +57,7 @@ action pause() {
 
 // A try is at one curve. It ends if the player or their answers change, even in another tab.
 task follow_player {
-  restart on drawer.open_tag, player.progress.answers, player.stage
+  restart on drawer.open_tag, player.sitting.answers, player.stage
 
-  @turn = none
+  @current_try = none
 }

@@ -1,7 +1,6 @@
 // What the page says of a friend's try, once it's over.
 import random
 import test_tabs { BrowserTab, css, wait }
-import ./challenge { Attempt }
 import ./estimate { Estimate }
 import ./poster
 import ./reading { Probe }
@@ -11,6 +10,7 @@ import ./testing/pixels { has_green, is_green }
 import ./testing/samples { ann, ordinary_sight, reads, sitting_that_reads_to }
 import ./testing/user_steps { hand_over, read_poster }
 import ./testing/windows { phone, touch_screen }
+import ./tries { Attempt }
 
 with test_tabs
 

@@ -22,10 +22,10 @@ test "on a small phone, all 43 letters are in view with the keys" {
   tab = open_with([unsigned([])], glass: glass)
   tab.tap("Roll in the paper")
   wait(1s)
-  for turn in 0..43 {
+  for i in 0..43 {
     expect_in_view(tab, glass)
-    if turn == 1 { expect probe_on_sheet(tab).size.height == 280 }
-    tap_answer(tab, if turn % 2 == 0 { "K" } else { "Can’t see it? Guess for me" })
+    if i == 1 { expect probe_on_sheet(tab).size.height == 280 }
+    tap_answer(tab, if i % 2 == 0 { "K" } else { "Can’t see it? Guess for me" })
   }
 
   expect tab.is_visible(css("#poster"))

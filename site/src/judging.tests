@@ -1,6 +1,5 @@
 import random { Rng }
 import ./carbons { InkedSheet }
-import ./challenge { Challenge }
 import ./findings
 import ./poster { Poster }
 import ./rivals { Rival }
@@ -10,6 +9,7 @@ import ./testing/samples {
 import ./testing/simulated_readers {
   in_sunlight_limits, keen_limits, ordinary_limits, play, read_as, short_sighted_limits,
 }
+import ./tries { FriendsTry }
 import ./typesetting { Width }
 
 fn compare(player: Estimate, friend: [Answer]) -> Text {
@@ -67,15 +67,16 @@ test "at any width, a friend is said to win no more sizes than they got half rig
   set_time_limit(120s)
   var rng = random.new(each(0..30))
   player = Estimate(sitting_that_reads_to(TypeSize.all.map(_ => rng.below(8))))
-  var turn = Challenge(Poster(player, Width(320 + rng.below(761)), 1))
+  var friends_try = FriendsTry(Poster(player, Width(320 + rng.below(761)), 1))
   var balances = TypeSize.all.map(_ => 0)
-  while turn.next_piece() is some(piece) {
+  while friends_try.next_piece() is some(piece) {
     (letter, is_right) = (piece.question.letter, rng.chance(0.3))
-    turn.name_letter(if is_right { letter } else { other_than(letter) })
+    friends_try.name_letter(if is_right { letter } else { other_than(letter) })
     balances[Int(piece.question.probe.size)] += if is_right { 1 } else { -1 }
   }
 
-  if compare(player, turn.answers()).strip_prefix("Your friend saw further at ") is some(rest) {
+  if compare(player, friends_try.answers()).strip_prefix("Your friend saw further at ")
+      is some(rest) {
     won = rest.cut(' ').0.to_int() else panic("a number comes next")
     expect won <= balances.count(balance => balance >= 0)
   }
@@ -98,13 +99,13 @@ test "however sight falls away, a friend who shares it loses nothing, and their 
   for _ in 0..30 {
     sight = any_short_sight(edit rng)
     player = Estimate(sitting_that_reads_to(sight))
-    var turn = Challenge(Poster(player, Width(320 + rng.below(761)), 1))
-    while turn.next_piece()?.question is some(asked) {
+    var friends_try = FriendsTry(Poster(player, Width(320 + rng.below(761)), 1))
+    while friends_try.next_piece()?.question is some(asked) {
       is_read = reads(sight, asked.probe)
-      turn.name_letter(if is_read { asked.letter } else { other_than(asked.letter) })
+      friends_try.name_letter(if is_read { asked.letter } else { other_than(asked.letter) })
     }
 
-    friend = Rival.friend(player, turn)
+    friend = Rival.friend(player, friends_try)
     lost += friend.winners.count(winner => winner == :player)
     for i, shown in friend.edges {
       edge = shown else continue

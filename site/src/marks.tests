@@ -53,20 +53,20 @@ fn count_marks(tab: BrowserTab, piece: Piece) -> Int {
 }
 
 test "on a phone, the two lines of one letter have marks, and say so" {
-  sheet = layout_of(keen_answers(), 390)
-  expect sheet.lines[..4].map(line => Int(line.edge)) == [13, 14, 14, 13]
-  expect sheet.lines[..3].map(line => line.pieces.size) == [1, 1, 2]
+  layout = layout_of(keen_answers(), 390)
+  expect layout.lines[..4].map(line => Int(line.edge)) == [13, 14, 14, 13]
+  expect layout.lines[..3].map(line => line.pieces.size) == [1, 1, 2]
   tab = open_with([unsigned(keen_answers())], glass: phone)
-  for line in sheet.lines[..2] {
+  for line in layout.lines[..2] {
     piece = line.pieces[0]
     expect piece.question.probe.sheet == line.edge
     _ = letter_at(tab, "#poster", piece.question.probe, piece.x, piece.y)
     expect count_marks(tab, piece) == 4
   }
 
-  for piece in sheet.lines[2].pieces { expect count_marks(tab, piece) == 0 }
+  for piece in layout.lines[2].pieces { expect count_marks(tab, piece) == 0 }
 
-  expect sheet.lines[..3].map(line => line.caption()) == [
+  expect layout.lines[..3].map(line => line.caption()) == [
     "Billboard, to no. 13 (a single letter)",
     "Placard, to no. 14 (a single letter)",
     "Headline, to no. 14",
@@ -83,10 +83,10 @@ test "the marks go away while a friend reads" {
 }
 
 test "a wide poster has no marks, and its captions are plain" {
-  sheet = layout_of(keen_answers(), 1080)
-  expect sheet.lines[0].pieces.size == 3
+  layout = layout_of(keen_answers(), 1080)
+  expect layout.lines[0].pieces.size == 3
   tab = open_with([unsigned(keen_answers())], glass: touch_screen(1080, 800))
-  for line in sheet.lines {
+  for line in layout.lines {
     expect line.caption() == "{line.size.label}, to no. {line.edge}"
     expect count_marks(tab, line.pieces[0]) == 0
   }

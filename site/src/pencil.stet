@@ -2,7 +2,7 @@
 import browser
 import ./estimate { LastLegible }
 import ./frame { Frame }
-import ./poster { Piece, Poster }
+import ./poster { Piece, Poster, top_of }
 import ./sizes { TypeSize }
 
 // The curve strays no further than this from where it crosses a line, to keep clear of the letters.
@@ -14,8 +14,8 @@ data Knot { x: F64, y: F64, slope: F64 }
 // `edges` has the last legible sheet at each size. The curve goes straight through each line of
 // letters, and bends in the gaps between them. It's left off a line that has no edge, and off the
 // gaps on either side.
-pub fn draw_curve(pen: CanvasRenderingContext2D, sheet: Poster, edges: [LastLegible?]) {
-  xs = crossings(sheet, edges)
+pub fn draw_curve(pen: CanvasRenderingContext2D, poster: Poster, edges: [LastLegible?]) {
+  xs = crossings(poster, edges)
   passes = TypeSize.all.map(size => pass_through(size, xs))
   pen.begin_path()
   for i, pass in passes {
@@ -34,8 +34,8 @@ pub fn draw_curve(pen: CanvasRenderingContext2D, sheet: Poster, edges: [LastLegi
   pen.stroke()
 }
 
-fn crossings(sheet: Poster, edges: [LastLegible?]) -> List<F64?> {
-  TypeSize.all.map(size => edges[Int(size)].map(edge => F64(sheet.crossing(size, edge))))
+fn crossings(poster: Poster, edges: [LastLegible?]) -> List<F64?> {
+  TypeSize.all.map(size => edges[Int(size)].map(edge => F64(poster.crossing(size, edge))))
 }
 
 // The curve leans the way that it goes on the lines to either side, where it has those.
@@ -50,7 +50,7 @@ fn lean_at(size: TypeSize, xs: [F64?]) -> F64 {
 fn pass_through(size: TypeSize, xs: [F64?]) -> (Knot, Knot)? {
   x = try xs[Int(size)]
   lean = lean_at(size, xs)
-  (top, height) = (F64(poster.top_of(size)), F64(size.height))
+  (top, height) = (F64(top_of(size)), F64(size.height))
   slope = 2.0 * lean / height
   (Knot { x: x - lean, y: top, slope }, Knot { x: x + lean, y: top + height, slope })
 }
@@ -63,9 +63,9 @@ fn bend(pen: CanvasRenderingContext2D, from: Knot, to: Knot) {
 
 // The marks for each line that has just one letter. They fit under its caption, and close in on the
 // letter as the player's curve leans toward it.
-pub fn frames(sheet: Poster) -> List<Frame> {
-  xs = crossings(sheet, sheet.edges().map(edge => some(edge)))
-  sheet.lines.filter_map(line => {
+pub fn frames(poster: Poster) -> List<Frame> {
+  xs = crossings(poster, poster.edges().map(edge => some(edge)))
+  poster.lines.filter_map(line => {
     piece = try line.single_piece()
     half = F64(line.size.height) / 2.0
     gap = (most_lean - lean_at(line.size, xs).abs()).floor().clamp(1.0, 5.0)

@@ -30,16 +30,16 @@ var seated = Map<Tag, Int>()
 var seed = dice.seed()
 pub var last_answer: Answer? = none
 
-pub live progress = drawer.open_reader.sitting
-pub live choices: Choices = @progress.choices
+pub live sitting = drawer.open_reader.sitting
+pub live choices: Choices = @sitting.choices
 pub live warm_ups_done = @seated.get(drawer.open_tag) else 0
-pub live known = Estimate(@progress.answers)
+pub live known = Estimate(@sitting.answers)
 pub live stage = find_stage()
 
 // Someone who comes back to their answers goes on from where they were.
 fn find_stage() -> Stage {
-  if @progress.is_finished() { return :finished }
-  if not @progress.answers.is_empty() { return :naming }
+  if @sitting.is_finished() { return :finished }
+  if not @sitting.answers.is_empty() { return :naming }
   if not @seated.has(drawer.open_tag) { return :welcome }
   if @warm_ups_done < warm_up.size { :warming_up } else { :naming }
 }
@@ -59,7 +59,7 @@ pub live question: Question? = if @probe is some(probe) and not feed_paper.runni
 
 fn ask(probe: Probe) -> Question {
   // The letter is one of those that the open reader picks from, and is scored as one of that many.
-  claim @progress.choices.letters().has(result.letter) and result.choices == @progress.choices
+  claim @sitting.choices.letters().has(result.letter) and result.choices == @sitting.choices
   claim result.probe == probe
 
   var rng = random.new(@seed)
@@ -86,8 +86,8 @@ fn save_answer(answer: Answer) {
   drawer.change_open(it => it.record(answer))
 }
 
-pub fn read_more() {
-  drawer.change_open(it => it.extend())
+pub fn sharpen() {
+  drawer.change_open(it => it.sharpen())
   @last_answer = none
   feed_paper()
 }
@@ -122,7 +122,7 @@ task follow_reader {
 
 // An answer in another tab brings a new letter too.
 task follow_answers {
-  restart on @progress.answers
+  restart on @sitting.answers
 
   @seed = dice.seed()
 }

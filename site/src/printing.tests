@@ -15,17 +15,17 @@ with test_tabs
 test "the other's curve crosses each line at their edge, with no ticks or crosses" {
   set_time_limit(120s)
   tab = open_with([reader("Ann", ann()), reader("Cy", cy())])
-  sheet = Poster(Estimate(ann()), 1080, 0)
+  layout = Poster(Estimate(ann()), 1080, 0)
   places = [17, 17, 17, 14, 12, 8, 5, 2].map(edge => LastLegible(edge))
   for is_compared in [true, false] {
     if is_compared { compare_with(tab, "Cy") } else { press(tab, "Close the comparison") }
     for i, size in TypeSize.all {
-      expect has_dash_at(tab, sheet.crossing(size, places[i]), size) == is_compared
+      expect has_dash_at(tab, layout.crossing(size, places[i]), size) == is_compared
     }
 
     // The red pencil is still Ann's, and this is where a tick or a cross would pass.
     expect color_at(tab, "#poster", 45 + 990 * 14 / 20, 290).green < 100
-    for piece in sheet.lines[0].pieces {
+    for piece in layout.lines[0].pieces {
       expect not is_green(tab, piece.x + 140 + 3, piece.y + 291 - 4)
     }
   }

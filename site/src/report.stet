@@ -59,7 +59,7 @@ pub view Report(rival: Rival?) {
       <h2>{@wording.chart}</h2>
       <Chart
         known={player.known}
-        answers={player.progress.answers}
+        answers={player.sitting.answers}
         label={@wording.player}
         rival={rival}
       />

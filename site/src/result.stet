@@ -1,7 +1,6 @@
 // The screen that the player gets after the last letter.
 import icons { Icon }
 import widgets/menus
-import ./challenge { Challenge }
 import ./comparing
 import ./confirming
 import ./drawer
@@ -13,6 +12,7 @@ import ./poster
 import ./report { Report }
 import ./rivals { Rival }
 import ./sitting
+import ./tries { FriendsTry }
 import ./wall { PinnedPoster }
 
 pub view Result() {
@@ -26,17 +26,17 @@ pub view Result() {
     } else {
       if @rival is some(other) {
         match other.kind {
-          :friend(turn) => <TryOutcome rival={other} turn={turn}/>
+          :friend(friends_try) => <TryOutcome rival={other} friends_try={friends_try}/>
           :reader => <ComparisonOutcome rival={other}/>
         }
       } else {
         <OwnOutcome/>
       }
       <Actions/>
-      if friend.finished_turn is not none { <WhyNoRoom/> }
+      if friend.finished_try is not none { <WhyNoRoom/> }
     }
   </div>
-  <PinnedPoster title={poster.title(player.progress.name)} rival={@rival}/>
+  <PinnedPoster title={poster.title(player.sitting.name)} rival={@rival}/>
   if not friend.is_reading { <Report rival={@rival}/> }
 }
 
@@ -44,9 +44,9 @@ view Actions() {
   <div class="row actions">
     <button class="brass" on.click={friend.begin()}>
       <Icon name={icons.users}/>
-      if friend.finished_turn is none { "Let a friend try" } else { "Let another friend try" }
+      if friend.finished_try is none { "Let a friend try" } else { "Let another friend try" }
     </button>
-    if friend.finished_turn is not none {
+    if friend.finished_try is not none {
       <button class="outlined" disabled={drawer.is_full} on.click={confirming.keep_friend()}>
         <Icon name={icons.user_plus}/>
         "Keep as a reader"
@@ -59,7 +59,7 @@ view Actions() {
         "Close the comparison"
       </button>
     }
-    if player.progress.can_extend() {
+    if player.sitting.can_sharpen() {
       <button class="outlined" on.click={confirming.sharpen()}>
         <Icon name={icons.pencil_line}/>
         "Sharpen it with {sitting.extra_length} more letters"
@@ -71,7 +71,7 @@ view Actions() {
         placeholder="Sign it with your name"
         maxlength="20"
         autocomplete="given-name"
-        value={player.progress.name}
+        value={player.sitting.name}
         on.input={player.sign(value)}
       />
       <button class="outlined" on.click={await wall.save_picture()}>
@@ -105,9 +105,9 @@ view OwnOutcome() {
   </p>
 }
 
-view TryOutcome(rival: Rival, turn: Challenge) {
+view TryOutcome(rival: Rival, friends_try: FriendsTry) {
   <Headline text={findings.try_headline(rival.winners)}/>
-  <p id="summary">{findings.score(turn)}</p>
+  <p id="summary">{findings.score(friends_try)}</p>
   <p>
     "Your edge is in red pencil."
     if rival.has_curve() {

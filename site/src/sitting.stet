@@ -74,10 +74,10 @@ pub fn Sitting.offer(edit self, choices: Choices) {
   @choices = choices
 }
 
-pub fn Sitting.can_extend(self) -> Bool { @is_finished() and @length + extra_length <= longest }
+pub fn Sitting.can_sharpen(self) -> Bool { @is_finished() and @length + extra_length <= longest }
 
 // Asks for a few more letters, to narrow the estimate. Asking twice at once adds them only once.
-pub fn Sitting.extend(edit self) {
+pub fn Sitting.sharpen(edit self) {
   claim @length
     == if old @answers.size == old @length and old @length <= 90 {
       old @length + 10
@@ -85,7 +85,7 @@ pub fn Sitting.extend(edit self) {
       old @length
     }
 
-  if @can_extend() { @length += extra_length }
+  if @can_sharpen() { @length += extra_length }
 }
 
 pub fn Sitting.is_sharpening(self) -> Bool {

@@ -4,20 +4,20 @@ fn finish(edit sitting: Sitting) {
   for _ in 0..200 { sitting.record(right(:canon, 3)) }
 }
 
-test "only a finished sitting is extended, ten letters at a time, up to a hundred" {
+test "only a finished sitting is sharpened, ten letters at a time, up to a hundred" {
   var sitting = Sitting()
-  sitting.extend()
+  sitting.sharpen()
   finish(edit sitting)
   expect sitting.answers.size == 40
-  sitting.extend()
-  sitting.extend()
+  sitting.sharpen()
+  sitting.sharpen()
   expect sitting.length == 50
   for _ in 0..9 {
     finish(edit sitting)
-    sitting.extend()
+    sitting.sharpen()
   }
 
-  expect sitting.answers.size == 100 and not sitting.can_extend()
+  expect sitting.answers.size == 100 and not sitting.can_sharpen()
 }
 
 test "an answer from among other choices than the sitting's comes too late" {

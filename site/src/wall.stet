@@ -33,15 +33,15 @@ pub view PinnedPoster(title: Text, rival: Rival?) {
     restart on friend.shown_poster, friend.is_reading, rival, screen.pixel_ratio
 
     await next_draw()
-    sheet = friend.shown_poster
+    shown = friend.shown_poster
     canvas = document.element("canvas#poster")
-    loaded = press.load(canvas, sheet.width, poster.height, screen.pixel_ratio)
-    printing.type_letters(loaded, sheet)
+    loaded = press.load(canvas, shown.width, poster.height, screen.pixel_ratio)
+    printing.type_letters(loaded, shown)
 
     // A bright line beside the faintest letters would make them harder for the friend to see.
-    if not friend.is_reading { printing.pencil_edge(loaded.pen, sheet) }
-    if rival is some(other) { printing.pencil_rival(loaded.pen, sheet, other) }
-    printing.write_words(loaded.pen, sheet, title)
+    if not friend.is_reading { printing.pencil_edge(loaded.pen, shown) }
+    if rival is some(other) { printing.pencil_rival(loaded.pen, shown, other) }
+    printing.write_words(loaded.pen, shown, title)
   }
 
   // Typing all the letters again would make each keystroke of a name lag.

@@ -14,10 +14,10 @@ fn is_printing(tab: BrowserTab) -> Bool { tab.is_visible(css(".unprinted")) }
 test "the poster is printed from the top down, in just over a second" {
   tab = open_poster()
   wait(510ms)
-  (sheet, blank) = (tab.bounding_box(css("#poster")), tab.bounding_box(css(".unprinted")))
-  expect blank.x == sheet.x and blank.width == sheet.width
-  expect blank.y.is_near(sheet.y + sheet.height / 2.0, 1.0)
-  expect blank.y + blank.height == sheet.y + sheet.height
+  (canvas, blank) = (tab.bounding_box(css("#poster")), tab.bounding_box(css(".unprinted")))
+  expect blank.x == canvas.x and blank.width == canvas.width
+  expect blank.y.is_near(canvas.y + canvas.height / 2.0, 1.0)
+  expect blank.y + blank.height == canvas.y + canvas.height
   wait(600ms)
   expect not is_printing(tab)
 }

@@ -65,6 +65,6 @@ pub fn pointed_at(tab: BrowserTab) -> (Probe, Letter) {
 }
 
 pub fn pointer_position(tab: BrowserTab) -> (Int, Int) {
-  (arrow, sheet) = (tab.bounding_box(css("#pointer")), tab.bounding_box(css("#poster")))
-  ((arrow.x - sheet.x).round().to_int_clamped(), (arrow.y - sheet.y).round().to_int_clamped())
+  (arrow, canvas) = (tab.bounding_box(css("#pointer")), tab.bounding_box(css("#poster")))
+  ((arrow.x - canvas.x).round().to_int_clamped(), (arrow.y - canvas.y).round().to_int_clamped())
 }

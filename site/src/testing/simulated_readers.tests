@@ -1,11 +1,11 @@
 // Readers who have luck and make slips.
 import random { Rng }
-import ../challenge { Challenge }
 import ../choosing
 import ../estimate { Estimate }
 import ../letters { Choices }
 import ../poster { Poster }
 import ../reading { Answer, Probe }
+import ../tries { FriendsTry }
 import ./samples { other_than, owner }
 
 // The limits of some imaginary readers, from the largest size to the smallest.
@@ -35,8 +35,8 @@ pub fn imagine_answer(limits: [F64], probe: Probe, choices: Choices, edit rng: R
 // letters.
 pub fn play(limits: [F64], seed: Int, with_four: Int = 0) -> List<Answer> {
   var rng = random.new(seed), answers = List<Answer>()
-  for turn in 0..40 {
-    choices: Choices = if turn < 40 - with_four { :ten } else { :four }
+  for i in 0..40 {
+    choices: Choices = if i < 40 - with_four { :ten } else { :four }
     probe = choosing.next_probe(Estimate(answers), choices)
     answers.push(imagine_answer(limits, probe, choices, edit rng))
   }
@@ -45,13 +45,13 @@ pub fn play(limits: [F64], seed: Int, with_four: Int = 0) -> List<Answer> {
 }
 
 // A whole try at this player's poster, by one of those readers.
-pub fn read_as(limits: [F64], seed: Int, player: Estimate = owner()) -> Challenge {
-  var rng = random.new(seed), turn = Challenge(Poster(player, 1080, seed))
-  while turn.next_piece() is some(piece) {
+pub fn read_as(limits: [F64], seed: Int, player: Estimate = owner()) -> FriendsTry {
+  var rng = random.new(seed), friends_try = FriendsTry(Poster(player, 1080, seed))
+  while friends_try.next_piece() is some(piece) {
     is_right = imagine_answer(limits, piece.question.probe, :ten, edit rng).is_right()
     letter = piece.question.letter
-    turn.name_letter(if is_right { letter } else { other_than(letter) })
+    friends_try.name_letter(if is_right { letter } else { other_than(letter) })
   }
 
-  turn
+  friends_try
 }

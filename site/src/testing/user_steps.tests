@@ -1,9 +1,9 @@
 // What a person does on the page.
 import test_tabs { BrowserTab, css, role, wait }
-import ../challenge { Attempt }
 import ../player
 import ../poster { Piece }
 import ../reading { Answer, Probe, Question }
+import ../tries { Attempt }
 import ./browser_storage { open_with }
 import ./page_words { probe_on_sheet }
 import ./pixels { letter_on_sheet, pointed_at, pointer_position }

@@ -11,21 +11,21 @@ pub data Attempt { piece: Piece, named: Letter }
 
 pub fn Attempt.answer(self) -> Answer { @piece.question.answer(@named) }
 
-pub type Challenge { pub readonly poster: Poster, pub readonly attempts: List<Attempt> = [] }
+pub type FriendsTry { pub readonly poster: Poster, pub readonly attempts: List<Attempt> = [] }
   claim every line in @poster.lines { asked_at(@attempts, line.size) <= quota(line) }
   // No letter is asked for twice.
   claim every j, later in @attempts {
     every i in 0..j { @attempts[i].piece != later.piece }
   }
 
-pub fn Challenge.new(take sheet: Poster) -> Challenge {
-  claim result.poster == sheet and result.attempts.is_empty()
+pub fn FriendsTry.new(take poster: Poster) -> FriendsTry {
+  claim result.poster == poster and result.attempts.is_empty()
 
-  Challenge { poster: sheet }
+  FriendsTry { poster }
 }
 
 // How many letters are asked for in all.
-pub fn Challenge.length(self) -> Int {
+pub fn FriendsTry.length(self) -> Int {
   claim TypeSize.all.size <= result <= 3 * TypeSize.all.size
 
   @poster.lines.sum(quota)
@@ -38,12 +38,12 @@ fn quota(line: Line) -> Int {
   min(3, line.pieces.size.ceil_div(2))
 }
 
-pub fn Challenge.answers(self) -> List<Answer> { @attempts.map(attempt => attempt.answer()) }
+pub fn FriendsTry.answers(self) -> List<Answer> { @attempts.map(attempt => attempt.answer()) }
 
-pub fn Challenge.known(self) -> Estimate { Estimate(@answers()) }
+pub fn FriendsTry.known(self) -> Estimate { Estimate(@answers()) }
 
 // The letter to name now, or none once the last line is done.
-pub fn Challenge.next_piece(self) -> Piece? {
+pub fn FriendsTry.next_piece(self) -> Piece? {
   // The try ends after just as many letters as it states, and no sooner.
   claim @attempts.size <= @length() and (result is none) == (@attempts.size == @length())
 
@@ -96,7 +96,7 @@ fn worth(known: Estimate, piece: Piece) -> Int {
   choosing.information(known, piece.question.choices, piece.question.probe)
 }
 
-pub fn Challenge.name_letter(edit self, named: Letter) {
+pub fn FriendsTry.name_letter(edit self, named: Letter) {
   claim @poster == old @poster
   claim @attempts.size == min(old @attempts.size + 1, old @length())
 
@@ -111,10 +111,10 @@ pub fn Challenge.name_letter(edit self, named: Letter) {
 }
 
 // Each attempt counts toward just one line.
-proof fn lines_share_attempts(sheet: Poster, attempts: [Attempt]) {
-  claim sheet.lines.sum(line => asked_at(attempts, line.size)) == attempts.size
+proof fn lines_share_attempts(poster: Poster, attempts: [Attempt]) {
+  claim poster.lines.sum(line => asked_at(attempts, line.size)) == attempts.size
 
-  if not attempts.is_empty() { lines_share_attempts(sheet, attempts[..attempts.size - 1]) }
+  if not attempts.is_empty() { lines_share_attempts(poster, attempts[..attempts.size - 1]) }
 }
 
 // An attempt uses up at most one letter, so a line can't run out before its quota is met.
