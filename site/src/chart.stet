@@ -59,7 +59,7 @@ fn description(own: [Stop], rival: Rival?) -> Text {
 }
 
 // `label` says whose curve the red one is, if there's a rival's beside it.
-pub view Chart(known: Estimate, answers: List<Answer>, label: Text = "You", rival: Rival? = none) {
+pub view Chart(known: Estimate, label: Text = "You", rival: Rival? = none) {
   live own = TypeSize.all.map(size => Stop { size, edge: known.edge(size) })
   live drawn_rival = if rival?.has_curve() == true { rival } else { none }
 
@@ -72,7 +72,7 @@ pub view Chart(known: Estimate, answers: List<Answer>, label: Text = "You", riva
         for i, stops in stretches(other) key i { <RivalStretch stops={stops}/> }
       }
       for size in TypeSize.all {
-        <Tally size={size} answers={answers.filter(answer => answer.probe.size == size)}/>
+        <Tally size={size} answers={known.answers.filter(answer => answer.probe.size == size)}/>
       }
       for size in TypeSize.all { <Pin size={size} sheet={known.edge(size).sheet}/> }
     </svg>
@@ -112,6 +112,8 @@ view Stack() {
   <text x={width - 4} y="10" text-anchor="end">"paler carbons →"</text>
   for sheet in 1..=carbons.sheet_count {
     ink = carbons.ink(sheet)
+
+    // Stet lets numbers into a style, but not the Text that `ink.css()` gives.
     <rect
       x={right_of(sheet - 1)}
       y="17"

@@ -46,7 +46,7 @@ pub view Desk() {
         <h2>
           if @answered == 0 { "A first guess at your edge" } else { "Your edge so far" }
         </h2>
-        <Chart known={player.known} answers={player.sitting.answers}/>
+        <Chart known={player.known}/>
         <p>
           "Each letter is picked where your answer will tell the most, so expect to miss a lot of "
           "them. Go with your hunch."

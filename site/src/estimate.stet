@@ -35,7 +35,7 @@ const fall_share = 0.05
 const fall_leeway = 0.8
 
 pub type Estimate {
-  answers: List<Answer>,
+  pub readonly answers: List<Answer>,
   // For each size, the chance of each of the limits.
   chances: List<List<F64>>,
 }

@@ -57,12 +57,7 @@ pub view Report(rival: Rival?) {
   <div class="report">
     <section class="note light">
       <h2>{@wording.chart}</h2>
-      <Chart
-        known={player.known}
-        answers={player.sitting.answers}
-        label={@wording.player}
-        rival={rival}
-      />
+      <Chart known={player.known} label={@wording.player} rival={rival}/>
     </section>
     <section
       class="note light figures"

@@ -48,6 +48,8 @@ view Fan() {
   >
     for sheet in 1..=carbons.sheet_count {
       ink = carbons.ink(sheet)
+
+      // Stet lets numbers into a style, but not the Text that `ink.css()` gives.
       <div class="copy" style.--place="{sheet}" style.color="rgb({ink.red} {ink.green} {ink.blue})">
         <span>{sheet}</span>
         <Glyph letter={Letter.k}/>
