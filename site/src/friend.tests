@@ -115,22 +115,6 @@ test "a key that bounces answers once, and never for the player" {
   expect tab.stored(:local, "sitting") == saved
 }
 
-test "the letter is always in view and clear of the keys" {
-  set_time_limit(120s)
-  (width, height) = each((1280, 720), (375, 667))
-  tab = open_with([unsigned(sample_answers())])
-  tab.resize(width, height)
-  tab.click("Let a friend try")
-  wait(100ms)
-  while tab.is_visible(css("#pointer")) {
-    letter = tab.bounding_box(css("#pointer"))
-    expect letter.y >= 0.0 and letter.y + letter.height + 20.0 <= tab.bounding_box(css(".dock")).y
-    answer(tab, "k")
-  }
-
-  expect tab.bounding_box(css(".outcome h2")).y >= 0.0
-}
-
 test "turning the phone doesn't move the letters under a friend" {
   tab = hand_over(sample_answers())
   before = pointed_at(tab)

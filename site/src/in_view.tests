@@ -8,7 +8,7 @@ import ./testing/browser_storage { open_with }
 import ./testing/page_words { count, probe_on_sheet, sharpen_it, to_make_room }
 import ./testing/pixels { letter_on_sheet }
 import ./testing/samples { sample_answers, unsigned }
-import ./testing/user_steps { answer, save_poster, tap_answer }
+import ./testing/user_steps { answer, hand_over, save_poster, tap_answer }
 import ./testing/windows { Glass, expect_in_view, is_within, phone, resize, too_low, touch_screen }
 
 with test_tabs
@@ -60,18 +60,23 @@ test "the next letter is in view after scrolling away and answering" {
   expect_in_view(tab, small_phone)
 }
 
-test "on a small phone, each of a friend's letters is in view with its arrow and the keys" {
+test "each of a friend's letters is in view with its arrow and the keys, and then their result is" {
   set_time_limit(120s)
-  glass = each(touch_screen(320, 540), small_phone)
-  tab = open_with([unsigned(sample_answers())], glass: glass)
-  tap_answer(tab, "Let a friend try")
+  glass = each(
+    touch_screen(320, 540),
+    small_phone,
+    Glass { width: 375, height: 667 },
+    Glass { width: 1280, height: 720 },
+  )
+  tab = hand_over(sample_answers(), glass: glass)
   expect tab.bounding_box(css("#pointer")).height == 280.0
   while tab.is_visible(css("#pointer")) {
     expect_in_view(tab, glass)
-    tap_answer(tab, "K")
+    if glass.has_touch { tap_answer(tab, "K") } else { answer(tab, "k") }
   }
 
   expect tab.has_text(css("#summary"), "Your friend named")
+  expect tab.bounding_box(css(".outcome h2")).y >= 0.0
 }
 
 test "the toast for a saved poster doesn't cover the keys" {

@@ -38,12 +38,8 @@ pub fn against_friend(player: Estimate, answers: [Answer]) -> List<Winner> {
     if is_mostly_missed(answers, size) { result[Int(size)] != :rival }
   }
 
-  // They never lose one where they missed nothing within the player's edge.
-  claim every size: TypeSize {
-    if result[Int(size)] == :player { is_short_of(answers, size, player.edge(size)) }
-  }
-
-  // Apart from that, a size goes to whoever's likely range is wholly past the other's.
+  // They never lose one where they missed nothing within the player's edge. Apart from those two
+  // rules, a size goes to whoever's likely range is wholly past the other's.
   claim every size: TypeSize {
     (ours, theirs, winner) = (player.edge(size), Estimate(answers).edge(size), result[Int(size)])
     (winner == :player) == (ours.at_least > theirs.at_most and is_short_of(answers, size, ours))

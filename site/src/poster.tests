@@ -1,4 +1,4 @@
-import ./testing/samples { sample_answers, sample_edges }
+import ./testing/samples { glasses_off, sample_answers, sample_edges }
 
 fn sample(seed: Int) -> Poster { Poster(Estimate(sample_answers()), 1080, seed) }
 
@@ -15,5 +15,5 @@ test "the seed decides the letters" { expect sample(1) == sample(1) and sample(1
 
 test "a caption names the line's size and its last legible sheet" {
   expect sample(1).lines[4].caption() == "Paragon, to no. 11"
-  expect Line { size: :agate, edge: 0, pieces: [] }.caption() == "Agate, none"
+  expect Poster(Estimate(glasses_off()), 1080, 1).lines[7].caption() == "Agate, none"
 }
