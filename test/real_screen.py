@@ -60,6 +60,14 @@ MIDDLE = """selector => {
           box.y + box.height / 2 - visualViewport.offsetTop]
 }"""
 
+# Whether the page changes nothing for ten frames.
+IS_AT_REST = """async () => {
+  let changes = 0
+  new MutationObserver(() => changes++).observe(document.body, {attributes: true, subtree: true})
+  for (let frame = 0; frame < 10; frame++) await new Promise(requestAnimationFrame)
+  return changes == 0
+}"""
+
 
 class Tab:
     """Chromium's one tab, which is driven through its debugging pipe."""
@@ -111,6 +119,10 @@ class Tab:
     def magnify(self, scale):
         self.call("Emulation.setPageScaleFactor", pageScaleFactor=scale)
         self.run("async () => { for (const _ of [1, 2, 3]) await new Promise(requestAnimationFrame) }")
+
+    def touch(self, kind, *points):
+        self.call("Input.dispatchTouchEvent", type=kind,
+                  touchPoints=[{"id": i, "x": x, "y": y} for i, (x, y) in enumerate(points)])
 
     def type_c(self):
         for kind in ["keyDown", "keyUp"]:
@@ -244,6 +256,24 @@ def any_pinch_past_a_twentieth_brings_a_request_and_no_answer(width, height, has
         expect("a slighter pinch takes an answer", lambda: tab.count() not in [None, before])
 
 
+def the_page_comes_to_rest_after_any_pinch():
+    rng = random.Random(1)
+    with open_tab(1) as tab:
+        tab.call("Emulation.setDeviceMetricsOverride", width=844, height=260,
+                 deviceScaleFactor=1, mobile=False)
+        tab.call("Emulation.setTouchEmulationEnabled", enabled=True)
+        tab.return_with(17)
+        for _ in range(30):
+            stride = rng.uniform(3, 9)
+            tab.touch("touchStart", (145, 200), (245, 200))
+            for step in range(1, 9):
+                tab.touch("touchMove", (145 - stride * step, 200), (245, 200))
+            expect(f"the page comes to rest, after strides of {stride:.2f}",
+                   lambda: tab.run(IS_AT_REST))
+            tab.touch("touchEnd")
+            tab.magnify(1)
+
+
 def the_way_back_to_the_poster_can_be_clicked_during_a_pinch():
     with open_tab(1) as tab:
         tab.become_phone(390, 664)
@@ -270,6 +300,7 @@ for window in [(390, 664), (667, 331)]:
     for has_friend in [False, True]:
         any_pinch_past_a_twentieth_brings_a_request_and_no_answer(*window, has_friend)
 
+the_page_comes_to_rest_after_any_pinch()
 the_way_back_to_the_poster_can_be_clicked_during_a_pinch()
 pictures_keep_their_colors_in_high_contrast()
 the_arrow_is_red_in_high_contrast()

@@ -63,7 +63,15 @@ task follow_window {
 task follow_pinch {
   seen = window.visual_viewport else return
   seen.on_resize(_ => @pinch = measure_pinch())
-  seen.on_scroll(_ => @pinch = measure_pinch())
+  seen.on_scroll(_ => follow_view())
+}
+
+// Under fingers that are held still, Chromium can flip the view back and forth by part of a pixel.
+// Following that would redraw the request at every frame.
+fn follow_view() {
+  now = measure_pinch()
+  has_moved = (now.x - @pinch.x).abs() >= 1.0 or (now.y - @pinch.y).abs() >= 1.0
+  if has_moved or now.scale != @pinch.scale { @pinch = now }
 }
 
 // A window that's dragged to another monitor can get a new ratio without being resized.
